@@ -1,0 +1,32 @@
+// Places on the card. The rules use whole units, so that "touches" has one exact meaning.
+
+// The card is 7 by 5 inches, at 150 units to the inch.
+pub const card_width = 1050
+pub const card_height = 750
+
+// There's table all round the card, far enough out that nothing thrown can reach its end.
+const table_reach = 4000
+
+pub type Coordinate = Int where -table_reach <= it <= table_reach
+pub type Radius = Int where 1 <= it <= 100
+
+// The origin is the card's top left corner, and y points down.
+pub data Point { x: Coordinate, y: Coordinate }
+
+pub fn Point.is_on_card(self) -> Bool { 0 <= @x < card_width and 0 <= @y < card_height }
+
+pub data Disc { center: Point, radius: Radius }
+
+pub fn Disc.covers(self, x: Coordinate, y: Coordinate) -> Bool {
+  (across, down) = (x - @center.x, y - @center.y)
+  across * across + down * down <= @radius * @radius
+}
+
+// Only the card's columns and rows that are in these ranges can be under the disc.
+pub fn Disc.columns(self) -> (Int, Int) {
+  (max(@center.x - @radius, 0), min(@center.x + @radius + 1, card_width))
+}
+
+pub fn Disc.rows(self) -> (Int, Int) {
+  (max(@center.y - @radius, 0), min(@center.y + @radius + 1, card_height))
+}

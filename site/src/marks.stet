@@ -1,0 +1,48 @@
+// What can be fixed to a card, and what it means for a dot to touch exposed glue that's still wet.
+// The spec functions here are the plain statement of that rule. They never run.
+import ./geometry { Coordinate, Disc, Point, Radius, card_height, card_width }
+import ./materials { Glue, Paper }
+
+// A line of glue is a row of round beads that overlap. `drawn_at` is how many throws came before
+// it.
+pub data Line { glue: Glue, radius: Radius, beads: List<Point>, drawn_at: Size }
+
+// How many more handfuls the line can catch, on a card that has had `throws` of them.
+pub fn Line.throws_left(self, throws: Size) -> Int { max(@drawn_at + @glue.wet_throws - throws, 0) }
+
+pub data Dot { disc: Disc, paper: Paper }
+
+// A card's marks are listed from the bottom up, and each hides what it's on top of. A dot's
+// `stuck_at` is how many throws came before its own.
+pub type Mark = line(Line) | dot(dot: Dot, stuck_at: Size)
+
+pub spec fn beads_cover(beads: [Point], radius: Radius, x: Coordinate, y: Coordinate) -> Bool {
+  any center in beads { Disc { center, radius }.covers(x, y) }
+}
+
+pub spec fn covers(mark: Mark, x: Coordinate, y: Coordinate) -> Bool {
+  match mark {
+    :line(line) => beads_cover(line.beads, line.radius, x, y)
+    :dot(dot, _) => dot.disc.covers(x, y)
+  }
+}
+
+pub spec fn is_wet(mark: Mark, throws: Size) -> Bool {
+  match mark {
+    :line(line) => throws - line.drawn_at < line.glue.wet_throws
+    :dot(_, _) => false
+  }
+}
+
+// Whether the uppermost thing at this place is wet glue.
+pub spec fn is_tacky(marks: [Frozen<Mark>], throws: Size, x: Coordinate, y: Coordinate) -> Bool {
+  top = marks.last() else return false
+  if covers(top.value, x, y) { return is_wet(top.value, throws) }
+  is_tacky(marks[..marks.size - 1], throws, x, y)
+}
+
+pub spec fn touches_wet_glue(marks: [Frozen<Mark>], throws: Size, disc: Disc) -> Bool {
+  any y in 0..card_height {
+    any x in 0..card_width { disc.covers(x, y) and is_tacky(marks, throws, x, y) }
+  }
+}

@@ -1,0 +1,26 @@
+// What's on the craft table.
+
+// A glue is wet for `wet_throws` throws after it's drawn.
+pub table Glue | label: Str | wet_throws: Int {
+  quick        | "Quick"    | 1
+  medium       | "Medium"   | 3
+  slow         | "Slow"     | 6
+}
+
+// A paper's color is a hue in degrees, and then a saturation and a lightness in percent.
+pub table Paper | label: Str  | hue: Int | saturation: Int | lightness: Int {
+  cherry        | "Cherry"    | 354      | 80              | 52
+  tangerine     | "Tangerine" | 24       | 96              | 56
+  lemon         | "Lemon"     | 49       | 98              | 58
+  lime          | "Lime"      | 84       | 62              | 52
+  fern          | "Fern"      | 150      | 62              | 35
+  lagoon        | "Lagoon"    | 178      | 68              | 45
+  sky           | "Sky"       | 203      | 88              | 66
+  cobalt        | "Cobalt"    | 224      | 74              | 50
+  violet        | "Violet"    | 270      | 58              | 58
+  pink          | "Pink"      | 334      | 92              | 74
+  gold          | "Gold"      | 41       | 68              | 50
+  cocoa         | "Cocoa"     | 22       | 44              | 34
+  ink           | "Ink"       | 235      | 24              | 17
+  snow          | "Snow"      | 40       | 30              | 96
+}

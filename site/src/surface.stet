@@ -1,0 +1,120 @@
+// A map of where a card is tacky. A throw asks that millions of times, which is too often to
+// search the marks, so the answers are worked out once, and proved to be the ones the marks give.
+import ./geometry { Coordinate, Disc, card_height, card_width }
+import ./marks { Line, Mark, beads_cover, is_tacky, touches_wet_glue }
+
+pub type Surface { cells: List<Bool> }
+  claim @cells.size == card_width * card_height
+
+spec fn Surface.at(self, x: Int, y: Int) -> Bool {
+  require 0 <= x < card_width and 0 <= y < card_height
+
+  @cells[y * card_width + x]
+}
+
+// Whether this is the map of a card that has these marks, and has had this many throws.
+pub spec fn Surface.maps(self, marks: [Frozen<Mark>], throws: Size) -> Bool {
+  every y in 0..card_height {
+    every x in 0..card_width { @at(x, y) == is_tacky(marks, throws, x, y) }
+  }
+}
+
+pub fn Surface.of(marks: [Frozen<Mark>], throws: Size) -> Surface {
+  claim result.maps(marks, throws)
+
+  var surface = Surface { cells: List.filled(card_width * card_height, false) }
+
+  // Until the first wet line there's nothing to hide, so the marks under it can be skipped.
+  var has_wet_glue = false
+  for done, mark in marks {
+    invariant surface.maps(marks[..done], throws)
+    invariant has_wet_glue or every cell in surface.cells { not cell }
+
+    match mark {
+      :line(line) => {
+        is_wet = line.throws_left(throws) > 0
+        if is_wet { has_wet_glue = true }
+        if has_wet_glue { surface.paint_line(line, is_wet) }
+      }
+      :dot(dot, _) => if has_wet_glue { surface.paint(dot.disc, false) }
+    }
+  }
+
+  surface
+}
+
+fn Surface.paint_line(edit self, line: Line, is_wet: Bool) {
+  claim every y in 0..card_height {
+    every x in 0..card_width {
+      @at(x, y) == if beads_cover(line.beads, line.radius, x, y) { is_wet } else { old @at(x, y) }
+    }
+  }
+
+  for done, center in line.beads {
+    invariant every y in 0..card_height {
+      every x in 0..card_width {
+        @at(x, y)
+          == if beads_cover(line.beads[..done], line.radius, x, y) { is_wet } else { old @at(x, y) }
+      }
+    }
+
+    @paint(Disc { center, radius: line.radius }, is_wet)
+  }
+}
+
+pub fn Surface.paint(edit self, disc: Disc, is_wet: Bool) {
+  claim every y in 0..card_height {
+    every x in 0..card_width {
+      @at(x, y) == if disc.covers(x, y) { is_wet } else { old @at(x, y) }
+    }
+  }
+
+  (left, right) = disc.columns()
+  (top, bottom) = disc.rows()
+  for row in top..bottom {
+    invariant every y in 0..card_height {
+      every x in 0..card_width {
+        @at(x, y) == if y < row and disc.covers(x, y) { is_wet } else { old @at(x, y) }
+      }
+    }
+
+    for column in left..right {
+      invariant every y in 0..card_height {
+        every x in 0..card_width {
+          @at(x, y)
+            == if (y < row or (y == row and x < column)) and disc.covers(x, y) {
+              is_wet
+            } else {
+              old @at(x, y)
+            }
+        }
+      }
+
+      if disc.covers(column, row) { @cells[row * card_width + column] = is_wet }
+    }
+  }
+}
+
+pub fn Surface.catches(self, disc: Disc) -> Bool {
+  claim result == any y in 0..card_height {
+    any x in 0..card_width { disc.covers(x, y) and @at(x, y) }
+  }
+
+  (left, right) = disc.columns()
+  (top, bottom) = disc.rows()
+  for row in top..bottom {
+    invariant every y in 0..row {
+      every x in 0..card_width { not (y < card_height and disc.covers(x, y) and @at(x, y)) }
+    }
+
+    for column in left..right {
+      invariant every x in 0..column {
+        not (x < card_width and disc.covers(x, row) and @at(x, row))
+      }
+
+      if @cells[row * card_width + column] and disc.covers(column, row) { return true }
+    }
+  }
+
+  false
+}
