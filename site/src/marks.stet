@@ -46,3 +46,15 @@ pub spec fn touches_wet_glue(marks: [Frozen<Mark>], throws: Size, disc: Disc) ->
     any x in 0..card_width { disc.covers(x, y) and is_tacky(marks, throws, x, y) }
   }
 }
+
+// A throw only ever dries glue. It never wets any.
+pub proof fn drying_is_one_way(marks: [Frozen<Mark>], throws: Size, later: Size) {
+  require throws <= later
+  claim every y in 0..card_height {
+    every x in 0..card_width {
+      if is_tacky(marks, later, x, y) { is_tacky(marks, throws, x, y) }
+    }
+  }
+
+  if not marks.is_empty() { drying_is_one_way(marks[..marks.size - 1], throws, later) }
+}
