@@ -5,7 +5,7 @@ pub const card_width = 1050
 pub const card_height = 750
 
 // There's table all round the card, far enough out that nothing thrown can reach its end.
-const table_reach = 4000
+pub const table_reach = 4000
 
 pub type Coordinate = Int where -table_reach <= it <= table_reach
 pub type Radius = Int where 1 <= it <= 100

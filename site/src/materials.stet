@@ -1,4 +1,5 @@
 // What's on the craft table.
+import ./geometry { Radius }
 
 // A glue is wet for `wet_throws` throws after it's drawn.
 pub table Glue | label: Str | wet_throws: Int {
@@ -23,4 +24,18 @@ pub table Paper | label: Str  | hue: Int | saturation: Int | lightness: Int {
   cocoa         | "Cocoa"     | 22       | 44              | 34
   ink           | "Ink"       | 235      | 24              | 17
   snow          | "Snow"      | 40       | 30              | 96
+}
+
+// `radius` is half the width of the line that a nozzle draws.
+pub table Nozzle | label: Str | radius: Radius {
+  fine           | "Fine"     | 4
+  round          | "Round"    | 10
+  broad          | "Broad"    | 26
+}
+
+// How much confetti is thrown, and about how far it spreads from where it's aimed.
+pub table Amount | label: Str | dots: Size | spread: F64 {
+  pinch          | "Pinch"    | 260        | 70.0
+  handful        | "Handful"  | 1000       | 180.0
+  shower         | "Shower"   | 3000       | 520.0
 }
