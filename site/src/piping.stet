@@ -1,0 +1,39 @@
+// Glue as it's squeezed from a bottle, along one path or several.
+import ./geometry { Point }
+import ./materials { Glue, Nozzle }
+import ./vector { Vector, distance }
+
+pub data Piping { glue: Glue, nozzle: Nozzle, paths: List<List<Point>> }
+
+// Each path as a row of beads, which are close enough together to make an unbroken line.
+pub fn Piping.rows(self) -> List<List<Point>> {
+  spacing = max(F64(@nozzle.radius) / 3.0, 3.0)
+  @paths.map(path => beads_along(path, spacing))
+}
+
+fn beads_along(path: [Point], spacing: F64) -> List<Point> {
+  var beads: List<Point> = [path.first() else return []]
+  for i in 1..path.size {
+    (start, end) = (path[i - 1], path[i])
+    steps = (distance(start, end) / spacing).ceil().to_int_clamped()
+    for step in 1..=steps {
+      beads.push(Vector.of(start).toward(Vector.of(end), F64(step) / F64(steps)).rounded())
+    }
+  }
+
+  beads
+}
+
+expect beads_along([], 3.0).is_empty()
+expect beads_along([Point { x: 1, y: 1 }, Point { x: 1, y: 1 }], 3.0) == [Point { x: 1, y: 1 }]
+
+test "a row of beads passes through every corner, and has no gaps" (
+  nozzle: Nozzle,
+  path: List<Point>,
+) {
+  beads = Piping { glue: :quick, nozzle, paths: [path] }.rows()[0]
+  expect path.all(corner => beads.has(corner))
+  for i in 1..beads.size {
+    expect distance(beads[i - 1], beads[i]) < 1.2 * F64(nozzle.radius)
+  }
+}

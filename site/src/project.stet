@@ -1,0 +1,89 @@
+// A card together with the moves that made it, and the way back through them.
+import extra/undo { History }
+import ./card { Card, Landing, Toss }
+import ./handful { Handful }
+import ./marks { Dot }
+import ./piping { Piping }
+
+pub type Move = glue(Piping) | throw(Handful) | tip
+
+// What a move set in motion. It's all decided by the time that anything is shown.
+pub type Motion = landed(tosses: List<Toss>, landings: List<Landing>) | shed(List<Frozen<Dot>>)
+
+pub fn Move.apply(self, edit card: Card) -> Motion {
+  claim card.marks.starts_with(old card.marks)
+  claim card.throws == old card.throws + if self is :throw(_) { 1 } else { 0 }
+  claim if self is :tip { card.loose.is_empty() and card.marks == old card.marks }
+
+  match self {
+    :glue(piping) => :shed(card.draw(piping.glue, piping.nozzle.radius, piping.rows()))
+    :throw(handful) => {
+      tosses = handful.tosses()
+      landings = card.throw(tosses)
+      :landed(tosses, landings)
+    }
+    :tip => :shed(card.tip())
+  }
+}
+
+pub data Draft { card: Card = Card(), moves: List<Frozen<Move>> = [] }
+
+const most_undos = 500
+
+pub type Project { pub readonly draft: Draft, history: History<Draft> }
+  claim @history.max_steps == most_undos
+
+// Makes a card by playing these moves, each of which can then be undone.
+pub fn Project.new(moves: [Move]) -> Project {
+  var project = Project { draft: Draft {}, history: History<Draft>.new(max_steps: most_undos) }
+  for move in moves { _ = project.play(move) }
+  project
+}
+
+pub fn Project.play(edit self, move: Move) -> Motion {
+  claim @draft.card.marks.starts_with(old @draft.card.marks)
+  claim @can_undo() and @earlier() == old @draft
+
+  @history.record(@draft)
+  @draft.moves.push(Frozen.of(move))
+  move.apply(edit @draft.card)
+}
+
+// Puts the card aside for a new one that has had these moves. Undo brings the old card back.
+pub fn Project.start_over(edit self, moves: [Move]) {
+  claim @can_undo() and @earlier() == old @draft
+
+  @history.record(@draft)
+  @draft = Project(moves).draft
+}
+
+pub fn Project.can_undo(self) -> Bool { @history.can_undo() }
+pub fn Project.can_redo(self) -> Bool { @history.can_redo() }
+
+pub fn Project.undo(edit self) {
+  claim @draft == old @earlier()
+  claim if old @can_undo() { @can_redo() and @later() == old @draft }
+
+  @history.undo(edit @draft)
+}
+
+pub fn Project.redo(edit self) {
+  claim @draft == old @later()
+  claim if old @can_redo() { @can_undo() and @earlier() == old @draft }
+
+  @history.redo(edit @draft)
+}
+
+// The draft that Undo would bring back, and the one that Redo would. A draft holds the whole card,
+// which is every dot, every line of glue and the count of throws that dries them.
+spec fn Project.earlier(self) -> Draft {
+  var project = self
+  project.history.undo(edit project.draft)
+  project.draft
+}
+
+spec fn Project.later(self) -> Draft {
+  var project = self
+  project.history.redo(edit project.draft)
+  project.draft
+}

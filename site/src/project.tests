@@ -1,0 +1,64 @@
+import ./helpers { at }
+import ./materials { Glue }
+
+type Step = draw(Glue, x: u8) | throw(seed: u8) | tip | undo | redo | start_over
+
+// Every line and every throw is in one corner of the card, so that they meet.
+fn line(glue: Glue, x: u8) -> Move {
+  :glue(Piping { glue, nozzle: :round, paths: [[at(x, 60), at(120, 140)]] })
+}
+
+fn pinch(seed: u8) -> Move {
+  :throw(Handful { from: at(120, 100), to: at(120, 100), amount: :pinch, papers: [:gold], seed })
+}
+
+test "an undone throw leaves quick glue wet enough to catch the same dots again" {
+  var project = Project([line(:quick, 100)])
+  _ = project.play(pinch(1))
+  first_try = project.draft.card
+  expect first_try.stuck_count() > 20
+
+  project.undo()
+  expect project.draft.card.stuck_count() == 0 and project.draft.card.loose.is_empty()
+  _ = project.play(pinch(1))
+  expect project.draft.card == first_try
+
+  _ = project.play(pinch(2))
+  expect project.draft.card.marks == first_try.marks
+}
+
+test "undo and redo walk through a plain list of every card so far" (steps: List<Step>) {
+  set_time_limit(120s)
+  var project = Project([]), cards: List<Card> = [Card()], current = 0
+  for step in steps[..min(steps.size, 12)] {
+    match step {
+      :draw(glue, x) => _ = project.play(line(glue, x))
+      :throw(seed) => _ = project.play(pinch(seed))
+      :tip => _ = project.play(:tip)
+      :start_over => project.start_over([line(:slow, 0)])
+      :undo => project.undo()
+      :redo => project.redo()
+    }
+
+    match step {
+      :undo => current = max(current - 1, 0)
+      :redo => current = min(current + 1, cards.size - 1)
+      else => {
+        current += 1
+        cards.truncate(current)
+        cards.push(project.draft.card)
+      }
+    }
+
+    expect project.draft.card == cards[current]
+    expect project.can_undo() == (current > 0) and project.can_redo() == (current < cards.size - 1)
+  }
+
+  expect Project(project.draft.moves.map(move => move.value)).draft == project.draft
+}
+
+test "undo goes back 500 moves" {
+  var project = Project(List.filled(501, line(:slow, 0)))
+  while project.can_undo() { project.undo() }
+  expect project.draft.card.marks.size == 1
+}
