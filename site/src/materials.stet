@@ -1,11 +1,11 @@
 // What's on the craft table.
 import ./geometry { Radius }
 
-// A glue is wet for `wet_throws` throws after it's drawn.
-pub table Glue | label: Str | wet_throws: Int {
-  quick        | "Quick"    | 1
-  medium       | "Medium"   | 3
-  slow         | "Slow"     | 6
+// A glue is wet for `wet_throws` throws after it's drawn. It's tinted until then, and dries clear.
+pub table Glue | label: Str | wet_throws: Int | hue: Int {
+  quick        | "Quick"    | 1               | 36
+  medium       | "Medium"   | 3               | 326
+  slow         | "Slow"     | 6               | 200
 }
 
 // A paper's color is a hue in degrees, and then a saturation and a lightness in percent.
@@ -38,4 +38,12 @@ pub table Amount | label: Str | dots: Size | spread: F64 {
   pinch          | "Pinch"    | 260        | 70.0
   handful        | "Handful"  | 1000       | 180.0
   shower         | "Shower"   | 3000       | 520.0
+}
+
+pub table Stock | label: Str | color: Literal {
+  cream         | "Cream"    | "#faf3e3"
+  blush         | "Blush"    | "#fbdcd8"
+  mint          | "Mint"     | "#d5eee0"
+  kraft         | "Kraft"    | "#cba77a"
+  midnight      | "Midnight" | "#1c2142"
 }

@@ -1,0 +1,58 @@
+// The tool that's in hand, and the gesture that it's making. Nothing happens to the card until a
+// gesture ends, so one that's interrupted leaves no trace.
+import ./geometry { Point }
+import ./kit { Kit }
+import ./materials { Glue, Nozzle }
+import ./studio
+import ./vector { distance }
+
+// Smaller moves than this are left out of a path, which smooths it and keeps it short.
+const least_move = 5.0
+
+data Gesture { pointer: Int, path: List<Point> }
+
+pub var kit = Kit {}
+var gesture: Gesture? = none
+
+// Where the hand is, if it's over the card.
+pub var position: Point? = none
+
+pub live is_pressing = @gesture is not none
+
+// The move that letting go would make, or that a click would.
+pub live preview = match (@gesture, @position) {
+  (some(gesture), _) => @kit.move_along(gesture.path)
+  (none, some(point)) => @kit.move_along([point])
+  (none, none) => none
+}
+
+pub fn choose_glue(glue: Glue) { @kit.glue = glue }
+pub fn choose_nozzle(nozzle: Nozzle) { @kit.nozzle = nozzle }
+
+// A second finger is ignored while the first is down.
+pub fn press(pointer: Int, point: Point) {
+  if @gesture is not none { return }
+  @position = point
+  @gesture = Gesture { pointer, path: [point] }
+}
+
+pub fn move_to(pointer: Int, point: Point) {
+  if edit @gesture is some(gesture) {
+    if gesture.pointer != pointer { return }
+    if gesture.path.last() is some(last) and distance(last, point) >= least_move {
+      gesture.path.push(point)
+    }
+  }
+
+  @position = point
+}
+
+pub fn release(pointer: Int) {
+  if @gesture?.pointer != pointer { return }
+  finished = @gesture.take() else return
+  if @kit.move_along(finished.path) is some(move) { studio.play(move) }
+}
+
+pub fn cancel() { @gesture = none }
+
+pub fn leave() { @position = none }

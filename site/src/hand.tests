@@ -1,0 +1,56 @@
+import test_tabs { css, open_blank_tab }
+import ./page_helpers { card, color_on, drag, looks_wet, open_blank_card, start_drag }
+
+with test_tabs
+
+test "a drag draws the chosen glue, as wide as the chosen nozzle" {
+  tab = open_blank_card()
+  tab.click("Quick glue")
+  tab.click("Broad")
+  drag(tab, (200.0, 300.0), (800.0, 300.0))
+  expect looks_wet(tab, 500.0, 322.0) and not looks_wet(tab, 500.0, 330.0)
+  amber = color_on(tab, "#glue", 500.0, 315.0)
+  expect amber.r > amber.g > amber.b
+
+  tab.click("Slow glue")
+  tab.click("Fine")
+  drag(tab, (200.0, 500.0), (800.0, 500.0))
+  expect looks_wet(tab, 500.0, 501.0) and not looks_wet(tab, 500.0, 508.0)
+  blue = color_on(tab, "#glue", 500.0, 502.0)
+  expect blue.b > blue.g > blue.r
+}
+
+test "a line can be undone and redone" {
+  tab = open_blank_card()
+  tab.click("Slow glue")
+  drag(tab, (200.0, 300.0), (800.0, 300.0))
+  expect looks_wet(tab, 500.0, 300.0) and tab.is_disabled("Redo")
+  tab.click("Undo")
+  expect not looks_wet(tab, 500.0, 300.0)
+  tab.click("Redo")
+  expect looks_wet(tab, 500.0, 300.0)
+}
+
+test "a line that runs off the card is kept" {
+  tab = open_blank_card()
+  tab.click("Slow glue")
+  drag(tab, (900.0, 300.0), (1080.0, 300.0))
+  expect looks_wet(tab, 1045.0, 300.0)
+}
+
+test "a second finger doesn't disturb the first, and an interrupted touch draws nothing" {
+  tab = open_blank_card(has_touch: true)
+  tab.click("Slow glue")
+  tab.finger_down(card(), 200.0, 200.0)
+  tab.finger_down(card(), 200.0, 600.0, finger: 2)
+  tab.finger_move(card(), 400.0, 600.0, finger: 2)
+  tab.finger_up(finger: 2)
+  tab.finger_move(card(), 400.0, 200.0)
+  tab.finger_up()
+  expect looks_wet(tab, 300.0, 200.0) and not looks_wet(tab, 300.0, 600.0)
+
+  tab.finger_down(card(), 600.0, 400.0)
+  tab.finger_move(card(), 800.0, 400.0)
+  tab.cancel_touch()
+  expect not looks_wet(tab, 700.0, 400.0) and tab.count(css(".glue-preview")) == 0
+}

@@ -1,0 +1,70 @@
+// The card on the table. It's a stack of canvases, under a drawing that follows the hand.
+import browser
+import ./easel { Easel }
+import ./geometry { Point, card_height, card_width }
+import ./hand
+import ./piping { Piping }
+import ./studio
+import ./vector { Vector }
+
+// How many of the screen's own pixels there are to a unit of the card.
+var scale = 1.0
+
+fn follow_size(element: HTMLElement) {
+  ResizeObserver(_ => {
+    pixels = F64(element.client_width) * window.device_pixel_ratio
+    @scale = (pixels / F64(card_width)).clamp(0.25, 3.0)
+  }).observe(element)
+}
+
+fn keep_painted() {
+  var easel = Easel()
+  loop {
+    easel.show(studio.project.draft.card, :cream, @scale, studio.edition)
+    _ = await Window.next_frame()
+  }
+}
+
+fn point_of(event: PointerEvent) -> Point {
+  (Vector { x: event.x, y: event.y } * (F64(card_width) / event.width)).rounded()
+}
+
+pub view Stage() {
+  <div class="stage" on.mount={follow_size(element)}>
+    <div class="sheets" on.mount={await keep_painted()}>
+      <canvas id="stock"></canvas>
+      <canvas id="picture"></canvas>
+      <canvas id="glue"></canvas>
+    </div>
+    <svg
+      id="card"
+      viewBox="0 0 {card_width} {card_height}"
+      role="application"
+      aria-label="The card"
+      on.pointerdown={if event.button == 0 { hand.press(event.id, point_of(event)) }}
+      on.pointermove={hand.move_to(event.id, point_of(event))}
+      on.pointerup={hand.release(event.id)}
+      on.pointercancel={hand.cancel()}
+      on.pointerleave={hand.leave()}
+    >
+      if hand.preview is some(:glue(piping)) { <GluePreview piping={piping}/> }
+    </svg>
+  </div>
+}
+
+view GluePreview(piping: Piping) {
+  <g
+    class="glue-preview"
+    class.pressing={hand.is_pressing}
+    stroke="hsl({piping.glue.hue} 90% 66%)"
+    stroke-width={2 * piping.nozzle.radius}
+  >
+    for i, path in piping.paths key i { <path d={outline(path)}/> }
+  </g>
+}
+
+// A path in SVG's notation. It begins with a step of no length, so that a lone point shows too.
+fn outline(path: [Point]) -> Text {
+  first = path.first() else return ""
+  "M{first.x} {first.y}" + path.map(point => "L{point.x} {point.y}").join("")
+}

@@ -1,0 +1,58 @@
+// The tray of supplies beside the table.
+import ./hand
+import ./materials { Glue, Nozzle }
+
+pub view GlueShelf() {
+  <section class="shelf" aria-label="Glue">
+    <h2><span class="step">"1"</span>"Draw in glue"</h2>
+    <div class="bottles" role="group" aria-label="Kind of glue">
+      for glue in Glue.all { <Bottle glue={glue}/> }
+    </div>
+    <div class="choices" role="group" aria-label="Nozzle">
+      for nozzle in Nozzle.all {
+        <button
+          class="plain"
+          aria-pressed={hand.kit.nozzle == nozzle}
+          on.click={hand.choose_nozzle(nozzle)}
+        >
+          <svg viewBox="-30 -30 60 60" aria-hidden="true">
+            <circle r={nozzle.radius + 2} fill="currentColor"/>
+          </svg>
+          {nozzle.label}
+        </button>
+      }
+    </div>
+  </section>
+}
+
+view Bottle(glue: Glue) {
+  <button
+    class="plain bottle"
+    aria-label="{glue.label} glue"
+    aria-description="Wet for {glue.wet_throws.with_noun("throw", "throws")}"
+    aria-pressed={hand.kit.glue == glue}
+    on.click={hand.choose_glue(glue)}
+  >
+    <svg viewBox="0 0 40 70" aria-hidden="true">
+      <path d="M18.5 1h3l3 16h-9z" fill="hsl({glue.hue} 70% 42%)"/>
+      <rect x="12" y="16" width="16" height="8" rx="2" fill="hsl({glue.hue} 70% 34%)"/>
+      <path
+        d="M13 24h14q8 2 8 11v29q0 5-5 5h-20q-5 0-5-5v-29q0-9 8-11z"
+        fill="hsl({glue.hue} 90% 68%)"
+      />
+      <path
+        d="M9.5 35v27"
+        stroke="white"
+        stroke-opacity="0.55"
+        stroke-width="2"
+        stroke-linecap="round"
+      />
+      <circle cx="21" cy="48" r="9.5" fill="white"/>
+      <text x="21" y="52.5" text-anchor="middle" fill="hsl({glue.hue} 70% 28%)">
+        {glue.wet_throws}
+      </text>
+    </svg>
+    <strong>{glue.label}</strong>
+    <small>{glue.wet_throws.with_noun("throw", "throws")}</small>
+  </button>
+}
