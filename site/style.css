@@ -83,6 +83,21 @@ h1 em {
   background: rgb(52 110 103 / 0.9);
 }
 
+.bar button.bright:enabled {
+  border-color: transparent;
+  background: #ffd75e;
+  color: var(--ink);
+}
+
+.bar button.bright:hover:enabled {
+  background: #ffe48f;
+}
+
+.counts {
+  margin: 0 auto 0 0;
+  font-variant-numeric: tabular-nums;
+}
+
 .table :focus-visible {
   outline: 2px solid #ffd75e;
   outline-offset: 2px;

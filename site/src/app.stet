@@ -1,7 +1,8 @@
 import icons { Icon }
+import widgets/tooltips
 import ./stage { Stage }
 import ./studio
-import ./tray { GlueShelf }
+import ./tray { ConfettiShelf, GlueShelf }
 
 view Page() {
   <div class="studio light">
@@ -9,8 +10,10 @@ view Page() {
     <main class="table">
       <TopBar/>
       <div class="spot"><Stage/></div>
+      <BottomBar/>
     </main>
-    <aside class="tray" aria-label="Supplies"><GlueShelf/></aside>
+    <aside class="tray" aria-label="Supplies"><GlueShelf/><ConfettiShelf/></aside>
+    <tooltips.Tooltips/>
   </div>
 }
 
@@ -21,6 +24,19 @@ view TopBar() {
     </button>
     <button disabled={not studio.project.can_redo()} on.click={studio.redo()}>
       <Icon name={icons.redo_2}/>"Redo"
+    </button>
+  </div>
+}
+
+view BottomBar() {
+  card = studio.project.draft.card
+
+  <div class="bar">
+    <p class="counts">
+      "{card.stuck_count().with_commas()} stuck · {card.loose.size.with_commas()} loose"
+    </p>
+    <button class="bright" disabled={not studio.can_tip} on.click={studio.tip()}>
+      <Icon name={icons.arrow_down_to_line}/>"Tip the card"
     </button>
   </div>
 }

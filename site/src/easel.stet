@@ -23,10 +23,15 @@ fn Sheet.update<T>(edit self, look: Look, items: [T], paint_item: fn(Pen, T)) {
   @painted = items.size
 }
 
-pub type Easel { stock: Sheet, picture: Sheet, glue: Sheet }
+pub type Easel { stock: Sheet, picture: Sheet, glue: Sheet, loose: Sheet }
 
 pub fn Easel.new() -> Easel {
-  Easel { stock: sheet("stock"), picture: sheet("picture"), glue: sheet("glue") }
+  Easel {
+    stock: sheet("stock"),
+    picture: sheet("picture"),
+    glue: sheet("glue"),
+    loose: sheet("loose"),
+  }
 }
 
 fn sheet(id: Str) -> Sheet {
@@ -34,7 +39,7 @@ fn sheet(id: Str) -> Sheet {
   Sheet { canvas: canvas else panic("the stage draws every canvas that the easel paints") }
 }
 
-pub fn Easel.show(edit self, card: Card, stock: Stock, scale: F64, edition: Int) {
+pub fn Easel.show(edit self, card: Card, stock: Stock, scale: F64, edition: Int, sheddings: Int) {
   @stock.update(Look { scale, edition: 0, variant: Int(stock) }, [stock], paint.stock)
   @picture.update(
     Look { scale, edition, variant: 0 },
@@ -45,5 +50,10 @@ pub fn Easel.show(edit self, card: Card, stock: Stock, scale: F64, edition: Int)
     Look { scale, edition, variant: card.throws },
     card.marks,
     (pen, mark) => paint.wetness(pen, mark.value, card.throws),
+  )
+  @loose.update(
+    Look { scale, edition, variant: sheddings },
+    card.loose,
+    (pen, dot) => paint.loose(pen, dot.value),
   )
 }

@@ -1,8 +1,8 @@
 // The tool that's in hand, and the gesture that it's making. Nothing happens to the card until a
 // gesture ends, so one that's interrupted leaves no trace.
 import ./geometry { Point }
-import ./kit { Kit }
-import ./materials { Glue, Nozzle }
+import ./kit { Kit, Tool }
+import ./materials { Amount, Glue, Nozzle, Paper }
 import ./studio
 import ./vector { distance }
 
@@ -21,13 +21,41 @@ pub live is_pressing = @gesture is not none
 
 // The move that letting go would make, or that a click would.
 pub live preview = match (@gesture, @position) {
-  (some(gesture), _) => @kit.move_along(gesture.path)
-  (none, some(point)) => @kit.move_along([point])
+  (some(gesture), _) => @kit.move_along(gesture.path, 0)
+  (none, some(point)) => @kit.move_along([point], 0)
   (none, none) => none
 }
 
-pub fn choose_glue(glue: Glue) { @kit.glue = glue }
-pub fn choose_nozzle(nozzle: Nozzle) { @kit.nozzle = nozzle }
+// Choosing anything from a shelf also picks up that shelf's tool.
+pub fn pick_up(tool: Tool) {
+  cancel()
+  @kit.tool = tool
+}
+
+pub fn choose_glue(glue: Glue) {
+  pick_up(:bottle)
+  @kit.glue = glue
+}
+
+pub fn choose_nozzle(nozzle: Nozzle) {
+  pick_up(:bottle)
+  @kit.nozzle = nozzle
+}
+
+pub fn choose_paper(paper: Paper) {
+  pick_up(:confetti)
+  @kit.choose_paper(paper)
+}
+
+pub fn choose_amount(amount: Amount) {
+  pick_up(:confetti)
+  @kit.amount = amount
+}
+
+pub fn set_mixing(is_mixing: Bool) {
+  pick_up(:confetti)
+  @kit.set_mixing(is_mixing)
+}
 
 // A second finger is ignored while the first is down.
 pub fn press(pointer: Int, point: Point) {
@@ -50,7 +78,8 @@ pub fn move_to(pointer: Int, point: Point) {
 pub fn release(pointer: Int) {
   if @gesture?.pointer != pointer { return }
   finished = @gesture.take() else return
-  if @kit.move_along(finished.path) is some(move) { studio.play(move) }
+  seed = u32.wrap(Random.below(1 << 32))
+  if @kit.move_along(finished.path, seed) is some(move) { studio.play(move) }
 }
 
 pub fn cancel() { @gesture = none }

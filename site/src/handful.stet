@@ -25,7 +25,7 @@ pub fn Handful.tosses(self) -> List<Toss> {
     progress = F64(i) / F64(@amount.dots) * 0.7 + rng.float() * 0.3
     tosses.push(Toss {
       paper: @papers[rng.below(@papers.size)],
-      radius: rng.between(4, 6),
+      radius: rng.between(3, 5),
       skid: @skid(progress, edit rng),
     })
   }
@@ -43,7 +43,7 @@ pub fn Handful.heading(self) -> F64? {
 // centered on a place within the spread, so that the handful stays where it was aimed.
 fn Handful.skid(self, progress: F64, edit rng: Rng) -> List<Point> {
   outward = rng.float() * tau
-  offset = @amount.spread * (0.82 * rng.float().sqrt() + 0.07 * wobble(edit rng))
+  offset = @amount.spread * (0.76 * rng.float().sqrt() + 0.17 * wobble(edit rng))
   middle = Vector.of(@from).toward(Vector.of(@to), progress) + Vector.polar(outward, offset)
 
   var angle = (@heading() else outward) + 1.1 * wobble(edit rng)

@@ -1,13 +1,44 @@
 // What's in someone's hand, and the move that a gesture makes with it.
 import ./geometry { Point }
-import ./materials { Glue, Nozzle }
+import ./handful { Handful, Papers }
+import ./materials { Amount, Glue, Nozzle, Paper }
 import ./piping { Piping }
 import ./project { Move }
 
-pub data Kit { glue: Glue = :slow, nozzle: Nozzle = :round }
+pub type Tool = bottle | confetti
+
+pub data Kit {
+  tool: Tool = :bottle,
+  glue: Glue = :slow,
+  nozzle: Nozzle = :round,
+  amount: Amount = :handful,
+  papers: Papers = [:cherry],
+  is_mixing: Bool = false,
+}
+
+// While mixing, a paper goes into the mix or comes out of it, but the last one stays.
+pub fn Kit.choose_paper(edit self, paper: Paper) {
+  others = @papers.filter(other => other != paper)
+  if not @is_mixing {
+    @papers = [paper]
+  } else if not @papers.has(paper) {
+    @papers = others + [paper]
+  } else if not others.is_empty() {
+    @papers = others
+  }
+}
+
+// When mixing ends, the paper that was chosen last is kept.
+pub fn Kit.set_mixing(edit self, is_mixing: Bool) {
+  @is_mixing = is_mixing
+  if not is_mixing { @papers = [@papers[@papers.size - 1]] }
+}
 
 // `path` is everywhere that the pointer went while it was down.
-pub fn Kit.move_along(self, path: [Point]) -> Move? {
-  if not path.any(point => point.is_on_card()) { return none }
-  :glue(Piping { glue: @glue, nozzle: @nozzle, paths: [path] })
+pub fn Kit.move_along(self, path: [Point], seed: u32) -> Move? {
+  (from, to) = (try path.first(), try path.last())
+  match @tool {
+    :bottle => :glue(Piping { glue: @glue, nozzle: @nozzle, paths: [path] })
+    :confetti => :throw(Handful { from, to, amount: @amount, papers: @papers, seed })
+  }
 }

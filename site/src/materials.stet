@@ -35,9 +35,9 @@ pub table Nozzle | label: Str | radius: Radius {
 
 // How much confetti is thrown, and about how far it spreads from where it's aimed.
 pub table Amount | label: Str | dots: Size | spread: F64 {
-  pinch          | "Pinch"    | 260        | 70.0
-  handful        | "Handful"  | 1000       | 180.0
-  shower         | "Shower"   | 3000       | 520.0
+  pinch          | "Pinch"    | 260        | 80.0
+  handful        | "Handful"  | 1000       | 210.0
+  shower         | "Shower"   | 3000       | 600.0
 }
 
 pub table Stock | label: Str | color: Literal {

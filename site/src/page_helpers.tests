@@ -7,6 +7,7 @@ pub fn open_blank_card(has_touch: Bool = false) -> BrowserTab {
   tab = open_blank_tab()
   if has_touch { tab.add_touch_screen() }
   tab.visit("/")
+  tab.set_frame_rate(5)
   tab
 }
 
@@ -21,11 +22,39 @@ pub fn drag(tab: BrowserTab, from: (F64, F64), to: (F64, F64)) {
   tab.pointer_up()
 }
 
-// The color of one of the card's canvases, once the next frame has been painted.
-pub fn color_on(tab: BrowserTab, canvas: Str, x: F64, y: F64) -> TestColor {
-  wait(40ms)
+// The colors of one of the card's canvases at these places, once the next frame has been painted.
+fn colors_on(tab: BrowserTab, canvas: Str, places: [(F64, F64)]) -> List<TestColor> {
+  wait(250ms)
   zoom = tab.bounding_box(card()).width / 1050.0
-  tab.color_at(css(canvas), x * zoom, y * zoom)
+  places.map(((x, y)) => tab.color_at(css(canvas), x * zoom, y * zoom))
+}
+
+pub fn color_on(tab: BrowserTab, canvas: Str, x: F64, y: F64) -> TestColor {
+  colors_on(tab, canvas, [(x, y)])[0]
 }
 
 pub fn looks_wet(tab: BrowserTab, x: F64, y: F64) -> Bool { color_on(tab, "#glue", x, y).a > 200 }
+
+// Throws at one place, and waits until every dot is at rest.
+pub fn throw_at(tab: BrowserTab, x: F64, y: F64) {
+  drag(tab, (x, y), (x, y))
+  wait(2s)
+}
+
+pub fn tip(tab: BrowserTab) {
+  tab.click("Tip the card")
+  wait(2s)
+}
+
+// The stuck and loose dots, as the page counts them.
+pub fn counts(tab: BrowserTab) -> (Int, Int) {
+  numbers =
+    tab.texts(css(".counts"))[0].replace(",", "").words().list().filter_map(word => word.to_int())
+  (numbers[0], numbers[1])
+}
+
+// The colors at twenty places along a level line, on one canvas. Bare places are left out.
+pub fn colors_along(tab: BrowserTab, canvas: Str, y: F64) -> List<TestColor> {
+  places = List.filled_by(20, i => (420.0 + 8.0 * F64(i), y))
+  colors_on(tab, canvas, places).filter(color => color.a == 255)
+}

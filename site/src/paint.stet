@@ -1,9 +1,10 @@
 // How each thing looks on a canvas. Every pen here has been scaled to the card's units.
 import browser
+import math { tau }
 import random
 import ./geometry { Point, card_height, card_width }
-import ./marks { Line, Mark }
-import ./materials { Stock }
+import ./marks { Dot, Line, Mark }
+import ./materials { Paper, Stock }
 import ./vector { Vector }
 
 pub type Pen = CanvasRenderingContext2D
@@ -46,16 +47,68 @@ pub fn stock(pen: Pen, chosen: Stock) {
 
 // A mark as it will look for good, once all the glue has dried clear.
 pub fn lasting(pen: Pen, mark: Mark) {
-  if mark is :line(line) {
-    stroke_beads(pen, line.beads, F64(2 * line.radius), "rgb(190 170 130 / 0.11)")
+  match mark {
+    :line(line) => stroke_beads(pen, line.beads, F64(2 * line.radius), "rgb(190 170 130 / 0.11)")
+    :dot(dot, _) => {
+      (center, radius) = (Vector.of(dot.disc.center), F64(dot.disc.radius))
+      fill_oval(pen, center + Vector { x: 0.3, y: 0.6 }, radius + 0.2, "rgb(30 15 10 / 0.3)")
+      fill_oval(pen, center, radius, shade_of(dot))
+    }
   }
+}
+
+// A loose dot is a little curled, and stands off the card.
+pub fn loose(pen: Pen, dot: Dot) {
+  (center, radius) = (Vector.of(dot.disc.center), F64(dot.disc.radius))
+  turn = F64(quirk(dot))
+  fill_oval(
+    pen,
+    center + Vector { x: 1.0, y: 1.8 },
+    radius,
+    "rgb(30 15 10 / 0.2)",
+    squash: 0.88,
+    turn: turn,
+  )
+  fill_oval(pen, center, radius, shade_of(dot), squash: 0.88, turn: turn)
+}
+
+// No two scraps of a paper are quite the same shade, and foil varies the most.
+pub fn shade_of(dot: Dot) -> Text {
+  paper = dot.paper
+  contrast = if paper == :gold { 5 } else { 2 }
+  "hsl({paper.hue} {paper.saturation}% {paper.lightness + (quirk(dot) % 7 - 3) * contrast}%)"
+}
+
+// A number that looks random, but is always the same for a dot that's at the same place.
+fn quirk(dot: Dot) -> Int {
+  (x, y) = (dot.disc.center.x, dot.disc.center.y)
+  (x * 73 + y * 151 + x * y).abs() % 101
+}
+
+// A disc as it's seen from above. `squash` is less than 1 if it's tilted about an axis at `turn`.
+pub fn fill_oval(
+  pen: Pen,
+  center: Vector,
+  radius: F64,
+  color: Str,
+  squash: F64 = 1.0,
+  turn: F64 = 0.0,
+) {
+  pen.fill_style = color
+  pen.begin_path()
+  pen.ellipse(center.x, center.y, radius, radius * squash, turn, 0, tau)
+  pen.fill()
 }
 
 // A mark's part in the picture of wet glue. As on the card, it hides whatever is under it, so the
 // tint that's left is just the glue that can still catch a dot.
 pub fn wetness(pen: Pen, mark: Mark, throws: Size) {
   pen.global_composite_operation = :destination_out
-  if mark is :line(line) { stroke_beads(pen, line.beads, F64(2 * line.radius), "black") }
+  match mark {
+    :line(line) => stroke_beads(pen, line.beads, F64(2 * line.radius), "black")
+    :dot(dot, _) => fill_oval(pen, Vector.of(dot.disc.center), F64(dot.disc.radius), "black")
+  }
+
   pen.global_composite_operation = :source_over
   if mark is :line(line) and line.throws_left(throws) > 0 { wet_line(pen, line, throws) }
 }

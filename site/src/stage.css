@@ -36,3 +36,17 @@ svg {
 .glue-preview.pressing {
   opacity: 0.85;
 }
+
+.aim .area {
+  fill: rgb(140 140 140 / 0.1);
+  stroke: rgb(128 128 128 / 0.8);
+  stroke-width: 2;
+  stroke-dasharray: 3 9;
+  stroke-linecap: round;
+}
+
+.aim .sweep {
+  stroke-width: 10;
+  stroke-linecap: round;
+  opacity: 0.7;
+}

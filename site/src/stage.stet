@@ -1,8 +1,10 @@
 // The card on the table. It's a stack of canvases, under a drawing that follows the hand.
 import browser
+import math { tau }
 import ./easel { Easel }
 import ./geometry { Point, card_height, card_width }
 import ./hand
+import ./handful { Handful }
 import ./piping { Piping }
 import ./studio
 import ./vector { Vector }
@@ -20,7 +22,7 @@ fn follow_size(element: HTMLElement) {
 fn keep_painted() {
   var easel = Easel()
   loop {
-    easel.show(studio.project.draft.card, :cream, @scale, studio.edition)
+    easel.show(studio.project.draft.card, :cream, @scale, studio.edition, studio.sheddings)
     _ = await Window.next_frame()
   }
 }
@@ -35,6 +37,7 @@ pub view Stage() {
       <canvas id="stock"></canvas>
       <canvas id="picture"></canvas>
       <canvas id="glue"></canvas>
+      <canvas id="loose"></canvas>
     </div>
     <svg
       id="card"
@@ -47,7 +50,11 @@ pub view Stage() {
       on.pointercancel={hand.cancel()}
       on.pointerleave={hand.leave()}
     >
-      if hand.preview is some(:glue(piping)) { <GluePreview piping={piping}/> }
+      match hand.preview {
+        some(:glue(piping)) => <GluePreview piping={piping}/>
+        some(:throw(handful)) => <Aim handful={handful}/>
+        else => {}
+      }
     </svg>
   </div>
 }
@@ -61,6 +68,29 @@ view GluePreview(piping: Piping) {
   >
     for i, path in piping.paths key i { <path d={outline(path)}/> }
   </g>
+}
+
+// Where most of a handful will come down.
+view Aim(handful: Handful) {
+  paper = handful.papers[0]
+
+  <g class="aim">
+    <path class="area" d={capsule(handful.from, handful.to, handful.amount.spread)}/>
+    <path
+      class="sweep"
+      d={outline([handful.from, handful.to])}
+      stroke="hsl({paper.hue} {paper.saturation}% {paper.lightness}%)"
+    />
+  </g>
+}
+
+// The edge of all that's within `radius` of a straight line, in SVG's notation.
+fn capsule(from: Point, to: Point, radius: F64) -> Text {
+  (start, end) = (Vector.of(from), Vector.of(to))
+  side = Vector.polar((end - start).angle() + tau / 4.0, radius)
+  (a, b, c, d) = (start + side, start - side, end - side, end + side)
+  arc = "A{radius} {radius} 0 0 1"
+  "M{a.x} {a.y}{arc} {b.x} {b.y}L{c.x} {c.y}{arc} {d.x} {d.y}Z"
 }
 
 // A path in SVG's notation. It begins with a step of no length, so that a lone point shows too.

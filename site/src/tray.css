@@ -6,6 +6,19 @@
   border-radius: 14px;
 }
 
+.shelf.in-hand {
+  border-color: var(--ink);
+  background: #fffdf8;
+}
+
+header,
+label {
+  display: flex;
+  align-items: center;
+  justify-content: space-between;
+  gap: 6px;
+}
+
 h2 {
   display: flex;
   align-items: center;
@@ -82,4 +95,29 @@ h2 {
 .choices svg {
   width: 17px;
   height: 17px;
+}
+
+.papers {
+  display: grid;
+  grid-template-columns: repeat(7, 1fr);
+  gap: 8px;
+  padding: 3px;
+}
+
+.swatch {
+  width: 100%;
+  max-width: 44px;
+  min-height: 0;
+  aspect-ratio: 1;
+  border-radius: 50%;
+  box-shadow: 0 1px 2px rgb(40 20 0 / 0.45);
+  transition: transform 0.15s;
+}
+
+.swatch:hover {
+  transform: scale(1.1);
+}
+
+.swatch[aria-pressed="true"] {
+  box-shadow: 0 0 0 2px var(--paper), 0 0 0 4px var(--ink);
 }

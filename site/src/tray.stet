@@ -1,9 +1,9 @@
 // The tray of supplies beside the table.
 import ./hand
-import ./materials { Glue, Nozzle }
+import ./materials { Amount, Glue, Nozzle, Paper }
 
 pub view GlueShelf() {
-  <section class="shelf" aria-label="Glue">
+  <section class="shelf" class.in-hand={hand.kit.tool != :confetti} aria-label="Glue">
     <h2><span class="step">"1"</span>"Draw in glue"</h2>
     <div class="bottles" role="group" aria-label="Kind of glue">
       for glue in Glue.all { <Bottle glue={glue}/> }
@@ -30,7 +30,7 @@ view Bottle(glue: Glue) {
     class="plain bottle"
     aria-label="{glue.label} glue"
     aria-description="Wet for {glue.wet_throws.with_noun("throw", "throws")}"
-    aria-pressed={hand.kit.glue == glue}
+    aria-pressed={hand.kit.tool != :confetti and hand.kit.glue == glue}
     on.click={hand.choose_glue(glue)}
   >
     <svg viewBox="0 0 40 70" aria-hidden="true">
@@ -55,4 +55,44 @@ view Bottle(glue: Glue) {
     <strong>{glue.label}</strong>
     <small>{glue.wet_throws.with_noun("throw", "throws")}</small>
   </button>
+}
+
+pub view ConfettiShelf() {
+  <section class="shelf" class.in-hand={hand.kit.tool == :confetti} aria-label="Confetti">
+    <header>
+      <h2><span class="step">"2"</span>"Throw confetti"</h2>
+      <label>
+        <input
+          type="checkbox"
+          role="switch"
+          checked={hand.kit.is_mixing}
+          on.change={hand.set_mixing(checked)}
+        />
+        "Mix"
+      </label>
+    </header>
+    <div class="papers" role="group" aria-label="Color of paper">
+      for paper in Paper.all {
+        <button
+          class="plain swatch"
+          aria-label={paper.label}
+          data-tip={paper.label}
+          aria-pressed={hand.kit.papers.has(paper)}
+          style.background-color="hsl({paper.hue} {paper.saturation}% {paper.lightness}%)"
+          on.click={hand.choose_paper(paper)}
+        ></button>
+      }
+    </div>
+    <div class="choices" role="group" aria-label="How much to throw">
+      for amount in Amount.all {
+        <button
+          class="plain"
+          aria-pressed={hand.kit.amount == amount}
+          on.click={hand.choose_amount(amount)}
+        >
+          {amount.label}
+        </button>
+      }
+    </div>
+  </section>
 }

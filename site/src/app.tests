@@ -1,0 +1,80 @@
+import test_tabs { BrowserTab, TestColor, css, wait }
+import ./page_helpers {
+  card, colors_along, counts, drag, looks_wet, open_blank_card, throw_at, tip,
+}
+
+with test_tabs
+
+fn is_red(color: TestColor) -> Bool { color.r > color.b + 60 }
+fn is_blue(color: TestColor) -> Bool { color.b > color.r + 60 }
+
+fn draw_level(tab: BrowserTab, glue: Str, y: F64) {
+  tab.click(glue)
+  drag(tab, (100.0, y), (950.0, y))
+}
+
+test "quick glue keeps the first color, slow glue takes the second too, and a tip sheds the rest" {
+  set_time_limit(120s)
+  tab = open_blank_card()
+  draw_level(tab, "Quick glue", 330.0)
+  draw_level(tab, "Slow glue", 420.0)
+  tab.click("Cherry")
+  throw_at(tab, 500.0, 375.0)
+  (stuck, loose) = counts(tab)
+  expect stuck > 100 and stuck + loose == 1000
+  expect not looks_wet(tab, 150.0, 330.0) and looks_wet(tab, 150.0, 420.0)
+  first_quick = colors_along(tab, "#picture", 330.0)
+  expect first_quick.size > 5 and first_quick.all(is_red)
+
+  tab.click("Cobalt")
+  throw_at(tab, 500.0, 375.0)
+  expect colors_along(tab, "#picture", 330.0) == first_quick
+  expect colors_along(tab, "#picture", 420.0).any(is_blue)
+  expect colors_along(tab, "#loose", 375.0).size > 3
+
+  (kept, _) = counts(tab)
+  slow = colors_along(tab, "#picture", 420.0)
+  tip(tab)
+  expect counts(tab) == (kept, 0) and tab.is_disabled("Tip the card")
+  expect colors_along(tab, "#loose", 375.0).is_empty()
+  expect colors_along(tab, "#picture", 375.0).is_empty()
+  expect colors_along(tab, "#picture", 420.0) == slow
+}
+
+test "undo brings back the loose dots, and then the wet glue" {
+  tab = open_blank_card()
+  draw_level(tab, "Quick glue", 330.0)
+  tab.click("Cherry")
+  throw_at(tab, 500.0, 375.0)
+  (before, mess) = (counts(tab), colors_along(tab, "#loose", 400.0))
+  tip(tab)
+  tab.click("Undo")
+  expect counts(tab) == before and colors_along(tab, "#loose", 400.0) == mess
+  tab.click("Undo")
+  expect counts(tab) == (0, 0) and looks_wet(tab, 500.0, 330.0)
+  expect colors_along(tab, "#picture", 330.0).is_empty()
+}
+
+test "thinking costs nothing" {
+  tab = open_blank_card()
+  draw_level(tab, "Quick glue", 330.0)
+  tab.set_frame_rate(1)
+  wait(5m)
+  tab.click("Pinch")
+  throw_at(tab, 500.0, 330.0)
+  wait(2s)
+  (stuck, loose) = counts(tab)
+  expect stuck > 50 and stuck + loose == 260
+}
+
+test "a mix throws each of its colors" {
+  tab = open_blank_card()
+  tab.click("Broad")
+  draw_level(tab, "Slow glue", 375.0)
+  tab.click("Cherry")
+  tab.click("Mix")
+  tab.click("Cobalt")
+  throw_at(tab, 500.0, 375.0)
+  caught = colors_along(tab, "#picture", 355.0) + colors_along(tab, "#picture", 395.0)
+  expect caught.any(is_red) and caught.any(is_blue)
+}
