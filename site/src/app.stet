@@ -29,12 +29,10 @@ view TopBar() {
 }
 
 view BottomBar() {
-  card = studio.project.draft.card
+  (stuck, loose) = studio.scene.counts()
 
   <div class="bar">
-    <p class="counts">
-      "{card.stuck_count().with_commas()} stuck · {card.loose.size.with_commas()} loose"
-    </p>
+    <p class="counts">"{stuck.with_commas()} stuck · {loose.with_commas()} loose"</p>
     <button class="bright" disabled={not studio.can_tip} on.click={studio.tip()}>
       <Icon name={icons.arrow_down_to_line}/>"Tip the card"
     </button>

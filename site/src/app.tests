@@ -78,3 +78,29 @@ test "a mix throws each of its colors" {
   caught = colors_along(tab, "#picture", 355.0) + colors_along(tab, "#picture", 395.0)
   expect caught.any(is_red) and caught.any(is_blue)
 }
+
+test "undo and tip can each interrupt a throw that's still in the air" {
+  tab = open_blank_card()
+  draw_level(tab, "Quick glue", 330.0)
+  tab.click("Cherry")
+  drag(tab, (500.0, 375.0), (500.0, 375.0))
+  wait(1.2s)
+  (stuck, loose) = counts(tab)
+  expect 0 < stuck + loose < 1000
+  tab.click("Undo")
+  wait(2s)
+  expect counts(tab) == (0, 0) and looks_wet(tab, 500.0, 330.0)
+
+  drag(tab, (500.0, 375.0), (500.0, 375.0))
+  tip(tab)
+  expect counts(tab).0 > 50 and counts(tab).1 == 0 and not looks_wet(tab, 150.0, 330.0)
+}
+
+test "with reduced motion, a throw lands at once" {
+  tab = open_blank_card()
+  tab.set_reduced_motion(true)
+  tab.click("Pinch")
+  drag(tab, (500.0, 375.0), (500.0, 375.0))
+  wait(500ms)
+  expect counts(tab) == (0, 260)
+}

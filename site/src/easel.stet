@@ -1,8 +1,12 @@
 // Keeps the card's canvases up to date, by painting only what's new since the last time.
 import browser
-import ./card { Card }
+import ./air { Air }
 import ./materials { Stock }
 import ./paint { Pen }
+import ./scene { Scene }
+
+// The canvas for moving dots reaches this many units past each edge of the card. stage.css agrees.
+const air_margin = 210
 
 // All that a canvas's painting depends on, apart from the items that are added to its list.
 data Look { scale: F64, edition: Int, variant: Int }
@@ -23,37 +27,52 @@ fn Sheet.update<T>(edit self, look: Look, items: [T], paint_item: fn(Pen, T)) {
   @painted = items.size
 }
 
-pub type Easel { stock: Sheet, picture: Sheet, glue: Sheet, loose: Sheet }
+pub type Easel { stock: Sheet, picture: Sheet, glue: Sheet, loose: Sheet, air: HTMLCanvasElement }
 
 pub fn Easel.new() -> Easel {
   Easel {
-    stock: sheet("stock"),
-    picture: sheet("picture"),
-    glue: sheet("glue"),
-    loose: sheet("loose"),
+    stock: Sheet { canvas: canvas_named("stock") },
+    picture: Sheet { canvas: canvas_named("picture") },
+    glue: Sheet { canvas: canvas_named("glue") },
+    loose: Sheet { canvas: canvas_named("loose") },
+    air: canvas_named("air"),
   }
 }
 
-fn sheet(id: Str) -> Sheet {
+fn canvas_named(id: Str) -> HTMLCanvasElement {
   canvas = document.get_element_by_id(id)?.as<HTMLCanvasElement>()
-  Sheet { canvas: canvas else panic("the stage draws every canvas that the easel paints") }
+  canvas else panic("the stage draws every canvas that the easel paints")
 }
 
-pub fn Easel.show(edit self, card: Card, stock: Stock, scale: F64, edition: Int, sheddings: Int) {
-  @stock.update(Look { scale, edition: 0, variant: Int(stock) }, [stock], paint.stock)
-  @picture.update(
-    Look { scale, edition, variant: 0 },
-    card.marks,
-    (pen, mark) => paint.lasting(pen, mark.value),
-  )
+pub fn Easel.show(edit self, scene: Scene, scale: F64) {
+  settled = scene.settled()
+  marks = scene.card.marks[..settled.marks]
+  look = Look { scale, edition: scene.edition, variant: 0 }
+
+  @stock.update(Look { scale, edition: 0, variant: 0 }, [Stock.cream], paint.stock)
+  @picture.update(look, marks, (pen, mark) => paint.lasting(pen, mark.value))
   @glue.update(
-    Look { scale, edition, variant: card.throws },
-    card.marks,
-    (pen, mark) => paint.wetness(pen, mark.value, card.throws),
+    Look { ..look, variant: settled.throws },
+    marks,
+    (pen, mark) => paint.wetness(pen, mark.value, settled.throws),
   )
   @loose.update(
-    Look { scale, edition, variant: sheddings },
-    card.loose,
+    Look { ..look, variant: scene.sheddings },
+    scene.card.loose[..settled.loose],
     (pen, dot) => paint.loose(pen, dot.value),
   )
+  @show_air(scene.air, scale)
+}
+
+// This is painted on every frame, and nothing on it holds still, so it makes do with fewer pixels.
+fn Easel.show_air(self, air: Air, scale: F64) {
+  paint.reset(@air, min(scale, 1.25), margin: air_margin)
+  pen = paint.pen_of(@air)
+  for fall in air.falls {
+    if fall.pose(air.now) is some(pose) { paint.moving(pen, fall.dot, pose) }
+  }
+
+  for flight in air.flights {
+    if flight.pose(air.now) is some(pose) { paint.moving(pen, flight.dot, pose) }
+  }
 }

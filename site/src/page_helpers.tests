@@ -38,12 +38,12 @@ pub fn looks_wet(tab: BrowserTab, x: F64, y: F64) -> Bool { color_on(tab, "#glue
 // Throws at one place, and waits until every dot is at rest.
 pub fn throw_at(tab: BrowserTab, x: F64, y: F64) {
   drag(tab, (x, y), (x, y))
-  wait(2s)
+  wait(2.2s)
 }
 
 pub fn tip(tab: BrowserTab) {
   tab.click("Tip the card")
-  wait(2s)
+  wait(2.2s)
 }
 
 // The stuck and loose dots, as the page counts them.

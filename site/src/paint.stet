@@ -2,6 +2,7 @@
 import browser
 import math { tau }
 import random
+import ./flight { Pose }
 import ./geometry { Point, card_height, card_width }
 import ./marks { Dot, Line, Mark }
 import ./materials { Paper, Stock }
@@ -72,8 +73,22 @@ pub fn loose(pen: Pen, dot: Dot) {
   fill_oval(pen, center, radius, shade_of(dot), squash: 0.88, turn: turn)
 }
 
+// A dot looks larger the higher it is, and thinner as it turns edge on.
+pub fn moving(pen: Pen, dot: Dot, pose: Pose) {
+  radius = F64(dot.disc.radius) * (1.0 + 1.3 * pose.height)
+  squash = max(pose.spin.cos().abs(), 0.12)
+  turn = F64(quirk(dot)) + 0.3 * pose.spin
+  pen.global_alpha = pose.opacity
+  if pose.height > 0.0 {
+    shadow = pose.place + Vector { x: 22.0, y: 44.0 } * pose.height
+    fill_oval(pen, shadow, radius, "rgb(30 15 10 / 0.07)", squash: squash, turn: turn)
+  }
+
+  fill_oval(pen, pose.place, radius, shade_of(dot), squash: squash, turn: turn)
+}
+
 // No two scraps of a paper are quite the same shade, and foil varies the most.
-pub fn shade_of(dot: Dot) -> Text {
+fn shade_of(dot: Dot) -> Text {
   paper = dot.paper
   contrast = if paper == :gold { 5 } else { 2 }
   "hsl({paper.hue} {paper.saturation}% {paper.lightness + (quirk(dot) % 7 - 3) * contrast}%)"
@@ -86,7 +101,7 @@ fn quirk(dot: Dot) -> Int {
 }
 
 // A disc as it's seen from above. `squash` is less than 1 if it's tilted about an axis at `turn`.
-pub fn fill_oval(
+fn fill_oval(
   pen: Pen,
   center: Vector,
   radius: F64,

@@ -19,13 +19,17 @@ fn follow_size(element: HTMLElement) {
   }).observe(element)
 }
 
+// The canvases are painted only when there's something new to show.
 fn keep_painted() {
   var easel = Easel()
   loop {
-    easel.show(studio.project.draft.card, :cream, @scale, studio.edition, studio.sheddings)
-    _ = await Window.next_frame()
+    easel.show(studio.scene, @scale)
+    shown = @showing
+    await until @showing != shown
   }
 }
+
+live showing = (studio.scene.changes, @scale)
 
 fn point_of(event: PointerEvent) -> Point {
   (Vector { x: event.x, y: event.y } * (F64(card_width) / event.width)).rounded()
@@ -33,11 +37,16 @@ fn point_of(event: PointerEvent) -> Point {
 
 pub view Stage() {
   <div class="stage" on.mount={follow_size(element)}>
-    <div class="sheets" on.mount={await keep_painted()}>
+    <div
+      class="sheets"
+      class.tipped={studio.scene.air.is_tipping()}
+      on.mount={await keep_painted()}
+    >
       <canvas id="stock"></canvas>
       <canvas id="picture"></canvas>
       <canvas id="glue"></canvas>
       <canvas id="loose"></canvas>
+      <canvas id="air"></canvas>
     </div>
     <svg
       id="card"

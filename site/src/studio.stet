@@ -1,16 +1,28 @@
 // The card that's being made, and everything that the page can do to it.
 import ./project { Move, Project }
+import ./scene { Scene }
 
 pub var project = Project([])
+pub var scene = Scene(@project.draft.card)
 
-// This goes up whenever the card is swapped for another, so that it's painted afresh.
-pub var edition = 0
+live is_moving = not @scene.air.is_still()
 
-// This goes up whenever loose dots are taken off the card.
-pub var sheddings = 0
+// For someone who has asked for less motion, a move is over in one frame.
+task animate {
+  run while @is_moving
+
+  speed = if Window.matches_media("(prefers-reduced-motion: reduce)") { 1000.0 } else { 1.0 }
+  var last_frame = await Window.next_frame()
+  loop {
+    now = await Window.next_frame()
+    @scene.advance(speed * (now - last_frame) / 1000.0)
+    last_frame = now
+  }
+}
 
 pub fn play(move: Move) {
-  if @project.play(move) is :shed(_) { @sheddings += 1 }
+  motion = @project.play(move)
+  @scene.follow(move, motion, @project.draft.card)
 }
 
 pub live can_tip = not @project.draft.card.loose.is_empty()
@@ -21,10 +33,10 @@ pub fn tip() {
 
 pub fn undo() {
   @project.undo()
-  @edition += 1
+  @scene.cut_to(@project.draft.card)
 }
 
 pub fn redo() {
   @project.redo()
-  @edition += 1
+  @scene.cut_to(@project.draft.card)
 }

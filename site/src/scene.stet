@@ -1,0 +1,46 @@
+// What the table shows, which is a card and the dots that are moving over it.
+import ./air { Air, Settled }
+import ./card { Card }
+import ./project { Motion, Move }
+
+// A painter can add to what it has painted for as long as two counts stay the same. `edition` goes
+// up when the card is swapped for another, and `sheddings` when loose dots are taken off it.
+// `changes` goes up whenever there's anything new to paint.
+pub type Scene {
+  pub readonly card: Card,
+  pub readonly air: Air = Air(),
+  pub readonly edition: Int = 0,
+  pub readonly sheddings: Int = 0,
+  pub readonly changes: Int = 0,
+}
+
+pub fn Scene.new(take card: Card) -> Scene { Scene { card } }
+
+// Shows another card, with nothing moving.
+pub fn Scene.cut_to(edit self, take card: Card) {
+  @card = card
+  @air = Air()
+  @edition += 1
+  @changes += 1
+}
+
+// Shows the move that turned the scene's card into this one.
+pub fn Scene.follow(edit self, move: Move, motion: Motion, take card: Card) {
+  @air.show(move, motion, card)
+  @card = card
+  if motion is :shed(dots) and not dots.is_empty() { @sheddings += 1 }
+  @changes += 1
+}
+
+pub fn Scene.advance(edit self, seconds: F64) {
+  @air.advance(seconds)
+  @changes += 1
+}
+
+pub fn Scene.settled(self) -> Settled { @air.settled(@card) }
+
+// How many dots are stuck and how many are loose, leaving out any that have yet to come to rest.
+pub fn Scene.counts(self) -> (Int, Int) {
+  settled = @settled()
+  (@card.stuck_count() - (@card.marks.size - settled.marks), settled.loose)
+}
