@@ -1,16 +1,18 @@
 // How a handful spreads. This only proposes where each dot skates. The card decides what sticks.
-import math { tau }
+import math { pi, tau }
 import random { Rng }
 import ./card { Toss }
 import ./geometry { Point }
 import ./materials { Amount, Paper }
-import ./vector { Vector }
+import ./vector { Vector, distance }
 
 // This is less than the smallest dot's width, so a skating dot can't jump over a line.
 const stride = 4.0
 
 // A shorter sweep than this is a shaky click, and has no direction.
 const shortest_sweep = 20.0
+
+const most_dots = 4000
 
 pub type Papers = List<Paper> where it.size >= 1
 
@@ -20,9 +22,10 @@ pub data Handful { from: Point, to: Point, amount: Amount, papers: Papers, seed:
 
 pub fn Handful.tosses(self) -> List<Toss> {
   var rng = random.new(@seed), tosses = List<Toss>()
-  for i in 0..@amount.dots {
+  count = @dot_count()
+  for i in 0..count {
     // Dots that land later are further along the sweep.
-    progress = F64(i) / F64(@amount.dots) * 0.7 + rng.float() * 0.3
+    progress = F64(i) / F64(count) * 0.9 + rng.float() * 0.1
     tosses.push(Toss {
       paper: @papers[rng.below(@papers.size)],
       radius: rng.between(3, 5),
@@ -31,6 +34,13 @@ pub fn Handful.tosses(self) -> List<Toss> {
   }
 
   tosses
+}
+
+// A sweep covers more of the card than a drop, so it takes more dots to lie as thickly.
+fn Handful.dot_count(self) -> Int {
+  if @heading() is none { return @amount.dots }
+  area = 1.0 + 2.0 * distance(@from, @to) / (pi * @amount.spread)
+  (F64(@amount.dots) * area).to_int_clamped(0, most_dots)
 }
 
 // The direction that the hand was moving in, or none if the handful was just dropped.

@@ -20,11 +20,12 @@ test "nine dots in ten stop within the spread, and on every side" (amount: Amoun
 
 test "a sweep strews dots all along it, and they skate the way that it went" {
   tosses = Handful { ..dropped(:pinch), from: at(900, 400), to: at(100, 400) }.tosses()
+  expect tosses.size == 1915  // That is 260 * (1 + 2 * 800 / (pi * 80)).
   for third in [100, 366, 633] {
-    expect tosses.count(toss => third <= end_of(toss).x < third + 267) > 50
+    expect tosses.count(toss => third <= end_of(toss).x < third + 267) > 500
   }
 
-  expect tosses.count(toss => end_of(toss).x < toss.skid[0].x) > 240
+  expect tosses.count(toss => end_of(toss).x < toss.skid[0].x) * 10 > tosses.size * 9
 }
 
 test "a handful holds just the chosen papers, in about equal parts" {

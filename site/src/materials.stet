@@ -37,7 +37,7 @@ pub table Nozzle | label: Str | radius: Radius {
 pub table Amount | label: Str | dots: Size | spread: F64 {
   pinch          | "Pinch"    | 260        | 80.0
   handful        | "Handful"  | 1000       | 210.0
-  shower         | "Shower"   | 3000       | 600.0
+  shower         | "Shower"   | 3600       | 600.0
 }
 
 pub table Stock | label: Str | color: Literal {
