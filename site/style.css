@@ -65,39 +65,6 @@ h1 em {
   place-items: center;
 }
 
-.bar {
-  z-index: 1;
-  display: flex;
-  align-items: center;
-  gap: 8px;
-}
-
-.bar button {
-  border: 1px solid rgb(255 255 255 / 0.22);
-  background: rgb(10 40 38 / 0.7);
-  color: inherit;
-  box-shadow: none;
-}
-
-.bar button:hover:enabled {
-  background: rgb(52 110 103 / 0.9);
-}
-
-.bar button.bright:enabled {
-  border-color: transparent;
-  background: #ffd75e;
-  color: var(--ink);
-}
-
-.bar button.bright:hover:enabled {
-  background: #ffe48f;
-}
-
-.counts {
-  margin: 0 auto 0 0;
-  font-variant-numeric: tabular-nums;
-}
-
 .table :focus-visible {
   outline: 2px solid #ffd75e;
   outline-offset: 2px;

@@ -58,3 +58,5 @@ pub fn colors_along(tab: BrowserTab, canvas: Str, y: F64) -> List<TestColor> {
   places = List.filled_by(20, i => (420.0 + 8.0 * F64(i), y))
   colors_on(tab, canvas, places).filter(color => color.a == 255)
 }
+
+pub fn wetness(tab: BrowserTab) -> List<Text> { tab.texts(css(".wetness li")) }

@@ -1,0 +1,41 @@
+// What the page says about a card: how its glue is drying, and what to try next.
+import ./card { Card, most_loose }
+import ./kit { Tool }
+import ./materials { Glue }
+
+// Lines of one glue may have been drawn at different times, so they have a range of throws left.
+pub data Drying { key glue: Glue, fewest: Int, most: Int }
+
+pub fn Drying.text(self) -> Text {
+  throws = @most.with_noun("throw", "throws")
+  if @fewest == @most { "{throws} left" } else { "{@fewest}–{throws} left" }
+}
+
+// Each glue that has a wet line on the card, from the quickest to the slowest.
+pub fn drying(card: Card) -> List<Drying> {
+  Glue.all.filter_map(glue => {
+    left = card.marks.filter_map(mark => {
+      :line(line) = mark.value else return none
+      throws = line.throws_left(card.throws)
+      if line.glue == glue and throws > 0 { throws } else { none }
+    })
+
+    Drying { glue, fewest: try left.min(), most: try left.max() }
+  })
+}
+
+pub fn hint(card: Card, tool: Tool) -> Text {
+  is_wet = not drying(card).is_empty()
+  if card.loose.size == most_loose { return "The card can't hold any more loose dots. Tip it." }
+  if not is_wet and not card.loose.is_empty() {
+    return "No glue is wet. Tip the card to see what stuck."
+  }
+
+  match tool {
+    :confetti if is_wet => "Click the card to throw, or drag to sweep the dots along."
+    :confetti if card.stuck_count() > 0 => "It's all dry. Save it, or draw more glue on top."
+    :confetti => "Nothing will stick yet. Pick a glue, and draw first."
+    :bottle if is_wet => "Keep drawing, or pick a color to throw."
+    :bottle => "Drag on the card to draw in glue."
+  }
+}

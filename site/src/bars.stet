@@ -1,0 +1,46 @@
+// The rows of buttons and figures above and below the card.
+import icons { Icon }
+import ./advice
+import ./hand
+import ./studio
+
+pub view TopBar() {
+  <div class="bar">
+    <button disabled={not studio.project.can_undo()} on.click={studio.undo()}>
+      <Icon name={icons.undo_2}/>"Undo"
+    </button>
+    <button disabled={not studio.project.can_redo()} on.click={studio.redo()}>
+      <Icon name={icons.redo_2}/>"Redo"
+    </button>
+    <p class="hint" role="status">{advice.hint(studio.project.draft.card, hand.kit.tool)}</p>
+  </div>
+}
+
+pub view BottomBar() {
+  <div class="bar">
+    <Wetness/>
+    <Counts/>
+    <button class="bright" disabled={not studio.can_tip} on.click={studio.tip()}>
+      <Icon name={icons.arrow_down_to_line}/>"Tip the card"
+    </button>
+  </div>
+}
+
+view Wetness() {
+  live wet = advice.drying(studio.project.draft.card)
+
+  <ul class="wetness" aria-label="Wet glue" aria-live="polite">
+    if @wet.is_empty() { <li class="dry">"No wet glue"</li> }
+    for drying in @wet {
+      <li style.background-color="hsl({drying.glue.hue} 90% 80%)">
+        <strong>"{drying.glue.label}: "</strong>{drying.text()}
+      </li>
+    }
+  </ul>
+}
+
+view Counts() {
+  (stuck, loose) = studio.scene.counts()
+
+  <p class="counts">"{stuck.with_commas()} stuck · {loose.with_commas()} loose"</p>
+}

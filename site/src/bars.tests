@@ -1,0 +1,50 @@
+import test_tabs { BrowserTab, css }
+import ./page_helpers { drag, open_blank_card, throw_at, tip, wetness }
+
+with test_tabs
+
+fn hint(tab: BrowserTab) -> Text { tab.texts(css(".hint"))[0] }
+
+fn draw(tab: BrowserTab, glue: Str) {
+  tab.click(glue)
+  drag(tab, (400.0, 300.0), (600.0, 300.0))
+}
+
+fn throw_pinch(tab: BrowserTab) {
+  tab.click("Pinch")
+  throw_at(tab, 500.0, 300.0)
+}
+
+test "each throw takes one from every glue, and undo gives it back" {
+  tab = open_blank_card()
+  expect wetness(tab) == ["No wet glue"]
+  for glue in ["Slow glue", "Quick glue", "Medium glue"] { draw(tab, glue) }
+  fresh: List<Text> = ["Quick: 1 throw left", "Medium: 3 throws left", "Slow: 6 throws left"]
+  expect wetness(tab) == fresh
+
+  throw_pinch(tab)
+  expect wetness(tab) == ["Medium: 2 throws left", "Slow: 5 throws left"]
+  tab.click("Undo")
+  expect wetness(tab) == fresh
+
+  for _ in 0..2 { throw_pinch(tab) }
+  tip(tab)
+  draw(tab, "Slow glue")
+  expect wetness(tab) == ["Medium: 1 throw left", "Slow: 4–6 throws left"]
+}
+
+test "the hint follows a card from start to finish" {
+  tab = open_blank_card()
+  tab.click("Cherry")
+  expect hint(tab) == "Nothing will stick yet. Pick a glue, and draw first."
+  tab.click("Quick glue")
+  expect hint(tab) == "Drag on the card to draw in glue."
+  draw(tab, "Quick glue")
+  expect hint(tab) == "Keep drawing, or pick a color to throw."
+  tab.click("Cherry")
+  expect hint(tab) == "Click the card to throw, or drag to sweep the dots along."
+  throw_pinch(tab)
+  expect hint(tab) == "No glue is wet. Tip the card to see what stuck."
+  tip(tab)
+  expect hint(tab) == "It's all dry. Save it, or draw more glue on top."
+}
