@@ -16,12 +16,15 @@ pub view TopBar() {
   </div>
 }
 
-pub view BottomBar() {
+pub view BottomBar(on.save) {
   <div class="bar">
     <Wetness/>
     <Counts/>
     <button class="bright" disabled={not studio.can_tip} on.click={studio.tip()}>
       <Icon name={icons.arrow_down_to_line}/>"Tip the card"
+    </button>
+    <button disabled={not studio.can_save} on.click={on.save()}>
+      <Icon name={icons.download}/>"Save"
     </button>
   </div>
 }

@@ -31,25 +31,20 @@ pub type Easel { stock: Sheet, picture: Sheet, glue: Sheet, loose: Sheet, air: H
 
 pub fn Easel.new() -> Easel {
   Easel {
-    stock: Sheet { canvas: canvas_named("stock") },
-    picture: Sheet { canvas: canvas_named("picture") },
-    glue: Sheet { canvas: canvas_named("glue") },
-    loose: Sheet { canvas: canvas_named("loose") },
-    air: canvas_named("air"),
+    stock: Sheet { canvas: document.element("canvas#stock") },
+    picture: Sheet { canvas: document.element("canvas#picture") },
+    glue: Sheet { canvas: document.element("canvas#glue") },
+    loose: Sheet { canvas: document.element("canvas#loose") },
+    air: document.element("canvas#air"),
   }
 }
 
-fn canvas_named(id: Str) -> HTMLCanvasElement {
-  canvas = document.get_element_by_id(id)?.as<HTMLCanvasElement>()
-  canvas else panic("the stage draws every canvas that the easel paints")
-}
-
-pub fn Easel.show(edit self, scene: Scene, scale: F64) {
+pub fn Easel.show(edit self, scene: Scene, stock: Stock, scale: F64) {
   settled = scene.settled()
   marks = scene.card.marks[..settled.marks]
   look = Look { scale, edition: scene.edition, variant: 0 }
 
-  @stock.update(Look { scale, edition: 0, variant: 0 }, [Stock.cream], paint.stock)
+  @stock.update(Look { scale, edition: 0, variant: Int(stock) }, [stock], paint.stock)
   @picture.update(look, marks, (pen, mark) => paint.lasting(pen, mark.value))
   @glue.update(
     Look { ..look, variant: settled.throws },

@@ -23,13 +23,13 @@ fn follow_size(element: HTMLElement) {
 fn keep_painted() {
   var easel = Easel()
   loop {
-    easel.show(studio.scene, @scale)
+    easel.show(studio.scene, studio.stock, @scale)
     shown = @showing
     await until @showing != shown
   }
 }
 
-live showing = (studio.scene.changes, @scale)
+live showing = (studio.scene.changes, studio.stock, @scale)
 
 fn point_of(event: PointerEvent) -> Point {
   (Vector { x: event.x, y: event.y } * (F64(card_width) / event.width)).rounded()

@@ -1,9 +1,11 @@
 // The card that's being made, and everything that the page can do to it.
+import ./materials { Stock }
 import ./project { Move, Project }
 import ./scene { Scene }
 
 pub var project = Project([])
 pub var scene = Scene(@project.draft.card)
+pub var stock = Stock.cream
 
 live is_moving = not @scene.air.is_still()
 
@@ -25,6 +27,7 @@ pub fn play(move: Move) {
   @scene.follow(move, motion, @project.draft.card)
 }
 
+pub live can_save = @project.draft.card.stuck_count() > 0
 pub live can_tip = not @project.draft.card.loose.is_empty()
 
 pub fn tip() {
@@ -40,3 +43,5 @@ pub fn redo() {
   @project.redo()
   @scene.cut_to(@project.draft.card)
 }
+
+pub fn choose_stock(chosen: Stock) { @stock = chosen }

@@ -121,3 +121,14 @@ h2 {
 .swatch[aria-pressed="true"] {
   box-shadow: 0 0 0 2px var(--paper), 0 0 0 4px var(--ink);
 }
+
+.stocks {
+  display: flex;
+  gap: 9px;
+}
+
+.stocks .swatch {
+  width: 36px;
+  border-radius: 3px;
+  aspect-ratio: 7 / 5;
+}

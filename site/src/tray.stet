@@ -1,6 +1,7 @@
 // The tray of supplies beside the table.
 import ./hand
-import ./materials { Amount, Glue, Nozzle, Paper }
+import ./materials { Amount, Glue, Nozzle, Paper, Stock }
+import ./studio
 
 pub view GlueShelf() {
   <section class="shelf" class.in-hand={hand.kit.tool != :confetti} aria-label="Glue">
@@ -94,5 +95,25 @@ pub view ConfettiShelf() {
         </button>
       }
     </div>
+  </section>
+}
+
+pub view StockShelf() {
+  <section class="shelf" aria-label="Card">
+    <header>
+      <h2>"Card"</h2>
+      <div class="stocks" role="group" aria-label="Color of card">
+        for stock in Stock.all {
+          <button
+            class="plain swatch"
+            aria-label="{stock.label} card"
+            data-tip={stock.label}
+            aria-pressed={studio.stock == stock}
+            style.background-color={stock.color}
+            on.click={studio.choose_stock(stock)}
+          ></button>
+        }
+      </div>
+    </header>
   </section>
 }

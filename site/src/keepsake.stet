@@ -1,0 +1,56 @@
+// The finished picture, as it will be with the glue dry and the loose dots gone, and its file.
+import browser
+import icons { Icon }
+import widgets/dialog
+import ./paint
+import ./studio
+
+// This makes the file 2100 by 1500 pixels, which prints at 300 to the inch.
+const print_scale = 2.0
+
+fn paint_finished(canvas: HTMLCanvasElement) {
+  paint.reset(canvas, print_scale)
+  pen = paint.pen_of(canvas)
+  paint.stock(pen, studio.stock)
+  for mark in studio.project.draft.card.marks { paint.lasting(pen, mark.value) }
+}
+
+// Returns false if the browser couldn't make the file.
+fn download() -> Bool {
+  canvas = document.element("canvas#keepsake")
+  png = await canvas.blob("image/png") else return false
+  Files.download(File([png], "confetti-card.png", type: "image/png"))
+  true
+}
+
+pub view SaveDialog(on.close) {
+  var notice = "It prints at 7 by 5 inches."
+
+  <dialog.Dialog class="keepsake" aria-label="Your card" on.close={on.close()}>
+    <h2>"Your card"</h2>
+    <p class="muted">"This is how it looks with the glue dry and the loose dots gone."</p>
+    <canvas
+      id="keepsake"
+      role="img"
+      aria-label="The finished card"
+      on.mount={paint_finished(element)}
+    ></canvas>
+    <footer>
+      <p class="muted" role="status">{@notice}</p>
+      <button on.click={on.close()}>"Back to the table"</button>
+      <button
+        class="primary"
+        autofocus
+        on.click={
+          @notice = if await download() {
+            "Downloaded as confetti-card.png."
+          } else {
+            "This browser couldn't make the file."
+          }
+        }
+      >
+        <Icon name={icons.download}/>"Download"
+      </button>
+    </footer>
+  </dialog.Dialog>
+}
