@@ -1,6 +1,7 @@
 // What the page says about a card: how its glue is drying, and what to try next.
 import ./card { Card, most_loose }
-import ./kit { Tool }
+import ./kit { Kit }
+import ./lettering
 import ./materials { Glue }
 
 // Lines of one glue may have been drawn at different times, so they have a range of throws left.
@@ -24,17 +25,22 @@ pub fn drying(card: Card) -> List<Drying> {
   })
 }
 
-pub fn hint(card: Card, tool: Tool) -> Text {
+pub fn hint(card: Card, kit: Kit) -> Text {
   is_wet = not drying(card).is_empty()
   if card.loose.size == most_loose { return "The card can't hold any more loose dots. Tip it." }
-  if not is_wet and not card.loose.is_empty() {
+  if kit.tool == :confetti and not is_wet and not card.loose.is_empty() {
     return "No glue is wet. Tip the card to see what stuck."
   }
 
-  match tool {
+  match kit.tool {
     :confetti if is_wet => "Click the card to throw, or drag to sweep the dots along."
     :confetti if card.stuck_count() > 0 => "It's all dry. Save it, or draw more glue on top."
     :confetti => "Nothing will stick yet. Pick a glue, and draw first."
+    :bottle if kit.figure == :words and lettering.write(kit.words).outline.is_empty() =>
+      "Type some words to write in glue."
+    :bottle if kit.figure == :words => "Click to write, or drag to set the size and slant."
+    :bottle if kit.figure != :freehand =>
+      "Click to place the {kit.figure.name}, or drag to size it."
     :bottle if is_wet => "Keep drawing, or pick a color to throw."
     :bottle => "Drag on the card to draw in glue."
   }

@@ -12,7 +12,7 @@ pub view TopBar() {
     <button disabled={not studio.project.can_redo()} on.click={studio.redo()}>
       <Icon name={icons.redo_2}/>"Redo"
     </button>
-    <p class="hint" role="status">{advice.hint(studio.project.draft.card, hand.kit.tool)}</p>
+    <p class="hint" role="status">{advice.hint(studio.project.draft.card, hand.kit)}</p>
   </div>
 }
 

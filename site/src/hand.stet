@@ -1,5 +1,6 @@
 // The tool that's in hand, and the gesture that it's making. Nothing happens to the card until a
 // gesture ends, so one that's interrupted leaves no trace.
+import ./figure { Figure }
 import ./geometry { Point }
 import ./kit { Kit, Tool }
 import ./materials { Amount, Glue, Nozzle, Paper }
@@ -40,6 +41,16 @@ pub fn choose_glue(glue: Glue) {
 pub fn choose_nozzle(nozzle: Nozzle) {
   pick_up(:bottle)
   @kit.nozzle = nozzle
+}
+
+pub fn choose_figure(figure: Figure) {
+  pick_up(:bottle)
+  @kit.figure = figure
+}
+
+pub fn set_words(words: Str) {
+  choose_figure(:words)
+  @kit.words = words
 }
 
 pub fn choose_paper(paper: Paper) {

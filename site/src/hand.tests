@@ -1,5 +1,5 @@
 import test_tabs { css, open_blank_tab }
-import ./page_helpers { card, color_on, drag, looks_wet, open_blank_card, start_drag }
+import ./page_helpers { card, color_on, drag, looks_wet, open_blank_card, start_drag, wetness }
 
 with test_tabs
 
@@ -53,4 +53,29 @@ test "a second finger doesn't disturb the first, and an interrupted touch draws 
   tab.finger_move(card(), 800.0, 400.0)
   tab.cancel_touch()
   expect not looks_wet(tab, 700.0, 400.0) and tab.count(css(".glue-preview")) == 0
+}
+
+test "words are written where they're placed, as one move, and an empty field writes nothing" {
+  tab = open_blank_card()
+  tab.click("Words")
+  tab.type("Words to write", " #")
+  expect tab.is_visible("The glue can't write #")
+    and tab.is_visible("Type some words to write in glue.")
+  drag(tab, (400.0, 300.0), (472.0, 300.0))
+  expect wetness(tab) == ["No wet glue"]
+
+  tab.type("Words to write", "ii")
+  drag(tab, (400.0, 300.0), (472.0, 300.0))
+  expect looks_wet(tab, 400.0, 220.0)
+    and looks_wet(tab, 472.0, 380.0)
+    and not looks_wet(tab, 436.0, 300.0)
+  tab.click("Undo")
+  expect not looks_wet(tab, 400.0, 220.0) and not looks_wet(tab, 472.0, 380.0)
+}
+
+test "a ring is drawn round the start of a drag" {
+  tab = open_blank_card()
+  tab.click("Ring")
+  drag(tab, (500.0, 300.0), (700.0, 300.0))
+  expect looks_wet(tab, 300.0, 300.0) and not looks_wet(tab, 600.0, 300.0)
 }

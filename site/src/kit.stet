@@ -1,4 +1,5 @@
 // What's in someone's hand, and the move that a gesture makes with it.
+import ./figure { Figure }
 import ./geometry { Point }
 import ./handful { Handful, Papers }
 import ./materials { Amount, Glue, Nozzle, Paper }
@@ -11,6 +12,8 @@ pub data Kit {
   tool: Tool = :bottle,
   glue: Glue = :slow,
   nozzle: Nozzle = :round,
+  figure: Figure = :freehand,
+  words: Text = "Hello",
   amount: Amount = :handful,
   papers: Papers = [:cherry],
   is_mixing: Bool = false,
@@ -38,7 +41,11 @@ pub fn Kit.set_mixing(edit self, is_mixing: Bool) {
 pub fn Kit.move_along(self, path: [Point], seed: u32) -> Move? {
   (from, to) = (try path.first(), try path.last())
   match @tool {
-    :bottle => :glue(Piping { glue: @glue, nozzle: @nozzle, paths: [path] })
+    :bottle => {
+      paths = @figure.paths(path, @words)
+      if paths.is_empty() { return none }
+      :glue(Piping { glue: @glue, nozzle: @nozzle, paths })
+    }
     :confetti => :throw(Handful { from, to, amount: @amount, papers: @papers, seed })
   }
 }

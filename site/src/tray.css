@@ -92,7 +92,7 @@ h2 {
   font-weight: 600;
 }
 
-.choices svg {
+.choices :global(svg) {
   width: 17px;
   height: 17px;
 }

@@ -1,5 +1,8 @@
 // The tray of supplies beside the table.
+import icons { Icon }
+import ./figure { Figure }
 import ./hand
+import ./lettering
 import ./materials { Amount, Glue, Nozzle, Paper, Stock }
 import ./studio
 
@@ -23,7 +26,47 @@ pub view GlueShelf() {
         </button>
       }
     </div>
+    <Figures/>
+    if hand.kit.figure == :words { <WordsField/> }
   </section>
+}
+
+view Figures() {
+  <div class="choices" role="group" aria-label="What to draw">
+    for figure in Figure.all {
+      <button
+        class="plain"
+        aria-label={figure.label}
+        data-tip={figure.label}
+        aria-pressed={hand.kit.figure == figure}
+        on.click={hand.choose_figure(figure)}
+      >
+        match figure {
+          :freehand => <Icon name={icons.signature}/>
+          :words => <Icon name={icons.case_upper}/>
+          :heart => <Icon name={icons.heart}/>
+          :star => <Icon name={icons.star}/>
+          :ring => <Icon name={icons.circle}/>
+        }
+      </button>
+    }
+  </div>
+}
+
+view WordsField() {
+  live missing = lettering.missing(hand.kit.words).map(letter => "{letter}")
+
+  <input
+    aria-label="Words to write"
+    placeholder="Happy birthday"
+    maxlength="24"
+    autofocus
+    value={hand.kit.words}
+    on.input={hand.set_words(value)}
+  />
+  if not @missing.is_empty() {
+    <small role="status">"The glue can't write {@missing.join(" ")}"</small>
+  }
 }
 
 view Bottle(glue: Glue) {
