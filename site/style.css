@@ -19,11 +19,19 @@
   color: var(--ink);
 }
 
-h1 {
+.title {
   grid-area: title;
+  padding: 18px 22px 8px;
+}
+
+.title p {
+  margin: 4px 0 0;
+  color: var(--muted-foreground);
+}
+
+h1 {
   margin: 0;
-  padding: 16px 22px 6px;
-  font-size: 1.6rem;
+  font-size: 1.7rem;
   white-space: nowrap;
 }
 

@@ -4,7 +4,7 @@ import ./advice
 import ./hand
 import ./studio
 
-pub view TopBar() {
+pub view TopBar(on.new_card) {
   <div class="bar">
     <button disabled={not studio.project.can_undo()} on.click={studio.undo()}>
       <Icon name={icons.undo_2}/>"Undo"
@@ -13,6 +13,7 @@ pub view TopBar() {
       <Icon name={icons.redo_2}/>"Redo"
     </button>
     <p class="hint" role="status">{advice.hint(studio.project.draft.card, hand.kit)}</p>
+    <button on.click={on.new_card()}><Icon name={icons.file_plus}/>"New card"</button>
   </div>
 }
 

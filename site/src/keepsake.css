@@ -12,5 +12,5 @@ canvas {
 }
 
 footer p {
-  margin: 0 auto 0 0;
+  margin: auto auto auto 0;
 }

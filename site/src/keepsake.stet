@@ -24,7 +24,7 @@ fn download() -> Bool {
 }
 
 pub view SaveDialog(on.close) {
-  var notice = "It prints at 7 by 5 inches."
+  var notice = "It's sized for a print of 7 by 5 inches."
 
   <dialog.Dialog class="keepsake" aria-label="Your card" on.close={on.close()}>
     <h2>"Your card"</h2>

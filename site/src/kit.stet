@@ -9,7 +9,7 @@ import ./project { Move }
 pub type Tool = bottle | confetti
 
 pub data Kit {
-  tool: Tool = :bottle,
+  tool: Tool = :confetti,
   glue: Glue = :slow,
   nozzle: Nozzle = :round,
   figure: Figure = :freehand,

@@ -20,7 +20,7 @@ pub table Paper | label: Str  | hue: Int | saturation: Int | lightness: Int {
   cobalt        | "Cobalt"    | 224      | 74              | 50
   violet        | "Violet"    | 270      | 58              | 58
   pink          | "Pink"      | 334      | 92              | 74
-  gold          | "Gold"      | 41       | 68              | 50
+  gold          | "Gold"      | 43       | 76              | 56
   cocoa         | "Cocoa"     | 22       | 44              | 34
   ink           | "Ink"       | 235      | 24              | 17
   snow          | "Snow"      | 40       | 30              | 96

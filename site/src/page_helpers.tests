@@ -8,6 +8,8 @@ pub fn open_blank_card(has_touch: Bool = false) -> BrowserTab {
   if has_touch { tab.add_touch_screen() }
   tab.visit("/")
   tab.set_frame_rate(5)
+  tab.click("New card")
+  tab.click("Blank")
   tab
 }
 

@@ -90,7 +90,7 @@ pub fn moving(pen: Pen, dot: Dot, pose: Pose) {
 // No two scraps of a paper are quite the same shade, and foil varies the most.
 fn shade_of(dot: Dot) -> Text {
   paper = dot.paper
-  contrast = if paper == :gold { 5 } else { 2 }
+  contrast = if paper == :gold { 4 } else { 2 }
   "hsl({paper.hue} {paper.saturation}% {paper.lightness + (quirk(dot) % 7 - 3) * contrast}%)"
 }
 

@@ -47,28 +47,3 @@ svg {
   cursor: crosshair;
   touch-action: none;
 }
-
-.glue-preview {
-  fill: none;
-  stroke-linecap: round;
-  stroke-linejoin: round;
-  opacity: 0.45;
-}
-
-.glue-preview.pressing {
-  opacity: 0.85;
-}
-
-.aim .area {
-  fill: rgb(140 140 140 / 0.1);
-  stroke: rgb(128 128 128 / 0.8);
-  stroke-width: 2;
-  stroke-dasharray: 3 9;
-  stroke-linecap: round;
-}
-
-.aim .sweep {
-  stroke-width: 10;
-  stroke-linecap: round;
-  opacity: 0.7;
-}

@@ -1,11 +1,9 @@
 // The card on the table. It's a stack of canvases, under a drawing that follows the hand.
 import browser
-import math { tau }
 import ./easel { Easel }
 import ./geometry { Point, card_height, card_width }
 import ./hand
-import ./handful { Handful }
-import ./piping { Piping }
+import ./preview { MovePreview }
 import ./studio
 import ./vector { Vector }
 
@@ -59,51 +57,11 @@ pub view Stage() {
       on.pointercancel={hand.cancel()}
       on.pointerleave={hand.leave()}
     >
-      match hand.preview {
-        some(:glue(piping)) => <GluePreview piping={piping}/>
-        some(:throw(handful)) => <Aim handful={handful}/>
-        else => {}
+      if hand.preview is some(move) {
+        <g opacity={if hand.is_pressing { 0.9 } else { 0.6 }}>
+          <MovePreview move={move}/>
+        </g>
       }
     </svg>
   </div>
-}
-
-view GluePreview(piping: Piping) {
-  <g
-    class="glue-preview"
-    class.pressing={hand.is_pressing}
-    stroke="hsl({piping.glue.hue} 90% 66%)"
-    stroke-width={2 * piping.nozzle.radius}
-  >
-    for i, path in piping.paths key i { <path d={outline(path)}/> }
-  </g>
-}
-
-// Where most of a handful will come down.
-view Aim(handful: Handful) {
-  paper = handful.papers[0]
-
-  <g class="aim">
-    <path class="area" d={capsule(handful.from, handful.to, handful.amount.spread)}/>
-    <path
-      class="sweep"
-      d={outline([handful.from, handful.to])}
-      stroke="hsl({paper.hue} {paper.saturation}% {paper.lightness}%)"
-    />
-  </g>
-}
-
-// The edge of all that's within `radius` of a straight line, in SVG's notation.
-fn capsule(from: Point, to: Point, radius: F64) -> Text {
-  (start, end) = (Vector.of(from), Vector.of(to))
-  side = Vector.polar((end - start).angle() + tau / 4.0, radius)
-  (a, b, c, d) = (start + side, start - side, end - side, end + side)
-  arc = "A{radius} {radius} 0 0 1"
-  "M{a.x} {a.y}{arc} {b.x} {b.y}L{c.x} {c.y}{arc} {d.x} {d.y}Z"
-}
-
-// A path in SVG's notation. It begins with a step of no length, so that a lone point shows too.
-fn outline(path: [Point]) -> Text {
-  first = path.first() else return ""
-  "M{first.x} {first.y}" + path.map(point => "L{point.x} {point.y}").join("")
 }

@@ -1,9 +1,10 @@
 // The card that's being made, and everything that the page can do to it.
 import ./materials { Stock }
+import ./patterns { Pattern }
 import ./project { Move, Project }
 import ./scene { Scene }
 
-pub var project = Project([])
+pub var project = Project(patterns.welcome())
 pub var scene = Scene(@project.draft.card)
 pub var stock = Stock.cream
 
@@ -32,6 +33,11 @@ pub live can_tip = not @project.draft.card.loose.is_empty()
 
 pub fn tip() {
   if @can_tip { play(:tip) }
+}
+
+pub fn start_over(pattern: Pattern) {
+  @project.start_over(pattern.moves())
+  @scene.cut_to(@project.draft.card)
 }
 
 pub fn undo() {

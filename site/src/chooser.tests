@@ -1,0 +1,34 @@
+import test_tabs { open_tab }
+import ./page_helpers { counts, looks_wet, throw_at, wetness }
+
+with test_tabs
+
+const all_fresh: List<Text> = [
+  "Quick: 1 throw left",
+  "Medium: 3 throws left",
+  "Slow: 6 throws left",
+]
+
+test "a first visit finds a half-made card, where one click throws onto wet glue" {
+  tab = open_tab("/")
+  tab.set_frame_rate(5)
+  (stuck, loose) = counts(tab)
+  expect stuck > 1000 and loose == 0 and wetness(tab) == all_fresh
+  throw_at(tab, 525.0, 560.0)
+  expect counts(tab).0 > stuck + 200
+}
+
+test "a new card starts with just its pattern, and undo brings the old one back" {
+  tab = open_tab("/")
+  tab.set_frame_rate(5)
+  before = counts(tab)
+  tab.click("New card")
+  tab.click("Cancel")
+  expect counts(tab) == before
+
+  tab.click("New card")
+  tab.click("Cake")
+  expect counts(tab) == (0, 0) and wetness(tab) == all_fresh and looks_wet(tab, 210.0, 660.0)
+  tab.click("Undo")
+  expect counts(tab) == before and not looks_wet(tab, 210.0, 660.0)
+}
