@@ -1,4 +1,5 @@
 // Places on the card. The rules use whole units, so that "touches" has one exact meaning.
+import json { Json }
 
 // The card is 7 by 5 inches, at 150 units to the inch.
 pub const card_width = 1050
@@ -12,6 +13,7 @@ pub type Radius = Int where 1 <= it <= 100
 
 // The origin is the card's top left corner, and y points down.
 pub data Point { x: Coordinate, y: Coordinate }
+pub Point is Json
 
 pub fn Point.is_on_card(self) -> Bool { 0 <= @x < card_width and 0 <= @y < card_height }
 

@@ -1,4 +1,5 @@
 // How a handful spreads. This only proposes where each dot skates. The card decides what sticks.
+import json { Json }
 import math { pi, tau }
 import random { Rng }
 import ./card { Toss }
@@ -19,6 +20,7 @@ pub type Papers = List<Paper> where it.size >= 1
 // A handful that's swept from one point to another, or dropped if they're the same. The same
 // handful always spreads in the same way, which is how a saved card can be made again.
 pub data Handful { from: Point, to: Point, amount: Amount, papers: Papers, seed: u32 }
+pub Handful is Json
 
 pub fn Handful.tosses(self) -> List<Toss> {
   var rng = random.new(@seed), tosses = List<Toss>()

@@ -1,4 +1,5 @@
 // What's on the craft table.
+import json { Json }
 import ./geometry { Radius }
 
 // A glue is wet for `wet_throws` throws after it's drawn. It's tinted until then, and dries clear.
@@ -47,3 +48,9 @@ pub table Stock | label: Str | color: Literal {
   kraft         | "Kraft"    | "#cba77a"
   midnight      | "Midnight" | "#1c2142"
 }
+
+pub Glue is Json
+pub Paper is Json
+pub Nozzle is Json
+pub Amount is Json
+pub Stock is Json

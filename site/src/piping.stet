@@ -1,9 +1,11 @@
 // Glue as it's squeezed from a bottle, along one path or several.
+import json { Json }
 import ./geometry { Point }
 import ./materials { Glue, Nozzle }
 import ./vector { Vector, distance }
 
 pub data Piping { glue: Glue, nozzle: Nozzle, paths: List<List<Point>> }
+pub Piping is Json
 
 // Each path as a row of beads, which are close enough together to make an unbroken line.
 pub fn Piping.rows(self) -> List<List<Point>> {

@@ -1,4 +1,5 @@
 // A card together with the moves that made it, and the way back through them.
+import json { Json }
 import extra/undo { History }
 import ./card { Card, Landing, Toss }
 import ./handful { Handful }
@@ -6,6 +7,7 @@ import ./marks { Dot }
 import ./piping { Piping }
 
 pub type Move = glue(Piping) | throw(Handful) | tip
+pub Move is Json
 
 // What a move set in motion. It's all decided by the time that anything is shown.
 pub type Motion = landed(tosses: List<Toss>, landings: List<Landing>) | shed(List<Frozen<Dot>>)
@@ -55,6 +57,14 @@ pub fn Project.start_over(edit self, moves: [Move]) {
 
   @history.record(@draft)
   @draft = Project(moves).draft
+}
+
+pub fn Project.moves(self) -> List<Move> { @draft.moves.map(move => move.value) }
+
+// Becomes the card that these moves make. If they only add to this one, just the rest are played.
+pub fn Project.catch_up(edit self, moves: [Move]) {
+  if not moves.starts_with(@moves()) { self = Project([]) }
+  for move in moves[@draft.moves.size..] { _ = @play(move) }
 }
 
 pub fn Project.can_undo(self) -> Bool { @history.can_undo() }

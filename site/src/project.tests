@@ -54,11 +54,20 @@ test "undo and redo walk through a plain list of every card so far" (steps: List
     expect project.can_undo() == (current > 0) and project.can_redo() == (current < cards.size - 1)
   }
 
-  expect Project(project.draft.moves.map(move => move.value)).draft == project.draft
+  expect Project(project.moves()).draft == project.draft
 }
 
 test "undo goes back 500 moves" {
   var project = Project(List.filled(501, line(:slow, 0)))
   while project.can_undo() { project.undo() }
   expect project.draft.card.marks.size == 1
+}
+
+test "catching up gives the card that the moves make, whatever was there before" {
+  moves = [line(:medium, 0), pinch(1), pinch(2)]
+  for earlier in [moves[..0], moves[..2], moves[..], moves[1..]] {
+    var project = Project(earlier)
+    project.catch_up(moves)
+    expect project.draft == Project(moves).draft
+  }
 }

@@ -1,12 +1,25 @@
 // The card that's being made, and everything that the page can do to it.
+import json { Json }
+import storage
 import ./materials { Stock }
 import ./patterns { Pattern }
 import ./project { Move, Project }
 import ./scene { Scene }
 
-pub var project = Project(patterns.welcome())
+// A card is kept as its moves, which are far smaller than its dots. It's made again by playing
+// them, so nothing that's read from storage can put a dot where the rules wouldn't.
+data Saved { moves: List<Move>, stock: Stock }
+Saved is Json
+
+live saved = storage.slot(
+  "card",
+  Saved { moves: patterns.welcome(), stock: :cream },
+  on.outside_change: follow_other_tab(),
+)
+
+pub var project = Project(@saved.value.moves)
 pub var scene = Scene(@project.draft.card)
-pub var stock = Stock.cream
+pub live stock = @saved.value.stock
 
 live is_moving = not @scene.air.is_still()
 
@@ -26,6 +39,7 @@ task animate {
 pub fn play(move: Move) {
   motion = @project.play(move)
   @scene.follow(move, motion, @project.draft.card)
+  keep(@stock)
 }
 
 pub live can_save = @project.draft.card.stuck_count() > 0
@@ -38,16 +52,26 @@ pub fn tip() {
 pub fn start_over(pattern: Pattern) {
   @project.start_over(pattern.moves())
   @scene.cut_to(@project.draft.card)
+  keep(@stock)
 }
 
 pub fn undo() {
   @project.undo()
   @scene.cut_to(@project.draft.card)
+  keep(@stock)
 }
 
 pub fn redo() {
   @project.redo()
   @scene.cut_to(@project.draft.card)
+  keep(@stock)
 }
 
-pub fn choose_stock(chosen: Stock) { @stock = chosen }
+pub fn choose_stock(chosen: Stock) { keep(chosen) }
+
+fn keep(chosen: Stock) { @saved.set(Saved { moves: @project.moves(), stock: chosen }) }
+
+fn follow_other_tab() {
+  @project.catch_up(@saved.value.moves)
+  @scene.cut_to(@project.draft.card)
+}

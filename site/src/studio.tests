@@ -1,0 +1,55 @@
+import test_tabs { open_blank_tab, open_tab, wait }
+import ./page_helpers { colors_along, counts, drag, looks_wet, open_blank_card, throw_at, wetness }
+
+with test_tabs
+
+test "a reload brings back the same dots and wetness, and can still be undone" {
+  tab = open_blank_card()
+  tab.click("Kraft card")
+  tab.click("Medium glue")
+  drag(tab, (100.0, 330.0), (950.0, 330.0))
+  tab.click("Violet")
+  throw_at(tab, 500.0, 375.0)
+  throw_at(tab, 500.0, 300.0)
+  tab.click("Undo")
+  (before, picture) = (counts(tab), colors_along(tab, "#picture", 330.0))
+
+  tab.reload()
+  expect counts(tab) == before and colors_along(tab, "#picture", 330.0) == picture
+  expect wetness(tab) == ["Medium: 2 throws left"]
+  expect tab.attribute("Kraft card", "aria-pressed") == "true"
+  tab.click("Undo")
+  expect counts(tab) == (0, 0) and wetness(tab) == ["Medium: 3 throws left"]
+}
+
+test "two tabs work on the same card, and neither loses the other's moves" {
+  first = open_blank_card()
+  second = open_tab("/")
+  first.click("Quick glue")
+  drag(first, (100.0, 200.0), (900.0, 200.0))
+  wait(1s)
+  second.click("Slow glue")
+  drag(second, (100.0, 500.0), (900.0, 500.0))
+  wait(1s)
+  expect wetness(first) == ["Quick: 1 throw left", "Slow: 6 throws left"]
+
+  first.click("Undo")
+  wait(1s)
+  expect wetness(second) == ["Quick: 1 throw left"]
+}
+
+test "a saved card that can't be read gives the welcome card" {
+  tab = open_blank_tab()
+  empty_hand = `{"from":{"x":1,"y":1},"to":{"x":1,"y":1},"amount":"pinch","papers":[],"seed":1}`
+  tab.store(:local, "card", `{"stock":"mint","moves":[{"throw":` + empty_hand + "}]}")
+  tab.visit("/")
+  expect counts(tab).0 > 1000
+}
+
+test "the card still works when storage is full" {
+  tab = open_blank_card()
+  tab.set_storage_full(true)
+  tab.click("Mint card")
+  drag(tab, (100.0, 200.0), (900.0, 200.0))
+  expect looks_wet(tab, 500.0, 200.0) and tab.attribute("Mint card", "aria-pressed") == "true"
+}
