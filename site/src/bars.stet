@@ -1,30 +1,41 @@
 // The rows of buttons and figures above and below the card.
 import icons { Icon }
 import ./advice
+import ./commands
 import ./hand
 import ./studio
 
-pub view TopBar(on.new_card) {
+pub view TopBar() {
   <div class="bar">
-    <button disabled={not studio.project.can_undo()} on.click={studio.undo()}>
+    <button disabled={not studio.project.can_undo()} on.click={commands.run(:undo)}>
       <Icon name={icons.undo_2}/>"Undo"
     </button>
-    <button disabled={not studio.project.can_redo()} on.click={studio.redo()}>
+    <button disabled={not studio.project.can_redo()} on.click={commands.run(:redo)}>
       <Icon name={icons.redo_2}/>"Redo"
     </button>
     <p class="hint" role="status">{advice.hint(studio.project.draft.card, hand.kit)}</p>
-    <button on.click={on.new_card()}><Icon name={icons.file_plus}/>"New card"</button>
+    <button on.click={commands.run(:open(:new_card))}>
+      <Icon name={icons.file_plus}/>"New card"
+    </button>
+    <button
+      class="icon"
+      aria-label="Help"
+      data-tip="How it works"
+      on.click={commands.run(:open(:help))}
+    >
+      <Icon name={icons.circle_question_mark}/>
+    </button>
   </div>
 }
 
-pub view BottomBar(on.save) {
+pub view BottomBar() {
   <div class="bar">
     <Wetness/>
     <Counts/>
-    <button class="bright" disabled={not studio.can_tip} on.click={studio.tip()}>
+    <button class="bright" disabled={not studio.can_tip} on.click={commands.run(:tip)}>
       <Icon name={icons.arrow_down_to_line}/>"Tip the card"
     </button>
-    <button disabled={not studio.can_save} on.click={on.save()}>
+    <button disabled={not studio.can_save} on.click={commands.run(:open(:save))}>
       <Icon name={icons.download}/>"Save"
     </button>
   </div>

@@ -1,7 +1,7 @@
 // The tool that's in hand, and the gesture that it's making. Nothing happens to the card until a
 // gesture ends, so one that's interrupted leaves no trace.
 import ./figure { Figure }
-import ./geometry { Point }
+import ./geometry { Point, card_height, card_width }
 import ./kit { Kit, Tool }
 import ./materials { Amount, Glue, Nozzle, Paper }
 import ./studio
@@ -9,6 +9,10 @@ import ./vector { distance }
 
 // Smaller moves than this are left out of a path, which smooths it and keeps it short.
 const least_move = 5.0
+
+// The keyboard acts as one more pointer, with an id that no real one has.
+const keyboard = -1
+const key_step = 15
 
 data Gesture { pointer: Int, path: List<Point> }
 
@@ -70,7 +74,7 @@ pub fn set_mixing(is_mixing: Bool) {
 
 // A second finger is ignored while the first is down.
 pub fn press(pointer: Int, point: Point) {
-  if @gesture is not none { return }
+  if @gesture is some(gesture) and gesture.pointer != pointer { return }
   @position = point
   @gesture = Gesture { pointer, path: [point] }
 }
@@ -93,6 +97,39 @@ pub fn release(pointer: Int) {
   if @kit.move_along(finished.path, seed) is some(move) { studio.play(move) }
 }
 
+// The browser has taken this pointer back, as when a call comes in or a palm is rejected.
+pub fn lose(pointer: Int) {
+  if @gesture?.pointer == pointer { cancel() }
+}
+
 pub fn cancel() { @gesture = none }
 
 pub fn leave() { @position = none }
+
+live key_position = @position else Point { x: card_width / 2, y: card_height / 2 }
+
+// The arrow keys move the hand, and Space or Enter is its button.
+pub fn key_down(event: KeyEvent) {
+  if event.ctrl or event.meta or event.alt { return }
+  match event.key {
+    "ArrowLeft" => nudge(-key_step, 0)
+    "ArrowRight" => nudge(key_step, 0)
+    "ArrowUp" => nudge(0, -key_step)
+    "ArrowDown" => nudge(0, key_step)
+    " " | "Enter" => if not event.repeat { press(keyboard, @key_position) }
+    else => return
+  }
+
+  event.prevent_default()
+}
+
+pub fn key_up(event: KeyEvent) {
+  if event.key is " " | "Enter" { release(keyboard) }
+}
+
+fn nudge(across: Int, down: Int) {
+  move_to(keyboard, Point {
+    x: (@key_position.x + across).clamp(0, card_width - 1),
+    y: (@key_position.y + down).clamp(0, card_height - 1),
+  })
+}

@@ -51,11 +51,16 @@ pub view Stage() {
       viewBox="0 0 {card_width} {card_height}"
       role="application"
       aria-label="The card"
+      aria-description="Aim with the arrow keys. Press Space to click, or hold it to drag."
+      tabindex="0"
       on.pointerdown={if event.button == 0 { hand.press(event.id, point_of(event)) }}
       on.pointermove={hand.move_to(event.id, point_of(event))}
       on.pointerup={hand.release(event.id)}
-      on.pointercancel={hand.cancel()}
+      on.pointercancel={hand.lose(event.id)}
       on.pointerleave={hand.leave()}
+      on.keydown={hand.key_down(event)}
+      on.keyup={hand.key_up(event)}
+      on.blur={hand.cancel()}
     >
       if hand.preview is some(move) {
         <g opacity={if hand.is_pressing { 0.9 } else { 0.6 }}>

@@ -1,0 +1,59 @@
+import test_tabs { role }
+import ./page_helpers { card, counts, looks_wet, open_blank_card, start_drag, wetness }
+
+with test_tabs
+
+test "a card can be made with the keyboard alone" {
+  tab = open_blank_card()
+  tab.press_in(card(), "2")
+  tab.key_down("space")
+  for _ in 0..4 { tab.press("right") }
+  for _ in 0..4 { tab.press("down") }
+  tab.key_up("space")
+  expect looks_wet(tab, 555.0, 375.0) and looks_wet(tab, 585.0, 420.0)
+
+  // A key that's held down throws once.
+  tab.press("c")
+  tab.key_down("enter")
+  tab.key_repeat("enter")
+  tab.key_up("enter")
+  tab.press("t")
+  expect wetness(tab) == ["Medium: 2 throws left"] and counts(tab).0 > 20 and counts(tab).1 == 0
+
+  // There's nothing left to tip, so this isn't a move.
+  tab.press("t")
+  tab.press("ctrl+z")
+  expect counts(tab).0 + counts(tab).1 == 1000
+  tab.press("ctrl+shift+z")
+  expect counts(tab).1 == 0
+  tab.press("ctrl+s")
+  expect tab.is_visible(role(:dialog, "Your card"))
+}
+
+test "a gesture leaves no trace if it's canceled, or its tool is changed, or the focus leaves" {
+  tab = open_blank_card()
+  for key in ["escape", "c", "tab"] {
+    tab.click("Slow glue")
+    start_drag(tab, (200.0, 300.0), (800.0, 300.0))
+    tab.press(key)
+    tab.pointer_up()
+    expect not looks_wet(tab, 500.0, 300.0) and wetness(tab) == ["No wet glue"]
+  }
+
+  tab.press("t")
+  tab.click("Undo")
+  expect counts(tab).0 > 1000  // The last move was to put the welcome card aside.
+}
+
+test "shortcuts don't reach the card from the words field or from a dialog" {
+  tab = open_blank_card()
+  tab.click("Words")
+  tab.type("Words to write", "cat 1")
+  expect tab.attribute("Slow glue", "aria-pressed") == "true"
+
+  tab.press_in(card(), "?")
+  expect tab.has_text(role(:dialog), "Quick glue is wet for 1 throw, medium for 3 and slow for 6.")
+  tab.press("ctrl+z")
+  tab.click("Got it")
+  expect counts(tab) == (0, 0)
+}

@@ -1,0 +1,35 @@
+// The dialog that explains the page.
+import widgets/dialog
+import widgets/shortcuts
+import ./commands
+import ./materials { Glue }
+
+pub view HelpDialog(on.close) {
+  <dialog.Dialog class="help" aria-label="How it works" on.close={on.close()}>
+    <h2>"How it works"</h2>
+    <div class="columns">
+      <div>
+        <p>
+          <strong>"Draw in glue. "</strong>
+          "Quick glue is wet for {Glue.quick.wet_throws} throw, medium for {Glue.medium.wet_throws} and slow for {Glue.slow.wet_throws}. "
+          "Only throws dry it, even ones that miss, so take your time."
+        </p>
+        <p>
+          <strong>"Throw confetti. "</strong>
+          "A dot sticks where it first touches wet glue that nothing is covering. "
+          "So quick glue keeps one color, and slow glue gathers several. "
+          "Fresh glue can go on top of anything."
+        </p>
+        <p>
+          <strong>"Tip the card. "</strong>"The loose dots slide off, and your picture is left."
+        </p>
+        <p class="muted">
+          "With a keyboard, tab to the card and aim with the arrow keys. "
+          "Press Space to click, or hold it to drag."
+        </p>
+      </div>
+      <shortcuts.Sheet commands={commands.all}/>
+    </div>
+    <footer><button class="primary" on.click={on.close()}>"Got it"</button></footer>
+  </dialog.Dialog>
+}
