@@ -13,7 +13,20 @@ pub view TopBar() {
     <button disabled={not studio.project.can_redo()} on.click={commands.run(:redo)}>
       <Icon name={icons.redo_2}/>"Redo"
     </button>
-    <p class="hint" role="status">{advice.hint(studio.project.draft.card, hand.kit)}</p>
+    <p class="hint" role="status">
+      if studio.is_replaying {
+        "This is how your card was made."
+      } else {
+        {advice.hint(studio.project.draft.card, hand.kit)}
+      }
+    </p>
+    <button disabled={not studio.can_replay} on.click={commands.run(:replay)}>
+      if studio.is_replaying {
+        <Icon name={icons.square}/>"Stop"
+      } else {
+        <Icon name={icons.play}/>"Replay"
+      }
+    </button>
     <button on.click={commands.run(:open(:new_card))}>
       <Icon name={icons.file_plus}/>"New card"
     </button>
@@ -42,7 +55,7 @@ pub view BottomBar() {
 }
 
 view Wetness() {
-  live wet = advice.drying(studio.project.draft.card)
+  live wet = advice.drying(studio.scene.card)
 
   <ul class="wetness" aria-label="Wet glue" aria-live="polite">
     if @wet.is_empty() { <li class="dry">"No wet glue"</li> }

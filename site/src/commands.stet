@@ -6,7 +6,7 @@ import ./patterns { Pattern }
 import ./studio
 
 pub type Dialog = new_card | save | help
-pub type Order = glue(Glue) | confetti | tip | undo | redo | open(Dialog) | put_down
+pub type Order = glue(Glue) | confetti | tip | undo | redo | replay | open(Dialog) | put_down
 
 pub var open_dialog: Dialog? = none
 
@@ -18,6 +18,7 @@ pub const all: List<Command<Order>> = [
   Command { id: :tip, label: "Tip the card", keys: "t" },
   Command { id: :undo, label: "Undo", keys: "mod+z" },
   Command { id: :redo, label: "Redo", keys: "mod+shift+z" },
+  Command { id: :replay, label: "Replay", keys: "r" },
   Command { id: :open(:save), label: "Save", keys: "mod+s" },
   Command { id: :put_down, label: "Cancel a line or a throw", keys: "escape" },
   Command { id: :open(:help), label: "Help", keys: "?" },
@@ -32,6 +33,7 @@ pub fn run(order: Order) {
     :tip => studio.tip()
     :undo => studio.undo()
     :redo => studio.redo()
+    :replay => studio.toggle_replay()
     :open(dialog) => if dialog != :save or studio.can_save { @open_dialog = dialog }
     :put_down => {}
   }

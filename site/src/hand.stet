@@ -72,8 +72,10 @@ pub fn set_mixing(is_mixing: Bool) {
   @kit.set_mixing(is_mixing)
 }
 
-// A second finger is ignored while the first is down.
+// A second finger is ignored while the first is down. During a replay, a press only ends it, since
+// what was aimed at isn't the card as it really is.
 pub fn press(pointer: Int, point: Point) {
+  if studio.is_replaying { return studio.toggle_replay() }
   if @gesture is some(gesture) and gesture.pointer != pointer { return }
   @position = point
   @gesture = Gesture { pointer, path: [point] }

@@ -62,7 +62,7 @@ pub view Stage() {
       on.keyup={hand.key_up(event)}
       on.blur={hand.cancel()}
     >
-      if hand.preview is some(move) {
+      if not studio.is_replaying and hand.preview is some(move) {
         <g opacity={if hand.is_pressing { 0.9 } else { 0.6 }}>
           <MovePreview move={move}/>
         </g>

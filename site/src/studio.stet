@@ -1,6 +1,7 @@
 // The card that's being made, and everything that the page can do to it.
 import json { Json }
 import storage
+import ./card { Card }
 import ./materials { Stock }
 import ./patterns { Pattern }
 import ./project { Move, Project }
@@ -36,7 +37,38 @@ task animate {
   }
 }
 
+// Shows the card being made again. It's played on a spare card, so the project isn't touched.
+action replay() {
+  skip if running
+
+  var card = Card()
+  @scene.cut_to(card)
+  for move in @project.moves() {
+    await sleep(450ms)
+    if move is not :throw(_) { await until @scene.air.flights.is_empty() }
+    motion = move.apply(edit card)
+    @scene.follow(move, motion, card)
+    if move is :tip { await until not @is_moving }
+  }
+
+  await until not @is_moving
+}
+
+pub live is_replaying = replay.running
+pub live can_replay = not @project.draft.moves.is_empty()
+
+pub fn toggle_replay() {
+  if replay.running { show_project() } else if @can_replay { replay() }
+}
+
+// Ends any replay or animation, and shows the card as it really is.
+fn show_project() {
+  replay.stop()
+  @scene.cut_to(@project.draft.card)
+}
+
 pub fn play(move: Move) {
+  if replay.running { show_project() }
   motion = @project.play(move)
   @scene.follow(move, motion, @project.draft.card)
   keep(@stock)
@@ -51,19 +83,19 @@ pub fn tip() {
 
 pub fn start_over(pattern: Pattern) {
   @project.start_over(pattern.moves())
-  @scene.cut_to(@project.draft.card)
+  show_project()
   keep(@stock)
 }
 
 pub fn undo() {
   @project.undo()
-  @scene.cut_to(@project.draft.card)
+  show_project()
   keep(@stock)
 }
 
 pub fn redo() {
   @project.redo()
-  @scene.cut_to(@project.draft.card)
+  show_project()
   keep(@stock)
 }
 
@@ -73,5 +105,5 @@ fn keep(chosen: Stock) { @saved.set(Saved { moves: @project.moves(), stock: chos
 
 fn follow_other_tab() {
   @project.catch_up(@saved.value.moves)
-  @scene.cut_to(@project.draft.card)
+  show_project()
 }

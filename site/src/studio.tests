@@ -1,4 +1,4 @@
-import test_tabs { open_blank_tab, open_tab, wait }
+import test_tabs { BrowserTab, becomes_true, open_blank_tab, open_tab, wait }
 import ./page_helpers { colors_along, counts, drag, looks_wet, open_blank_card, throw_at, wetness }
 
 with test_tabs
@@ -52,4 +52,44 @@ test "the card still works when storage is full" {
   tab.click("Mint card")
   drag(tab, (100.0, 200.0), (900.0, 200.0))
   expect looks_wet(tab, 500.0, 200.0) and tab.attribute("Mint card", "aria-pressed") == "true"
+}
+
+fn small_card() -> BrowserTab {
+  tab = open_blank_card()
+  expect tab.is_disabled("Replay")
+  tab.click("Medium glue")
+  drag(tab, (100.0, 330.0), (950.0, 330.0))
+  tab.click("Pinch")
+  throw_at(tab, 500.0, 330.0)
+  page_helpers.tip(tab)
+  tab
+}
+
+test "a replay starts from a bare card, and ends with the same picture" {
+  tab = small_card()
+  (before, picture) = (counts(tab), colors_along(tab, "#picture", 330.0))
+  tab.click("Replay")
+  expect counts(tab) == (0, 0) and wetness(tab) == ["No wet glue"]
+  wait(600ms)
+  expect wetness(tab) == ["Medium: 3 throws left"]
+  expect becomes_true(10s, () => tab.is_visible("Replay"))
+  expect counts(tab) == before and colors_along(tab, "#picture", 330.0) == picture
+}
+
+test "a click on the card only stops a replay, and undo acts on the real card" {
+  tab = small_card()
+  before = counts(tab)
+  tab.click("Replay")
+  wait(1.2s)
+  throw_at(tab, 500.0, 330.0)
+  expect counts(tab) == before and wetness(tab) == ["Medium: 2 throws left"]
+
+  tab.click("Replay")
+  tab.click("Undo")
+  wait(3s)
+  expect counts(tab) == (before.0, 260 - before.0) and tab.is_visible("Replay")
+
+  tab.click("Replay")
+  page_helpers.tip(tab)
+  expect counts(tab) == before and tab.is_visible("Replay")
 }
