@@ -51,11 +51,13 @@ h1 em {
 /* The table is a cutting mat, with a fine grid and a bolder line at every fifth square. */
 .table {
   grid-area: table;
+  container: table / inline-size;
+  min-height: 0;
   display: grid;
   grid-template: auto 1fr auto / minmax(0, 1fr);
-  gap: 16px;
-  padding: 16px 28px;
-  overflow: hidden;
+  gap: min(14px, 1.5dvh);
+  padding: min(14px, 1.5dvh) min(28px, 2.5vw);
+  overflow: clip;
   color: #eef7f2;
   background:
     radial-gradient(ellipse at 45% 35%, rgb(255 255 255 / 0.09), rgb(0 0 0 / 0.25)),
@@ -76,4 +78,46 @@ h1 em {
 .table :focus-visible {
   outline: 2px solid #ffd75e;
   outline-offset: 2px;
+}
+
+/* On an upright screen the tray goes under the table. */
+@media (width < 900px) and (orientation: portrait) {
+  .studio {
+    display: block;
+    height: auto;
+    min-height: 100dvh;
+  }
+
+  .title {
+    padding: 10px 16px;
+  }
+
+  h1 {
+    font-size: 1.4rem;
+  }
+
+  .table {
+    gap: 6px;
+  }
+
+  .spot {
+    aspect-ratio: 7 / 5;
+    max-height: 50dvh;
+    width: 100%;
+  }
+
+  .tray {
+    grid-template-columns: repeat(auto-fit, minmax(290px, 1fr));
+    align-items: start;
+    padding-top: 8px;
+  }
+}
+
+/* If there's room, the card stays in sight while the tray scrolls. */
+@media (width < 900px) and (orientation: portrait) and (height >= 700px) {
+  .table {
+    position: sticky;
+    top: 0;
+    z-index: 1;
+  }
 }

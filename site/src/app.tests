@@ -104,3 +104,19 @@ test "with reduced motion, a throw lands at once" {
   wait(500ms)
   expect counts(tab) == (0, 260)
 }
+
+test "the page fits each size of screen, and the card holds still as the bars change" {
+  set_time_limit(120s)
+  for (width, height) in [(360, 740), (768, 1024), (1024, 700), (1280, 720)] {
+    tab = open_blank_card()
+    tab.resize(width, height)
+    bare = tab.bounding_box(card())
+    tab.click("New card")
+    tab.click("Cake")
+    full = tab.bounding_box(card())
+    expect (full.width, full.height) == (bare.width, bare.height) and full.width > 300.0
+    expect not tab.overflows_horizontally(css("html"))
+    expect tab.bounding_boxes(css(".bar > *")).all(box => box.x + box.width <= F64(width))
+    tab.close()
+  }
+}

@@ -34,15 +34,21 @@ button.bright:hover:enabled {
   font-variant-numeric: tabular-nums;
 }
 
+/* The bars never change their height, so the card never moves under the hand. */
 .hint {
+  display: grid;
   flex: 1;
+  align-items: center;
+  height: 2.3em;
   margin: 0;
   text-align: center;
-  font: italic 1.1rem / 1.15 var(--font-heading);
+  font: italic 1.05rem / 1.15 var(--font-heading);
 }
 
 .wetness {
   display: flex;
+  align-items: center;
+  height: 36px;
   gap: 6px;
   margin: 0;
   padding: 0;
@@ -61,4 +67,48 @@ button.bright:hover:enabled {
 .wetness .dry {
   outline: 1px dashed rgb(255 255 255 / 0.4);
   color: inherit;
+}
+
+@container table (width < 880px) {
+  .label {
+    display: none;
+  }
+
+  .wetness li {
+    display: grid;
+    padding: 3px 8px;
+    border-radius: 8px;
+    font-size: 0.75rem;
+    line-height: 1.2;
+  }
+
+  .counts {
+    font-size: 0.75rem;
+  }
+}
+
+@container table (width < 640px) {
+  .bar {
+    flex-wrap: wrap;
+    gap: 6px;
+  }
+
+  .hint {
+    order: 1;
+    flex-basis: 100%;
+    font-size: 0.95rem;
+  }
+
+  .new {
+    margin-left: auto;
+  }
+
+  .wetness {
+    flex-basis: 100%;
+    justify-content: center;
+  }
+
+  .counts {
+    margin: 0 auto 0 0;
+  }
 }

@@ -1,18 +1,14 @@
 // The rows of buttons and figures above and below the card.
 import icons { Icon }
 import ./advice
-import ./commands
+import ./commands { Order }
 import ./hand
 import ./studio
 
 pub view TopBar() {
   <div class="bar">
-    <button disabled={not studio.project.can_undo()} on.click={commands.run(:undo)}>
-      <Icon name={icons.undo_2}/>"Undo"
-    </button>
-    <button disabled={not studio.project.can_redo()} on.click={commands.run(:redo)}>
-      <Icon name={icons.redo_2}/>"Redo"
-    </button>
+    <Tool label="Undo" icon={icons.undo_2} order={:undo} disabled={not studio.project.can_undo()}/>
+    <Tool label="Redo" icon={icons.redo_2} order={:redo} disabled={not studio.project.can_redo()}/>
     <p class="hint" role="status">
       if studio.is_replaying {
         "This is how your card was made."
@@ -20,14 +16,13 @@ pub view TopBar() {
         {advice.hint(studio.project.draft.card, hand.kit)}
       }
     </p>
-    <button disabled={not studio.can_replay} on.click={commands.run(:replay)}>
-      if studio.is_replaying {
-        <Icon name={icons.square}/>"Stop"
-      } else {
-        <Icon name={icons.play}/>"Replay"
-      }
-    </button>
-    <button on.click={commands.run(:open(:new_card))}>
+    <Tool
+      label={if studio.is_replaying { "Stop" } else { "Replay" }}
+      icon={if studio.is_replaying { icons.square } else { icons.play }}
+      order={:replay}
+      disabled={not studio.can_replay}
+    />
+    <button class="new" on.click={commands.run(:open(:new_card))}>
       <Icon name={icons.file_plus}/>"New card"
     </button>
     <button
@@ -39,6 +34,13 @@ pub view TopBar() {
       <Icon name={icons.circle_question_mark}/>
     </button>
   </div>
+}
+
+// A button that shrinks to its icon when there's little room.
+view Tool(label: Str, icon: icons.Drawing, order: Order, ...button) {
+  <button aria-label={label} on.click={commands.run(order)} ...>
+    <Icon name={icon}/><span class="label">{label}</span>
+  </button>
 }
 
 pub view BottomBar() {
