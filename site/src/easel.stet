@@ -1,6 +1,7 @@
 // Keeps the card's canvases up to date, by painting only what's new since the last time.
 import browser
 import ./air { Air }
+import ./marks { Mark }
 import ./materials { Stock }
 import ./paint { Pen }
 import ./scene { Scene }
@@ -48,7 +49,7 @@ pub fn Easel.show(edit self, scene: Scene, stock: Stock, scale: F64) {
   @picture.update(look, marks, (pen, mark) => paint.lasting(pen, mark.value))
   @glue.update(
     Look { ..look, variant: settled.throws },
-    marks,
+    from_first_wet(marks, settled.throws),
     (pen, mark) => paint.wetness(pen, mark.value, settled.throws),
   )
   @loose.update(
@@ -57,6 +58,12 @@ pub fn Easel.show(edit self, scene: Scene, stock: Stock, scale: F64) {
     (pen, dot) => paint.loose(pen, dot.value),
   )
   @show_air(scene.air, scale)
+}
+
+// The marks under the first wet line have no glue to show or to hide.
+fn from_first_wet(marks: [Frozen<Mark>], throws: Size) -> [Frozen<Mark>] {
+  first = marks.find_where(mark => mark.value is :line(line) and line.throws_left(throws) > 0)
+  marks[(first else marks.size)..]
 }
 
 // This is painted on every frame, and nothing on it holds still, so it makes do with fewer pixels.

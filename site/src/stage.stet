@@ -7,8 +7,8 @@ import ./preview { MovePreview }
 import ./studio
 import ./vector { Vector }
 
-// How many of the screen's own pixels there are to a unit of the card.
-var scale = 1.0
+// How many of the screen's own pixels there are to a unit of the card, once it's been measured.
+var scale: F64? = none
 
 fn follow_size(element: HTMLElement) {
   ResizeObserver(_ => {
@@ -21,7 +21,7 @@ fn follow_size(element: HTMLElement) {
 fn keep_painted() {
   var easel = Easel()
   loop {
-    easel.show(studio.scene, studio.stock, @scale)
+    if @scale is some(scale) { easel.show(studio.scene, studio.stock, scale) }
     shown = @showing
     await until @showing != shown
   }
