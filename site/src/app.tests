@@ -120,3 +120,11 @@ test "the page fits each size of screen, and the card holds still as the bars ch
     tab.close()
   }
 }
+
+test "nothing that someone presses at random breaks the page" {
+  set_time_limit(120s)
+  tab = open_blank_card()
+  draw_level(tab, "Slow glue", 375.0)
+  tab.run_random_steps(60)
+  expect tab.count(css("#card")) == 1
+}

@@ -1,5 +1,5 @@
 import test_tabs { BrowserTab, css }
-import ./page_helpers { drag, open_blank_card, throw_at, tip, wetness }
+import ./page_helpers { counts, drag, open_blank_card, throw_at, tip, wetness }
 
 with test_tabs
 
@@ -47,4 +47,14 @@ test "the hint follows a card from start to finish" {
   expect hint(tab) == "No glue is wet. Tip the card to see what stuck."
   tip(tab)
   expect hint(tab) == "It's all dry. Save it, or draw more glue on top."
+}
+
+test "a heaped card asks to be tipped" {
+  set_time_limit(120s)
+  tab = open_blank_card()
+  tab.set_reduced_motion(true)
+  tab.click("Shower")
+  for _ in 0..5 { throw_at(tab, 525.0, 375.0) }
+  expect counts(tab) == (0, 12_000)
+    and hint(tab) == "The card can't hold any more loose dots. Tip it."
 }

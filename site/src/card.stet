@@ -101,6 +101,8 @@ fn Card.land(edit self, toss: Toss, edit surface: Surface) -> Landing {
   spec dot = toss.dot_at(result.step)
   claim (result.fate == :stuck) == touches_wet_glue(old @marks, @throws, dot.disc)
   claim result.fate == :stuck or result.step == toss.skid.size - 1
+  claim (result.fate == :loose)
+    == (result.fate != :stuck and dot.disc.center.is_on_card() and old @loose.size < most_loose)
   claim @marks
     == if result.fate == :stuck {
       old @marks + [Frozen.of(Mark.dot(dot, @throws))]

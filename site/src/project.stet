@@ -44,6 +44,7 @@ pub fn Project.new(moves: [Move]) -> Project {
 
 pub fn Project.play(edit self, move: Move) -> Motion {
   claim @draft.card.marks.starts_with(old @draft.card.marks)
+  claim @draft.card.throws == old @draft.card.throws + if move is :throw(_) { 1 } else { 0 }
   claim @can_undo() and @earlier() == old @draft
 
   @history.record(@draft)
