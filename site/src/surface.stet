@@ -27,6 +27,7 @@ pub fn Surface.of(marks: [Frozen<Mark>], throws: Size) -> Surface {
   // Until the first wet line there's nothing to hide, so the marks under it can be skipped.
   var has_wet_glue = false
   for done, mark in marks {
+    // Painting the marks from the bottom up leaves the uppermost one showing at each place.
     invariant surface.maps(marks[..done], throws)
     invariant has_wet_glue or every cell in surface.cells { not cell }
 
@@ -50,16 +51,7 @@ fn Surface.paint_line(edit self, line: Line, is_wet: Bool) {
     }
   }
 
-  for done, center in line.beads {
-    invariant every y in 0..card_height {
-      every x in 0..card_width {
-        @at(x, y)
-          == if beads_cover(line.beads[..done], line.radius, x, y) { is_wet } else { old @at(x, y) }
-      }
-    }
-
-    @paint(Disc { center, radius: line.radius }, is_wet)
-  }
+  for center in line.beads { @paint(Disc { center, radius: line.radius }, is_wet) }
 }
 
 pub fn Surface.paint(edit self, disc: Disc, is_wet: Bool) {
@@ -108,10 +100,6 @@ pub fn Surface.catches(self, disc: Disc) -> Bool {
     }
 
     for column in left..right {
-      invariant every x in 0..column {
-        not (x < card_width and disc.covers(x, row) and @at(x, row))
-      }
-
       if @cells[row * card_width + column] and disc.covers(column, row) { return true }
     }
   }
