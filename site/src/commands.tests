@@ -3,11 +3,13 @@ import ./page_helpers { card, counts, looks_wet, open_blank_card, start_drag, we
 
 with test_tabs
 
-test "a card can be made with the keyboard alone" {
+test "a card can be made with the keyboard, wherever the mouse wanders" {
   tab = open_blank_card()
+  tab.point_at(card(), 525.0, 375.0)
   tab.press_in(card(), "2")
   tab.key_down("space")
   for _ in 0..4 { tab.press("right") }
+  tab.hover("Help")
   for _ in 0..4 { tab.press("down") }
   tab.key_up("space")
   expect looks_wet(tab, 555.0, 375.0) and looks_wet(tab, 585.0, 420.0)

@@ -106,7 +106,10 @@ pub fn lose(pointer: Int) {
 
 pub fn cancel() { @gesture = none }
 
-pub fn leave() { @position = none }
+// A mouse that wanders off mustn't disturb a line that the keyboard is drawing.
+pub fn leave() {
+  if @gesture is none { @position = none }
+}
 
 live key_position = @position else Point { x: card_width / 2, y: card_height / 2 }
 

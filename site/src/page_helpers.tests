@@ -25,7 +25,7 @@ pub fn drag(tab: BrowserTab, from: (F64, F64), to: (F64, F64)) {
 }
 
 // The colors of one of the card's canvases at these places, once the next frame has been painted.
-fn colors_on(tab: BrowserTab, canvas: Str, places: [(F64, F64)]) -> List<TestColor> {
+pub fn colors_on(tab: BrowserTab, canvas: Str, places: [(F64, F64)]) -> List<TestColor> {
   wait(250ms)
   zoom = tab.bounding_box(css(canvas)).width / 1050.0
   places.map(((x, y)) => tab.color_at(css(canvas), x * zoom, y * zoom))
