@@ -47,3 +47,8 @@ svg {
   cursor: crosshair;
   touch-action: none;
 }
+
+/* Chromium rings a drawing that's been clicked, and only the keyboard needs that. */
+svg:focus:not(:focus-visible) {
+  outline: none;
+}
