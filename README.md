@@ -39,7 +39,8 @@ The proofs are about the card as data. These are only tested:
 
 - That the canvases, the counts and the picture to be saved show that card, and that each gesture
   makes the move that it should. Of the downloaded file, only its name, type and size are tested.
-- The formula for whether a disc covers a point, which the claims share with the code.
+- Three short helpers that the claims share with the code: whether a disc covers a point, whether
+  a point is on the card, and where a dot is at each step of its skid.
 - How a handful spreads, and that a skid's steps are too short to jump a line of glue.
 - Undoing several moves in a row, and that a reload makes the same card again from its moves.
 
