@@ -19,6 +19,41 @@ pub type Fate = stuck | loose | lost
 // How a toss ended, and at which step of its skid.
 pub data Landing { fate: Fate, step: Size }
 
+// The plain statement of how a toss ends, on a card that has these marks and this many loose dots.
+// It sticks at the first step where it touches wet glue. If there's none, it skates to the end.
+spec fn Toss.landing_on(self, marks: [Frozen<Mark>], throws: Size, loose: Int) -> Landing {
+  first_touch =
+    @skid.find_where(center => touches_wet_glue(marks, throws, Disc { center, radius: @radius }))
+  if first_touch is some(step) { return Landing { fate: :stuck, step } }
+
+  step = @skid.size - 1
+  Landing {
+    fate: if @skid[step].is_on_card() and loose < most_loose { :loose } else { :lost },
+    step,
+  }
+}
+
+// All that's on a card once some tosses have come to rest, and how each of them ended.
+pub spec data Aftermath { marks: [Frozen<Mark>], loose: [Frozen<Dot>], landings: [Landing] }
+
+// Each toss meets the card as the ones before it left it, and before the throw has dried anything.
+pub spec fn Card.aftermath(self, tosses: [Toss]) -> Aftermath {
+  toss = tosses.last() else return Aftermath { marks: @marks, loose: @loose, landings: [] }
+  before = @aftermath(tosses[..tosses.size - 1])
+  landing = toss.landing_on(before.marks, @throws, before.loose.size)
+  dot = Dot {
+    disc: Disc { center: toss.skid[landing.step], radius: toss.radius },
+    paper: toss.paper,
+  }
+
+  Aftermath {
+    marks: before.marks
+      + if landing.fate == :stuck { [Frozen.of(Mark.dot(dot, @throws))] } else { [] },
+    loose: before.loose + if landing.fate == :loose { [Frozen.of(dot)] } else { [] },
+    landings: before.landings + [landing],
+  }
+}
+
 // Marks and dots are frozen, so that the versions of a card that Undo keeps can share them.
 pub type Card {
   pub readonly marks: List<Frozen<Mark>> = [],
@@ -29,6 +64,19 @@ pub type Card {
   // No dot is left lying loose on wet glue.
   claim every dot in @loose { not touches_wet_glue(@marks, @throws, dot.disc) }
   claim @loose.size <= most_loose
+  // These also bind any move that's added later. It can't disturb a mark, or backdate a new one.
+  claim every pub method { @marks.starts_with(old @marks) }
+  claim every pub method {
+    every mark in @marks[old @marks.size..] { made_at(mark.value) == old @throws }
+  }
+  claim every pub method except [throw] { @throws == old @throws }
+
+spec fn made_at(mark: Mark) -> Size {
+  match mark {
+    :line(line) => line.drawn_at
+    :dot(_, stuck_at) => stuck_at
+  }
+}
 
 // Every stuck dot touched glue that was exposed and wet at the moment when it stuck.
 spec fn is_honestly_stuck(marks: [Frozen<Mark>]) -> Bool {
@@ -71,6 +119,9 @@ pub fn Card.draw(edit self, glue: Glue, radius: Radius, rows: [List<Point>]) -> 
 
 // Throws a handful. Its dots come to rest one after another, so each can hide glue from the next.
 pub fn Card.throw(edit self, tosses: [Toss]) -> List<Landing> {
+  spec aftermath = (old self).aftermath(tosses)
+  claim @marks == aftermath.marks and @loose == aftermath.loose and result == aftermath.landings
+
   claim @throws == old @throws + 1
   claim @marks.starts_with(old @marks) and @loose.starts_with(old @loose)
   claim every mark in @marks[old @marks.size..] {
@@ -93,6 +144,7 @@ pub fn Card.throw(edit self, tosses: [Toss]) -> List<Landing> {
 fn Card.land(edit self, toss: Toss, edit surface: Surface) -> Landing {
   proved require surface.maps(@marks, @throws)
   claim surface.maps(@marks, @throws) and @throws == old @throws
+  claim result == toss.landing_on(old @marks, @throws, old @loose.size)
   claim result.step < toss.skid.size
   claim every step in 0..result.step {
     not touches_wet_glue(old @marks, @throws, toss.dot_at(step).disc)

@@ -22,6 +22,13 @@ test "a skating dot stops where it first meets wet glue, and the next one skates
   expect stuck_dots(card) == [dot_at(85, 100), dot_at(86, 100, :sky)]
 }
 
+test "a dot can stick at the very first step of its skid, or the very last" {
+  var card = card_with_blob(:slow)
+  expect card.throw([skate(115, 150), skate(50, 85)])
+    == [Landing { fate: :stuck, step: 0 }, Landing { fate: :stuck, step: 35 }]
+  expect stuck_dots(card) == [dot_at(115, 100), dot_at(85, 100)]
+}
+
 test "a dot skates over dry glue, and lies loose until the card is tipped" {
   var card = card_with_blob(:quick)
   _ = card.throw([skate(100, 100)])
