@@ -3,7 +3,7 @@ import json { Json }
 import extra/undo { History }
 import ./card { Card, Landing, Toss }
 import ./handful { Handful }
-import ./marks { Dot }
+import ./marks { Dot, Line, Mark, touches_wet_glue }
 import ./piping { Piping }
 
 pub type Move = glue(Piping) | throw(Handful) | tip
@@ -12,7 +12,45 @@ pub Move is Json
 // What a move set in motion. It's all decided by the time that anything is shown.
 pub type Motion = landed(tosses: List<Toss>, landings: List<Landing>) | shed(List<Frozen<Dot>>)
 
+// The plain statement of all that a move does to a card, and of what it sets in motion.
+pub spec fn Move.turns(self, before: Card, after: Card, motion: Motion) -> Bool {
+  match self {
+    :glue(piping) => {
+      lines = piping.rows().map(beads => Frozen.of(Mark.line(Line {
+        glue: piping.glue,
+        radius: piping.nozzle.radius,
+        beads,
+        drawn_at: before.throws,
+      })))
+
+      after.marks == before.marks + lines
+        and after.throws == before.throws
+        and after.loose
+          == before.loose.filter(dot => not touches_wet_glue(after.marks, after.throws, dot.disc))
+        and motion is :shed(dots)
+        and dots
+          == before.loose.filter(dot => touches_wet_glue(after.marks, after.throws, dot.disc))
+    }
+    :throw(handful) => {
+      aftermath = before.aftermath(handful.tosses())
+      after.marks == aftermath.marks
+        and after.throws == before.throws + 1
+        and after.loose == aftermath.loose
+        and motion is :landed(tosses, landings)
+        and tosses == handful.tosses()
+        and landings == aftermath.landings
+    }
+    :tip => after.marks == before.marks
+      and after.throws == before.throws
+      and after.loose.is_empty()
+      and motion is :shed(dots)
+      and dots == before.loose
+  }
+}
+
 pub fn Move.apply(self, edit card: Card) -> Motion {
+  claim @turns(old card, card, result)
+  claim if self is not :throw(_) { card.stuck_count() == old card.stuck_count() }
   claim card.marks.starts_with(old card.marks)
   claim card.throws == old card.throws + if self is :throw(_) { 1 } else { 0 }
   claim if self is :tip { card.loose.is_empty() and card.marks == old card.marks }
@@ -43,6 +81,7 @@ pub fn Project.new(moves: [Move]) -> Project {
 }
 
 pub fn Project.play(edit self, move: Move) -> Motion {
+  claim move.turns(old @draft.card, @draft.card, result)
   claim @draft.card.marks.starts_with(old @draft.card.marks)
   claim @draft.card.throws == old @draft.card.throws + if move is :throw(_) { 1 } else { 0 }
   claim @can_undo() and @earlier() == old @draft
