@@ -66,7 +66,23 @@ pub fn Move.apply(self, edit card: Card) -> Motion {
   }
 }
 
-pub data Draft { card: Card = Card(), moves: List<Frozen<Move>> = [] }
+// Only claims call this. They can't call `apply` itself, since it edits its card.
+fn Move.applied_to(self, card: Card) -> Card {
+  var after = card
+  _ = @apply(edit after)
+  after
+}
+
+// The card that these moves make of a blank one.
+spec fn card_made_by(moves: [Frozen<Move>]) -> Card {
+  last = moves.last() else return Card()
+  last.value.applied_to(card_made_by(moves[..moves.size - 1]))
+}
+
+// Only the moves are saved, so they must make exactly this card. That holds for every draft,
+// however far back in the history it is.
+pub type Draft { pub readonly card: Card = Card(), pub readonly moves: List<Frozen<Move>> = [] }
+  claim @card == card_made_by(@moves)
 
 const most_undos = 500
 
@@ -75,6 +91,9 @@ pub type Project { pub readonly draft: Draft, history: History<Draft> }
 
 // Makes a card by playing these moves, each of which can then be undone.
 pub fn Project.new(moves: [Move]) -> Project {
+  claim result.moves() == moves
+  claim result.can_undo() == not moves.is_empty() and not result.can_redo()
+
   var project = Project { draft: Draft {}, history: History<Draft>.new(max_steps: most_undos) }
   for move in moves { _ = project.play(move) }
   project
@@ -84,7 +103,8 @@ pub fn Project.play(edit self, move: Move) -> Motion {
   claim move.turns(old @draft.card, @draft.card, result)
   claim @draft.card.marks.starts_with(old @draft.card.marks)
   claim @draft.card.throws == old @draft.card.throws + if move is :throw(_) { 1 } else { 0 }
-  claim @can_undo() and @earlier() == old @draft
+  claim @moves() == old @moves() + [move]
+  claim @can_undo() and @earlier() == old @draft and not @can_redo()
 
   @history.record(@draft)
   @draft.moves.push(Frozen.of(move))
@@ -93,7 +113,8 @@ pub fn Project.play(edit self, move: Move) -> Motion {
 
 // Puts the card aside for a new one that has had these moves. Undo brings the old card back.
 pub fn Project.start_over(edit self, moves: [Move]) {
-  claim @can_undo() and @earlier() == old @draft
+  claim @moves() == moves
+  claim @can_undo() and @earlier() == old @draft and not @can_redo()
 
   @history.record(@draft)
   @draft = Project(moves).draft
@@ -103,6 +124,9 @@ pub fn Project.moves(self) -> List<Move> { @draft.moves.map(move => move.value) 
 
 // Becomes the card that these moves make. If they only add to this one, just the rest are played.
 pub fn Project.catch_up(edit self, moves: [Move]) {
+  claim @moves() == moves
+  claim if moves == old @moves() { identical(self, old self) }
+
   if not moves.starts_with(@moves()) { self = Project([]) }
   for move in moves[@draft.moves.size..] { _ = @play(move) }
 }
@@ -136,4 +160,10 @@ spec fn Project.later(self) -> Draft {
   var project = self
   project.history.redo(edit project.draft)
   project.draft
+}
+
+// A card that's made again from its saved moves is the same card, dot for dot.
+pub proof fn moves_decide_the_card(a: Project, b: Project) {
+  require a.moves() == b.moves()
+  claim a.draft.card == b.draft.card
 }
