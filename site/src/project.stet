@@ -5,6 +5,7 @@ import ./card { Card, Landing, Toss }
 import ./handful { Handful }
 import ./marks { Dot, Line, Mark, touches_wet_glue }
 import ./piping { Piping }
+import ./timeline { Timeline, proved_undos, steps_are_kept }
 
 pub type Move = glue(Piping) | throw(Handful) | tip
 pub Move is Json
@@ -104,7 +105,9 @@ pub fn Project.play(edit self, move: Move) -> Motion {
   claim @draft.card.marks.starts_with(old @draft.card.marks)
   claim @draft.card.throws == old @draft.card.throws + if move is :throw(_) { 1 } else { 0 }
   claim @moves() == old @moves() + [move]
-  claim @can_undo() and @earlier() == old @draft and not @can_redo()
+  claim @can_undo() and @earlier(1) == old @draft and not @can_redo()
+  claim identical(@timeline(), (old @timeline()).recorded(@draft))
+  claim @keeps_the_steps_of(old self) by { steps_are_kept(old @timeline(), @draft) }
 
   @history.record(@draft)
   @draft.moves.push(Frozen.of(move))
@@ -114,7 +117,9 @@ pub fn Project.play(edit self, move: Move) -> Motion {
 // Puts the card aside for a new one that has had these moves. Undo brings the old card back.
 pub fn Project.start_over(edit self, moves: [Move]) {
   claim @moves() == moves
-  claim @can_undo() and @earlier() == old @draft and not @can_redo()
+  claim @can_undo() and @earlier(1) == old @draft and not @can_redo()
+  claim identical(@timeline(), (old @timeline()).recorded(@draft))
+  claim @keeps_the_steps_of(old self) by { steps_are_kept(old @timeline(), @draft) }
 
   @history.record(@draft)
   @draft = Project(moves).draft
@@ -127,6 +132,16 @@ pub fn Project.catch_up(edit self, moves: [Move]) {
   claim @moves() == moves
   claim if moves == old @moves() { identical(self, old self) }
 
+  // Undo then takes back just the other tab's last move, and Redo can't overwrite its work.
+  claim if moves != old @moves() {
+    not @can_redo()
+      and if moves.is_empty() {
+        not @can_undo()
+      } else {
+        @can_undo() and @earlier(1).moves == @draft.moves[..moves.size - 1]
+      }
+  }
+
   if not moves.starts_with(@moves()) { self = Project([]) }
   for move in moves[@draft.moves.size..] { _ = @play(move) }
 }
@@ -135,7 +150,8 @@ pub fn Project.can_undo(self) -> Bool { @history.can_undo() }
 pub fn Project.can_redo(self) -> Bool { @history.can_redo() }
 
 pub fn Project.undo(edit self) {
-  claim @draft == old @earlier()
+  claim @draft == old @earlier(1)
+  claim identical(@timeline(), (old @timeline()).undone())
   claim if old @can_undo() { @can_redo() and @later() == old @draft }
 
   @history.undo(edit @draft)
@@ -143,27 +159,36 @@ pub fn Project.undo(edit self) {
 
 pub fn Project.redo(edit self) {
   claim @draft == old @later()
-  claim if old @can_redo() { @can_undo() and @earlier() == old @draft }
+  claim identical(@timeline(), (old @timeline()).redone())
+  claim if old @can_redo() { @can_undo() and @earlier(1) == old @draft }
 
   @history.redo(edit @draft)
 }
 
 // The draft that Undo would bring back, and the one that Redo would. A draft holds the whole card,
 // which is every dot, every line of glue and the count of throws that dries them.
-spec fn Project.earlier(self) -> Draft {
-  var project = self
-  project.history.undo(edit project.draft)
-  project.draft
+spec fn Project.earlier(self, undos: Int) -> Draft { @timeline().back(undos).now }
+spec fn Project.later(self) -> Draft { @timeline().redone().now }
+
+// Whether each draft that Undo could reach from `before` is now one press further back.
+spec fn Project.keeps_the_steps_of(self, before: Project) -> Bool {
+  every undos in 0..proved_undos { @earlier(undos + 1) == before.earlier(undos) }
 }
 
-spec fn Project.later(self) -> Draft {
-  var project = self
-  project.history.redo(edit project.draft)
-  project.draft
-}
+spec fn Project.timeline(self) -> Timeline<Draft> { Timeline { now: @draft, history: @history } }
 
 // A card that's made again from its saved moves is the same card, dot for dot.
 pub proof fn moves_decide_the_card(a: Project, b: Project) {
   require a.moves() == b.moves()
   claim a.draft.card == b.draft.card
+}
+
+// As many presses of Redo reverse any number of presses of Undo. This is here only for its claim.
+pub fn Project.undo_and_redo(edit self, presses: Size) {
+  claim identical(self, old self)
+
+  if presses == 0 or not @can_undo() { return }
+  @undo()
+  @undo_and_redo(presses - 1)
+  @redo()
 }

@@ -63,6 +63,46 @@ test "undo goes back 500 moves" {
   expect project.draft.card.marks.size == 1
 }
 
+test "each of 500 undos brings back its own card, across new cards, and so does each redo" {
+  set_time_limit(120s)
+  var project = Project([]), drafts: List<Draft> = []
+  for i in 0..530 {
+    match i % 53 {
+      20 | 21 => _ = project.play(pinch(u8.wrap(i)))
+      40 => _ = project.play(:tip)
+      52 => project.start_over([line(:quick, u8.wrap(i))])
+      else => _ = project.play(line(Glue.all[i % 3], u8.wrap(i)))
+    }
+
+    drafts.push(project.draft)
+  }
+
+  for i in reverse 29..529 {
+    project.undo()
+    expect project.draft == drafts[i]
+  }
+
+  expect not project.can_undo()
+  for i in 30..530 {
+    project.redo()
+    expect project.draft == drafts[i]
+  }
+
+  expect not project.can_redo()
+}
+
+test "each move of a card that's been made again can be undone" {
+  moves = [line(:medium, 0), pinch(1), :tip, line(:quick, 90), pinch(2), pinch(3), :tip]
+  var project = Project(moves[..3])
+  project.catch_up(moves)
+  for kept in reverse 0..moves.size {
+    project.undo()
+    expect project.draft == Project(moves[..kept]).draft
+  }
+
+  expect not project.can_undo()
+}
+
 test "catching up gives the card that the moves make, whatever was there before" {
   moves = [line(:medium, 0), pinch(1), pinch(2)]
   for earlier in [moves[..0], moves[..2], moves[..], moves[1..]] {
