@@ -32,3 +32,17 @@ pub fn Disc.columns(self) -> (Int, Int) {
 pub fn Disc.rows(self) -> (Int, Int) {
   (max(@center.y - @radius, 0), min(@center.y + @radius + 1, card_height))
 }
+
+// The card's claims are written with `covers` and `is_on_card`, so a slip in either would change
+// the rules along with the code. These two say what they mean.
+pub proof fn a_disc_is_round(disc: Disc, x: Coordinate, y: Coordinate) {
+  spec across = (x - disc.center.x).abs()
+  spec down = (y - disc.center.y).abs()
+  claim disc.covers(x, y) == (across * across + down * down <= disc.radius * disc.radius)
+  claim if across + down <= disc.radius { disc.covers(x, y) }
+  claim if max(across, down) > disc.radius { not disc.covers(x, y) }
+}
+
+pub proof fn the_card_is_7_by_5_inches(point: Point) {
+  claim point.is_on_card() == (point.x.floor_div(150) is 0..=6 and point.y.floor_div(150) is 0..=4)
+}

@@ -23,6 +23,8 @@ pub data Handful { from: Point, to: Point, amount: Amount, papers: Papers, seed:
 pub Handful is Json
 
 pub fn Handful.tosses(self) -> List<Toss> {
+  claim every toss in result { @papers.has(toss.paper) and 3 <= toss.radius <= 5 }
+
   var rng = random.new(@seed), tosses = List<Toss>()
   count = @dot_count()
   for i in 0..count {

@@ -39,6 +39,17 @@ pub fn Kit.set_mixing(edit self, is_mixing: Bool) {
 
 // `path` is everywhere that the pointer went while it was down.
 pub fn Kit.move_along(self, path: [Point], seed: u32) -> Move? {
+  claim match result {
+    some(:glue(piping)) => @tool == :bottle and piping.glue == @glue and piping.nozzle == @nozzle
+    some(:throw(handful)) => @tool == :confetti
+      and handful.amount == @amount
+      and handful.papers == @papers
+      and handful.from == path.first()
+      and handful.to == path.last()
+    some(:tip) => false
+    none => path.is_empty() or (@tool == :bottle and @figure != :freehand)
+  }
+
   (from, to) = (try path.first(), try path.last())
   match @tool {
     :bottle => {

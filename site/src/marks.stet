@@ -8,7 +8,14 @@ import ./materials { Glue, Paper }
 pub data Line { glue: Glue, radius: Radius, beads: List<Point>, drawn_at: Size }
 
 // How many more handfuls the line can catch, on a card that has had `throws` of them.
-pub fn Line.throws_left(self, throws: Size) -> Int { max(@drawn_at + @glue.wet_throws - throws, 0) }
+pub fn Line.throws_left(self, throws: Size) -> Int {
+  claim result >= 0
+  claim every later: Size {
+    if later >= throws { is_wet(:line(self), later) == (later < throws + result) }
+  }
+
+  max(@drawn_at + @glue.wet_throws - throws, 0)
+}
 
 pub data Dot { disc: Disc, paper: Paper }
 
@@ -57,4 +64,14 @@ pub proof fn drying_is_one_way(marks: [Frozen<Mark>], throws: Size, later: Size)
   }
 
   if not marks.is_empty() { drying_is_one_way(marks[..marks.size - 1], throws, later) }
+}
+
+pub proof fn glues_are_wet_for_1_3_and_6_throws(line: Line, throws: Size) {
+  spec lasts = match line.glue {
+    :quick => 1
+    :medium => 3
+    :slow => 6
+  }
+
+  claim is_wet(:line(line), throws) == (throws < line.drawn_at + lasts)
 }

@@ -9,6 +9,9 @@ pub Piping is Json
 
 // Each path as a row of beads, which are close enough together to make an unbroken line.
 pub fn Piping.rows(self) -> List<List<Point>> {
+  claim result.size == @paths.size
+  claim every i, path in @paths { result[i].first() == path.first() }
+
   spacing = max(F64(@nozzle.radius) / 3.0, 3.0)
   @paths.map(path => beads_along(path, spacing))
 }
@@ -37,5 +40,18 @@ test "a row of beads passes through every corner, and has no gaps" (
   expect path.all(corner => beads.has(corner))
   for i in 1..beads.size {
     expect distance(beads[i - 1], beads[i]) < 1.2 * F64(nozzle.radius)
+  }
+}
+
+test "no bead strays from the path" (nozzle: Nozzle, from: Point, to: Point) {
+  beads = Piping { glue: :quick, nozzle, paths: [[from, to]] }.rows()[0]
+  (across, down) = (to.x - from.x, to.y - from.y)
+  for bead in beads {
+    expect min(from.x, to.x) <= bead.x <= max(from.x, to.x)
+    expect min(from.y, to.y) <= bead.y <= max(from.y, to.y)
+
+    // Rounding moves a bead by at most half a unit each way.
+    cross = (bead.x - from.x) * down - (bead.y - from.y) * across
+    expect 2 * cross.abs() <= across.abs() + down.abs()
   }
 }
