@@ -22,6 +22,11 @@ pub var project = Project(@saved.value.moves)
 pub var scene = Scene(@project.draft.card)
 pub live stock = @saved.value.stock
 
+// What's saved and what's shown are the project's card. Every page test checks these after each
+// event.
+tested claim @saved.value.moves == @project.moves()
+tested claim replay.running or @scene.card == @project.draft.card
+
 live is_moving = not @scene.air.is_still()
 
 // For someone who has asked for less motion, a move is over in one frame.

@@ -1,4 +1,4 @@
-import test_tabs { BrowserTab, becomes_true, open_blank_tab, open_tab, wait }
+import test_tabs { BrowserTab, TestColor, becomes_true, open_blank_tab, open_tab, wait }
 import ./page_helpers { colors_along, counts, drag, looks_wet, open_blank_card, throw_at, wetness }
 
 with test_tabs
@@ -20,6 +20,42 @@ test "a reload brings back the same dots and wetness, and can still be undone" {
   expect tab.attribute("Kraft card", "aria-pressed") == "true"
   tab.click("Undo")
   expect counts(tab) == (0, 0) and wetness(tab) == ["Medium: 3 throws left"]
+}
+
+// What the page says of its card, and one line of its picture.
+data Sight { counts: (Int, Int), wetness: List<Text>, picture: List<TestColor> }
+
+fn sight_of(tab: BrowserTab) -> Sight {
+  Sight {
+    counts: counts(tab),
+    wetness: wetness(tab),
+    picture: colors_along(tab, "#picture", 330.0),
+  }
+}
+
+fn expect_reload_to_keep(tab: BrowserTab, unlike: Sight) {
+  before = sight_of(tab)
+  expect before != unlike
+  tab.reload()
+  expect sight_of(tab) == before
+}
+
+test "a reload straight after a redo, a tip or a new card brings back that card" {
+  set_time_limit(120s)
+  tab = small_card()
+  for _ in 0..2 { tab.click("Undo") }
+  unthrown = sight_of(tab)
+  tab.click("Redo")
+  expect_reload_to_keep(tab, unthrown)
+
+  untipped = sight_of(tab)
+  page_helpers.tip(tab)
+  expect_reload_to_keep(tab, untipped)
+
+  tipped = sight_of(tab)
+  tab.click("New card")
+  tab.click("Cake")
+  expect_reload_to_keep(tab, tipped)
 }
 
 test "two tabs work on the same card, and neither loses the other's moves" {
