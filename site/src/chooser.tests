@@ -1,13 +1,7 @@
 import test_tabs { open_tab }
-import ./page_helpers { counts, looks_wet, throw_at, wetness }
+import ./page_helpers { all_fresh, counts, looks_wet, throw_at, wetness }
 
 with test_tabs
-
-const all_fresh: List<Text> = [
-  "Quick: 1 throw left",
-  "Medium: 3 throws left",
-  "Slow: 6 throws left",
-]
 
 test "a first visit finds a half-made card, where one click throws onto wet glue" {
   tab = open_tab("/")

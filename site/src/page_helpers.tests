@@ -62,3 +62,9 @@ pub fn colors_along(tab: BrowserTab, canvas: Str, y: F64) -> List<TestColor> {
 }
 
 pub fn wetness(tab: BrowserTab) -> List<Text> { tab.texts(css(".wetness li")) }
+
+pub const all_fresh: List<Text> = [
+  "Quick: 1 throw left",
+  "Medium: 3 throws left",
+  "Slow: 6 throws left",
+]

@@ -73,6 +73,7 @@ fn show_project() {
 }
 
 pub fn play(move: Move) {
+  hear_other_tabs()
   if replay.running { show_project() }
   motion = @project.play(move)
   @scene.follow(move, motion, @project.draft.card)
@@ -87,24 +88,33 @@ pub fn tip() {
 }
 
 pub fn start_over(pattern: Pattern) {
+  hear_other_tabs()
   @project.start_over(pattern.moves())
   show_project()
   keep(@stock)
 }
 
 pub fn undo() {
+  hear_other_tabs()
   @project.undo()
   show_project()
   keep(@stock)
 }
 
 pub fn redo() {
+  hear_other_tabs()
   @project.redo()
   show_project()
   keep(@stock)
 }
 
-pub fn choose_stock(chosen: Stock) { keep(chosen) }
+pub fn choose_stock(chosen: Stock) {
+  hear_other_tabs()
+  keep(chosen)
+}
+
+// This tab may not have been told yet of another's latest moves, and `keep` would save over them.
+fn hear_other_tabs() { @saved.read_again() }
 
 fn keep(chosen: Stock) { @saved.set(Saved { moves: @project.moves(), stock: chosen }) }
 

@@ -1,5 +1,7 @@
 import test_tabs { BrowserTab, TestColor, becomes_true, open_blank_tab, open_tab, wait }
-import ./page_helpers { colors_along, counts, drag, looks_wet, open_blank_card, throw_at, wetness }
+import ./page_helpers {
+  all_fresh, colors_along, counts, drag, looks_wet, open_blank_card, start_drag, throw_at, wetness,
+}
 
 with test_tabs
 
@@ -74,6 +76,63 @@ test "two tabs work on the same card, and neither loses the other's moves" {
   expect wetness(second) == ["Quick: 1 throw left"]
 }
 
+test "a move in one tab while the other is drawing, throwing or replaying loses neither's work" {
+  set_time_limit(120s)
+  first = small_card()
+  second = open_tab("/")
+  second.set_frame_rate(5)
+  first.click("Slow glue")
+  second.click("Pinch")
+
+  // One throws in the middle of the other's line, which then ends while those dots are in the air.
+  start_drag(first, (100.0, 600.0), (900.0, 600.0))
+  drag(second, (500.0, 330.0), (500.0, 330.0))
+  wait(300ms)
+  first.pointer_up()
+  wait(2.2s)
+  expect wetness(first) == ["Medium: 1 throw left", "Slow: 6 throws left"]
+  expect sight_of(first) == sight_of(second)
+
+  first.click("Replay")
+  wait(600ms)
+  page_helpers.tip(second)
+  expect first.is_visible("Replay") and counts(first).1 == 0
+  expect sight_of(first) == sight_of(second)
+}
+
+// A tab that still shows a blank card, since it hasn't been told that another has drawn hearts.
+fn tab_that_missed_the_hearts() -> BrowserTab {
+  tab = open_blank_card()
+  tab.click("New card")
+  tab.click("Hearts")
+  hearts = tab.stored(:local, "card")
+  tab.click("Undo")
+  tab.store(:local, "card", hearts, is_heard: false)
+  expect wetness(tab) == ["No wet glue"]
+  tab
+}
+
+fn wetness_saved_after(clicks: [Str]) -> List<Text> {
+  tab = tab_that_missed_the_hearts()
+  for label in clicks { tab.click(label) }
+  tab.reload()
+  found = wetness(tab)
+  tab.close()
+  found
+}
+
+test "a tab that missed another's moves doesn't save over them" {
+  set_time_limit(120s)
+  expect wetness_saved_after(["Mint card"]) == all_fresh
+  expect wetness_saved_after(["Undo"]) == all_fresh[1..]
+  expect wetness_saved_after(["New card", "Blank", "Undo"]) == all_fresh
+
+  tab = tab_that_missed_the_hearts()
+  tab.click("Pinch")
+  throw_at(tab, 500.0, 375.0)
+  expect wetness(tab) == ["Medium: 2 throws left", "Slow: 5 throws left"]
+}
+
 test "a saved card that can't be read gives the welcome card" {
   tab = open_blank_tab()
   empty_hand = `{"from":{"x":1,"y":1},"to":{"x":1,"y":1},"amount":"pinch","papers":[],"seed":1}`
@@ -88,6 +147,15 @@ test "the card still works when storage is full" {
   tab.click("Mint card")
   drag(tab, (100.0, 200.0), (900.0, 200.0))
   expect looks_wet(tab, 500.0, 200.0) and tab.attribute("Mint card", "aria-pressed") == "true"
+
+  // Moves that couldn't be saved are kept, and are saved with the first one that can be.
+  tab.click("Quick glue")
+  drag(tab, (100.0, 400.0), (900.0, 400.0))
+  tab.set_storage_full(false)
+  tab.click("Medium glue")
+  drag(tab, (100.0, 600.0), (900.0, 600.0))
+  tab.reload()
+  expect wetness(tab) == all_fresh and tab.attribute("Mint card", "aria-pressed") == "true"
 }
 
 fn small_card() -> BrowserTab {
