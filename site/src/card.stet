@@ -38,6 +38,9 @@ pub spec data Aftermath { marks: [Frozen<Mark>], loose: [Frozen<Dot>], landings:
 
 // Each toss meets the card as the ones before it left it, and before the throw has dried anything.
 pub spec fn Card.aftermath(self, tosses: [Toss]) -> Aftermath {
+  claim result.marks.size >= @marks.size and result.marks[..@marks.size] == @marks
+  claim result.loose.size >= @loose.size and result.loose[..@loose.size] == @loose
+
   toss = tosses.last() else return Aftermath { marks: @marks, loose: @loose, landings: [] }
   before = @aftermath(tosses[..tosses.size - 1])
   landing = toss.landing_on(before.marks, @throws, before.loose.size)

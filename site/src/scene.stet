@@ -13,11 +13,14 @@ pub type Scene {
   pub readonly sheddings: Int = 0,
   pub readonly changes: Int = 0,
 }
+  claim every pub method { @changes > old @changes }
 
 pub fn Scene.new(take card: Card) -> Scene { Scene { card } }
 
 // Shows another card, with nothing moving.
 pub fn Scene.cut_to(edit self, take card: Card) {
+  claim @card == card and @air.is_still() and @edition > old @edition
+
   @card = card
   @air = Air()
   @edition += 1
@@ -26,6 +29,14 @@ pub fn Scene.cut_to(edit self, take card: Card) {
 
 // Shows the move that turned the scene's card into this one.
 pub fn Scene.follow(edit self, move: Move, motion: Motion, take card: Card) {
+  claim @card == card
+
+  // Nothing that's been painted leaves the card without the painter being told.
+  claim if move.turns(old @card, card, motion) {
+    @card.marks.starts_with(old @card.marks)
+      and (@sheddings > old @sheddings or @card.loose.starts_with(old @card.loose))
+  }
+
   @air.show(move, motion, card)
   @card = card
   if motion is :shed(dots) and not dots.is_empty() { @sheddings += 1 }
@@ -33,6 +44,8 @@ pub fn Scene.follow(edit self, move: Move, motion: Motion, take card: Card) {
 }
 
 pub fn Scene.advance(edit self, seconds: F64) {
+  claim @card == old @card
+
   @air.advance(seconds)
   @changes += 1
 }
