@@ -1,5 +1,9 @@
 // Steps and questions that the page tests share. Places are in the card's units.
+import json { Json }
 import test_tabs { BrowserTab, TestColor, css, open_blank_tab, wait }
+import ./card { Card }
+import ./materials { Stock }
+import ./project { Move, Project }
 
 pub fn card() -> Text { css("#card") }
 
@@ -68,3 +72,12 @@ pub const all_fresh: List<Text> = [
   "Medium: 3 throws left",
   "Slow: 6 throws left",
 ]
+
+data Stored { moves: List<Move>, stock: Stock }
+Stored is Json
+
+// The card that the tab's saved moves make. It's worked out here, and not by the page.
+pub fn saved_card(tab: BrowserTab) -> Card {
+  text = tab.stored(:local, "card") else panic("nothing has been saved")
+  Project(json.decode<Stored>(text).moves).draft.card
+}

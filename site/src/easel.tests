@@ -1,0 +1,162 @@
+// These hold each canvas up against a plain picture of the card that the saved moves make.
+import test_tabs { BrowserTab, css, wait }
+import ./card { Card }
+import ./geometry { card_width }
+import ./likeness { Likeness, Spot, has_hue, loose_dots_of, stuck_dots_of, wet_glue_of }
+import ./page_helpers { counts, drag, looks_wet, open_blank_card, saved_card, throw_at, tip }
+
+with test_tabs
+
+// A few of these places, spread evenly through them.
+fn some_of(places: [Int]) -> List<Int> {
+  count = min(places.size, 12)
+  List.filled_by(count, i => places[(2 * i + 1) * places.size / (2 * count)])
+}
+
+// Reading a pixel is slow, so this looks where the canvas should just have gained or lost
+// something, and at some of what it should have kept.
+fn expect_canvas(tab: BrowserTab, canvas: Str, before: Likeness, now: Likeness) {
+  var gained = List<Int>(), lost = List<Int>(), kept = List<Int>(), bare = List<Int>()
+  for place, spot in now.spots {
+    match (spot, spot == before.spots[place]) {
+      (:inked(_), false) => gained.push(place)
+      (:inked(_), true) => kept.push(place)
+      (:bare, false) => if before.spots[place] != :unsure { lost.push(place) }
+      (:bare, true) => bare.push(place)
+      (:unsure, _) => {}
+    }
+  }
+
+  zoom = tab.bounding_box(css(canvas)).width / F64(card_width)
+  for place in some_of(gained) + some_of(lost) + some_of(kept) + some_of(bare) {
+    (x, y) = (place % card_width, place / card_width)
+    color = tab.color_at(css(canvas), F64(x) * zoom, F64(y) * zoom)
+
+    // Wet glue has a white gleam along it, and dry glue leaves a faint stain on the picture.
+    is_gleam = canvas == "#glue" and color.a == 255 and min(color.r, min(color.g, color.b)) > 230
+    expect if now.spots[place] is :inked(hue) {
+      has_hue(color, hue) or is_gleam
+    } else {
+      color.a < 100
+    }
+  }
+}
+
+fn expect_canvases(tab: BrowserTab, before: Card, now: Card) {
+  expect counts(tab) == (now.stuck_count(), now.loose.size)
+  expect_canvas(tab, "#picture", stuck_dots_of(before), stuck_dots_of(now))
+  expect_canvas(tab, "#glue", wet_glue_of(before), wet_glue_of(now))
+  expect_canvas(tab, "#loose", loose_dots_of(before), loose_dots_of(now))
+}
+
+// Expects the page to have gone from showing `card` to showing the saved one, which replaces it.
+fn expect_change(tab: BrowserTab, edit card: Card) {
+  wait(2.2s)
+  now = saved_card(tab)
+  expect now != card
+  expect_canvases(tab, card, now)
+  card = now
+}
+
+fn open_sharp_card() -> BrowserTab {
+  tab = open_blank_card()
+  tab.resize(1280, 800, pixel_ratio: 2.0)
+  tab
+}
+
+fn draw(tab: BrowserTab, glue: Str, from: (F64, F64), to: (F64, F64)) {
+  tab.click(glue)
+  drag(tab, from, to)
+}
+
+fn toss(tab: BrowserTab, paper: Str, x: F64, y: F64) {
+  tab.click(paper)
+  drag(tab, (x, y), (x, y))
+}
+
+test "dots that the nozzle brushes away are gone from the card, until that's undone" {
+  set_time_limit(120s)
+  tab = open_sharp_card()
+  var card = Card()
+  toss(tab, "Cherry", 500.0, 375.0)
+  expect_change(tab, edit card)
+
+  tab.click("Broad")
+  draw(tab, "Medium glue", (200.0, 375.0), (800.0, 375.0))
+  expect_change(tab, edit card)
+  expect card.loose.size < 900 and card.stuck_count() == 0
+  tab.click("Undo")
+  expect_change(tab, edit card)
+  tab.click("Redo")
+  expect_change(tab, edit card)
+
+  toss(tab, "Cobalt", 500.0, 375.0)
+  expect_change(tab, edit card)
+  tip(tab)
+  expect_change(tab, edit card)
+}
+
+test "slow glue that's sealed under dry glue doesn't look wet, and catches nothing" {
+  set_time_limit(120s)
+  tab = open_sharp_card()
+  tab.click("Round")
+  draw(tab, "Slow glue", (100.0, 375.0), (950.0, 375.0))
+  var card = Card()
+  expect_change(tab, edit card)
+  tab.click("Broad")
+  draw(tab, "Quick glue", (300.0, 375.0), (700.0, 375.0))
+  expect_change(tab, edit card)
+
+  // This one is too far off to touch any glue, and only dries it.
+  tab.click("Pinch")
+  toss(tab, "Fern", 500.0, 100.0)
+  expect_change(tab, edit card)
+  expect not looks_wet(tab, 500.0, 375.0) and looks_wet(tab, 150.0, 375.0)
+
+  toss(tab, "Violet", 500.0, 375.0)
+  expect_change(tab, edit card)
+  expect card.stuck_count() == 0
+  toss(tab, "Lemon", 150.0, 375.0)
+  expect_change(tab, edit card)
+  expect card.stuck_count() > 20
+
+  // Fresh glue lies on top of those dots.
+  draw(tab, "Medium glue", (150.0, 300.0), (150.0, 450.0))
+  expect_change(tab, edit card)
+}
+
+test "glue looks wet until the last dot of the throw that dries it has landed" {
+  set_time_limit(120s)
+  tab = open_sharp_card()
+  draw(tab, "Quick glue", (100.0, 375.0), (950.0, 375.0))
+  var card = Card()
+  expect_change(tab, edit card)
+
+  // Before any dot is down, the card looks as it did.
+  toss(tab, "Cherry", 600.0, 375.0)
+  wait(400ms)
+  expect_canvases(tab, saved_card(tab), card)
+
+  wait(600ms)
+  expect looks_wet(tab, 150.0, 375.0)
+  expect 0 < counts(tab).0 < saved_card(tab).stuck_count()
+  expect_change(tab, edit card)
+  expect not looks_wet(tab, 150.0, 375.0)
+}
+
+test "the canvases show the whole card on opening, after a resize and after a new card is undone" {
+  set_time_limit(120s)
+  tab = open_sharp_card()
+  var card = Card()
+  tab.click("Undo")
+  expect_change(tab, edit card)
+  toss(tab, "Cobalt", 525.0, 560.0)
+  expect_change(tab, edit card)
+
+  tab.resize(1000, 900, pixel_ratio: 3.0)
+  wait(500ms)
+  expect_canvases(tab, Card(), card)
+  tab.reload()
+  wait(500ms)
+  expect_canvases(tab, Card(), card)
+}

@@ -1,0 +1,95 @@
+// A slow, plain picture of a card, to hold the canvases up against. It has a Spot for each unit of
+// the card, and shares no code with the painting or with Surface.
+import test_tabs { TestColor }
+import ./card { Card }
+import ./geometry { Point, card_height, card_width }
+import ./marks { Dot }
+
+// A place is `unsure` if it's so near an edge that smoothing or a shadow could color it either way.
+pub type Spot = bare | unsure | inked(hue: Int)
+
+pub data Likeness { spots: List<Spot> = List.filled(card_width * card_height, Spot.bare) }
+
+// How far an edge may blur, and how far a loose dot's shadow reaches past that.
+const blur = 2
+const shadow = 2
+
+pub fn stuck_dots_of(card: Card) -> Likeness {
+  var likeness = Likeness {}
+  for mark in card.marks {
+    if mark.value is :dot(dot, _) { likeness.add_dot(dot, blur + 1) }
+  }
+
+  likeness
+}
+
+pub fn loose_dots_of(card: Card) -> Likeness {
+  var likeness = Likeness {}
+  for dot in card.loose { likeness.add_dot(dot.value, blur + shadow) }
+  likeness
+}
+
+pub fn wet_glue_of(card: Card) -> Likeness {
+  var likeness = Likeness {}
+  for mark in card.marks {
+    match mark.value {
+      :line(line) => {
+        is_wet = card.throws < line.drawn_at + line.glue.wet_throws
+        spot: Spot = if is_wet { :inked(line.glue.hue) } else { :bare }
+        likeness.add(line.beads, line.radius - blur, line.radius + blur, spot)
+      }
+      :dot(dot, _) =>
+        likeness.add([dot.disc.center], dot.disc.radius - blur, dot.disc.radius + blur, :bare)
+    }
+  }
+
+  likeness
+}
+
+fn Likeness.add_dot(edit self, dot: Dot, fringe: Int) {
+  radius = dot.disc.radius
+  @add([dot.disc.center], radius - blur, radius + fringe, :inked(dot.paper.hue))
+}
+
+// Lays a row of discs on top. They surely reach as far as `core`, and surely not past `fringe`.
+fn Likeness.add(edit self, centers: [Point], core: Int, fringe: Int, spot: Spot) {
+  for center in centers {
+    for place in places_within(center, fringe) {
+      if @spots[place] != spot { @spots[place] = :unsure }
+    }
+  }
+
+  for center in centers {
+    for place in places_within(center, core) { @spots[place] = spot }
+  }
+}
+
+fn places_within(center: Point, reach: Int) -> List<Int> {
+  var places = List<Int>()
+  for y in max(center.y - reach, 0)..min(center.y + reach + 1, card_height) {
+    for x in max(center.x - reach, 0)..min(center.x + reach + 1, card_width) {
+      if (x - center.x).pow(2) + (y - center.y).pow(2) <= reach * reach {
+        places.push(y * card_width + x)
+      }
+    }
+  }
+
+  places
+}
+
+// Whether a color is solid, isn't a gray, and is within a few degrees of this hue.
+pub fn has_hue(color: TestColor, hue: Int) -> Bool {
+  TestColor { r, g, b, a } = color
+  (most, least) = (max(r, max(g, b)), min(r, min(g, b)))
+  range = most - least
+  if a < 250 or range < 10 { return false }
+  degrees = if most == r {
+    60 * (g - b) / range
+  } else if most == g {
+    120 + 60 * (b - r) / range
+  } else {
+    240 + 60 * (r - g) / range
+  }
+
+  (degrees - hue + 180).floor_mod(360) - 180 is -8..=8
+}
