@@ -1,5 +1,8 @@
-import test_tabs { TestColor, becomes_true }
-import ./page_helpers { color_on, colors_along, drag, open_blank_card, throw_at }
+import test_tabs { TestColor, becomes_true, open_tab }
+import ./geometry { card_width }
+import ./likeness { Spot, has_hue, stuck_dots_of }
+import ./page_helpers { color_on, colors_along, drag, open_blank_card, saved_card, throw_at }
+import ./png_reading { Picture }
 
 with test_tabs
 
@@ -32,4 +35,45 @@ test "the picture has the stuck dots on the chosen card, with no loose dots or w
 
   tab.click("Back to the table")
   expect tab.is_enabled("Tip the card")
+}
+
+// Cream, with room for the card's fibers and the stain of dry glue.
+fn is_cream(color: TestColor) -> Bool {
+  color.a == 255 and color.r > 225 and color.g > 215 and 190 < color.b < color.r - 10
+}
+
+test "the downloaded file has the stuck dots in their places and colors, and nothing else" {
+  set_time_limit(120s)
+  tab = open_tab("/")
+  tab.set_frame_rate(5)
+  tab.click("Cobalt")
+
+  // It's saved while this throw is still in the air, and leaves loose dots and wet glue.
+  drag(tab, (525.0, 560.0), (525.0, 560.0))
+  tab.click("Save")
+  tab.click("Download")
+  expect becomes_true(10s, () => tab.is_visible("Downloaded as confetti-card.png."))
+  card = saved_card(tab)
+  expect card.stuck_count() > 5200 and card.loose.size > 100
+
+  picture = Picture.read(tab.downloads()[0].body)
+  spots = stuck_dots_of(card).spots
+  var wrong = List<(Int, Int, Spot, TestColor)>()
+  for place, spot in spots {
+    (x, y) = (place % card_width, place / card_width)
+    color = picture.color_at(2 * x, 2 * y)
+    is_right = match spot {
+      :inked(hue) => has_hue(color, hue)
+      :bare => is_cream(color)
+      :unsure => true
+    }
+
+    if not is_right { wrong.push((x, y, spot, color)) }
+  }
+
+  expect wrong == []
+
+  // The likeness is sure of enough places for that to mean something.
+  expect spots.count(spot => spot is :inked(_)) > 15_000
+    and spots.count(spot => spot == :bare) > 500_000
 }

@@ -55,7 +55,7 @@ fn Likeness.add_dot(edit self, dot: Dot, fringe: Int) {
 fn Likeness.add(edit self, centers: [Point], core: Int, fringe: Int, spot: Spot) {
   for center in centers {
     for place in places_within(center, fringe) {
-      if @spots[place] != spot { @spots[place] = :unsure }
+      if spot != :bare or @spots[place] != :bare { @spots[place] = :unsure }
     }
   }
 
