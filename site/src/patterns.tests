@@ -1,9 +1,50 @@
+import crc
+import json
+import ./marks { Dot }
 import ./project { Project }
 
 // Saved cards are made again from their moves. If this count changes though the welcome card's
 // moves haven't, then so has the way that handfuls fall, and everyone's saved dots would move.
 test "the same moves still make the same card" {
   expect Project(welcome()).draft.card.stuck_count() == 4983
+}
+
+// The welcome card has only pinches, and its count would survive a change of color or place. This
+// is a card as it's stored, with every glue, nozzle and amount, both dropped and swept.
+const stored_moves = `
+  [
+    {"glue":{"glue":"slow","nozzle":"broad","paths":[[{"x":90,"y":400},{"x":960,"y":330}]]}},
+    {"glue":{"glue":"medium","nozzle":"fine","paths":[[{"x":500,"y":60},{"x":560,"y":700}]]}},
+    {"throw":{"from":{"x":500,"y":350},"to":{"x":500,"y":350},
+      "amount":"shower","papers":["sky","gold"],"seed":1}},
+    "tip",
+    {"throw":{"from":{"x":200,"y":380},"to":{"x":800,"y":300},
+      "amount":"handful","papers":["fern"],"seed":2}},
+    {"glue":{"glue":"quick","nozzle":"round","paths":[[{"x":300,"y":90},{"x":420,"y":650}]]}},
+    {"throw":{"from":{"x":350,"y":300},"to":{"x":365,"y":300},
+      "amount":"pinch","papers":["pink","ink"],"seed":3}},
+    {"throw":{"from":{"x":60,"y":90},"to":{"x":990,"y":700},
+      "amount":"shower","papers":["lime"],"seed":4}},
+    {"throw":{"from":{"x":800,"y":340},"to":{"x":800,"y":340},
+      "amount":"handful","papers":["cocoa"],"seed":5}}
+  ]
+  `
+
+fn fingerprint(dots: [Dot]) -> u32 {
+  crc.crc32(
+    0,
+    dots
+      .map(dot => "{dot.disc.center.x} {dot.disc.center.y} {dot.disc.radius} {dot.paper.name}")
+      .join(","),
+  )
+}
+
+test "a card that someone has saved keeps the place, size and paper of every dot" {
+  card = Project(json.decode<List<Move>>(stored_moves)).draft.card
+  stuck = card.marks.filter_map(mark => if mark.value is :dot(dot, _) { dot } else { none })
+  loose = card.loose.map(dot => dot.value)
+  expect stuck.size == 2401 and fingerprint(stuck) == 763096485
+  expect loose.size == 4992 and fingerprint(loose) == 3528338407
 }
 
 test "every pattern's glue is on the card" (pattern: Pattern) {
