@@ -1,5 +1,8 @@
 import test_tabs { css, open_blank_tab }
-import ./page_helpers { card, color_on, drag, looks_wet, open_blank_card, start_drag, wetness }
+import ./helpers { at }
+import ./page_helpers {
+  card, color_on, drag, looks_wet, open_blank_card, saved_moves, start_drag, wetness,
+}
 
 with test_tabs
 
@@ -18,6 +21,24 @@ test "a drag draws the chosen glue, as wide as the chosen nozzle" {
   expect looks_wet(tab, 500.0, 501.0) and not looks_wet(tab, 500.0, 508.0)
   blue = color_on(tab, "#glue", 500.0, 502.0)
   expect blue.b > blue.g > blue.r
+}
+
+test "a long scribble is one line of glue, through every place that the pointer went" {
+  set_time_limit(120s)
+  tab = open_blank_card()
+  tab.click("Medium glue")
+  corners = List.filled_by(150, i => at(60 + 6 * i, if i % 2 == 0 { 200 } else { 500 }))
+  for i, corner in corners {
+    tab.point_at(card(), F64(corner.x), F64(corner.y))
+    if i == 0 { tab.pointer_down() }
+  }
+
+  tab.pointer_up()
+  [:glue(piping)] = saved_moves(tab) else panic("expected one move, of glue")
+  expect piping.glue == :medium and piping.paths.size == 1 and piping.paths[0].size == corners.size
+
+  // The pointer is at a whole pixel of the screen, which is a little more than a unit.
+  for i, corner in corners { expect distance(piping.paths[0][i], corner) < 2.0 }
 }
 
 test "a line can be undone and redone" {

@@ -46,7 +46,7 @@ test "the downloaded file has the stuck dots in their places and colors, and not
   set_time_limit(120s)
   tab = open_tab("/")
   tab.set_frame_rate(5)
-  tab.click("Cobalt")
+  for label in ["Mix", "Cobalt", "Fern", "Lemon"] { tab.click(label) }
 
   // It's saved while this throw is still in the air, and leaves loose dots and wet glue.
   drag(tab, (525.0, 560.0), (525.0, 560.0))

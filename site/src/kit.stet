@@ -40,7 +40,10 @@ pub fn Kit.set_mixing(edit self, is_mixing: Bool) {
 // `path` is everywhere that the pointer went while it was down.
 pub fn Kit.move_along(self, path: [Point], seed: u32) -> Move? {
   claim match result {
-    some(:glue(piping)) => @tool == :bottle and piping.glue == @glue and piping.nozzle == @nozzle
+    some(:glue(piping)) => @tool == :bottle
+      and piping.glue == @glue
+      and piping.nozzle == @nozzle
+      and (@figure != :freehand or (piping.paths.size == 1 and piping.paths[0] == path))
     some(:throw(handful)) => @tool == :confetti
       and handful.amount == @amount
       and handful.papers == @papers

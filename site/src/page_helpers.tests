@@ -76,8 +76,14 @@ pub const all_fresh: List<Text> = [
 data Stored { moves: List<Move>, stock: Stock }
 Stored is Json
 
-// The card that the tab's saved moves make. It's worked out here, and not by the page.
-pub fn saved_card(tab: BrowserTab) -> Card {
-  text = tab.stored(:local, "card") else panic("nothing has been saved")
-  Project(json.decode<Stored>(text).moves).draft.card
+pub fn store_moves(tab: BrowserTab, take moves: List<Move>) {
+  tab.store(:local, "card", json.encode(Stored { moves, stock: :cream }))
 }
+
+pub fn saved_moves(tab: BrowserTab) -> List<Move> {
+  text = tab.stored(:local, "card") else panic("nothing has been saved")
+  json.decode<Stored>(text).moves
+}
+
+// The card that the tab's saved moves make. It's worked out here, and not by the page.
+pub fn saved_card(tab: BrowserTab) -> Card { Project(saved_moves(tab)).draft.card }

@@ -1,7 +1,10 @@
 import test_tabs { BrowserTab, TestColor, becomes_true, open_blank_tab, open_tab, wait }
+import ./helpers { at }
 import ./page_helpers {
-  all_fresh, colors_along, counts, drag, looks_wet, open_blank_card, start_drag, throw_at, wetness,
+  all_fresh, colors_along, counts, drag, looks_wet, open_blank_card, saved_moves, start_drag,
+  store_moves, throw_at, wetness,
 }
+import ./piping { Piping }
 
 with test_tabs
 
@@ -58,6 +61,27 @@ test "a reload straight after a redo, a tip or a new card brings back that card"
   tab.click("New card")
   tab.click("Cake")
   expect_reload_to_keep(tab, tipped)
+}
+
+test "a card with more moves than Undo can reach keeps them all" {
+  set_time_limit(120s)
+  moves = List.filled_by(700, i => Move.glue(Piping {
+    glue: :slow,
+    nozzle: :fine,
+    paths: [[at(100 + i, 100)]],
+  }))
+
+  tab = open_blank_tab()
+  store_moves(tab, moves)
+  tab.visit("/")
+  tab.click("Quick glue")
+  drag(tab, (100.0, 330.0), (950.0, 330.0))
+  expect saved_moves(tab).size == 701 and saved_moves(tab).starts_with(moves)
+
+  tab.reload()
+  expect looks_wet(tab, 100.0, 100.0) and looks_wet(tab, 500.0, 330.0)
+  for _ in 0..2 { tab.click("Undo") }
+  expect saved_moves(tab) == moves[..699]
 }
 
 test "two tabs work on the same card, and neither loses the other's moves" {

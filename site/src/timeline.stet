@@ -29,7 +29,8 @@ pub spec fn Timeline.back(self, undos: Int) -> Timeline<T> {
   if undos <= 0 { self } else { @back(undos - 1).undone() }
 }
 
-// A new step puts the earlier ones one Undo further back, and changes none of them.
+// A new step puts the earlier ones one Undo further back, and changes none of them. The limit is
+// the project's own, since the prover doesn't manage this for a history of any length.
 pub proof fn steps_are_kept<T: Copy>(timeline: Timeline<T>, next: T) {
   require timeline.history.max_steps == 500
   claim every undos in 0..proved_undos {
