@@ -23,26 +23,44 @@ keyboard, and `?` lists the keys. The card is kept in the browser between visits
 
 ## The rules
 
-These are proved for every card and every move.
+These are proved of the card as data, for every card and every move.
 
 - **A dot sticks only where it touches exposed glue that's still wet.** Glue is exposed where no
-  stuck dot and no later line of glue lies on it. A dot sticks at the first step of its skid where
-  it touches such glue, and none is ever left lying loose on it.
+  stuck dot and no later line of glue lies on it. Each dot of a throw sticks at the first step of
+  its skid where it touches such glue, with its own paper and size, and then hides that glue from
+  the dots after it. None is ever left lying loose on such glue.
 - **A stuck dot never moves.** No glue, throw or tip changes or removes one.
 - **Drying is counted in throws.** Each throw adds one to the count, even if it misses the card,
-  and no other move changes it.
+  and no other move changes it. Quick glue is wet for 1 throw, medium for 3 and slow for 6.
+- **A glue move lays fresh glue of the chosen kind and width, and sticks no dot.** It brushes away
+  just the loose dots that would touch it.
+- **A throw holds only the chosen papers.**
 - **Tipping sheds every loose dot,** and changes nothing else.
-- **Undo restores exactly the card from before the last move,** with its dots and its wetness. The
-  same goes for undoing a new card, and Redo reverses an Undo.
+- **Undo restores exactly the earlier card,** with its dots and its wetness, for the last four moves
+  or new cards. Redo reverses any number of undos.
+- **A card is always exactly what its moves make,** however far back it's been undone. So the same
+  moves give the same card after a reload, or in another tab.
 
-The proofs are about the card as data. These are only tested:
+### Where the proofs stop
 
-- That the canvases, the counts and the picture to be saved show that card, and that each gesture
-  makes the move that it should. Of the downloaded file, only its name, type and size are tested.
-- Three short helpers that the claims share with the code: whether a disc covers a point, whether
-  a point is on the card, and where a dot is at each step of its skid.
-- How a handful spreads, and that a skid's steps are too short to jump a line of glue.
-- Undoing several moves in a row, and that a reload makes the same card again from its moves.
+They cover calls that return, and so don't rule out a panic. They take a handful's skids and a
+line's beads as given. The rest is only tested:
+
+- **Undo from the fifth move back to the 500th.** It's proved that each move hands Stet's History
+  the card from before it, and that Undo and Redo each take one step there. But History's steps are
+  private, so no claim can speak of them all. A test goes back through all 500, card by card.
+- **Skids and beads.** That's how a handful spreads, that a skid's steps are too short to jump a
+  line of glue, and that beads follow their path with no gaps.
+- **Gestures.** Given its path, a gesture is proved to make a move with the chosen glue and nozzle,
+  or papers and amount. Following the pointer, and shaping words and figures, are tested.
+- **Saving.** After each event of every page test, two `tested claim`s check that the saved moves
+  are the card's, and that the scene holds that card unless it's replaying. They aren't checked in
+  the built page. Other tests reload after each kind of change, and use two tabs at once.
+- **The canvases and the counts.** It's proved that the scene tells the painter when a move takes
+  dots off the card. The painting is compared with a plain picture of the card, at a few dozen
+  places on each canvas, both after moves and while dots are in the air.
+- **The saved picture.** For one card, the downloaded file is read back and compared with that plain
+  picture all over, except at the edges of dots.
 
 ## Where the brief was silent
 
@@ -54,6 +72,8 @@ The proofs are about the card as data. These are only tested:
 - The saved picture has dry glue and no loose dots, whether or not the card has been tipped.
 - Undo goes back 500 moves. After a reload it reaches only to the start of the present card, and
   there's nothing to redo. The color of the card is a setting, and isn't undone.
+- Tabs share one card. If one undoes a move or starts a new card, Undo in the others reaches only to
+  the start of the present card. Two moves within a few milliseconds of each other can lose one.
 - A throw that's undone and made again falls differently. Redo brings back the first one.
 
 ## The code
@@ -62,16 +82,17 @@ It's all in site/src. A move is decided in full when it's made, and the animatio
 
 | Files | What they hold |
 |-|-|
-| marks, surface, card, project | The rules, their claims, and undo |
+| marks, surface, card, project, timeline | The rules, their claims, and undo |
 | geometry, vector, materials | Places, and the glues, papers and cards |
 | handful, piping, figure, lettering, outline, patterns, kit | Turning a gesture into a move |
 | flight, air, scene, advice | What's shown while dots move, and the hints |
 | studio, hand, commands | The page's state |
 | paint, easel | Drawing on the canvases |
 | app, stage, preview, tray, bars, chooser, keepsake, help | The views |
+| likeness.tests, png_reading.tests | The plain picture that tests compare with, and a PNG reader |
 
-Since a card is saved as its moves, a change to how handfuls fall would change saved cards. A test
-in patterns.tests watches for that. A card of 200 throws takes a few seconds to open.
+Since a card is saved as its moves, a change to how handfuls fall would change saved cards. Tests
+in patterns.tests watch for that. A card of 200 throws takes a few seconds to open.
 
 It uses Stet's look, icons, dialog, tooltips, shortcuts and undo. It leaves out toasts, since its
 few notices belong beside their controls, and zoomable and gestures, since the whole card is always
