@@ -53,9 +53,9 @@ line's beads as given. The rest is only tested:
   line of glue, and that beads follow their path with no gaps.
 - **Gestures.** Given its path, a gesture is proved to make a move with the chosen glue and nozzle,
   or papers and amount. Following the pointer, and shaping words and figures, are tested.
-- **Saving.** After each event of every page test, two `tested claim`s check that the saved moves
-  are the card's, and that the scene holds that card unless it's replaying. They aren't checked in
-  the built page. Other tests reload after each kind of change, and use two tabs at once.
+- **Saving.** As the page tests run, two `tested claim`s check that the saved moves are the card's,
+  and that the scene holds that card unless it's replaying. They aren't checked in the built page.
+  Other tests reload after each kind of change, and use two tabs at once.
 - **The canvases and the counts.** It's proved that the scene tells the painter when a move takes
   dots off the card. The painting is compared with a plain picture of the card, at a few dozen
   places on each canvas, both after moves and while dots are in the air.
