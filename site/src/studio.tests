@@ -124,6 +124,34 @@ test "a move in one tab while the other is drawing, throwing or replaying loses 
   expect sight_of(first) == sight_of(second)
 }
 
+test "a card that another tab replaces can be brought back, once that tab has gone" {
+  set_time_limit(120s)
+  first = small_card()
+  before = sight_of(first)
+  second = open_tab("/")
+  second.click("New card")
+  second.click("Blank")
+  second.close()
+  wait(1s)
+  expect counts(first) == (0, 0) and first.is_enabled("Undo")
+  first.click("Undo")
+  expect sight_of(first) == before
+}
+
+test "a card that's been put aside can be brought back after another tab undoes a move" {
+  set_time_limit(120s)
+  first = small_card()
+  before = sight_of(first)
+  first.click("New card")
+  first.click("Blank")
+  drag(first, (100.0, 200.0), (900.0, 200.0))
+  open_tab("/").click("Undo")
+  wait(1s)
+  expect wetness(first) == ["No wet glue"] and first.is_enabled("Undo")
+  first.click("Undo")
+  expect sight_of(first) == before
+}
+
 // A tab that still shows a blank card, since it hasn't been told that another has drawn hearts.
 fn tab_that_missed_the_hearts() -> BrowserTab {
   tab = open_blank_card()
