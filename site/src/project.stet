@@ -132,6 +132,11 @@ pub fn Project.catch_up(edit self, moves: [Move]) {
   claim @moves() == moves
   claim if moves == old @moves() { identical(self, old self) }
 
+  // Another tab's new card, which has at most three moves, never puts this one out of reach.
+  claim if moves.size < proved_undos {
+    @later() == old @draft or any undos in 0..=proved_undos { @earlier(undos) == old @draft }
+  }
+
   // Undo then takes back just the other tab's last move, and Redo can't overwrite its work.
   claim if moves != old @moves() {
     not @can_redo()

@@ -111,3 +111,43 @@ test "catching up gives the card that the moves make, whatever was there before"
     expect project.draft == Project(moves).draft
   }
 }
+
+// The card that's on the table, and each one that Undo can bring back.
+fn drafts_behind(take project: Project) -> List<Draft> {
+  var drafts: List<Draft> = [project.draft]
+  while project.can_undo() {
+    project.undo()
+    drafts.push(project.draft)
+  }
+
+  drafts
+}
+
+type Change = draw(Glue) | undo | redo | start_over(List<Glue>)
+
+// In each turn one of two tabs catches up, and then makes changes that the other hasn't heard of.
+test "whatever another tab does, each card that Undo could reach is still within reach" (
+  turns: List<List<Change>>,
+) {
+  var tabs = [Project([]), Project([])], saved = List<Move>()
+  for turn, changes in turns[..min(turns.size, 6)] {
+    edit tab = tabs[turn % 2]
+    before = drafts_behind(tab)
+    tab.catch_up(saved)
+    var redone = copy tab
+    redone.redo()
+    after = drafts_behind(redone)
+    expect after[after.size - min(before.size, after.size)..] == before
+
+    for change in changes[..min(changes.size, 4)] {
+      match change {
+        :draw(glue) => _ = tab.play(line(glue, 0))
+        :undo => tab.undo()
+        :redo => tab.redo()
+        :start_over(glues) => tab.start_over(glues[..min(glues.size, 3)].map(glue => line(glue, 0)))
+      }
+    }
+
+    saved = tab.moves()
+  }
+}
