@@ -72,8 +72,8 @@ line's beads as given. The rest is only tested:
 - The saved picture has dry glue and no loose dots, whether or not the card has been tipped.
 - Undo goes back 500 moves. After a reload it reaches only to the start of the present card, and
   there's nothing to redo. The color of the card is a setting, and isn't undone.
-- Tabs share one card. If one undoes a move or starts a new card, Undo in the others may then reach
-  only to the start of the present card. Of two moves a few milliseconds apart, one can be lost.
+- Tabs share one card. If one starts a new card, the others can still get the old one back. Of two
+  moves a few milliseconds apart only one is kept, though Undo in the other's tab still reaches it.
 - A throw that's undone and made again falls differently. Redo brings back the first one.
 
 ## The code

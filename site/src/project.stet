@@ -127,7 +127,8 @@ pub fn Project.start_over(edit self, moves: [Move]) {
 
 pub fn Project.moves(self) -> List<Move> { @draft.moves.map(move => move.value) }
 
-// Becomes the card that these moves make. If they only add to this one, just the rest are played.
+// Becomes the card that another tab has saved. This tab may have the only copy of the card that it
+// replaces, or of one that was put aside, so each change is a step like any other.
 pub fn Project.catch_up(edit self, moves: [Move]) {
   claim @moves() == moves
   claim if moves == old @moves() { identical(self, old self) }
@@ -137,18 +138,35 @@ pub fn Project.catch_up(edit self, moves: [Move]) {
     @later() == old @draft or any undos in 0..=proved_undos { @earlier(undos) == old @draft }
   }
 
-  // Undo then takes back just the other tab's last move, and Redo can't overwrite its work.
-  claim if moves != old @moves() {
-    not @can_redo()
-      and if moves.is_empty() {
-        not @can_undo()
-      } else {
-        @can_undo() and @earlier(1).moves == @draft.moves[..moves.size - 1]
-      }
+  // If the other tab has made a move, Undo takes back just its last, and Redo can't overwrite it.
+  claim if not (old @moves()).starts_with(moves) {
+    not @can_redo() and @can_undo() and @earlier(1).moves == @draft.moves[..moves.size - 1]
   }
 
-  if not moves.starts_with(@moves()) { self = Project([]) }
-  for move in moves[@draft.moves.size..] { _ = @play(move) }
+  // If it has only taken moves away, one press brings them back.
+  claim if (old @moves()).starts_with(moves) and moves != old @moves() {
+    @later() == old @draft or (@earlier(1) == old @draft and not @can_redo())
+  }
+
+  shared = moves.common_prefix(@moves())
+
+  // Following an Undo with an Undo is far quicker than making the card again.
+  if shared.size == moves.size and shared.size + 1 == @draft.moves.size and @can_undo() {
+    @undo()
+    if @moves() == moves { return }
+    @redo()
+  }
+
+  if shared.size < @draft.moves.size { @start_over(shared) }
+  spec steps_taken = if shared.size < old @draft.moves.size { 1 } else { 0 }
+  for played, move in moves[shared.size..] {
+    invariant @moves() == moves[..shared.size + played]
+    invariant if steps_taken + played <= proved_undos {
+      @earlier(steps_taken + played) == old @draft
+    }
+
+    _ = @play(move)
+  }
 }
 
 pub fn Project.can_undo(self) -> Bool { @history.can_undo() }

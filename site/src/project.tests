@@ -112,6 +112,24 @@ test "catching up gives the card that the moves make, whatever was there before"
   }
 }
 
+test "another tab's Undo is one here too, so Undo goes on back and Redo reverses it" {
+  moves = [line(:medium, 0), pinch(1), pinch(2)]
+  var project = Project(moves)
+  project.catch_up(moves[..2])
+  project.undo()
+  expect project.moves() == moves[..1]
+  for _ in 0..2 { project.redo() }
+  expect project.draft == Project(moves).draft
+}
+
+test "of two moves that are saved at once, Undo reaches the one that was overwritten" {
+  (mine, theirs) = ([line(:slow, 0), pinch(1)], [line(:slow, 0), pinch(2)])
+  var project = Project(mine)
+  project.catch_up(theirs)
+  for _ in 0..2 { project.undo() }
+  expect project.draft == Project(mine).draft
+}
+
 // The card that's on the table, and each one that Undo can bring back.
 fn drafts_behind(take project: Project) -> List<Draft> {
   var drafts: List<Draft> = [project.draft]
