@@ -1,4 +1,4 @@
-import test_tabs { open_tab }
+import test_tabs { css, open_tab }
 import ./page_helpers { all_fresh, counts, looks_wet, throw_at, wetness }
 
 with test_tabs
@@ -25,4 +25,14 @@ test "a new card starts with just its pattern, and undo brings the old one back"
   expect counts(tab) == (0, 0) and wetness(tab) == all_fresh and looks_wet(tab, 210.0, 660.0)
   tab.click("Undo")
   expect counts(tab) == before and not looks_wet(tab, 210.0, 660.0)
+}
+
+test "the dialog warns that the old card can't be brought back after a reload" {
+  tab = open_tab("/")
+  tab.click("New card")
+  expect tab.texts(css("dialog footer p"))
+    == ["Undo brings back the card that you have now, until you close or reload this page."]
+  tab.click("Blank")
+  tab.reload()
+  expect tab.is_disabled("Undo")
 }
