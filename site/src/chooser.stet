@@ -24,7 +24,9 @@ pub view NewCardDialog(on.choose: Pattern, on.close) {
       }
     </div>
     <footer>
-      <p class="muted">"Undo brings back the card that you have now."</p>
+      <p class="muted">
+        "Undo brings back the card that you have now, until you close or reload this page."
+      </p>
       <button on.click={on.close()}>"Cancel"</button>
     </footer>
   </dialog.Dialog>
