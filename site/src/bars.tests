@@ -58,3 +58,24 @@ test "a heaped card asks to be tipped" {
   expect counts(tab) == (0, 12_000)
     and hint(tab) == "The card can't hold any more loose dots. Tip it."
 }
+
+test "glue that's sealed, covered with dots or off the card isn't called wet" {
+  set_time_limit(120s)
+  tab = open_blank_card()
+  tab.click("Fine")
+  tab.click("Slow glue")
+  drag(tab, (495.0, 300.0), (505.0, 300.0))
+  for _ in 0..4 { throw_pinch(tab) }
+  expect wetness(tab) == ["No wet glue"]
+  expect hint(tab) == "No glue is wet. Tip the card to see what stuck."
+
+  draw(tab, "Slow glue")
+  tab.click("Broad")
+  draw(tab, "Quick glue")
+  expect wetness(tab) == ["Quick: 1 throw left"]
+
+  tab.click("Medium glue")
+  tab.click("Ring")
+  drag(tab, (525.0, 375.0), (1080.0, 790.0))
+  expect wetness(tab) == ["Quick: 1 throw left"]
+}
