@@ -1,0 +1,70 @@
+import ./card { Toss }
+import ./geometry { Point }
+import ./helpers { at }
+import ./marks { Line }
+
+// Everything happens by the card's top left corner, so that things cover each other or miss it.
+table Place | x: Int {
+  off       | -20
+  edge      | -4
+  near      | 6
+  beside    | 9
+  far       | 30
+}
+
+table Width | radius: Int {
+  narrow    | 4
+  wide      | 10
+}
+
+type Step = draw(Glue, Width, List<Place>) | throw(Width, List<Place>)
+
+fn card_after(steps: [Step]) -> Card {
+  var card = Card()
+  for step in steps {
+    match step {
+      :draw(glue, width, places) =>
+        _ = card.draw(glue, width.radius, [places.map(place => at(place.x, 5))])
+      :throw(width, places) => _ = card.throw(places.map(place => Toss {
+        paper: :gold,
+        radius: width.radius,
+        skid: [at(place.x, 5)],
+      }))
+    }
+  }
+
+  card
+}
+
+fn is_within(center: Point, radius: Int, x: Int, y: Int) -> Bool {
+  (x - center.x).pow(2) + (y - center.y).pow(2) <= radius * radius
+}
+
+// The line that's uppermost at this place, or none if it's bare or has a dot on top.
+fn line_on_top(card: Card, x: Int, y: Int) -> Line? {
+  for mark in reverse card.marks {
+    match mark.value {
+      :line(line) => if line.beads.any(bead => is_within(bead, line.radius, x, y)) { return line }
+      :dot(dot, _) => if is_within(dot.disc.center, dot.disc.radius, x, y) { return none }
+    }
+  }
+
+  none
+}
+
+test "the glue that's called wet is just what a dot could stick to" (steps: List<Step>) {
+  set_time_limit(120s)
+  card = card_after(steps[..min(steps.size, 8)])
+  var found = List<(Glue, Int)>()
+  for y in 0..20 {
+    for x in 0..45 {
+      line = line_on_top(card, x, y) else continue
+      found.push((line.glue, line.drawn_at + line.glue.wet_throws - card.throws))
+    }
+  }
+
+  expect drying(card) == Glue.all.filter_map(glue => {
+    left = found.filter(((kind, throws)) => kind == glue and throws > 0).map(pair => pair.1)
+    Drying { glue, fewest: try left.min(), most: try left.max() }
+  })
+}
