@@ -66,6 +66,8 @@ line's beads as given. The rest is only tested:
 
 - Fresh glue can go over dots and over other glue. Only the top layer counts, so quick glue that
   has dried seals slow glue that's under it.
+- The bar under the card lists only glue that a dot could still stick to, if only by a speck. It
+  counts a throw as soon as it's made, since the next one will find the glue that much drier.
 - A new line of glue brushes away the loose dots in its path, and doesn't catch them.
 - Dots that slide off a tipped card don't stick on the way, even if they cross wet glue.
 - A card holds 12,000 loose dots. More slide off, though wet glue still catches its share.

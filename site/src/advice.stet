@@ -3,6 +3,7 @@ import ./card { Card, most_loose }
 import ./kit { Kit }
 import ./lettering
 import ./materials { Glue }
+import ./surface { tacky_batches }
 
 // Lines of one glue may have been drawn at different times, so they have a range of throws left.
 pub data Drying { key glue: Glue, fewest: Int, most: Int }
@@ -12,21 +13,17 @@ pub fn Drying.text(self) -> Text {
   if @fewest == @most { "{throws} left" } else { "{@fewest}–{throws} left" }
 }
 
-// Each glue that has a wet line on the card, from the quickest to the slowest.
+// Each glue that a dot could stick to, from the quickest to the slowest.
 pub fn drying(card: Card) -> List<Drying> {
+  batches = tacky_batches(card.marks, card.throws)
   Glue.all.filter_map(glue => {
-    left = card.marks.filter_map(mark => {
-      :line(line) = mark.value else return none
-      throws = line.throws_left(card.throws)
-      if line.glue == glue and throws > 0 { throws } else { none }
-    })
-
+    left = batches.filter(batch => batch.glue == glue).map(batch => batch.throws_left)
     Drying { glue, fewest: try left.min(), most: try left.max() }
   })
 }
 
-pub fn hint(card: Card, kit: Kit) -> Text {
-  is_wet = not drying(card).is_empty()
+pub fn hint(card: Card, wet: [Drying], kit: Kit) -> Text {
+  is_wet = not wet.is_empty()
   if card.loose.size == most_loose { return "The card can't hold any more loose dots. Tip it." }
   if kit.tool == :confetti and not is_wet and not card.loose.is_empty() {
     return "No glue is wet. Tip the card to see what stuck."

@@ -13,7 +13,7 @@ pub view TopBar() {
       if studio.is_replaying {
         "This is how your card was made."
       } else {
-        {advice.hint(studio.project.draft.card, hand.kit)}
+        {advice.hint(studio.scene.card, studio.scene.wet, hand.kit)}
       }
     </p>
     <Tool
@@ -57,11 +57,9 @@ pub view BottomBar() {
 }
 
 view Wetness() {
-  live wet = advice.drying(studio.scene.card)
-
   <ul class="wetness" aria-label="Wet glue" aria-live="polite">
-    if @wet.is_empty() { <li class="dry">"No wet glue"</li> }
-    for drying in @wet {
+    if studio.scene.wet.is_empty() { <li class="dry">"No wet glue"</li> }
+    for drying in studio.scene.wet {
       <li style.background-color="hsl({drying.glue.hue} 90% 80%)">
         <strong>"{drying.glue.label}: "</strong>{drying.text()}
       </li>

@@ -5,9 +5,9 @@ with test_tabs
 
 fn hint(tab: BrowserTab) -> Text { tab.texts(css(".hint"))[0] }
 
-fn draw(tab: BrowserTab, glue: Str) {
+fn draw(tab: BrowserTab, glue: Str, y: F64 = 300.0) {
   tab.click(glue)
-  drag(tab, (400.0, 300.0), (600.0, 300.0))
+  drag(tab, (400.0, y), (600.0, y))
 }
 
 fn throw_pinch(tab: BrowserTab) {
@@ -18,7 +18,10 @@ fn throw_pinch(tab: BrowserTab) {
 test "each throw takes one from every glue, and undo gives it back" {
   tab = open_blank_card()
   expect wetness(tab) == ["No wet glue"]
-  for glue in ["Slow glue", "Quick glue", "Medium glue"] { draw(tab, glue) }
+  for i, glue in ["Slow glue", "Quick glue", "Medium glue"] {
+    draw(tab, glue, y: 270.0 + 30.0 * F64(i))
+  }
+
   fresh: List<Text> = ["Quick: 1 throw left", "Medium: 3 throws left", "Slow: 6 throws left"]
   expect wetness(tab) == fresh
 

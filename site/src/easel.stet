@@ -1,7 +1,7 @@
 // Keeps the card's canvases up to date, by painting only what's new since the last time.
 import browser
 import ./air { Air }
-import ./marks { Mark }
+import ./marks { from_first_wet }
 import ./materials { Stock }
 import ./paint { Pen }
 import ./scene { Scene }
@@ -58,12 +58,6 @@ pub fn Easel.show(edit self, scene: Scene, stock: Stock, scale: F64) {
     (pen, dot) => paint.loose(pen, dot.value),
   )
   @show_air(scene.air, scale)
-}
-
-// The marks under the first wet line have no glue to show or to hide.
-fn from_first_wet(marks: [Frozen<Mark>], throws: Size) -> [Frozen<Mark>] {
-  first = marks.find_where(mark => mark.value is :line(line) and line.throws_left(throws) > 0)
-  marks[(first else marks.size)..]
 }
 
 // This is painted on every frame, and nothing on it holds still, so it makes do with fewer pixels.

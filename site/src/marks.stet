@@ -23,6 +23,12 @@ pub data Dot { disc: Disc, paper: Paper }
 // `stuck_at` is how many throws came before its own.
 pub type Mark = line(Line) | dot(dot: Dot, stuck_at: Size)
 
+// The marks under the first wet line have no glue to show or to hide.
+pub fn from_first_wet(marks: [Frozen<Mark>], throws: Size) -> [Frozen<Mark>] {
+  first = marks.find_where(mark => mark.value is :line(line) and line.throws_left(throws) > 0)
+  marks[(first else marks.size)..]
+}
+
 pub spec fn beads_cover(beads: [Point], radius: Radius, x: Coordinate, y: Coordinate) -> Bool {
   any center in beads { Disc { center, radius }.covers(x, y) }
 }

@@ -1,4 +1,5 @@
 // What the table shows, which is a card and the dots that are moving over it.
+import ./advice { Drying, drying }
 import ./air { Air, Settled }
 import ./card { Card }
 import ./project { Motion, Move }
@@ -8,19 +9,23 @@ import ./project { Motion, Move }
 // `changes` goes up whenever there's anything new to paint.
 pub type Scene {
   pub readonly card: Card,
+  pub readonly wet: List<Drying>,
   pub readonly air: Air = Air(),
   pub readonly edition: Int = 0,
   pub readonly sheddings: Int = 0,
   pub readonly changes: Int = 0,
 }
+  // Finding the wet glue is too slow to do on every frame, so it's kept.
+  claim @wet == drying(@card)
   claim every pub method { @changes > old @changes }
 
-pub fn Scene.new(take card: Card) -> Scene { Scene { card } }
+pub fn Scene.new(take card: Card) -> Scene { Scene { wet: drying(card), card } }
 
 // Shows another card, with nothing moving.
 pub fn Scene.cut_to(edit self, take card: Card) {
   claim @card == card and @air.is_still() and @edition > old @edition
 
+  @wet = drying(card)
   @card = card
   @air = Air()
   @edition += 1
@@ -38,6 +43,7 @@ pub fn Scene.follow(edit self, move: Move, motion: Motion, take card: Card) {
   }
 
   @air.show(move, motion, card)
+  @wet = drying(card)
   @card = card
   if motion is :shed(dots) and not dots.is_empty() { @sheddings += 1 }
   @changes += 1

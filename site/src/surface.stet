@@ -1,7 +1,8 @@
 // A map of where a card is tacky. A throw asks that millions of times, which is too often to
 // search the marks, so the answers are worked out once, and proved to be the ones the marks give.
 import ./geometry { Coordinate, Disc, card_height, card_width }
-import ./marks { Line, Mark, beads_cover, is_tacky, touches_wet_glue }
+import ./marks { Line, Mark, beads_cover, from_first_wet, is_tacky, touches_wet_glue }
+import ./materials { Glue }
 
 pub type Surface { cells: List<Bool> }
   claim @cells.size == card_width * card_height
@@ -105,4 +106,39 @@ pub fn Surface.catches(self, disc: Disc) -> Bool {
   }
 
   false
+}
+
+// The lines of one glue that were drawn between the same two throws, and so dry together.
+pub data Batch { glue: Glue, throws_left: Int }
+
+fn wet_batch_of(mark: Mark, throws: Size) -> Batch? {
+  :line(line) = mark else return none
+  throws_left = line.throws_left(throws)
+  if throws_left > 0 { Batch { glue: line.glue, throws_left } } else { none }
+}
+
+// Each batch that a dot could still stick to, since it's wet and some of it is exposed.
+pub fn tacky_batches(marks: [Frozen<Mark>], throws: Size) -> List<Batch> {
+  wet = Set.of(marks.filter_map(mark => wet_batch_of(mark.value, throws)))
+  var found = List<Batch>()
+
+  // Going from the top down, this maps the places that no mark has covered yet.
+  var exposed = Surface { cells: List.filled(card_width * card_height, true) }
+  for mark in reverse from_first_wet(marks, throws) {
+    if found.size == wet.size { break }
+    match mark.value {
+      :line(line) => {
+        if wet_batch_of(mark.value, throws) is some(batch)
+            and not found.has(batch)
+            and line.beads.any(center => exposed.catches(Disc { center, radius: line.radius })) {
+          found.push(batch)
+        }
+
+        exposed.paint_line(line, false)
+      }
+      :dot(dot, _) => exposed.paint(dot.disc, false)
+    }
+  }
+
+  found
 }
