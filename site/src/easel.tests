@@ -3,7 +3,9 @@ import test_tabs { BrowserTab, css, wait }
 import ./card { Card }
 import ./geometry { card_width }
 import ./likeness { Likeness, Spot, has_hue, loose_dots_of, stuck_dots_of, wet_glue_of }
-import ./page_helpers { counts, drag, looks_wet, open_blank_card, saved_card, throw_at, tip }
+import ./page_helpers {
+  counts, drag, looks_wet, open_blank_card, saved_card, saved_moves, start_drag, throw_at, tip,
+}
 
 with test_tabs
 
@@ -159,4 +161,16 @@ test "the canvases show the whole card on opening, after a resize and after a ne
   tab.reload()
   wait(500ms)
   expect_canvases(tab, Card(), card)
+}
+
+test "the glue at the point of a sharp turn looks wet, since dots will stick to it" {
+  tab = open_sharp_card()
+  tab.click("Broad")
+  start_drag(tab, (300.0, 300.0), (508.0, 300.0))
+  tab.point_at(page_helpers.card(), 300.0, 310.0)
+  tab.pointer_up()
+  [:glue(piping)] = saved_moves(tab) else panic("expected one move, of glue")
+  turn = piping.paths[0][1]
+  expect looks_wet(tab, F64(turn.x + 24), F64(turn.y))
+  expect not looks_wet(tab, F64(turn.x + 28), F64(turn.y))
 }
