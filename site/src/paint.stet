@@ -6,6 +6,7 @@ import ./flight { Pose }
 import ./geometry { Point, card_height, card_width }
 import ./marks { Dot, Line, Mark }
 import ./materials { Paper, Stock }
+import ./piping { smoothed }
 import ./vector { Vector }
 
 pub type Pen = CanvasRenderingContext2D
@@ -142,19 +143,14 @@ fn wet_line(pen: Pen, line: Line, throws: Size) {
   pen.restore()
 }
 
-// Beads are at whole units, so the line goes through the points between them, which is smoother.
 fn stroke_beads(pen: Pen, beads: [Point], width: F64, color: Str) {
-  first = beads.first() else return
-  last = beads[beads.size - 1]
+  places = smoothed(beads)
+  last = places.last() else return
   pen.begin_path()
-  pen.move_to(first.x, first.y)
-  for i in 1..beads.size {
-    between = Vector.of(beads[i - 1]).toward(Vector.of(beads[i]), 0.5)
-    pen.line_to(between.x, between.y)
-  }
+  for place in places { pen.line_to(place.x, place.y) }
 
   // Some browsers draw nothing for a line with no length, so a lone bead is given a little.
-  pen.line_to(F64(last.x) + 0.01, last.y)
+  pen.line_to(last.x + 0.01, last.y)
   pen.line_width = width
   pen.stroke_style = color
   pen.stroke()

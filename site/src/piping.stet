@@ -29,6 +29,18 @@ fn beads_along(path: [Point], spacing: F64) -> List<Point> {
   beads
 }
 
+// The line that's painted for a row of beads. They're at whole units, so it goes through the points
+// between them, which is smoother.
+pub fn smoothed(beads: [Point]) -> List<Vector> {
+  var line: List<Vector> = [Vector.of(beads.first() else return [])]
+  for i in 1..beads.size {
+    line.push(Vector.of(beads[i - 1]).toward(Vector.of(beads[i]), 0.5))
+  }
+
+  line.push(Vector.of(beads[beads.size - 1]))
+  line
+}
+
 expect beads_along([], 3.0).is_empty()
 expect beads_along([Point { x: 1, y: 1 }, Point { x: 1, y: 1 }], 3.0) == [Point { x: 1, y: 1 }]
 
@@ -53,5 +65,24 @@ test "no bead strays from the path" (nozzle: Nozzle, from: Point, to: Point) {
     // Rounding moves a bead by at most half a unit each way.
     cross = (bead.x - from.x) * down - (bead.y - from.y) * across
     expect 2 * cross.abs() <= across.abs() + down.abs()
+  }
+}
+
+test "the painted line is within a unit of every bead" (nozzle: Nozzle, corners: List<(u8, u8)>) {
+  path = corners[..min(corners.size, 5)].map(((x, y)) => Point { x, y })
+  beads = Piping { glue: :quick, nozzle, paths: [path] }.rows()[0]
+  line = smoothed(beads)
+  var painted = List<Vector>()
+  for i in 1..line.size {
+    for step in 0..=10 { painted.push(line[i - 1].toward(line[i], F64(step) / 10.0)) }
+  }
+
+  for bead in beads {
+    expect painted.any(place => (place - Vector.of(bead)).length() <= 1.0)
+  }
+
+  // Nor does it stray. The broadest beads are about ten units apart at most.
+  for place in painted {
+    expect beads.any(bead => (place - Vector.of(bead)).length() <= 5.1)
   }
 }
