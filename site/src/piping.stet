@@ -30,11 +30,15 @@ fn beads_along(path: [Point], spacing: F64) -> List<Point> {
 }
 
 // The line that's painted for a row of beads. They're at whole units, so it goes through the points
-// between them, which is smoother.
+// between them, which is smoother. But it doesn't cut a corner, where it would leave glue unseen.
 pub fn smoothed(beads: [Point]) -> List<Vector> {
   var line: List<Vector> = [Vector.of(beads.first() else return [])]
   for i in 1..beads.size {
-    line.push(Vector.of(beads[i - 1]).toward(Vector.of(beads[i]), 0.5))
+    bead = Vector.of(beads[i - 1])
+    next = bead.toward(Vector.of(beads[i]), 0.5)
+    shortcut = line[line.size - 1].toward(next, 0.5)
+    if i > 1 and (shortcut - bead).length() >= 1.0 { line.push(bead) }
+    line.push(next)
   }
 
   line.push(Vector.of(beads[beads.size - 1]))
