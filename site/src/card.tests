@@ -59,3 +59,15 @@ test "dots slide off a heaped card, but its glue still catches them" {
   fates = card.throw([skate(300, 300), skate(100, 100)]).map(landing => landing.fate)
   expect fates == [:lost, :stuck] and card.loose.size == 12_000
 }
+
+// This takes minutes if each line has to go over the wet lines that came before it.
+test "a line is as quick to draw among loose dots, however much glue is wet" {
+  set_time_limit(30s)
+  var card = Card()
+  _ = card.throw([skate(20, 20)])
+  for i in 0..600 {
+    _ = card.draw(:slow, 26, [List.filled_by(100, j => at(100 + 8 * j, 150 + i))])
+  }
+
+  expect card.marks.size == 600 and card.loose.size == 1
+}
