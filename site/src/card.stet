@@ -1,6 +1,8 @@
 // The card, and the only three things that can happen to it: glue, a throw and a tip.
 import ./geometry { Disc, Point, Radius }
-import ./marks { Dot, Line, Mark, drying_is_one_way, touches_wet_glue }
+import ./marks {
+  Dot, Line, Mark, drying_is_one_way, tackiness_comes_from_either_layer, touches_wet_glue,
+}
 import ./materials { Glue, Paper }
 import ./surface { Surface }
 
@@ -107,10 +109,13 @@ pub fn Card.draw(edit self, glue: Glue, radius: Radius, rows: [List<Point>]) -> 
   claim result == (old @loose).filter(dot => touches_wet_glue(@marks, @throws, dot.disc))
 
   drawn_at = @throws
-  @marks.append(rows.map(beads => Frozen.of(Mark.line(Line { glue, radius, beads, drawn_at }))))
+  lines = rows.map(beads => Frozen.of(Mark.line(Line { glue, radius, beads, drawn_at })))
+  @marks.extend(lines)
   if @loose.is_empty() { return [] }
 
-  surface = Surface.of(@marks, @throws)
+  // No loose dot was touching the older glue, so only the new lines have to be mapped.
+  surface = Surface.of(lines, @throws)
+  proof tackiness_comes_from_either_layer(old @marks, lines, @throws)
   prove every dot in @loose {
     surface.catches(dot.disc) == touches_wet_glue(@marks, @throws, dot.disc)
   }

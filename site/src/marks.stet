@@ -72,6 +72,27 @@ pub proof fn drying_is_one_way(marks: [Frozen<Mark>], throws: Size, later: Size)
   if not marks.is_empty() { drying_is_one_way(marks[..marks.size - 1], throws, later) }
 }
 
+// A place is tacky if the upper marks make it so, and otherwise only if it already was.
+pub proof fn tackiness_comes_from_either_layer(
+  lower: [Frozen<Mark>],
+  upper: [Frozen<Mark>],
+  throws: Size,
+) {
+  claim every y in 0..card_height {
+    every x in 0..card_width {
+      if is_tacky(upper, throws, x, y) {
+        is_tacky(lower + upper, throws, x, y)
+      } else {
+        is_tacky(lower, throws, x, y) or not is_tacky(lower + upper, throws, x, y)
+      }
+    }
+  }
+
+  if not upper.is_empty() {
+    tackiness_comes_from_either_layer(lower, upper[..upper.size - 1], throws)
+  }
+}
+
 pub proof fn glues_are_wet_for_1_3_and_6_throws(line: Line, throws: Size) {
   spec lasts = match line.glue {
     :quick => 1
