@@ -1,4 +1,4 @@
-import test_tabs { css, open_tab }
+import test_tabs { css, open_tab, wait }
 import ./page_helpers { all_fresh, counts, looks_wet, throw_at, wetness }
 
 with test_tabs
@@ -35,4 +35,13 @@ test "the dialog warns that the old card can't be brought back after a reload" {
   tab.click("Blank")
   tab.reload()
   expect tab.is_disabled("Undo")
+}
+
+test "a double click on a pattern doesn't throw at the card that's under the dialog" {
+  tab = open_tab("/")
+  tab.set_frame_rate(5)
+  tab.click("New card")
+  tab.double_click("Hearts")
+  wait(2.2s)
+  expect counts(tab) == (0, 0) and wetness(tab) == all_fresh
 }
