@@ -1,5 +1,7 @@
 import test_tabs { role }
-import ./page_helpers { card, counts, looks_wet, open_blank_card, start_drag, wetness }
+import ./page_helpers {
+  card, counts, drag, looks_wet, open_blank_card, saved_moves, start_drag, wetness,
+}
 
 with test_tabs
 
@@ -58,4 +60,34 @@ test "shortcuts don't reach the card from the words field or from a dialog" {
   tab.press("ctrl+z")
   tab.click("Got it")
   expect counts(tab) == (0, 0)
+}
+
+test "a double click that closes a dialog makes no move, and one on the card makes two" {
+  set_time_limit(120s)
+  tab = open_blank_card()
+  tab.click("Slow glue")
+  drag(tab, (100.0, 330.0), (950.0, 330.0))
+  tab.click("Pinch")
+  tab.double_click(card())
+  moves = saved_moves(tab)
+  expect moves.size == 3
+
+  for tool in ["Pinch", "Slow glue"] {
+    tab.click(tool)
+    for (opener, closer) in [
+      ("Help", "Got it"), ("Save", "Back to the table"), ("New card", "Cancel"),
+    ] {
+      tab.click(opener)
+      tab.double_click(closer)
+      expect saved_moves(tab) == moves
+    }
+  }
+
+  tab.double_click(card())
+  expect saved_moves(tab).size == 5
+  for pattern in Pattern.all {
+    tab.click("New card")
+    tab.double_click(pattern.label)
+    expect saved_moves(tab) == pattern.moves()
+  }
 }
