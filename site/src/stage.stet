@@ -1,5 +1,6 @@
 // The card on the table. It's a stack of canvases, under a drawing that follows the hand.
 import browser
+import ./commands
 import ./easel { Easel }
 import ./geometry { Point, card_height, card_width }
 import ./hand
@@ -54,6 +55,7 @@ pub view Stage() {
       aria-description="Aim with the arrow keys. Press Space to click, or hold it to drag."
       tabindex="0"
       on.pointerdown={if event.button == 0 { hand.press(event.id, point_of(event)) }}
+      on.mousedown={commands.count_click(event.click_count)}
       on.pointermove={hand.move_to(event.id, point_of(event))}
       on.pointerup={hand.release(event.id)}
       on.pointercancel={hand.lose(event.id)}
