@@ -1,4 +1,4 @@
-import test_tabs { BrowserTab, TestColor, css, wait }
+import test_tabs { BrowserTab, TestColor, css, open_tab, wait }
 import ./page_helpers {
   card, colors_along, counts, drag, looks_wet, open_blank_card, throw_at, tip,
 }
@@ -119,6 +119,14 @@ test "the page fits each size of screen, and the card holds still as the bars ch
     expect tab.bounding_boxes(css(".bar > *")).all(box => box.x + box.width <= F64(width))
     tab.close()
   }
+}
+
+test "the card and the Save button can be reached in a window that's zoomed to 300%" {
+  tab = open_tab("/")
+  tab.resize(427, 240, pixel_ratio: 3.0)
+  expect tab.bounding_boxes(css(".stage, .spot")).all(box => box.height > 150.0)
+  tab.click("Save")
+  expect tab.is_visible("Download")
 }
 
 test "nothing that someone presses at random breaks the page" {
