@@ -129,6 +129,24 @@ test "the card and the Save button can be reached in a window that's zoomed to 3
   expect tab.is_visible("Download")
 }
 
+test "in a window of any shape, the card is large enough to use and nothing by it is cut off" {
+  set_time_limit(120s)
+  tab = open_blank_card()
+  tab.click("New card")
+  tab.click("Cake")
+  for width in [320, 427, 568, 639, 640, 700, 899, 900, 1280] {
+    for height in [200, 320, 500, 900] {
+      tab.resize(width, height)
+      table = tab.bounding_box(css(".table"))
+      expect table.x + table.width <= F64(width) and tab.bounding_box(card()).width > 200.0
+      for box in tab.bounding_boxes(css(".bar button, .bar li, #card")) {
+        expect table.x <= box.x and box.x + box.width <= table.x + table.width
+        expect table.y <= box.y and box.y + box.height <= table.y + table.height
+      }
+    }
+  }
+}
+
 test "nothing that someone presses at random breaks the page" {
   set_time_limit(120s)
   tab = open_blank_card()
