@@ -15,6 +15,7 @@
   display: grid;
   grid-template: "title table" auto "tray table" 1fr / 320px 1fr;
   height: 100dvh;
+  min-height: 330px;
   background: var(--paper);
   color: var(--ink);
 }
@@ -80,8 +81,8 @@ h1 em {
   outline-offset: 2px;
 }
 
-/* On an upright screen the tray goes under the table. */
-@media (width < 900px) and (orientation: portrait) {
+/* On an upright or narrow screen the tray goes under the table. */
+@media (width < 900px) and (orientation: portrait), (width < 660px) {
   .studio {
     display: block;
     height: auto;
@@ -102,7 +103,7 @@ h1 em {
 
   .spot {
     aspect-ratio: 7 / 5;
-    max-height: 50dvh;
+    max-height: max(50dvh, 180px);
     width: 100%;
   }
 

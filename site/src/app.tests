@@ -134,7 +134,7 @@ test "in a window of any shape, the card is large enough to use and nothing by i
   tab = open_blank_card()
   tab.click("New card")
   tab.click("Cake")
-  for width in [320, 427, 568, 639, 640, 700, 899, 900, 1280] {
+  for width in [320, 427, 568, 639, 640, 660, 700, 899, 900, 1280] {
     for height in [200, 320, 500, 900] {
       tab.resize(width, height)
       table = tab.bounding_box(css(".table"))
