@@ -1,4 +1,5 @@
 import test_tabs { role }
+import ./helpers { at }
 import ./page_helpers {
   card, counts, drag, looks_wet, open_blank_card, saved_moves, start_drag, wetness,
 }
@@ -90,4 +91,13 @@ test "a double click that closes a dialog makes no move, and one on the card mak
     tab.double_click(pattern.label)
     expect saved_moves(tab) == pattern.moves()
   }
+}
+
+test "the keyboard can put glue between the places that its usual steps reach" {
+  tab = open_blank_card()
+  tab.press_in(card(), "3")
+  for _ in 0..7 { tab.press("shift+right") }
+  tab.press("space")
+  [:glue(piping)] = saved_moves(tab) else panic("expected one move, of glue")
+  expect piping.paths == [[at(532, 375)]]
 }
