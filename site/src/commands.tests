@@ -1,8 +1,10 @@
-import test_tabs { role }
+import random
+import test_tabs { BrowserTab, role }
 import ./helpers { at }
 import ./page_helpers {
   card, counts, drag, looks_wet, open_blank_card, saved_moves, start_drag, wetness,
 }
+import ./vector { distance }
 
 with test_tabs
 
@@ -100,4 +102,34 @@ test "the keyboard can put glue between the places that its usual steps reach" {
   tab.press("space")
   [:glue(piping)] = saved_moves(tab) else panic("expected one move, of glue")
   expect piping.paths == [[at(532, 375)]]
+}
+
+// Presses the arrows that move the hand this far, with Shift for what's less than a whole step.
+fn steer(tab: BrowserTab, units: Int, back: Str, forth: Str) {
+  key = if units < 0 { back } else { forth }
+  for _ in 0..units.abs() / 15 { tab.press(key) }
+  for _ in 0..units.abs() % 15 { tab.press("shift+{key}") }
+}
+
+test "the keyboard can sweep from any place to any other, as closely as a mouse can" {
+  set_time_limit(120s)
+  tab = open_blank_card()
+  tab.click("Pinch")
+  tab.focus(card())
+  var rng = random.new(1), place = at(525, 375)
+  for _ in 0..6 {
+    from = at(rng.between(480, 570), rng.between(330, 420))
+    to = at(rng.between(480, 570), rng.between(330, 420))
+    steer(tab, from.x - place.x, "left", "right")
+    steer(tab, from.y - place.y, "up", "down")
+    tab.key_down("space")
+    steer(tab, to.x - from.x, "left", "right")
+    steer(tab, to.y - from.y, "up", "down")
+    tab.key_up("space")
+    place = to
+
+    // A path leaves out moves of under five units, whatever makes them.
+    some(:throw(handful)) = saved_moves(tab).last() else panic("expected a throw")
+    expect handful.from == from and distance(handful.to, to) < 5.0
+  }
 }
