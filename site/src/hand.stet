@@ -113,14 +113,16 @@ pub fn leave() {
 
 live key_position = @position else Point { x: card_width / 2, y: card_height / 2 }
 
-// The arrow keys move the hand, and Space or Enter is its button.
+// The arrow keys move the hand, and Space or Enter is its button. With Shift they move it by a
+// single unit, so that it can go wherever a mouse can.
 pub fn key_down(event: KeyEvent) {
   if event.ctrl or event.meta or event.alt { return }
+  step = if event.shift { 1 } else { key_step }
   match event.key {
-    "ArrowLeft" => nudge(-key_step, 0)
-    "ArrowRight" => nudge(key_step, 0)
-    "ArrowUp" => nudge(0, -key_step)
-    "ArrowDown" => nudge(0, key_step)
+    "ArrowLeft" => nudge(-step, 0)
+    "ArrowRight" => nudge(step, 0)
+    "ArrowUp" => nudge(0, -step)
+    "ArrowDown" => nudge(0, step)
     " " | "Enter" => if not event.repeat { press(keyboard, @key_position) }
     else => return
   }

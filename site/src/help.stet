@@ -24,7 +24,7 @@ pub view HelpDialog(on.close) {
           <strong>"Tip the card. "</strong>"The loose dots slide off, and your picture is left."
         </p>
         <p class="muted">
-          "With a keyboard, tab to the card and aim with the arrow keys. "
+          "With a keyboard, tab to the card and aim with the arrow keys, adding Shift for fine steps. "
           "Press Space to click, or hold it to drag."
         </p>
       </div>

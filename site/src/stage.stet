@@ -52,7 +52,7 @@ pub view Stage() {
       viewBox="0 0 {card_width} {card_height}"
       role="application"
       aria-label="The card"
-      aria-description="Aim with the arrow keys. Press Space to click, or hold it to drag."
+      aria-description="Aim with the arrow keys, and Shift for fine steps. Press Space to click, or hold it to drag."
       tabindex="0"
       on.pointerdown={if event.button == 0 { hand.press(event.id, point_of(event)) }}
       on.mousedown={commands.count_click(event.click_count)}
