@@ -9,6 +9,18 @@ experimental. It has only been tried in Chromium.
     stet prove          # proves the claims
     stet release        # writes the site to site/dist
 
+## Questions for the owner
+
+1. **Should old cards outlast a visit?** Only the present card is stored. One that's been put aside
+   by New card, and anything that's been undone, is gone for good after a reload. The New card
+   dialog warns of the first. The alternative is to store the last few cards, or a gallery.
+2. **Should each tab have its own card?** They share one, so a new card in one tab is a new card in
+   all. Undo brings the old one back.
+3. **Should the Save dialog follow another tab?** It downloads the picture that it shows, which is
+   the card as it was when the dialog opened. The alternative is to repaint it.
+4. **Should the card survive a browser's crash?** A browser that's killed can lose its last minute
+   of saves. Stet has safer storage, but people's present cards would have to be moved to it.
+
 ## Using it
 
 1. **Draw in glue.** Quick glue is wet for 1 throw, medium for 3 and slow for 6. Draw freehand, or
@@ -40,6 +52,7 @@ These are proved of the card as data, for every card and every move.
   or new cards. Redo reverses any number of undos.
 - **A card is always exactly what its moves make,** however far back it's been undone. So the same
   moves give the same card after a reload, or in another tab.
+- **A new card in another tab doesn't lose this tab's card.** Undo or Redo brings it back.
 
 ### Where the proofs stop
 
@@ -49,8 +62,10 @@ line's beads as given. The rest is only tested:
 - **Undo from the fifth move back to the 500th.** It's proved that each move hands Stet's History
   the card from before it, and that Undo and Redo each take one step there. But History's steps are
   private, so no claim can speak of them all. A test goes back through all 500, card by card.
-- **Skids and beads.** That's how a handful spreads, that a skid's steps are too short to jump a
-  line of glue, and that beads follow their path with no gaps.
+- **Longer changes in another tab.** The proof covers a new card of up to three moves, as each
+  pattern is. That no card is lost after more, or from further back in Undo, is tested.
+- **Skids and beads.** That's how many dots a handful has and how it spreads, that a skid's steps
+  are too short to jump a line of glue, and that beads follow their path with no gaps.
 - **Gestures.** Given its path, a gesture is proved to make a move with the chosen glue and nozzle,
   or papers and amount. Following the pointer, and shaping words and figures, are tested.
 - **Saving.** As the page tests run, two `tested claim`s check that the saved moves are the card's,
@@ -59,6 +74,7 @@ line's beads as given. The rest is only tested:
 - **The canvases and the counts.** It's proved that the scene tells the painter when a move takes
   dots off the card. The painting is compared with a plain picture of the card, at a few dozen
   places on each canvas, both after moves and while dots are in the air.
+- **The list of wet glue.** It's compared with what's uppermost at each place on a card.
 - **The saved picture.** For one card, the downloaded file is read back and compared with that plain
   picture all over, except at the edges of dots.
 
@@ -94,7 +110,8 @@ It's all in site/src. A move is decided in full when it's made, and the animatio
 | likeness.tests, png_reading.tests | The plain picture that tests compare with, and a PNG reader |
 
 Since a card is saved as its moves, a change to how handfuls fall would change saved cards. Tests
-in patterns.tests watch for that. A card of 200 throws takes a few seconds to open.
+in patterns.tests watch for that. A card of 200 handfuls takes under two seconds to open, and one of
+300 showers on thick glue takes about 13.
 
 It uses Stet's look, icons, dialog, tooltips, shortcuts and undo. It leaves out toasts, since its
 few notices belong beside their controls, and zoomable and gestures, since the whole card is always
