@@ -2,7 +2,7 @@ import random
 import test_tabs { BrowserTab, role }
 import ./helpers { at }
 import ./page_helpers {
-  card, counts, drag, looks_wet, open_blank_card, saved_moves, start_drag, wetness,
+  aim_of, card, counts, drag, looks_wet, open_blank_card, saved_moves, start_drag, tab_to, wetness,
 }
 import ./vector { distance }
 
@@ -132,4 +132,15 @@ test "the keyboard can sweep from any place to any other, as closely as a mouse 
     some(:throw(handful)) = saved_moves(tab).last() else panic("expected a throw")
     expect handful.from == from and distance(handful.to, to) < 5.0
   }
+}
+
+test "the aim shows as soon as the Tab key reaches the card, and Space throws there" {
+  tab = open_blank_card()
+  tab.click("Pinch")
+  expect aim_of(tab) is none
+  tab_to(tab, card(), key: "shift+tab")
+  expect aim_of(tab) == at(525, 375)
+  tab.press("space")
+  [:throw(handful)] = saved_moves(tab) else panic("expected one throw")
+  expect handful.from == at(525, 375) and handful.to == at(525, 375)
 }

@@ -2,8 +2,10 @@
 import json { Json }
 import test_tabs { BrowserTab, TestColor, css, open_blank_tab, wait }
 import ./card { Card }
+import ./geometry { Point }
 import ./materials { Stock }
 import ./project { Move, Project }
+import ./vector { Vector }
 
 pub fn card() -> Text { css("#card") }
 
@@ -87,3 +89,22 @@ pub fn saved_moves(tab: BrowserTab) -> List<Move> {
 
 // The card that the tab's saved moves make. It's worked out here, and not by the page.
 pub fn saved_card(tab: BrowserTab) -> Card { Project(saved_moves(tab)).draft.card }
+
+// The middle of the aim that's drawn on the card, for glue or for confetti, if there is one.
+pub fn aim_of(tab: BrowserTab) -> Point? {
+  shapes = css("#card .aim .area, #card .glue-preview")
+  if tab.count(shapes) == 0 { return none }
+  (frame, aim) = (tab.bounding_box(card()), tab.bounding_box(shapes))
+  middle = Vector { x: aim.x + aim.width / 2.0 - frame.x, y: aim.y + aim.height / 2.0 - frame.y }
+  (middle * (1050.0 / frame.width)).rounded()
+}
+
+// Presses the Tab key until the target has the focus.
+pub fn tab_to(tab: BrowserTab, target: Str, key: Str = "tab") {
+  for _ in 0..80 {
+    if tab.is_focused(target) { return }
+    tab.press(key)
+  }
+
+  panic("the keyboard never reached {target}")
+}
