@@ -1,5 +1,6 @@
 import random
 import test_tabs { BrowserTab, role }
+import ./geometry { Point }
 import ./helpers { at }
 import ./page_helpers {
   aim_of, card, counts, drag, looks_wet, open_blank_card, saved_moves, start_drag, tab_to, wetness,
@@ -143,4 +144,72 @@ test "the aim shows as soon as the Tab key reaches the card, and Space throws th
   tab.press("space")
   [:throw(handful)] = saved_moves(tab) else panic("expected one throw")
   expect handful.from == at(525, 375) and handful.to == at(525, 375)
+}
+
+// Presses Space, and gives the place where it acted. The move is then taken back.
+fn place_of_space(tab: BrowserTab) -> Point {
+  tab.press("space")
+  place = match saved_moves(tab) {
+    [:glue(piping)] => piping.paths[0][0]
+    [:throw(handful)] => handful.from
+    else => panic("expected one line or one throw")
+  }
+
+  tab.press("ctrl+z")
+  place
+}
+
+type Arrival =
+  | forward
+  | backward
+  | from_a_dialog
+  | after_an_arrow
+  | past_the_mouse
+  | under_the_mouse
+
+test "however the keyboard comes to the card, the aim is where Space acts" (
+  arrival: Arrival,
+  has_glue: Bool,
+) {
+  tab = open_blank_card()
+  tab.click(if has_glue { "Slow glue" } else { "Pinch" })
+  if arrival is :past_the_mouse | :under_the_mouse { tab.point_at(card(), 200.0, 100.0) }
+  if arrival == :backward {
+    tab.press_in("Quick glue", "shift+tab")
+  } else {
+    tab.press_in("Help", "tab")
+  }
+
+  expect tab.is_focused(card())
+  match arrival {
+    :from_a_dialog => for key in ["?", "escape"] { tab.press(key) }
+    :after_an_arrow => for key in ["left", "shift+tab", "tab"] { tab.press(key) }
+    :past_the_mouse => tab.hover("Help")
+    else => {}
+  }
+
+  aim = aim_of(tab) else panic("there's no aim on the card")
+  expect distance(aim, place_of_space(tab)) < 2.0
+}
+
+test "a mouse or a finger leaves no aim behind, and nor does a focus that only passed through" {
+  tab = open_blank_card(has_touch: true)
+  for tool in ["Slow glue", "Pinch"] {
+    tab.click(tool)
+    for has_tabbed in [false, true] {
+      if has_tabbed { tab.press_in("Help", "tab") }
+      drag(tab, (200.0, 100.0), (200.0, 100.0))
+      expect aim_of(tab) is not none
+      tab.hover("Help")
+      expect tab.is_focused(card()) and aim_of(tab) is none
+
+      tab.press_in("Help", if has_tabbed { "tab" } else { "shift+tab" })
+      tab.tap(card())
+      expect tab.is_focused(card()) and aim_of(tab) is none
+    }
+
+    tab.press_in("Help", "tab")
+    tab.press("shift+tab")
+    expect aim_of(tab) is none
+  }
 }
