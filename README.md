@@ -92,6 +92,9 @@ line's beads as given. The rest is only tested:
   there's nothing to redo. The color of the card is a setting, and isn't undone.
 - Tabs share one card. If one starts a new card, the others can still get the old one back. Of two
   moves a few milliseconds apart only one is kept, though Undo in the other's tab still reaches it.
+- The aim shows as soon as the keyboard brings the focus to the card. It's at the middle, unless the
+  arrows have moved it or the mouse is over the card. A focus that came by a click or a tap shows
+  none until an arrow or Space is pressed.
 - A throw that's undone and made again falls differently. Redo brings back the first one.
 
 ## The code

@@ -167,12 +167,10 @@ type Arrival =
   | past_the_mouse
   | under_the_mouse
 
-test "however the keyboard comes to the card, the aim is where Space acts" (
-  arrival: Arrival,
-  has_glue: Bool,
-) {
+test "however the keyboard comes to the card, the aim is where Space acts" {
+  arrival = each(Arrival.all)
   tab = open_blank_card()
-  tab.click(if has_glue { "Slow glue" } else { "Pinch" })
+  tab.click(each("Slow glue", "Pinch"))
   if arrival is :past_the_mouse | :under_the_mouse { tab.point_at(card(), 200.0, 100.0) }
   if arrival == :backward {
     tab.press_in("Quick glue", "shift+tab")

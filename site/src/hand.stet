@@ -22,13 +22,16 @@ var gesture: Gesture? = none
 // Where the hand is, if it's over the card.
 pub var position: Point? = none
 
+// From when the keyboard comes to the card, until the focus leaves or a pointer is pressed.
+var is_aiming_by_key = false
+
 pub live is_pressing = @gesture is not none
 
-// The move that letting go would make, or that a click would.
-pub live preview = match (@gesture, @position) {
-  (some(gesture), _) => @kit.move_along(gesture.path, 0)
-  (none, some(point)) => @kit.move_along([point], 0)
-  (none, none) => none
+// The move that letting go would make, or that a click or Space would.
+pub live preview = match @gesture {
+  some(gesture) => @kit.move_along(gesture.path, 0)
+  none if @position is some(_) or @is_aiming_by_key => @kit.move_along([@key_position], 0)
+  none => none
 }
 
 // Choosing anything from a shelf also picks up that shelf's tool.
@@ -75,6 +78,7 @@ pub fn set_mixing(is_mixing: Bool) {
 // A second finger is ignored while the first is down. During a replay, a press only ends it, since
 // what was aimed at isn't the card as it really is.
 pub fn press(pointer: Int, point: Point) {
+  @is_aiming_by_key = pointer == keyboard
   if studio.is_replaying { return studio.toggle_replay() }
   if @gesture is some(gesture) and gesture.pointer != pointer { return }
   @position = point
@@ -109,6 +113,13 @@ pub fn cancel() { @gesture = none }
 // A mouse that wanders off mustn't disturb a line that the keyboard is drawing.
 pub fn leave() {
   if @gesture is none { @position = none }
+}
+
+pub fn gain_focus(is_by_key: Bool) { @is_aiming_by_key = is_by_key }
+
+pub fn lose_focus() {
+  cancel()
+  @is_aiming_by_key = false
 }
 
 live key_position = @position else Point { x: card_width / 2, y: card_height / 2 }

@@ -34,6 +34,9 @@ fn point_of(event: PointerEvent) -> Point {
   (Vector { x: event.x, y: event.y } * (F64(card_width) / event.width)).rounded()
 }
 
+// The browser knows how the focus came, even if that was from outside the page.
+fn is_focused_by_key() -> Bool { document.query_selector("#card:focus-visible") is some(_) }
+
 pub view Stage() {
   <div class="stage" on.mount={follow_size(element)}>
     <div
@@ -62,7 +65,8 @@ pub view Stage() {
       on.pointerleave={hand.leave()}
       on.keydown={hand.key_down(event)}
       on.keyup={hand.key_up(event)}
-      on.blur={hand.cancel()}
+      on.focus={hand.gain_focus(is_focused_by_key())}
+      on.blur={hand.lose_focus()}
     >
       if not studio.is_replaying and hand.preview is some(move) {
         <g opacity={if hand.is_pressing { 0.9 } else { 0.6 }}>
