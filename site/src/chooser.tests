@@ -1,5 +1,7 @@
 import test_tabs { css, open_tab, wait }
-import ./page_helpers { all_fresh, counts, looks_wet, throw_at, wetness }
+import ./page_helpers {
+  all_fresh, counts, looks_wet, middle_of, open_touch_screen, throw_at, touch, wetness,
+}
 
 with test_tabs
 
@@ -42,6 +44,17 @@ test "a double click on a pattern doesn't throw at the card that's under the dia
   tab.set_frame_rate(5)
   tab.click("New card")
   tab.double_click("Hearts")
+  wait(2.2s)
+  expect counts(tab) == (0, 0) and wetness(tab) == all_fresh
+}
+
+test "a double tap on a pattern doesn't throw at the card that's under the dialog" {
+  tab = open_touch_screen(820, 1100)
+  tab.tap("New card")
+  hearts = middle_of(tab, "Hearts")
+  touch(tab, hearts)
+  wait(150ms)
+  touch(tab, hearts)
   wait(2.2s)
   expect counts(tab) == (0, 0) and wetness(tab) == all_fresh
 }

@@ -108,3 +108,27 @@ pub fn tab_to(tab: BrowserTab, target: Str, key: Str = "tab") {
 
   panic("the keyboard never reached {target}")
 }
+
+pub fn open_touch_screen(width: Int, height: Int) -> BrowserTab {
+  tab = open_blank_tab()
+  tab.add_touch_screen()
+  tab.resize(width, height)
+  tab.visit("/")
+  tab.set_frame_rate(5)
+  tab
+}
+
+// Unlike the other places here, these two are in pixels of the window.
+pub fn middle_of(tab: BrowserTab, target: Str) -> Vector {
+  box = tab.bounding_box(target)
+  Vector { x: box.x + box.width / 2.0, y: box.y + box.height / 2.0 }
+}
+
+// Taps whatever is at a place.
+pub fn touch(tab: BrowserTab, place: Vector) {
+  dialogs = tab.count(css("dialog"))
+  top = if dialogs == 0 { css("html") } else { css("dialog") }
+  box = tab.bounding_box(top)
+  tab.finger_down(top, place.x - box.x, place.y - box.y)
+  tab.finger_up()
+}
