@@ -1,0 +1,122 @@
+import test_tabs { BrowserTab, css, wait }
+import ./page_helpers {
+  card, middle_of, open_blank_card, open_touch_screen, saved_moves, throw_at, touch,
+}
+import ./patterns { Pattern }
+import ./vector { Vector }
+
+with test_tabs
+
+const ways_out: List<(Text, Text)> = [
+  ("Help", "Got it"), ("Save", "Back to the table"), ("New card", "Cancel"),
+]
+
+// Leaves a card that can be saved, tipped and undone.
+fn make_a_mess(tab: BrowserTab) {
+  tab.click("Pinch")
+  throw_at(tab, 525.0, 560.0)
+}
+
+// Taps a place and then another, which is `apart` from it, after a pause.
+fn touch_twice(tab: BrowserTab, place: Vector, pause: Duration, apart: Vector = Vector {}) {
+  touch(tab, place)
+  expect tab.count(css("dialog")) == 0
+  wait(pause)
+  touch(tab, place + apart)
+  wait(600ms)
+}
+
+test "a double tap that closes any dialog makes no move, whatever is under it" {
+  set_time_limit(120s)
+  tab = open_touch_screen(820, 1100)
+  make_a_mess(tab)
+  moves = saved_moves(tab)
+  for tool in ["Pinch", "Slow glue"] {
+    tab.click(tool)
+    for (opener, closer) in ways_out {
+      tab.tap(opener)
+      touch_twice(tab, middle_of(tab, closer), 200ms, apart: Vector { x: -9.0, y: -12.0 })
+      expect saved_moves(tab) == moves
+    }
+  }
+
+  // A tap outside a dialog closes it too.
+  tab.resize(1280, 800)
+  for under in ["Undo", "Tip the card"] {
+    apart = Vector { x: 38.0 }
+    place = middle_of(tab, under) - apart * 0.5
+    tab.tap("Help")
+    touch_twice(tab, place, 200ms, apart: apart)
+    expect saved_moves(tab) == moves
+  }
+
+  for pattern in Pattern.all {
+    tab.tap("New card")
+    touch_twice(tab, middle_of(tab, pattern.label), 200ms)
+    expect saved_moves(tab) == pattern.moves()
+  }
+}
+
+test "only a touch within half a second and 40 pixels of the tap that closed it is ignored" {
+  set_time_limit(120s)
+  tab = open_touch_screen(820, 1100)
+  for (pause, x, y, throws) in [
+    (0ms, 0.0, 0.0, 0),
+    (480ms, 39.0, 0.0, 0),
+    (480ms, -27.0, -27.0, 0),
+    (520ms, 0.0, 0.0, 1),
+    (1s, 0.0, 0.0, 1),
+    (0ms, 0.0, -42.0, 1),
+    (0ms, 30.0, -30.0, 1),
+    (0ms, 200.0, 0.0, 1),
+  ] {
+    tab.tap("New card")
+    touch_twice(tab, middle_of(tab, "Hearts"), pause, apart: Vector { x, y })
+    expect (pause, x, y, saved_moves(tab).size - 3) == (pause, x, y, throws)
+  }
+}
+
+test "a double tap on the card throws twice, even straight after a dialog has closed" {
+  tab = open_touch_screen(820, 1100)
+  tab.tap("New card")
+  hearts = middle_of(tab, "Hearts")
+  touch(tab, hearts)
+  touch_twice(tab, hearts + Vector { x: 200.0 }, 100ms)
+  expect saved_moves(tab).size == 5
+
+  // No tap closed this one.
+  tab.tap(card())
+  for key in ["?", "escape"] { tab.press(key) }
+  tab.tap(card())
+  expect saved_moves(tab).size == 7
+}
+
+test "a double click outside a dialog doesn't press the button that's under it" {
+  tab = open_blank_card()
+  make_a_mess(tab)
+  moves = saved_moves(tab)
+  for under in ["Undo", "Tip the card"] {
+    place = middle_of(tab, under)
+    tab.click("Help")
+    box = tab.bounding_box(css("dialog"))
+    tab.point_at(css("dialog"), place.x - box.x, place.y - box.y)
+    tab.double_click(css("dialog"))
+    expect tab.count(css("dialog")) == 0 and saved_moves(tab) == moves
+  }
+}
+
+test "holding Enter on a dialog's button doesn't press the button that gets the focus back" {
+  tab = open_blank_card()
+  make_a_mess(tab)
+  moves = saved_moves(tab)
+  tab.press_in("Tip the card", "?")
+  tab.focus("Got it")
+  tab.key_down("enter")
+  expect tab.is_focused("Tip the card")
+  for _ in 0..2 { tab.key_repeat("enter") }
+  tab.key_up("enter")
+  expect saved_moves(tab) == moves
+
+  tab.press("enter")
+  expect saved_moves(tab) == moves + [:tip]
+}
