@@ -92,6 +92,8 @@ line's beads as given. The rest is only tested:
   there's nothing to redo. The color of the card is a setting, and isn't undone.
 - Tabs share one card. If one starts a new card, the others can still get the old one back. Of two
   moves a few milliseconds apart only one is kept, though Undo in the other's tab still reaches it.
+- Closing a dialog never makes a move. A touch that starts within half a second and 40 pixels of the
+  tap that closed one does nothing, on the card or on a button. A pen counts as a finger.
 - The aim shows as soon as the keyboard brings the focus to the card. It's at the middle, unless the
   arrows have moved it or the mouse is over the card. A focus that came by a click or a tap shows
   none until an arrow or Space is pressed.
@@ -107,7 +109,7 @@ It's all in site/src. A move is decided in full when it's made, and the animatio
 | geometry, vector, materials | Places, and the glues, papers and cards |
 | handful, piping, figure, lettering, outline, patterns, kit | Turning a gesture into a move |
 | flight, air, scene, advice | What's shown while dots move, and the hints |
-| studio, hand, commands | The page's state |
+| studio, hand, presses, commands | The page's state |
 | paint, easel | Drawing on the canvases |
 | app, stage, preview, tray, bars, chooser, keepsake, help | The views |
 | likeness.tests, png_reading.tests | The plain picture that tests compare with, and a PNG reader |

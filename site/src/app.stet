@@ -5,6 +5,7 @@ import ./chooser { NewCardDialog }
 import ./commands
 import ./help { HelpDialog }
 import ./keepsake { SaveDialog }
+import ./presses
 import ./stage { Stage }
 import ./tray { ConfettiShelf, GlueShelf, StockShelf }
 
@@ -14,6 +15,8 @@ view Page() {
   <div
     class="studio light"
     on.keydown={if @listener.press(event, commands.all) is some(order) { commands.run(order) }}
+    on.pointerdown={presses.pointer_down(event)}
+    on.pointerup={presses.pointer_up(event)}
   >
     <header class="title">
       <h1>"Confetti " <em>"on Wet Glue"</em></h1>

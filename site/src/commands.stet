@@ -3,6 +3,7 @@ import widgets/shortcuts { Command }
 import ./hand
 import ./materials { Glue }
 import ./patterns { Pattern }
+import ./presses
 import ./studio
 
 pub type Dialog = new_card | save | help
@@ -39,18 +40,9 @@ pub fn run(order: Order) {
   }
 }
 
-// If a double click closes a dialog, its second half lands on the card.
-var has_dialog_just_closed = false
-
 pub fn close_dialog() {
   @open_dialog = none
-  @has_dialog_just_closed = true
-}
-
-// The browser only counts a click on the card after the press that began its gesture.
-pub fn count_click(clicks_in_a_row: Int) {
-  if clicks_in_a_row <= 1 { @has_dialog_just_closed = false }
-  if @has_dialog_just_closed { hand.cancel() }
+  presses.ignore_the_rest()
 }
 
 // A blank card needs glue first, and a pattern is ready for confetti.

@@ -3,7 +3,6 @@ import ./page_helpers {
   card, middle_of, open_blank_card, open_touch_screen, saved_moves, throw_at, touch,
 }
 import ./patterns { Pattern }
-import ./vector { Vector }
 
 with test_tabs
 

@@ -1,9 +1,9 @@
 // The card on the table. It's a stack of canvases, under a drawing that follows the hand.
 import browser
-import ./commands
 import ./easel { Easel }
 import ./geometry { Point, card_height, card_width }
 import ./hand
+import ./presses
 import ./preview { MovePreview }
 import ./studio
 import ./vector { Vector }
@@ -58,7 +58,7 @@ pub view Stage() {
       aria-description="Aim with the arrow keys, and Shift for fine steps. Press Space to click, or hold it to drag."
       tabindex="0"
       on.pointerdown={if event.button == 0 { hand.press(event.id, point_of(event)) }}
-      on.mousedown={commands.count_click(event.click_count)}
+      on.mousedown={presses.count_click(event.click_count)}
       on.pointermove={hand.move_to(event.id, point_of(event))}
       on.pointerup={hand.release(event.id)}
       on.pointercancel={hand.lose(event.id)}
