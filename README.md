@@ -9,17 +9,12 @@ experimental. It has only been tried in Chromium.
     stet prove          # proves the claims
     stet release        # writes the site to site/dist
 
-## Questions for the owner
+## What the owner has decided
 
-1. **Should old cards outlast a visit?** Only the present card is stored. One that's been put aside
-   by New card, and anything that's been undone, is gone for good after a reload. The New card
-   dialog warns of the first. The alternative is to store the last few cards, or a gallery.
-2. **Should each tab have its own card?** They share one, so a new card in one tab is a new card in
-   all. Undo brings the old one back.
-3. **Should the Save dialog follow another tab?** It downloads the picture that it shows, which is
-   the card as it was when the dialog opened. The alternative is to repaint it.
-4. **Should the card survive a browser's crash?** A browser that's killed can lose its last minute
-   of saves. Stet has safer storage, but people's present cards would have to be moved to it.
+1. **Cards that are put aside outlast a visit.** Undone moves needn't, and don't.
+2. **Tabs share one card.** A new card in one tab is a new card in all.
+3. **The Save dialog keeps the picture that it opened with,** whatever another tab does meanwhile.
+4. **A browser's crash may lose the last minute** of work on the present card.
 
 ## Using it
 
@@ -32,6 +27,23 @@ experimental. It has only been tried in Chromium.
 The first card is half made, so that there's something to throw at. **New card** has a blank one
 and three patterns, and **Replay** shows a card being made again. It works by mouse, touch or
 keyboard, and `?` lists the keys. The card is kept in the browser between visits.
+
+## Earlier cards
+
+- When New card replaces a card, that card is put aside and kept in the browser. A blank card isn't,
+  nor an untouched pattern or welcome card, whatever its color. A card counts as touched if its
+  moves differ at all, even if they left nothing on it.
+- The New card dialog lists them, the latest first, each with a picture. Every tab has the same list.
+- Choosing one makes it the present card, with its dots, wetness and color, and puts aside the card
+  that it replaces. It's one step of Undo, which leaves the color alone.
+- The chosen card stays in the list as it was. Undo and Redo never change the list.
+- A card with the same moves and color as a listed one isn't listed twice. That one goes to the
+  front.
+- Only Remove takes a card off the list. It asks first, and never changes the present card. There's
+  no limit but the browser's room.
+- If a card can't be stored, the page says so until that's dismissed. The card isn't listed, and
+  Undo brings it back until the page is closed or reloaded.
+- A listed card that can't be read is marked so, and stays until it's removed.
 
 ## The rules
 
