@@ -1,16 +1,23 @@
 // The dialog for starting a new card.
 import widgets/dialog
+import ./commands { Choice }
+import ./earlier { EarlierCards }
+import ./gallery
 import ./geometry { card_height, card_width }
+import ./keeping { is_worth_keeping }
 import ./patterns { Pattern }
 import ./preview { MovePreview }
 import ./studio
 
-pub view NewCardDialog(on.choose: Pattern, on.close) {
+pub view NewCardDialog(on.choose: Choice, on.close) {
+  // A tab that has been frozen isn't told what the others have stored.
+  task list_again { gallery.refresh() }
+
   <dialog.Dialog class="chooser" aria-label="New card" on.close={on.close()}>
     <h2>"New card"</h2>
     <div class="patterns">
       for pattern in Pattern.all {
-        <button class="plain" aria-label={pattern.label} on.click={on.choose(pattern)}>
+        <button class="plain" aria-label={pattern.label} on.click={on.choose(:pattern(pattern))}>
           <svg
             viewBox="0 0 {card_width} {card_height}"
             aria-hidden="true"
@@ -23,9 +30,14 @@ pub view NewCardDialog(on.choose: Pattern, on.close) {
         </button>
       }
     </div>
+    <EarlierCards on.choose={on.choose(:earlier(value))}/>
     <footer>
       <p class="muted">
-        "Undo brings back the card that you have now, until you close or reload this page."
+        if is_worth_keeping(studio.project.moves()) {
+          "The card that you have now will be kept in this browser, under Earlier cards."
+        } else {
+          "The card that you have now is untouched, so it won't be kept."
+        }
       </p>
       <button on.click={on.close()}>"Cancel"</button>
     </footer>

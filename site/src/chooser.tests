@@ -29,11 +29,17 @@ test "a new card starts with just its pattern, and undo brings the old one back"
   expect counts(tab) == before and not looks_wet(tab, 210.0, 660.0)
 }
 
-test "the dialog warns that the old card can't be brought back after a reload" {
+test "the dialog says whether the old card will be kept, and Undo can't reach it after a reload" {
   tab = open_tab("/")
+  tab.set_frame_rate(5)
   tab.click("New card")
   expect tab.texts(css("dialog footer p"))
-    == ["Undo brings back the card that you have now, until you close or reload this page."]
+    == ["The card that you have now is untouched, so it won't be kept."]
+  tab.click("Cancel")
+  throw_at(tab, 525.0, 560.0)
+  tab.click("New card")
+  expect tab.texts(css("dialog footer p"))
+    == ["The card that you have now will be kept in this browser, under Earlier cards."]
   tab.click("Blank")
   tab.reload()
   expect tab.is_disabled("Undo")

@@ -1,5 +1,6 @@
 // What the buttons and the keyboard's shortcuts ask for, and which dialog is open.
 import widgets/shortcuts { Command }
+import ./gallery
 import ./hand
 import ./materials { Glue }
 import ./patterns { Pattern }
@@ -40,14 +41,31 @@ pub fn run(order: Order) {
   }
 }
 
+// Closing the New card dialog also calls off a choice that's still waiting for storage.
 pub fn close_dialog() {
+  start.stop()
   @open_dialog = none
   presses.ignore_the_rest()
 }
 
-// A blank card needs glue first, and a pattern is ready for confetti.
-pub fn start(pattern: Pattern) {
-  close_dialog()
-  studio.start_over(pattern)
-  hand.pick_up(if pattern == :blank { :bottle } else { :confetti })
+pub type Choice = pattern(Pattern) | earlier(id: Text)
+
+pub action start(choice: Choice) {
+  skip if running
+
+  presses.ignore_the_rest()
+  match choice {
+    :pattern(pattern) => {
+      _ = await studio.start_over(pattern.moves())
+
+      // A blank card needs glue first, and a pattern is ready for confetti.
+      hand.pick_up(if pattern == :blank { :bottle } else { :confetti })
+    }
+    :earlier(id) => {
+      kept = await gallery.read(id) else return
+      _ = await studio.start_over(kept.moves, color: kept.stock)
+    }
+  }
+
+  @open_dialog = none
 }

@@ -30,7 +30,7 @@ pub live is_pressing = @gesture is not none
 // The move that letting go would make, or that a click or Space would.
 pub live preview = match @gesture {
   some(gesture) => @kit.move_along(gesture.path, 0)
-  none if @position is some(_) or @is_aiming_by_key => @kit.move_along([@key_position], 0)
+  none if @position is not none or @is_aiming_by_key => @kit.move_along([@key_position], 0)
   none => none
 }
 

@@ -132,3 +132,26 @@ pub fn touch(tab: BrowserTab, place: Vector) {
   tab.finger_down(top, place.x - box.x, place.y - box.y)
   tab.finger_up()
 }
+
+// Chooses a pattern or an earlier card, and waits until the old card has been put aside.
+pub fn new_card(tab: BrowserTab, choice: Str) {
+  tab.click("New card")
+  tab.click(choice)
+  expect tab.count(css("dialog")) == 0
+}
+
+// How many earlier cards the New card dialog has.
+pub fn listed(tab: BrowserTab) -> Int {
+  tab.click("New card")
+  count = tab.count(css(".earlier li"))
+  tab.click("Cancel")
+  count
+}
+
+// A slow line on Midnight, with one handful thrown at it. It begins with a blank card.
+pub fn make_card_a(tab: BrowserTab) {
+  for label in ["Midnight card", "Slow glue", "Round"] { tab.click(label) }
+  drag(tab, (200.0, 300.0), (850.0, 300.0))
+  for label in ["Cherry", "Handful"] { tab.click(label) }
+  throw_at(tab, 500.0, 300.0)
+}

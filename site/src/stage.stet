@@ -35,7 +35,7 @@ fn point_of(event: PointerEvent) -> Point {
 }
 
 // The browser knows how the focus came, even if that was from outside the page.
-fn is_focused_by_key() -> Bool { document.query_selector("#card:focus-visible") is some(_) }
+fn is_focused_by_key() -> Bool { document.query_selector("#card:focus-visible") is not none }
 
 pub view Stage() {
   <div class="stage" on.mount={follow_size(element)}>

@@ -2,8 +2,10 @@
 import json { Json }
 import storage
 import ./card { Card }
+import ./gallery
+import ./keeping { Kept, is_worth_keeping }
 import ./materials { Stock }
-import ./patterns { Pattern }
+import ./patterns
 import ./project { Move, Project }
 import ./scene { Scene }
 
@@ -87,11 +89,26 @@ pub fn tip() {
   if @can_tip { play(:tip) }
 }
 
-pub fn start_over(pattern: Pattern) {
-  hear_other_tabs()
-  @project.start_over(pattern.moves())
+// Replaces the card with the one that these moves make, but not until the old one has been stored,
+// so that closing the page can't lose it. Returns false if it couldn't be.
+pub fn start_over(moves: [Move], color: Stock? = none) -> Bool {
+  is_kept = await put_aside()
+  @project.start_over(moves)
   show_project()
-  keep(@stock)
+  keep(color else @stock)
+  is_kept
+}
+
+// If another tab changes the card while it's being stored, it's stored again as it then is.
+fn put_aside() -> Bool {
+  hear_other_tabs()
+  loop {
+    present = @saved.value
+    if not is_worth_keeping(present.moves) { return true }
+    is_kept = await gallery.add(Kept { moves: present.moves, stock: present.stock, picture: [] })
+    hear_other_tabs()
+    if @saved.value == present { return is_kept }
+  }
 }
 
 pub fn undo() {
