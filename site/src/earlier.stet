@@ -1,5 +1,8 @@
 // The New card dialog's list of the cards that have been put aside.
+import browser
 import ./gallery
+import ./materials { Stock }
+import ./miniature
 
 pub view EarlierCards(on.choose: Text) {
   if not gallery.entries.is_empty() {
@@ -7,11 +10,36 @@ pub view EarlierCards(on.choose: Text) {
       <h3>"Earlier cards"</h3>
       <ul class="earlier">
         for i, entry in gallery.entries {
-          <li>
-            <button class="plain" on.click={on.choose(entry.id)}>"Earlier card {i + 1}"</button>
-          </li>
+          <Tile id={entry.id} number={i + 1} on.choose={on.choose(entry.id)}/>
         }
       </ul>
     </section>
   }
+}
+
+view Tile(id: Str, number: Int, on.choose) {
+  var is_in_sight = false
+  var stock: Stock? = none
+
+  // A card isn't read until it's scrolled to, so a long list opens as quickly as a short one.
+  fn load(canvas: HTMLCanvasElement) {
+    IntersectionObserver(changes => {
+      if changes.any(change => change.is_intersecting) { @is_in_sight = true }
+    }).observe(canvas)
+
+    await until @is_in_sight
+    kept = await gallery.read(id) else return
+    @stock = kept.stock
+    await miniature.show(canvas, kept.picture)
+  }
+
+  <li>
+    <button class="plain" aria-label="Earlier card {number}" on.click={on.choose()}>
+      <canvas
+        aria-hidden="true"
+        style.background-color={@stock?.color}
+        on.mount={await load(element)}
+      ></canvas>
+    </button>
+  </li>
 }

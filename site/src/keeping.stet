@@ -11,7 +11,7 @@ pub fn is_worth_keeping(moves: [Move]) -> Bool {
   moves != patterns.welcome() and Pattern.all.all(pattern => moves != pattern.moves())
 }
 
-// Making a card from its moves can take seconds, so it's stored with a small JPEG of itself.
+// Making a card from its moves can take seconds, so it's stored with a small picture of itself.
 pub data Kept { moves: List<Move>, stock: Stock, picture: List<u8> }
 pub Kept is Json { is_saved = true }
 

@@ -5,6 +5,7 @@ import ./card { Card }
 import ./gallery
 import ./keeping { Kept, is_worth_keeping }
 import ./materials { Stock }
+import ./miniature
 import ./patterns
 import ./project { Move, Project }
 import ./scene { Scene }
@@ -105,7 +106,8 @@ fn put_aside() -> Bool {
   loop {
     present = @saved.value
     if not is_worth_keeping(present.moves) { return true }
-    is_kept = await gallery.add(Kept { moves: present.moves, stock: present.stock, picture: [] })
+    picture = await miniature.of(@project.draft.card, present.stock)
+    is_kept = await gallery.add(Kept { moves: present.moves, stock: present.stock, picture })
     hear_other_tabs()
     if @saved.value == present { return is_kept }
   }
