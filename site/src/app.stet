@@ -1,13 +1,20 @@
+import widgets/dialog
 import widgets/shortcuts
 import widgets/tooltips
 import ./bars { BottomBar, TopBar }
 import ./chooser { NewCardDialog }
 import ./commands
+import ./earlier
+import ./gallery
 import ./help { HelpDialog }
 import ./keepsake { SaveDialog }
 import ./presses
 import ./stage { Stage }
 import ./tray { ConfettiShelf, GlueShelf, StockShelf }
+
+// Nothing takes a card off the list but Remove.
+claim never uses gallery.remove except [earlier.ask_to_remove]
+claim never uses Storage.set_file except [gallery.add, gallery.remove]
 
 view Page() {
   var listener = shortcuts.Listener()
@@ -37,6 +44,7 @@ view Page() {
       some(:help) => <HelpDialog on.close={commands.close_dialog()}/>
       none => {}
     }
+    <dialog.ConfirmDialog/>
     <tooltips.Tooltips/>
   </div>
 }

@@ -6,6 +6,7 @@ import ./gallery
 import ./geometry { card_height, card_width }
 import ./keeping { is_worth_keeping }
 import ./patterns { Pattern }
+import ./presses
 import ./preview { MovePreview }
 import ./studio
 
@@ -13,7 +14,12 @@ pub view NewCardDialog(on.choose: Choice, on.close) {
   // A tab that has been frozen isn't told what the others have stored.
   task list_again { gallery.refresh() }
 
-  <dialog.Dialog class="chooser" aria-label="New card" on.close={on.close()}>
+  <dialog.Dialog
+    class="chooser"
+    aria-label="New card"
+    on.close={on.close()}
+    on.pointerdown={presses.pointer_down(event)}
+  >
     <h2>"New card"</h2>
     <div class="patterns">
       for pattern in Pattern.all {

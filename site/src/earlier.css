@@ -25,6 +25,11 @@ button.plain:hover {
   background: var(--well);
 }
 
+button.ghost {
+  justify-self: end;
+  margin-right: 8px;
+}
+
 canvas {
   display: block;
   width: 100%;

@@ -1,14 +1,32 @@
 // The New card dialog's list of the cards that have been put aside.
 import browser
+import icons { Icon }
+import widgets/dialog
 import ./gallery
 import ./materials { Stock }
 import ./miniature
+import ./presses
+
+pub action ask_to_remove(id: Text) {
+  skip if running
+
+  is_agreed = await dialog.confirm(
+    "Remove this earlier card?",
+    detail: "Undo won't put it back in the list.",
+    accept: "Remove it",
+    decline: "Keep it",
+    is_destructive: true,
+  )
+
+  presses.ignore_the_rest()
+  if is_agreed { _ = await gallery.remove(id) }
+}
 
 pub view EarlierCards(on.choose: Text) {
   if not gallery.entries.is_empty() {
     <section aria-label="Earlier cards">
       <h3>"Earlier cards"</h3>
-      <ul class="earlier">
+      <ul class="earlier" tabindex="-1">
         for i, entry in gallery.entries {
           <Tile id={entry.id} number={i + 1} on.choose={on.choose(entry.id)}/>
         }
@@ -40,6 +58,13 @@ view Tile(id: Str, number: Int, on.choose) {
         style.background-color={@stock?.color}
         on.mount={await load(element)}
       ></canvas>
+    </button>
+    <button
+      class="ghost small"
+      aria-label="Remove earlier card {number}"
+      on.click={ask_to_remove(id)}
+    >
+      <Icon name={icons.trash_2}/>"Remove"
     </button>
   </li>
 }

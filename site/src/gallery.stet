@@ -28,6 +28,8 @@ fn turn_of(file: File) -> u32 { u32.of(Files.name(file).to_int() else 0) else 0 
 
 // Puts a card at the front of the list. Returns false if it isn't kept.
 pub fn add(kept: Kept) -> Bool {
+  claim before Storage.set_file(_, file) { file is not none }
+
   stored = await stored_entries() else return false
   file = Files.from_bytes("{next_turn(stored)}", "application/json", kept.text())
   is_stored = await Storage.set_file(folder + kept.id(), file)
@@ -38,4 +40,11 @@ pub fn add(kept: Kept) -> Bool {
 pub fn read(id: Str) -> Kept? {
   :found(file) = await Storage.get_file(folder + id) else return none
   Kept.read(try await Files.read_text(file))
+}
+
+// Returns false if the browser wouldn't let it go.
+pub fn remove(id: Str) -> Bool {
+  is_removed = await Storage.set_file(folder + id, none)
+  refresh()
+  is_removed
 }

@@ -1,7 +1,7 @@
-import test_tabs { BrowserTab, becomes_true, css, open_tab, wait }
+import test_tabs { BrowserTab, becomes_true, css, open_tab, role, wait }
 import ./page_helpers {
   all_fresh, colors_along, counts, drag, listed, make_card_a, new_card, open_blank_card, saved_card,
-  saved_moves, throw_at, tip, wetness,
+  saved_moves, tab_to, throw_at, tip, wetness,
 }
 import ./project { Move }
 
@@ -77,7 +77,7 @@ test "an untouched card isn't listed, but the welcome card is after one pinch" {
   new_card(tab, "Cake")
   new_card(tab, "Blank")
   tab.click("New card")
-  expect not tab.is_visible("Earlier cards")
+  expect not tab.is_visible(role(:heading, "Earlier cards"))
 
   other = open_tab("/", browser: "other")
   other.set_frame_rate(5)
@@ -85,5 +85,68 @@ test "an untouched card isn't listed, but the welcome card is after one pinch" {
   throw_at(other, 525.0, 560.0)
   new_card(other, "Blank")
   other.click("New card")
-  expect other.is_visible("Earlier cards") and other.count(css(".earlier li")) == 1
+  expect other.is_visible(role(:heading, "Earlier cards")) and other.count(css(".earlier li")) == 1
+}
+
+test "Remove asks first, empties the list in every tab, and leaves the present card" {
+  set_time_limit(120s)
+  tab = open_blank_card()
+  make_card_a(tab)
+  (a, before) = (saved_moves(tab), counts(tab))
+  new_card(tab, "Blank")
+  new_card(tab, "Earlier card 1")
+  second = open_tab("/")
+  second.click("New card")
+
+  tab.click("New card")
+  tab.click("Remove earlier card 1")
+  tab.click("Keep it")
+  expect tab.count(css(".earlier li")) == 1 and second.count(css(".earlier li")) == 1
+
+  tab.click("Remove earlier card 1")
+  tab.click("Remove it")
+  expect not tab.is_visible(role(:heading, "Earlier cards"))
+  expect becomes_true(2s, () => not second.is_visible(role(:heading, "Earlier cards")))
+  expect saved_moves(tab) == a
+  tab.reload()
+  expect listed(tab) == 0 and counts(tab) == before
+}
+
+// Puts aside a card that has one level line, and gives its moves.
+fn put_aside_a_line(tab: BrowserTab, y: F64) -> List<Move> {
+  drag(tab, (200.0, y), (850.0, y))
+  moves = saved_moves(tab)
+  new_card(tab, "Blank")
+  moves
+}
+
+test "Remove takes the card that it asked about, though another tab has reordered the list" {
+  set_time_limit(120s)
+  tab = open_blank_card()
+  kept = put_aside_a_line(tab, 100.0)
+  _ = put_aside_a_line(tab, 200.0)
+  tab.click("New card")
+  tab.click("Remove earlier card 1")
+
+  second = open_tab("/")
+  second.click("Slow glue")
+  latest = put_aside_a_line(second, 300.0)
+  wait(1s)
+  tab.click("Remove it")
+  tab.click("Cancel")
+  expect moves_listed(tab) == [latest, kept]
+}
+
+test "the keyboard can remove one earlier card and choose another" {
+  set_time_limit(120s)
+  tab = open_blank_card()
+  first = put_aside_a_line(tab, 100.0)
+  _ = put_aside_a_line(tab, 200.0)
+  tab.press_in("New card", "enter")
+  for target in ["Remove earlier card 1", "Remove it", "Earlier card 1"] {
+    tab_to(tab, target)
+    tab.press("enter")
+  }
+
+  expect saved_moves(tab) == first and listed(tab) == 1
 }

@@ -126,8 +126,9 @@ pub fn middle_of(tab: BrowserTab, target: Str) -> Vector {
 
 // Taps whatever is at a place.
 pub fn touch(tab: BrowserTab, place: Vector) {
-  dialogs = tab.count(css("dialog"))
-  top = if dialogs == 0 { css("html") } else { css("dialog") }
+  top = css(
+    ["dialog.confirm", "dialog"].first_where(layer => tab.count(css(layer)) > 0) else "html"
+  )
   box = tab.bounding_box(top)
   tab.finger_down(top, place.x - box.x, place.y - box.y)
   tab.finger_up()

@@ -1,6 +1,6 @@
 import test_tabs { BrowserTab, css, wait }
 import ./page_helpers {
-  card, middle_of, open_blank_card, open_touch_screen, saved_moves, throw_at, touch,
+  card, middle_of, new_card, open_blank_card, open_touch_screen, saved_moves, throw_at, touch,
 }
 import ./patterns { Pattern }
 
@@ -118,4 +118,30 @@ test "holding Enter on a dialog's button doesn't press the button that gets the 
 
   tab.press("enter")
   expect saved_moves(tab) == moves + [:tip]
+}
+
+test "a double tap on an earlier card, or on an answer to Remove, does only the one thing" {
+  set_time_limit(120s)
+  tab = open_touch_screen(820, 1100)
+  make_a_mess(tab)
+  earlier = saved_moves(tab)
+  new_card(tab, "Blank")
+  tab.tap("New card")
+  touch_twice(tab, middle_of(tab, "Earlier card 1"), 200ms)
+  expect saved_moves(tab) == earlier
+
+  // On a phone, a pattern is under each answer.
+  tab.resize(390, 800)
+  tab.tap("New card")
+  for (answer, left) in [("Keep it", 1), ("Remove it", 0)] {
+    wait(1s)
+    tab.tap("Remove earlier card 1")
+    wait(1s)
+    place = middle_of(tab, answer)
+    touch(tab, place)
+    wait(200ms)
+    touch(tab, place - Vector { y: 38.0 })
+    expect tab.count(css("dialog")) == 1 and tab.count(css(".earlier li")) == left
+    expect saved_moves(tab) == earlier
+  }
 }
