@@ -81,6 +81,11 @@ h1 em {
   outline-offset: 2px;
 }
 
+/* This is clear of the bar under the card, and of Stet's notice that a save has failed. */
+.toasts {
+  --toasts-inset: auto 1rem 6rem auto;
+}
+
 /* On an upright or narrow screen the tray goes under the table. */
 @media (width < 900px) and (orientation: portrait), (width < 660px) {
   .studio {

@@ -1,5 +1,6 @@
 import widgets/dialog
 import widgets/shortcuts
+import widgets/toasts
 import widgets/tooltips
 import ./bars { BottomBar, TopBar }
 import ./chooser { NewCardDialog }
@@ -45,6 +46,7 @@ view Page() {
       none => {}
     }
     <dialog.ConfirmDialog/>
+    <toasts.ToastList/>
     <tooltips.Tooltips/>
   </div>
 }

@@ -1,5 +1,6 @@
 // What the buttons and the keyboard's shortcuts ask for, and which dialog is open.
 import widgets/shortcuts { Command }
+import widgets/toasts
 import ./gallery
 import ./hand
 import ./materials { Glue }
@@ -56,16 +57,25 @@ pub action start(choice: Choice) {
   presses.ignore_the_rest()
   match choice {
     :pattern(pattern) => {
-      _ = await studio.start_over(pattern.moves())
+      if not await studio.start_over(pattern.moves()) { warn_of_loss() }
 
       // A blank card needs glue first, and a pattern is ready for confetti.
       hand.pick_up(if pattern == :blank { :bottle } else { :confetti })
     }
     :earlier(id) => {
-      kept = await gallery.read(id) else return
-      _ = await studio.start_over(kept.moves, color: kept.stock)
+      kept = await gallery.read(id) else return toasts.show("That card can't be read.", kind: :error)
+      if not await studio.start_over(kept.moves, color: kept.stock) { warn_of_loss() }
     }
   }
 
   @open_dialog = none
+}
+
+fn warn_of_loss() {
+  toasts.show(
+    "Your last card couldn't be kept, as this browser's storage is full or blocked. "
+      + "Undo brings it back, until you close or reload this page.",
+    kind: :error,
+    duration: 0s,
+  )
 }

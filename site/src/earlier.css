@@ -38,6 +38,15 @@ canvas {
   box-shadow: 0 1px 4px rgb(50 30 0 / 0.35);
 }
 
+.unreadable {
+  display: grid;
+  place-items: center;
+  aspect-ratio: 7 / 5;
+  margin: 8px;
+  background: var(--well);
+  text-align: center;
+}
+
 @media (width < 700px) {
   .earlier {
     grid-template-columns: repeat(2, minmax(0, 1fr));

@@ -2,6 +2,7 @@
 import browser
 import icons { Icon }
 import widgets/dialog
+import widgets/toasts
 import ./gallery
 import ./materials { Stock }
 import ./miniature
@@ -19,7 +20,9 @@ pub action ask_to_remove(id: Text) {
   )
 
   presses.ignore_the_rest()
-  if is_agreed { _ = await gallery.remove(id) }
+  if is_agreed and not await gallery.remove(id) {
+    toasts.show("That card couldn't be removed.", kind: :error)
+  }
 }
 
 pub view EarlierCards(on.choose: Text) {
@@ -38,6 +41,7 @@ pub view EarlierCards(on.choose: Text) {
 view Tile(id: Str, number: Int, on.choose) {
   var is_in_sight = false
   var stock: Stock? = none
+  var is_unreadable = false
 
   // A card isn't read until it's scrolled to, so a long list opens as quickly as a short one.
   fn load(canvas: HTMLCanvasElement) {
@@ -46,19 +50,27 @@ view Tile(id: Str, number: Int, on.choose) {
     }).observe(canvas)
 
     await until @is_in_sight
-    kept = await gallery.read(id) else return
+    kept = await gallery.read(id) else {
+      @is_unreadable = true
+      return
+    }
+
     @stock = kept.stock
     await miniature.show(canvas, kept.picture)
   }
 
   <li>
-    <button class="plain" aria-label="Earlier card {number}" on.click={on.choose()}>
-      <canvas
-        aria-hidden="true"
-        style.background-color={@stock?.color}
-        on.mount={await load(element)}
-      ></canvas>
-    </button>
+    if @is_unreadable {
+      <p class="unreadable muted">"This card can't be read."</p>
+    } else {
+      <button class="plain" aria-label="Earlier card {number}" on.click={on.choose()}>
+        <canvas
+          aria-hidden="true"
+          style.background-color={@stock?.color}
+          on.mount={await load(element)}
+        ></canvas>
+      </button>
+    }
     <button
       class="ghost small"
       aria-label="Remove earlier card {number}"

@@ -34,7 +34,9 @@ pub fn add(kept: Kept) -> Bool {
   file = Files.from_bytes("{next_turn(stored)}", "application/json", kept.text())
   is_stored = await Storage.set_file(folder + kept.id(), file)
   refresh()
-  is_stored
+
+  // If it was listed already, it has only failed to move to the front.
+  is_stored or await read(kept.id()) is not none
 }
 
 pub fn read(id: Str) -> Kept? {
