@@ -3,6 +3,21 @@
   max-width: none;
 }
 
+/* If there's room, Cancel stays in sight while the cards scroll. */
+@media (height >= 500px) {
+  .chooser {
+    display: flex;
+    flex-direction: column;
+  }
+
+  /* The padding leaves room for a button's focus ring. */
+  .offers {
+    margin-inline: -4px;
+    padding: 4px;
+    overflow-y: auto;
+  }
+}
+
 .patterns {
   display: grid;
   grid-template-columns: repeat(4, 1fr);

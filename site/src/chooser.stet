@@ -21,22 +21,24 @@ pub view NewCardDialog(on.choose: Choice, on.close) {
     on.pointerdown={presses.pointer_down(event)}
   >
     <h2>"New card"</h2>
-    <div class="patterns">
-      for pattern in Pattern.all {
-        <button class="plain" aria-label={pattern.label} on.click={on.choose(:pattern(pattern))}>
-          <svg
-            viewBox="0 0 {card_width} {card_height}"
-            aria-hidden="true"
-            style.background-color={studio.stock.color}
-          >
-            for i, move in pattern.moves() key i { <MovePreview move={move}/> }
-          </svg>
-          <strong>{pattern.label}</strong>
-          <small class="muted">{pattern.tip}</small>
-        </button>
-      }
+    <div class="offers">
+      <div class="patterns">
+        for pattern in Pattern.all {
+          <button class="plain" aria-label={pattern.label} on.click={on.choose(:pattern(pattern))}>
+            <svg
+              viewBox="0 0 {card_width} {card_height}"
+              aria-hidden="true"
+              style.background-color={studio.stock.color}
+            >
+              for i, move in pattern.moves() key i { <MovePreview move={move}/> }
+            </svg>
+            <strong>{pattern.label}</strong>
+            <small class="muted">{pattern.tip}</small>
+          </button>
+        }
+      </div>
+      <EarlierCards on.choose={on.choose(:earlier(value))}/>
     </div>
-    <EarlierCards on.choose={on.choose(:earlier(value))}/>
     <footer>
       <p class="muted">
         if is_worth_keeping(studio.project.moves()) {

@@ -1,5 +1,12 @@
-import test_tabs { BrowserTab, TestColor, becomes_true, css }
-import ./page_helpers { colors_on, drag, make_card_a, new_card, open_blank_card }
+import test_tabs { BrowserTab, TestColor, becomes_true, css, wait }
+import ./handful { Handful }
+import ./helpers { at }
+import ./keeping { Kept }
+import ./page_helpers {
+  colors_on, drag, make_card_a, new_card, open_blank_card, open_touch_screen, saved_moves,
+}
+import ./piping { Piping }
+import ./project { Move }
 
 with test_tabs
 
@@ -37,4 +44,50 @@ test "each card is pictured on its own color, with its stuck dots, loose dots an
   expect pictured(tab, 2, 360.0).count(is_red) > 2
   expect pictured(tab, 1, 300.0).all(color => is_near(color, 0xcb, 0xa7, 0x7a))
   expect pictured(tab, 1, 660.0).all(color => color.b > color.r + 60)
+}
+
+// A card of glue and 100 handfuls, which takes most of a second to make.
+fn busy_card(number: Int) -> Kept {
+  line = Piping { glue: :slow, nozzle: :broad, paths: [[at(100, 300), at(900, 100 + number)]] }
+  throws = List.filled_by(100, i => Move.throw(Handful {
+    from: at(10 * i, 300),
+    to: at(10 * i, 300),
+    amount: :handful,
+    papers: [:cherry],
+    seed: u32(number),
+  }))
+
+  Kept { moves: [Move.glue(line)] + throws, stock: :kraft, picture: [] }
+}
+
+test "on a phone, 20 busy cards and Cancel can be reached, and only those in sight are read" {
+  set_time_limit(120s)
+  tab = open_touch_screen(390, 800)
+  new_card(tab, "Blank")
+  cards = List.filled_by(20, busy_card)
+  for i, kept in cards { tab.store_file("earlier/{i.zero_pad(2)}", kept.text()) }
+  tab.reload()
+  tab.tap("New card")
+  expect tab.count(css(".earlier li")) == 20 and not tab.overflows_horizontally(css("dialog"))
+  wait(1s)
+  were_read = css(".earlier canvas[style]")
+  expect tab.count(were_read) <= 6
+
+  // Cancel stays in sight, however far the list has been scrolled.
+  for number in 1..=20 {
+    for label in ["Earlier card {number}", "Remove earlier card {number}"] {
+      tab.focus(label)
+      (box, cancel) = (tab.bounding_box(label), tab.bounding_box("Cancel"))
+      expect 0.0 <= box.x and box.x + box.width <= 390.0
+      expect 0.0 <= box.y and box.y + box.height <= tab.bounding_box(css("dialog footer")).y
+      expect cancel.y + cancel.height <= 800.0
+    }
+  }
+
+  expect becomes_true(5s, () => tab.count(were_read) == 20)
+  tab.tap("Cancel")
+  wait(1s)
+  tab.tap("New card")
+  tab.tap("Earlier card 20")
+  expect saved_moves(tab) == cards[19].moves
 }
