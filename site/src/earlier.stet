@@ -25,12 +25,26 @@ pub action ask_to_remove(id: Text) {
   }
 }
 
+const tiles_a_frame = 40
+
 pub view EarlierCards(on.choose: Text) {
+  var drawn = tiles_a_frame
+
+  // A thousand tiles at once would hold up the dialog for most of a second.
+  task draw_the_rest {
+    run while @drawn < gallery.entries.size
+
+    loop {
+      _ = await Window.next_frame()
+      @drawn += tiles_a_frame
+    }
+  }
+
   if not gallery.entries.is_empty() {
     <section aria-label="Earlier cards">
       <h3>"Earlier cards"</h3>
       <ul class="earlier" tabindex="-1">
-        for i, entry in gallery.entries {
+        for i, entry in gallery.entries[..min(@drawn, gallery.entries.size)] {
           <Tile id={entry.id} number={i + 1} on.choose={on.choose(entry.id)}/>
         }
       </ul>

@@ -91,3 +91,14 @@ test "on a phone, 20 busy cards and Cancel can be reached, and only those in sig
   tab.tap("Earlier card 20")
   expect saved_moves(tab) == cards[19].moves
 }
+
+test "a list that takes more than one frame to draw is drawn down to its last card" {
+  set_time_limit(120s)
+  tab = open_blank_card()
+  kept = Kept { moves: [:tip], stock: :mint, picture: [] }
+  for i in 0..45 { tab.store_file("earlier/{i}", kept.text()) }
+  tab.click("New card")
+  expect becomes_true(5s, () => tab.count(css(".earlier li")) == 45)
+  tab.click("Earlier card 45")
+  expect saved_moves(tab) == [:tip]
+}
