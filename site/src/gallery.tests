@@ -1,9 +1,12 @@
+import random
 import test_tabs { BrowserTab, becomes_true, css, open_tab, role, wait }
 import ./keeping { Kept }
+import ./materials { Stock }
 import ./page_helpers {
   all_fresh, colors_along, counts, drag, listed, make_card_a, new_card, open_blank_card, saved_card,
   saved_moves, tab_to, throw_at, tip, wetness,
 }
+import ./patterns { Pattern }
 import ./project { Move }
 
 with test_tabs
@@ -240,4 +243,82 @@ test "a card whose picture is damaged still comes back" {
   expect becomes_true(5s, () => tab.attribute(css(".earlier canvas"), "style") is not none)
   tab.click("Earlier card 1")
   expect saved_moves(tab) == moves
+}
+
+test "a tab that missed another's last move puts the card aside with that move" {
+  tab = open_blank_card()
+  drag(tab, (200.0, 100.0), (850.0, 100.0))
+  drag(tab, (200.0, 200.0), (850.0, 200.0))
+  (moves, text) = (saved_moves(tab), tab.stored(:local, "card"))
+  tab.click("Undo")
+  tab.click("New card")
+  tab.store(:local, "card", text, is_heard: false)
+  tab.click("Blank")
+  expect moves_listed(tab) == [moves]
+}
+
+// A card as the plain list below holds it.
+data Held { moves: List<Move>, stock: Stock }
+
+fn present_card(tab: BrowserTab) -> Held {
+  stock =
+    Stock.all.first_where(stock => tab.attribute("{stock.label} card", "aria-pressed") == "true")
+  Held { moves: saved_moves(tab), stock: stock else panic("no color is chosen") }
+}
+
+fn put_in_front(edit list: List<Held>, take card: Held) {
+  if card.moves.is_empty() or card.moves == Pattern.hearts.moves() { return }
+  if card.moves == patterns.welcome() { return }
+  list.retain(other => other != card)
+  list.insert(0, card)
+}
+
+test "whatever two tabs do in turn, both show a plain list of the cards that were put aside" {
+  set_time_limit(300s)
+  tabs = [open_blank_card(), open_tab("/")]
+  tabs[1].set_frame_rate(5)
+  var rng = random.new(each(1, 2)), list = List<Held>()
+  for y in [400.0, 500.0, 600.0] {
+    put_in_front(edit list, Held { moves: put_aside_a_line(tabs[0], y), stock: :cream })
+  }
+
+  for _ in 0..30 {
+    tab = tabs[rng.below(2)]
+    before = present_card(tab)
+    place = rng.below(max(list.size, 1))
+    match rng.below(10) {
+      0..=2 => {
+        tab.click("Slow glue")
+        y = 100.0 + 200.0 * F64(rng.below(2))
+        drag(tab, (200.0, y), (300.0, y))
+      }
+      3 => tab.click(["Mint card", "Kraft card"][rng.below(2)])
+      4 => tab.press_in(css("#card"), ["ctrl+z", "ctrl+shift+z"][rng.below(2)])
+      5 | 6 if not list.is_empty() => {
+        new_card(tab, "Earlier card {place + 1}")
+        expect present_card(tab) == list[place]
+        put_in_front(edit list, before)
+      }
+      7 if not list.is_empty() => {
+        for label in ["New card", "Remove earlier card {place + 1}", "Remove it", "Cancel"] {
+          tab.click(label)
+        }
+
+        _ = list.remove(place)
+        expect present_card(tab) == before
+      }
+      else => {
+        new_card(tab, ["Blank", "Hearts"][rng.below(2)])
+        put_in_front(edit list, before)
+      }
+    }
+
+    wait(200ms)
+  }
+
+  put_in_front(edit list, present_card(tabs[0]))
+  new_card(tabs[0], "Blank")
+  expect list.size >= 3 and listed(tabs[0]) == list.size
+  tabs[1].reload()
+  expect moves_listed(tabs[1]) == list.map(held => held.moves)
 }
