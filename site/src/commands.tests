@@ -1,5 +1,5 @@
 import random
-import test_tabs { BrowserTab, role }
+import test_tabs { BrowserTab, role, wait }
 import ./geometry { Point }
 import ./helpers { at }
 import ./page_helpers {
@@ -191,6 +191,7 @@ test "however the keyboard comes to the card, the aim is where Space acts" {
 }
 
 test "a mouse or a finger leaves no aim behind, and nor does a focus that only passed through" {
+  set_time_limit(120s)
   tab = open_blank_card(has_touch: true)
   for tool in ["Slow glue", "Pinch"] {
     tab.click(tool)
@@ -204,6 +205,17 @@ test "a mouse or a finger leaves no aim behind, and nor does a focus that only p
       tab.press_in("Help", if has_tabbed { "tab" } else { "shift+tab" })
       tab.tap(card())
       expect tab.is_focused(card()) and aim_of(tab) is none
+    }
+
+    // The card gets the focus back from a dialog that the mouse or a finger has closed.
+    for is_tapped in [false, true] {
+      tab.tap(card())
+      tab.press("?")
+      wait(1s)
+      if is_tapped { tab.tap("Got it") } else { tab.click("Got it") }
+      tab.hover("Help")
+      expect tab.is_focused(card()) and aim_of(tab) is none
+      wait(1s)
     }
 
     tab.press_in("Help", "tab")
