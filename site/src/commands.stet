@@ -63,7 +63,8 @@ pub action start(choice: Choice) {
       hand.pick_up(if pattern == :blank { :bottle } else { :confetti })
     }
     :earlier(id) => {
-      kept = await gallery.read(id) else return toasts.show("That card can't be read.", kind: :error)
+      kept =
+        await gallery.read(id) else return toasts.show("That card can't be read.", kind: :error)
       if not await studio.start_over(kept.moves, color: kept.stock) { warn_of_loss() }
     }
   }

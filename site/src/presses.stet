@@ -23,6 +23,7 @@ fn touch_of(event: PointerEvent) -> Touch? {
 var latest_tap: Touch? = none
 var closing_tap: Touch? = none
 
+pub var was_last_by_pointer = false
 var is_touch_ignored = false
 var has_dialog_just_closed = false
 
@@ -39,7 +40,10 @@ pub fn pointer_down(event: PointerEvent) {
   if @is_touch_ignored { hand.lose(event.id) }
 }
 
-pub fn pointer_up(event: PointerEvent) { @latest_tap = touch_of(event) }
+pub fn pointer_up(event: PointerEvent) {
+  @was_last_by_pointer = true
+  @latest_tap = touch_of(event)
+}
 
 // The browser only counts a click on the card after the press that began its gesture.
 pub fn count_click(clicks_in_a_row: Int) {
@@ -62,6 +66,7 @@ fn hear_click(event: Event) {
 }
 
 fn hear_key() {
+  @was_last_by_pointer = false
   @latest_tap = none
   @is_touch_ignored = false
 }

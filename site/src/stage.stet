@@ -34,8 +34,11 @@ fn point_of(event: PointerEvent) -> Point {
   (Vector { x: event.x, y: event.y } * (F64(card_width) / event.width)).rounded()
 }
 
-// The browser knows how the focus came, even if that was from outside the page.
-fn is_focused_by_key() -> Bool { document.query_selector("#card:focus-visible") is not none }
+// The browser also shows a focus that comes back from a dialog, if a key opened it and a click
+// closed it.
+fn is_focused_by_key() -> Bool {
+  not presses.was_last_by_pointer and document.query_selector("#card:focus-visible") is not none
+}
 
 pub view Stage() {
   <div class="stage" on.mount={follow_size(element)}>
