@@ -25,15 +25,15 @@ experimental. It has only been tried in Chromium.
 3. **Tip the card,** and **Save** the picture as a PNG of 2100 by 1500 pixels.
 
 The first card is half made, so that there's something to throw at. **New card** has a blank one
-and three patterns, and **Replay** shows a card being made again. It works by mouse, touch or
-keyboard, and `?` lists the keys. The card is kept in the browser between visits.
+and three patterns, and lists your earlier cards. **Replay** shows a card being made again. It works
+by mouse, touch or keyboard, and `?` lists the keys. Cards are kept in the browser between visits.
 
 ## Earlier cards
 
 - When New card replaces a card, that card is put aside and kept in the browser. A blank card isn't,
   nor an untouched pattern or welcome card, whatever its color. A card counts as touched if its
   moves differ at all, even if they left nothing on it.
-- The New card dialog lists them, the latest first, each with a picture. Every tab has the same list.
+- The New card dialog lists them with pictures, the latest first. Every tab has the same list.
 - Choosing one makes it the present card, with its dots, wetness and color, and puts aside the card
   that it replaces. It's one step of Undo, which leaves the color alone.
 - The chosen card stays in the list as it was. Undo and Redo never change the list.
@@ -41,6 +41,8 @@ keyboard, and `?` lists the keys. The card is kept in the browser between visits
   front.
 - Only Remove takes a card off the list. It asks first, and never changes the present card. There's
   no limit but the browser's room.
+- The old card is stored before it's replaced, which takes a moment. Canceling or reloading in that
+  moment leaves it as the present card, and it may be listed as well.
 - If a card can't be stored, the page says so until that's dismissed. The card isn't listed, and
   Undo brings it back until the page is closed or reloaded.
 - A listed card that can't be read is marked so, and stays until it's removed.
@@ -66,6 +68,12 @@ These are proved of the card as data, for every card and every move.
   moves give the same card after a reload, or in another tab.
 - **A new card in another tab doesn't lose this tab's card.** Undo or Redo brings it back.
 
+These are proved of earlier cards.
+
+- **What's written for a card reads back as the same moves and color,** and so makes the same card.
+- **Only Remove's code deletes a stored card.**
+- **Putting the list in order neither drops nor repeats a card.**
+
 ### Where the proofs stop
 
 They cover calls that return, and so don't rule out a panic. They take a handful's skids and a
@@ -83,6 +91,12 @@ line's beads as given. The rest is only tested:
 - **Saving.** As the page tests run, two `tested claim`s check that the saved moves are the card's,
   and that the scene holds that card unless it's replaying. They aren't checked in the built page.
   Other tests reload after each kind of change, and use two tabs at once.
+- **Earlier cards.** That's which cards are put aside, that the right one is stored and chosen, that
+  the latest is first and none replaces another, that Remove asks first, the pictures, and full or
+  damaged storage. Two tabs take random turns, and are compared with a plain list. A change, a Cancel or a
+  reload in the moment while a card is being stored was only tried by hand.
+- **Closing a dialog, and the keyboard's aim.** Tests leave each dialog by a double click and a
+  double tap, and bring the focus to the card in six ways.
 - **The canvases and the counts.** It's proved that the scene tells the painter when a move takes
   dots off the card. The painting is compared with a plain picture of the card, at a few dozen
   places on each canvas, both after moves and while dots are in the air.
@@ -122,14 +136,19 @@ It's all in site/src. A move is decided in full when it's made, and the animatio
 | handful, piping, figure, lettering, outline, patterns, kit | Turning a gesture into a move |
 | flight, air, scene, advice | What's shown while dots move, and the hints |
 | studio, hand, presses, commands | The page's state |
-| paint, easel | Drawing on the canvases |
-| app, stage, preview, tray, bars, chooser, keepsake, help | The views |
+| keeping, gallery | The rules for earlier cards, and their storage |
+| paint, easel, miniature | Drawing on the canvases |
+| app, stage, preview, tray, bars, chooser, earlier, keepsake, help | The views |
 | likeness.tests, png_reading.tests | The plain picture that tests compare with, and a PNG reader |
 
 Since a card is saved as its moves, a change to how handfuls fall would change saved cards. Tests
 in patterns.tests watch for that. A card of 200 handfuls takes under two seconds to open, and one of
 300 showers on thick glue takes about 13.
 
-It uses Stet's look, icons, dialog, tooltips, shortcuts and undo. It leaves out toasts, since its
-few notices belong beside their controls, and zoomable and gestures, since the whole card is always
-in view and every drag is a line or a throw.
+Choosing an earlier card takes as long as opening it would. With 20 earlier cards of 100 handfuls
+each, the page opens in a tenth of a second, as it does with none, and New card opens and closes in
+half that. With a thousand, the page is as quick and the dialog takes 0.3 s.
+
+It uses Stet's look, icons, dialog, toasts, tooltips, shortcuts and undo. It leaves out zoomable and
+gestures, since the whole card is always in view and every drag is a line or a throw. Earlier cards
+are files in Storage and not `storage.records`, which reads every record as the page opens.
