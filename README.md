@@ -93,8 +93,8 @@ line's beads as given. The rest is only tested:
   Other tests reload after each kind of change, and use two tabs at once.
 - **Earlier cards.** That's which cards are put aside, that the right one is stored and chosen, that
   the latest is first and none replaces another, that Remove asks first, the pictures, and full or
-  damaged storage. Two tabs take random turns, and are compared with a plain list. A change, a Cancel or a
-  reload in the moment while a card is being stored was only tried by hand.
+  damaged storage. Two tabs take random turns, and are compared with a plain list. A change, a
+  Cancel or a reload in the moment while a card is being stored was only tried by hand.
 - **Closing a dialog, and the keyboard's aim.** Tests leave each dialog by a double click and a
   double tap, and bring the focus to the card in six ways.
 - **The canvases and the counts.** It's proved that the scene tells the painter when a move takes

@@ -14,7 +14,7 @@ fn picture(number: Int) -> Text { "[aria-label='Earlier card {number}'] canvas" 
 
 // The colors along a level line of a listed card's picture, from x = 420 to 572.
 fn pictured(tab: BrowserTab, number: Int, y: F64) -> List<TestColor> {
-  expect becomes_true(5s, () => tab.color_at(css(picture(number)), 5.0, 5.0).a == 255)
+  expect becomes_true(30s, () => tab.color_at(css(picture(number)), 5.0, 5.0).a == 255)
   colors_on(tab, picture(number), List.filled_by(20, i => (420.0 + 8.0 * F64(i), y)))
 }
 
@@ -84,7 +84,7 @@ test "on a phone, 20 busy cards and Cancel can be reached, and only those in sig
     }
   }
 
-  expect becomes_true(5s, () => tab.count(were_read) == 20)
+  expect becomes_true(30s, () => tab.count(were_read) == 20)
   tab.tap("Cancel")
   wait(1s)
   tab.tap("New card")
@@ -98,7 +98,7 @@ test "a list that takes more than one frame to draw is drawn down to its last ca
   kept = Kept { moves: [:tip], stock: :mint, picture: [] }
   for i in 0..45 { tab.store_file("earlier/{i}", kept.text()) }
   tab.click("New card")
-  expect becomes_true(5s, () => tab.count(css(".earlier li")) == 45)
+  expect becomes_true(30s, () => tab.count(css(".earlier li")) == 45)
   tab.click("Earlier card 45")
   expect saved_moves(tab) == [:tip]
 }

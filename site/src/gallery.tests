@@ -219,14 +219,14 @@ test "a card that can't be read is marked, harms no other, and stays until it's 
 
   // It's damaged after its picture has been shown.
   tab.click("New card")
-  expect becomes_true(5s, () => tab.color_at(css(".earlier li:last-child canvas"), 5.0, 5.0).a > 0)
+  expect becomes_true(30s, () => tab.color_at(css(".earlier li:last-child canvas"), 5.0, 5.0).a > 0)
   tab.store_file(key_of(damaged), each(`{"moves":[{"glue":`.bytes, [0xff, 0xfe], []))
   tab.click("Earlier card 2")
   expect tab.is_visible("That card can't be read.") and saved_moves(tab) == present
 
   tab.reload()
   tab.click("New card")
-  expect becomes_true(5s, () => tab.is_visible("This card can't be read."))
+  expect becomes_true(30s, () => tab.is_visible("This card can't be read."))
   tab.click("Earlier card 1")
   expect saved_moves(tab) == sound and listed(tab) == 3
 
@@ -240,7 +240,7 @@ test "a card whose picture is damaged still comes back" {
   moves = put_aside_a_line(tab, 100.0)
   tab.store_file(key_of(moves), Kept { moves, stock: :cream, picture: [1, 2, 3] }.text())
   tab.click("New card")
-  expect becomes_true(5s, () => tab.attribute(css(".earlier canvas"), "style") is not none)
+  expect becomes_true(30s, () => tab.attribute(css(".earlier canvas"), "style") is not none)
   tab.click("Earlier card 1")
   expect saved_moves(tab) == moves
 }

@@ -1,5 +1,6 @@
 // The small picture that an earlier card is listed by.
 import browser
+import codec
 import ./card { Card }
 import ./geometry { card_height, card_width }
 import ./marks { from_first_wet }
@@ -11,8 +12,8 @@ const scale = 1.0 / 3.0
 // A picture of the card as it lies on the table. It's empty if the browser couldn't make one, since
 // that's no reason to lose the card. A browser that has no WebP makes a PNG.
 pub fn of(card: Card, stock: Stock) -> List<u8> {
-  picture = await painting_of(card, stock).blob("image/webp") else return []
-  await Files.read_bytes(File([picture], "card")) else []
+  address = painting_of(card, stock).to_data_url("image/webp").as_text() else return []
+  codec.from_base64(address.cut(',').1 else "") else []
 }
 
 fn painting_of(card: Card, stock: Stock) -> HTMLCanvasElement {

@@ -106,7 +106,7 @@ fn put_aside() -> Bool {
   loop {
     present = @saved.value
     if not is_worth_keeping(present.moves) { return true }
-    picture = await miniature.of(@project.draft.card, present.stock)
+    picture = miniature.of(@project.draft.card, present.stock)
     is_kept = await gallery.add(Kept { moves: present.moves, stock: present.stock, picture })
     hear_other_tabs()
     if @saved.value == present { return is_kept }
