@@ -28,6 +28,27 @@ The first card is half made, so that there's something to throw at. **New card**
 and three patterns, and lists your earlier cards. **Replay** shows a card being made again. It works
 by mouse, touch or keyboard, and `?` lists the keys. Cards are kept in the browser between visits.
 
+## Stencils and coats
+
+A stencil keeps glue and dots off part of the card. A **Shield** covers its shape, and a **Window**
+covers all the card but its shape. **Coat** spreads the chosen glue over every uncovered place, so a
+Window and a Coat make a filled shape. **Lift stencil** takes off the latest.
+
+- A stencil is a heart, a star, a circle, words or a freehand loop, placed and sized as glue figures
+  are. Letters are cut a sixth as thick as they're tall, and never thinner than a Round line.
+- A loop is closed by a straight line. All that it fences in is inside, whichever way it went round
+  and however often. A gesture that gives no shape on the card makes no move.
+- Twelve can be down at once, and a place is covered if any of them covers it. A thirteenth is
+  refused, and the page says why.
+- Laying a stencil or lifting it takes away just the loose dots that touch it. Each is one move,
+  and neither is a throw. Tipping leaves stencils down.
+- A dot that touches a stencil doesn't stick. If it comes to rest there, it's a loose dot.
+- Glue under a stencil dries as usual, and the bar goes on listing it. Once it's uncovered, it
+  catches dots again if it's still wet.
+- New glue reaches only the uncovered places, and brushes away only the loose dots that touch it
+  there. What falls on a stencil leaves no trace, and seals nothing.
+- The saved picture never has a stencil in it. An earlier card's small picture does.
+
 ## Earlier cards
 
 - When New card replaces a card, that card is put aside and kept in the browser. A blank card isn't,
