@@ -1,7 +1,8 @@
 // Short ways to write the things that tests put on a card.
-import ./geometry { Coordinate, Disc, Point, Radius }
+import ./geometry { Coordinate, Disc, Point, Radius, card_height }
 import ./marks { Dot }
 import ./materials { Paper }
+import ./region { Region, Span }
 
 pub fn at(x: Coordinate, y: Coordinate) -> Point { Point { x, y } }
 
@@ -11,4 +12,14 @@ pub fn disc_at(x: Coordinate, y: Coordinate, radius: Radius = 5) -> Disc {
 
 pub fn dot_at(x: Coordinate, y: Coordinate, paper: Paper = :cherry) -> Dot {
   Dot { disc: disc_at(x, y), paper }
+}
+
+// The places from (left, top) to (right, bottom), both included.
+pub fn box(left: Int, top: Int, right: Int, bottom: Int) -> Region {
+  span = Span { from: left, to: right + 1 }
+  Region { rows: List.filled_by(card_height, y => if top <= y <= bottom { [span] } else { [] }) }
+}
+
+pub fn is_in(region: Region, x: Int, y: Int) -> Bool {
+  region.rows[y].any(span => span.from <= x < span.to)
 }
