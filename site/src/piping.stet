@@ -16,7 +16,7 @@ pub fn Piping.rows(self) -> List<List<Point>> {
   @paths.map(path => beads_along(path, spacing))
 }
 
-fn beads_along(path: [Point], spacing: F64) -> List<Point> {
+pub fn beads_along(path: [Point], spacing: F64) -> List<Point> {
   var beads: List<Point> = [path.first() else return []]
   for i in 1..path.size {
     (start, end) = (path[i - 1], path[i])
