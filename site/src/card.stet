@@ -1,9 +1,11 @@
-// The card, and the only three things that can happen to it: glue, a throw and a tip.
-import ./geometry { Disc, Point, Radius }
+// The card, and all that can happen to it: glue, a throw, a tip, and a stencil laid or lifted.
+import ./cover { Cover, is_covered, most_stencils, touches_a_stencil }
+import ./geometry { Disc, Point, Radius, card_height, card_width }
 import ./marks {
-  Dot, Line, Mark, drying_is_one_way, tackiness_comes_from_either_layer, touches_wet_glue,
+  Dot, Line, Mark, covers, drying_is_one_way, tackiness_comes_from_either_layer, touches_wet_glue,
 }
 import ./materials { Glue, Paper }
+import ./region { Region }
 import ./surface { Surface }
 
 // A card that's heaped with this many loose dots holds no more, and the rest slide off.
@@ -21,11 +23,27 @@ pub type Fate = stuck | loose | lost
 // How a toss ended, and at which step of its skid.
 pub data Landing { fate: Fate, step: Size }
 
+// A dot that touches a stencil lies on that, and not on any glue.
+spec fn is_caught(
+  marks: [Frozen<Mark>],
+  stencils: [Frozen<Region>],
+  throws: Size,
+  disc: Disc,
+) -> Bool {
+  touches_wet_glue(marks, throws, disc) and not touches_a_stencil(stencils, disc)
+}
+
 // The plain statement of how a toss ends, on a card that has these marks and this many loose dots.
-// It sticks at the first step where it touches wet glue. If there's none, it skates to the end.
-spec fn Toss.landing_on(self, marks: [Frozen<Mark>], throws: Size, loose: Int) -> Landing {
+// It sticks at the first step where it's caught. If there's none, it skates to the end.
+spec fn Toss.landing_on(
+  self,
+  marks: [Frozen<Mark>],
+  stencils: [Frozen<Region>],
+  throws: Size,
+  loose: Int,
+) -> Landing {
   first_touch =
-    @skid.find_where(center => touches_wet_glue(marks, throws, Disc { center, radius: @radius }))
+    @skid.find_where(center => is_caught(marks, stencils, throws, Disc { center, radius: @radius }))
   if first_touch is some(step) { return Landing { fate: :stuck, step } }
 
   step = @skid.size - 1
@@ -45,7 +63,7 @@ pub spec fn Card.aftermath(self, tosses: [Toss]) -> Aftermath {
 
   toss = tosses.last() else return Aftermath { marks: @marks, loose: @loose, landings: [] }
   before = @aftermath(tosses[..tosses.size - 1])
-  landing = toss.landing_on(before.marks, @throws, before.loose.size)
+  landing = toss.landing_on(before.marks, @cover.stencils, @throws, before.loose.size)
   dot = Dot {
     disc: Disc { center: toss.skid[landing.step], radius: toss.radius },
     paper: toss.paper,
@@ -64,22 +82,34 @@ pub type Card {
   pub readonly marks: List<Frozen<Mark>> = [],
   pub readonly loose: List<Frozen<Dot>> = [],
   pub readonly throws: Size = 0,
+  pub readonly cover: Cover = Cover([]),
 }
   claim is_honestly_stuck(@marks)
   // No dot is left lying loose on wet glue.
-  claim every dot in @loose { not touches_wet_glue(@marks, @throws, dot.disc) }
-  claim @loose.size <= most_loose
+  claim every dot in @loose { not is_caught(@marks, @cover.stencils, @throws, dot.disc) }
+  claim @loose.size <= most_loose and @cover.stencils.size <= most_stencils
   // These also bind any move that's added later. It can't disturb a mark, or backdate a new one.
   claim every pub method { @marks.starts_with(old @marks) }
   claim every pub method {
     every mark in @marks[old @marks.size..] { made_at(mark.value) == old @throws }
   }
   claim every pub method except [throw] { @throws == old @throws }
+  claim every pub method except [lay, lift] { @cover == old @cover }
+  // No new glue, and no part of a newly stuck dot, gets under a stencil.
+  claim every pub method {
+    every mark in @marks[old @marks.size..] { is_clear_of(mark.value, old @cover.stencils) }
+  }
 
 spec fn made_at(mark: Mark) -> Size {
   match mark {
     :line(line) => line.drawn_at
     :dot(_, stuck_at) => stuck_at
+  }
+}
+
+spec fn is_clear_of(mark: Mark, stencils: [Frozen<Region>]) -> Bool {
+  every y in 0..card_height {
+    every x in 0..card_width { not (covers(mark, x, y) and is_covered(stencils, x, y)) }
   }
 }
 
@@ -92,6 +122,7 @@ spec fn is_honestly_stuck(marks: [Frozen<Mark>]) -> Bool {
 
 pub fn Card.new() -> Card {
   claim result.marks.is_empty() and result.loose.is_empty() and result.throws == 0
+  claim result.cover.stencils.is_empty()
 
   Card {}
 }
@@ -99,27 +130,27 @@ pub fn Card.new() -> Card {
 pub fn Card.stuck_count(self) -> Int { @marks.count(mark => mark.value is :dot(_, _)) }
 
 // Draws a line of fresh glue along each row of beads. The nozzle brushes loose dots out of its way,
-// so that they can't spoil the line, and those are returned.
+// so that they can't spoil the line, and those are returned. What falls on a stencil is left out.
 pub fn Card.draw(edit self, glue: Glue, radius: Radius, rows: [List<Point>]) -> List<Frozen<Dot>> {
-  claim @throws == old @throws
-  claim @marks
-    == old @marks
-      + rows.map(beads => Frozen.of(Mark.line(Line { glue, radius, beads, drawn_at: @throws })))
-  claim @loose == (old @loose).filter(dot => not touches_wet_glue(@marks, @throws, dot.disc))
-  claim result == (old @loose).filter(dot => touches_wet_glue(@marks, @throws, dot.disc))
+  spec fresh = rows.map(beads => Frozen.of(Mark.line(Line {
+    glue,
+    radius,
+    beads,
+    drawn_at: old @throws,
+    within: old @cover.uncovered,
+  })))
 
-  drawn_at = @throws
-  lines = rows.map(beads => Frozen.of(Mark.line(Line { glue, radius, beads, drawn_at })))
+  claim @throws == old @throws and @marks == old @marks + fresh
+  claim @loose == (old @loose).filter(dot => not touches_wet_glue(fresh, @throws, dot.disc))
+  claim result == (old @loose).filter(dot => touches_wet_glue(fresh, @throws, dot.disc))
+
+  (drawn_at, within) = (@throws, @cover.uncovered)
+  lines = rows.map(beads => Frozen.of(Mark.line(Line { glue, radius, beads, drawn_at, within })))
   @marks.extend(lines)
   if @loose.is_empty() { return [] }
 
-  // No loose dot was touching the older glue, so only the new lines have to be mapped.
   surface = Surface.of(lines, @throws)
   proof tackiness_comes_from_either_layer(old @marks, lines, @throws)
-  prove every dot in @loose {
-    surface.catches(dot.disc) == touches_wet_glue(@marks, @throws, dot.disc)
-  }
-
   brushed = @loose.filter(dot => surface.catches(dot.disc))
   @loose.retain(dot => not surface.catches(dot.disc))
   brushed
@@ -148,18 +179,18 @@ pub fn Card.throw(edit self, tosses: [Toss]) -> List<Landing> {
   landings
 }
 
-// A dot sticks at the first place in its skid where it touches wet glue, and nowhere else.
+// A dot sticks at the first place in its skid where it's caught, and nowhere else.
 fn Card.land(edit self, toss: Toss, edit surface: Surface) -> Landing {
   proved require surface.maps(@marks, @throws)
-  claim surface.maps(@marks, @throws) and @throws == old @throws
-  claim result == toss.landing_on(old @marks, @throws, old @loose.size)
+  claim surface.maps(@marks, @throws) and @throws == old @throws and @cover == old @cover
+  claim result == toss.landing_on(old @marks, @cover.stencils, @throws, old @loose.size)
   claim result.step < toss.skid.size
   claim every step in 0..result.step {
-    not touches_wet_glue(old @marks, @throws, toss.dot_at(step).disc)
+    not is_caught(old @marks, @cover.stencils, @throws, toss.dot_at(step).disc)
   }
 
   spec dot = toss.dot_at(result.step)
-  claim (result.fate == :stuck) == touches_wet_glue(old @marks, @throws, dot.disc)
+  claim (result.fate == :stuck) == is_caught(old @marks, @cover.stencils, @throws, dot.disc)
   claim result.fate == :stuck or result.step == toss.skid.size - 1
   claim (result.fate == :loose)
     == (result.fate != :stuck and dot.disc.center.is_on_card() and old @loose.size < most_loose)
@@ -174,7 +205,7 @@ fn Card.land(edit self, toss: Toss, edit surface: Surface) -> Landing {
 
   for step in 0..toss.skid.size {
     here = toss.dot_at(step)
-    if surface.catches(here.disc) {
+    if surface.catches(here.disc) and not @cover.touches(here.disc) {
       surface.paint(here.disc, false)
       @marks.push(Frozen.of(Mark.dot(here, @throws)))
       return Landing { fate: :stuck, step }
@@ -196,4 +227,38 @@ pub fn Card.tip(edit self) -> List<Frozen<Dot>> {
   claim @marks == old @marks and @throws == old @throws
 
   replace(edit @loose, [])
+}
+
+pub fn Card.can_lay(self) -> Bool { @cover.stencils.size < most_stencils }
+pub fn Card.can_lift(self) -> Bool { not @cover.stencils.is_empty() }
+
+// Lays a stencil that covers this region, and returns the loose dots that it brushes away.
+pub fn Card.lay(edit self, take stencil: Frozen<Region>) -> List<Frozen<Dot>> {
+  proved require @can_lay()
+  claim @cover.stencils == old @cover.stencils + [stencil]
+  claim @loose == (old @loose).filter(dot => not stencil.meets(dot.disc))
+  claim result == (old @loose).filter(dot => stencil.meets(dot.disc))
+  claim @marks == old @marks and @throws == old @throws
+
+  brushed = @loose.filter(dot => stencil.touches(dot.disc))
+  @loose.retain(dot => not stencil.touches(dot.disc))
+  @cover = Cover(@cover.stencils + [stencil])
+  brushed
+}
+
+// Lifts the latest stencil, and returns the loose dots that go with it.
+pub fn Card.lift(edit self) -> List<Frozen<Dot>> {
+  proved require @can_lift()
+  spec latest = (old @cover.stencils)[old @cover.stencils.size - 1]
+  claim @cover.stencils + [latest] == old @cover.stencils
+  claim @loose == (old @loose).filter(dot => not latest.meets(dot.disc))
+  claim result == (old @loose).filter(dot => latest.meets(dot.disc))
+  claim @marks == old @marks and @throws == old @throws
+
+  rest = @cover.stencils.size - 1
+  stencil = @cover.stencils[rest]
+  lifted = @loose.filter(dot => stencil.touches(dot.disc))
+  @loose.retain(dot => not stencil.touches(dot.disc))
+  @cover = Cover(copy @cover.stencils[..rest])
+  lifted
 }

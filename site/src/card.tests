@@ -1,4 +1,4 @@
-import ./helpers { at, disc_at, dot_at }
+import ./helpers { at, box, disc_at, dot_at }
 
 // A dot that skates to the right along y = 100, a unit at a time.
 fn skate(from: Int, to: Int, paper: Paper = :cherry) -> Toss {
@@ -70,4 +70,74 @@ test "a line is as quick to draw among loose dots, however much glue is wet" {
   }
 
   expect card.marks.size == 600 and card.loose.size == 1
+}
+
+// A stencil over the whole height of the card, between these columns.
+fn strip(left: Int, right: Int) -> Frozen<Region> { Frozen.of(box(left, 0, right, 749)) }
+
+fn columns_of(dots: [Frozen<Dot>]) -> List<Int> { dots.map(dot => dot.disc.center.x) }
+
+test "a dot skates over a stencil, and sticks at the first step that's clear of it" {
+  var card = card_with_blob(:slow)
+  _ = card.lay(strip(0, 100))
+  expect card.throw([skate(50, 150)]) == [Landing { fate: :stuck, step: 56 }]
+  expect stuck_dots(card) == [dot_at(106, 100)]
+}
+
+test "a dot that rests partly on a stencil is loose, though the rest of it is over wet glue" {
+  var card = card_with_blob(:slow)
+  _ = card.lay(strip(0, 100))
+  expect card.throw([skate(50, 105)]) == [Landing { fate: :loose, step: 55 }]
+  expect columns_of(card.tip()) == [105] and card.cover.stencils.size == 1
+}
+
+test "dots on a stencil count toward the heap, and one that's mostly off the card slides off" {
+  var card = Card()
+  _ = card.lay(strip(0, 1049))
+  expect card.throw([skate(1040, 1050)])[0].fate == :lost
+  landings = card.throw(List.filled(12_001, skate(300, 300)))
+  expect landings[12_000].fate == :lost and card.loose.size == 12_000
+}
+
+test "covered glue dries by throws alone, and catches again if it's uncovered in time" {
+  for (throws, fate) in [(2, Fate.stuck), (3, Fate.loose)] {
+    var card = card_with_blob(:medium)
+    _ = card.lay(strip(0, 200))
+    for _ in 0..throws { _ = card.throw([skate(100, 100)]) }
+    expect card.lift().size == throws and card.stuck_count() == 0
+    expect card.throw([skate(100, 100)])[0].fate == fate
+  }
+}
+
+test "laying and lifting take just the loose dots that touch that stencil" {
+  var card = card_with_blob(:slow)
+  _ = card.throw([skate(100, 100), skate(205, 205), skate(206, 206)])
+  expect columns_of(card.lay(strip(0, 200))) == [205]
+  _ = card.throw([skate(50, 50), skate(190, 190)])
+  expect columns_of(card.lay(strip(180, 190))) == [190]
+  _ = card.throw([skate(174, 174), skate(175, 175)])
+  expect columns_of(card.lift()) == [175] and columns_of(card.loose) == [206, 50, 174]
+  expect columns_of(card.lift()) == [50, 174] and columns_of(card.loose) == [206]
+  expect stuck_dots(card) == [dot_at(100, 100)] and card.throws == 3
+}
+
+test "glue that falls on a stencil leaves no trace, and seals nothing" {
+  var card = card_with_blob(:slow)
+  _ = card.lay(strip(50, 200))
+  _ = card.draw(:quick, 26, [List.filled_by(60, i => at(5 * i, 100))])
+  _ = card.lift()
+  expect card.throw([skate(120, 300)]) == [Landing { fate: :stuck, step: 76 }]
+  expect card.throw([skate(100, 100), skate(250, 250)]).map(landing => landing.fate)
+    == [:stuck, :loose]
+}
+
+test "new glue brushes away just the dots that it touches where it reaches the card" {
+  var card = Card()
+  _ = card.draw(:slow, 10, [[at(500, 100)]])
+  _ = card.lay(strip(200, 500))
+
+  // The last is on the stencil's edge, and hangs over the older glue.
+  _ = card.throw([skate(204, 204), skate(205, 205), skate(500, 500)])
+  expect columns_of(card.draw(:quick, 26, [[at(200, 100)]])) == [204]
+  expect columns_of(card.loose) == [205, 500]
 }

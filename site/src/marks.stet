@@ -2,10 +2,17 @@
 // The spec functions here are the plain statement of that rule. They never run.
 import ./geometry { Coordinate, Disc, Point, Radius, card_height, card_width }
 import ./materials { Glue, Paper }
+import ./region { Region }
 
 // A line of glue is a row of round beads that overlap. `drawn_at` is how many throws came before
-// it.
-pub data Line { glue: Glue, radius: Radius, beads: List<Point>, drawn_at: Size }
+// it. It's only `within` the places that no stencil covered then.
+pub data Line {
+  glue: Glue,
+  radius: Radius,
+  beads: List<Point>,
+  drawn_at: Size,
+  within: Frozen<Region>,
+}
 
 // How many more handfuls the line can catch, on a card that has had `throws` of them.
 pub fn Line.throws_left(self, throws: Size) -> Int {
@@ -35,7 +42,7 @@ pub spec fn beads_cover(beads: [Point], radius: Radius, x: Coordinate, y: Coordi
 
 pub spec fn covers(mark: Mark, x: Coordinate, y: Coordinate) -> Bool {
   match mark {
-    :line(line) => beads_cover(line.beads, line.radius, x, y)
+    :line(line) => line.within.has(x, y) and beads_cover(line.beads, line.radius, x, y)
     :dot(dot, _) => dot.disc.covers(x, y)
   }
 }

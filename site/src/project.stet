@@ -22,15 +22,15 @@ pub spec fn Move.turns(self, before: Card, after: Card, motion: Motion) -> Bool 
         radius: piping.nozzle.radius,
         beads,
         drawn_at: before.throws,
+        within: before.cover.uncovered,
       })))
 
       after.marks == before.marks + lines
         and after.throws == before.throws
         and after.loose
-          == before.loose.filter(dot => not touches_wet_glue(after.marks, after.throws, dot.disc))
+          == before.loose.filter(dot => not touches_wet_glue(lines, after.throws, dot.disc))
         and motion is :shed(dots)
-        and dots
-          == before.loose.filter(dot => touches_wet_glue(after.marks, after.throws, dot.disc))
+        and dots == before.loose.filter(dot => touches_wet_glue(lines, after.throws, dot.disc))
     }
     :throw(handful) => {
       aftermath = before.aftermath(handful.tosses())

@@ -3,6 +3,7 @@
 import ./geometry { Coordinate, Disc, card_height, card_width }
 import ./marks { Line, Mark, beads_cover, from_first_wet, is_tacky, touches_wet_glue }
 import ./materials { Glue }
+import ./region { Region, Span }
 
 pub type Surface { cells: List<Bool> }
   claim @cells.size == card_width * card_height
@@ -48,11 +49,36 @@ pub fn Surface.of(marks: [Frozen<Mark>], throws: Size) -> Surface {
 fn Surface.paint_line(edit self, line: Line, is_wet: Bool) {
   claim every y in 0..card_height {
     every x in 0..card_width {
-      @at(x, y) == if beads_cover(line.beads, line.radius, x, y) { is_wet } else { old @at(x, y) }
+      @at(x, y)
+        == if line.within.has(x, y) and beads_cover(line.beads, line.radius, x, y) {
+          is_wet
+        } else {
+          old @at(x, y)
+        }
     }
   }
 
-  for center in line.beads { @paint(Disc { center, radius: line.radius }, is_wet) }
+  for center in line.beads {
+    @paint_within(line.within, Disc { center, radius: line.radius }, is_wet)
+  }
+}
+
+fn Surface.paint_within(edit self, region: Region, disc: Disc, is_wet: Bool) {
+  claim every y in 0..card_height {
+    every x in 0..card_width {
+      @at(x, y) == if region.has(x, y) and disc.covers(x, y) { is_wet } else { old @at(x, y) }
+    }
+  }
+
+  (left, right) = disc.columns()
+  (top, bottom) = disc.rows()
+  for row in top..bottom {
+    for span in region.rows[row] {
+      for column in max(left, span.from)..min(right, span.to) {
+        if disc.covers(column, row) { @cells[row * card_width + column] = is_wet }
+      }
+    }
+  }
 }
 
 pub fn Surface.paint(edit self, disc: Disc, is_wet: Bool) {
@@ -108,6 +134,23 @@ pub fn Surface.catches(self, disc: Disc) -> Bool {
   false
 }
 
+fn Surface.has_any_of(self, line: Line) -> Bool {
+  line.beads.any(center => {
+    disc = Disc { center, radius: line.radius }
+    (left, right) = disc.columns()
+    (top, bottom) = disc.rows()
+    for row in top..bottom {
+      for span in line.within.rows[row] {
+        for column in max(left, span.from)..min(right, span.to) {
+          if @cells[row * card_width + column] and disc.covers(column, row) { return true }
+        }
+      }
+    }
+
+    false
+  })
+}
+
 // The lines of one glue that were drawn between the same two throws, and so dry together.
 pub data Batch { glue: Glue, throws_left: Int }
 
@@ -130,7 +173,7 @@ pub fn tacky_batches(marks: [Frozen<Mark>], throws: Size) -> List<Batch> {
       :line(line) => {
         if wet_batch_of(mark.value, throws) is some(batch)
             and not found.has(batch)
-            and line.beads.any(center => exposed.catches(Disc { center, radius: line.radius })) {
+            and exposed.has_any_of(line) {
           found.push(batch)
         }
 

@@ -3,7 +3,8 @@ import ./helpers { at, disc_at, dot_at }
 import ./materials { Glue }
 
 fn blob(glue: Glue, center: Point, drawn_at: Size = 0) -> Frozen<Mark> {
-  Frozen.of(Mark.line(Line { glue, radius: 10, beads: [center], drawn_at }))
+  within = Frozen.of(Region.whole_card())
+  Frozen.of(Mark.line(Line { glue, radius: 10, beads: [center], drawn_at, within }))
 }
 
 test "a dot is caught by its very edge, and not a unit further out" {
