@@ -1,7 +1,6 @@
 import ./card { Toss }
 import ./geometry { Point }
-import ./helpers { at }
-import ./marks { Line }
+import ./helpers { at, box, is_in }
 
 // Everything happens by the card's top left corner, so that things cover each other or miss it.
 table Place | x: Int {
@@ -17,7 +16,12 @@ table Width | radius: Int {
   wide      | 10
 }
 
-type Step = draw(Glue, Width, List<Place>) | throw(Width, List<Place>)
+type Step =
+  | draw(Glue, Width, List<Place>)
+  | throw(Width, List<Place>)
+  | coat(Glue)
+  | lay(Place, Place)
+  | lift
 
 fn card_after(steps: [Step]) -> Card {
   var card = Card()
@@ -30,6 +34,10 @@ fn card_after(steps: [Step]) -> Card {
         radius: width.radius,
         skid: [at(place.x, 5)],
       }))
+      :coat(glue) => _ = card.coat(glue)
+      :lay(left, right) =>
+        _ = card.lay(Frozen.of(box(left.x, 0, if right == :far { 1049 } else { right.x }, 749)))
+      :lift => if card.can_lift() { _ = card.lift() }
     }
   }
 
@@ -40,11 +48,16 @@ fn is_within(center: Point, radius: Int, x: Int, y: Int) -> Bool {
   (x - center.x).pow(2) + (y - center.y).pow(2) <= radius * radius
 }
 
-// The line that's uppermost at this place, or none if it's bare or has a dot on top.
-fn line_on_top(card: Card, x: Int, y: Int) -> Line? {
+// The glue that's uppermost at this place, and how many throws came before it. It's none if the
+// place is bare or has a dot on top.
+fn glue_on_top(card: Card, x: Int, y: Int) -> (Glue, Int)? {
   for mark in reverse card.marks {
     match mark.value {
-      :line(line) => if line.beads.any(bead => is_within(bead, line.radius, x, y)) { return line }
+      :line(line) => if is_in(line.within.value, x, y)
+          and line.beads.any(bead => is_within(bead, line.radius, x, y)) {
+        return (line.glue, line.drawn_at)
+      }
+      :coat(coat) => if is_in(coat.within.value, x, y) { return (coat.glue, coat.drawn_at) }
       :dot(dot, _) => if is_within(dot.disc.center, dot.disc.radius, x, y) { return none }
     }
   }
@@ -52,14 +65,16 @@ fn line_on_top(card: Card, x: Int, y: Int) -> Line? {
   none
 }
 
-test "the glue that's called wet is just what a dot could stick to" (steps: List<Step>) {
+test "the glue that's called wet is just what a dot could stick to, but for stencils" (
+  steps: List<Step>,
+) {
   set_time_limit(120s)
   card = card_after(steps[..min(steps.size, 8)])
   var found = List<(Glue, Int)>()
   for y in 0..20 {
     for x in 0..45 {
-      line = line_on_top(card, x, y) else continue
-      found.push((line.glue, line.drawn_at + line.glue.wet_throws - card.throws))
+      (glue, drawn_at) = glue_on_top(card, x, y) else continue
+      found.push((glue, drawn_at + glue.wet_throws - card.throws))
     }
   }
 

@@ -2,7 +2,8 @@
 import ./cover { Cover, is_covered, most_stencils, touches_a_stencil }
 import ./geometry { Disc, Point, Radius, card_height, card_width }
 import ./marks {
-  Dot, Line, Mark, covers, drying_is_one_way, tackiness_comes_from_either_layer, touches_wet_glue,
+  Coat, Dot, Line, Mark, covers, drying_is_one_way, tackiness_comes_from_either_layer,
+  touches_wet_glue,
 }
 import ./materials { Glue, Paper }
 import ./region { Region }
@@ -103,6 +104,7 @@ pub type Card {
 spec fn made_at(mark: Mark) -> Size {
   match mark {
     :line(line) => line.drawn_at
+    :coat(coat) => coat.drawn_at
     :dot(_, stuck_at) => stuck_at
   }
 }
@@ -145,12 +147,32 @@ pub fn Card.draw(edit self, glue: Glue, radius: Radius, rows: [List<Point>]) -> 
   claim result == (old @loose).filter(dot => touches_wet_glue(fresh, @throws, dot.disc))
 
   (drawn_at, within) = (@throws, @cover.uncovered)
-  lines = rows.map(beads => Frozen.of(Mark.line(Line { glue, radius, beads, drawn_at, within })))
-  @marks.extend(lines)
+  @add_glue(rows.map(beads => Frozen.of(Mark.line(Line { glue, radius, beads, drawn_at, within }))))
+}
+
+// Spreads fresh glue over every uncovered place, and returns the loose dots that it brushes away.
+pub fn Card.coat(edit self, glue: Glue) -> List<Frozen<Dot>> {
+  spec fresh = [
+    Frozen.of(Mark.coat(Coat { glue, drawn_at: old @throws, within: old @cover.uncovered })),
+  ]
+  claim @throws == old @throws and @marks == old @marks + fresh
+  claim @loose == (old @loose).filter(dot => not touches_wet_glue(fresh, @throws, dot.disc))
+  claim result == (old @loose).filter(dot => touches_wet_glue(fresh, @throws, dot.disc))
+
+  @add_glue([Frozen.of(Mark.coat(Coat { glue, drawn_at: @throws, within: @cover.uncovered }))])
+}
+
+fn Card.add_glue(edit self, fresh: [Frozen<Mark>]) -> List<Frozen<Dot>> {
+  proved require every mark in fresh { mark.value is not :dot(_, _) }
+  claim @throws == old @throws and @marks == old @marks + fresh and @cover == old @cover
+  claim @loose == (old @loose).filter(dot => not touches_wet_glue(fresh, @throws, dot.disc))
+  claim result == (old @loose).filter(dot => touches_wet_glue(fresh, @throws, dot.disc))
+
+  @marks.extend(fresh)
   if @loose.is_empty() { return [] }
 
-  surface = Surface.of(lines, @throws)
-  proof tackiness_comes_from_either_layer(old @marks, lines, @throws)
+  surface = Surface.of(fresh, @throws)
+  proof tackiness_comes_from_either_layer(old @marks, fresh, @throws)
   brushed = @loose.filter(dot => surface.catches(dot.disc))
   @loose.retain(dot => not surface.catches(dot.disc))
   brushed

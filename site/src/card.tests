@@ -141,3 +141,22 @@ test "new glue brushes away just the dots that it touches where it reaches the c
   expect columns_of(card.draw(:quick, 26, [[at(200, 100)]])) == [204]
   expect columns_of(card.loose) == [205, 500]
 }
+
+test "a coat is fresh glue on every uncovered place, and brushes away the dots there" {
+  var card = card_with_blob(:slow)
+  _ = card.lay(strip(50, 200))
+  _ = card.throw([skate(100, 100), skate(200, 200), skate(1049, 1049)])
+  expect columns_of(card.coat(:quick)) == [200, 1049] and columns_of(card.loose) == [100]
+  _ = card.lift()
+  fates = card.throw([skate(0, 0), skate(1049, 1049), skate(150, 150)]).map(landing => landing.fate)
+  expect fates == [:stuck, :stuck, :loose]
+  expect card.throw([skate(300, 300), skate(100, 100)]).map(landing => landing.fate)
+    == [:loose, :stuck]
+}
+
+test "a coat that has dried seals the glue under it" {
+  var card = card_with_blob(:slow)
+  _ = card.coat(:quick)
+  _ = card.throw([])
+  expect card.throw([skate(100, 100)])[0].fate == :loose
+}

@@ -1,5 +1,5 @@
 // These hold each canvas up against a plain picture of the card that the saved moves make.
-import test_tabs { BrowserTab, css, wait }
+import test_tabs { BrowserTab, TestColor, css, wait }
 import ./card { Card }
 import ./geometry { card_width }
 import ./likeness { Likeness, Spot, has_hue, loose_dots_of, stuck_dots_of, wet_glue_of }
@@ -21,8 +21,8 @@ fn expect_canvas(tab: BrowserTab, canvas: Str, before: Likeness, now: Likeness) 
   var gained = List<Int>(), lost = List<Int>(), kept = List<Int>(), bare = List<Int>()
   for place, spot in now.spots {
     match (spot, spot == before.spots[place]) {
-      (:inked(_), false) => gained.push(place)
-      (:inked(_), true) => kept.push(place)
+      (:inked(_) | :filmed(_), false) => gained.push(place)
+      (:inked(_) | :filmed(_), true) => kept.push(place)
       (:bare, false) => if before.spots[place] != :unsure { lost.push(place) }
       (:bare, true) => bare.push(place)
       (:unsure, _) => {}
@@ -36,10 +36,10 @@ fn expect_canvas(tab: BrowserTab, canvas: Str, before: Likeness, now: Likeness) 
 
     // Wet glue has a white gleam along it, and dry glue leaves a faint stain on the picture.
     is_gleam = canvas == "#glue" and color.a == 255 and min(color.r, min(color.g, color.b)) > 230
-    expect if now.spots[place] is :inked(hue) {
-      has_hue(color, hue) or is_gleam
-    } else {
-      color.a < 100
+    expect match now.spots[place] {
+      :inked(hue) => has_hue(color, hue) or is_gleam
+      :filmed(hue) => 100 <= color.a < 220 and has_hue(TestColor { ..color, a: 255 }, hue)
+      else => color.a < 100
     }
   }
 }

@@ -3,10 +3,13 @@
 import test_tabs { TestColor }
 import ./card { Card }
 import ./geometry { Point, card_height, card_width }
+import ./helpers { is_in }
 import ./marks { Dot }
+import ./region { Region }
 
 // A place is `unsure` if it's so near an edge that smoothing or a shadow could color it either way.
-pub type Spot = bare | unsure | inked(hue: Int)
+// What's behind a film shows through it.
+pub type Spot = bare | unsure | inked(hue: Int) | filmed(hue: Int)
 
 pub data Likeness { spots: List<Spot> = List.filled(card_width * card_height, Spot.bare) }
 
@@ -36,7 +39,13 @@ pub fn wet_glue_of(card: Card) -> Likeness {
       :line(line) => {
         is_wet = card.throws < line.drawn_at + line.glue.wet_throws
         spot: Spot = if is_wet { :inked(line.glue.hue) } else { :bare }
-        likeness.add(line.beads, line.radius - blur, line.radius + blur, spot)
+        var lined = copy likeness
+        lined.add(line.beads, line.radius - blur, line.radius + blur, spot)
+        likeness.take_within(line.within.value, lined)
+      }
+      :coat(coat) => {
+        is_wet = card.throws < coat.drawn_at + coat.glue.wet_throws
+        likeness.take_within(coat.within.value, all_of(if is_wet { :filmed(coat.glue.hue) } else { :bare }))
       }
       :dot(dot, _) =>
         likeness.add([dot.disc.center], dot.disc.radius - blur, dot.disc.radius + blur, :bare)
@@ -44,6 +53,24 @@ pub fn wet_glue_of(card: Card) -> Likeness {
   }
 
   likeness
+}
+
+fn all_of(spot: Spot) -> Likeness { Likeness { spots: List.filled(card_width * card_height, spot) } }
+
+// Becomes like `other` inside a region, and unsure where they differ by its edge.
+fn Likeness.take_within(edit self, region: Region, other: Likeness) {
+  for place, spot in other.spots {
+    if spot == @spots[place] { continue }
+    (x, y) = (place % card_width, place / card_width)
+    var inside = 0
+    for down in -blur..=blur by blur {
+      for across in -blur..=blur by blur {
+        if is_in(region, (x + across).clamp(0, card_width - 1), (y + down).clamp(0, card_height - 1)) { inside += 1 }
+      }
+    }
+
+    if inside == 9 { @spots[place] = spot } else if inside > 0 { @spots[place] = :unsure }
+  }
 }
 
 fn Likeness.add_dot(edit self, dot: Dot, fringe: Int) {

@@ -14,25 +14,32 @@ pub data Line {
   within: Frozen<Region>,
 }
 
-// How many more handfuls the line can catch, on a card that has had `throws` of them.
-pub fn Line.throws_left(self, throws: Size) -> Int {
-  claim result >= 0
-  claim every later: Size {
-    if later >= throws { is_wet(:line(self), later) == (later < throws + result) }
-  }
-
-  max(@drawn_at + @glue.wet_throws - throws, 0)
-}
+// A coat of glue is all over the places that no stencil covered.
+pub data Coat { glue: Glue, drawn_at: Size, within: Frozen<Region> }
 
 pub data Dot { disc: Disc, paper: Paper }
 
 // A card's marks are listed from the bottom up, and each hides what it's on top of. A dot's
 // `stuck_at` is how many throws came before its own.
-pub type Mark = line(Line) | dot(dot: Dot, stuck_at: Size)
+pub type Mark = line(Line) | coat(Coat) | dot(dot: Dot, stuck_at: Size)
 
-// The marks under the first wet line have no glue to show or to hide.
+// How many more handfuls the mark can catch, on a card that has had `throws` of them.
+pub fn Mark.throws_left(self, throws: Size) -> Int {
+  claim result >= 0
+  claim every later: Size {
+    if later >= throws { is_wet(self, later) == (later < throws + result) }
+  }
+
+  match self {
+    :line(line) => max(line.drawn_at + line.glue.wet_throws - throws, 0)
+    :coat(coat) => max(coat.drawn_at + coat.glue.wet_throws - throws, 0)
+    :dot(_, _) => 0
+  }
+}
+
+// The marks under the first wet one have no glue to show or to hide.
 pub fn from_first_wet(marks: [Frozen<Mark>], throws: Size) -> [Frozen<Mark>] {
-  first = marks.find_where(mark => mark.value is :line(line) and line.throws_left(throws) > 0)
+  first = marks.find_where(mark => mark.value.throws_left(throws) > 0)
   marks[(first else marks.size)..]
 }
 
@@ -43,6 +50,7 @@ pub spec fn beads_cover(beads: [Point], radius: Radius, x: Coordinate, y: Coordi
 pub spec fn covers(mark: Mark, x: Coordinate, y: Coordinate) -> Bool {
   match mark {
     :line(line) => line.within.has(x, y) and beads_cover(line.beads, line.radius, x, y)
+    :coat(coat) => coat.within.has(x, y)
     :dot(dot, _) => dot.disc.covers(x, y)
   }
 }
@@ -50,6 +58,7 @@ pub spec fn covers(mark: Mark, x: Coordinate, y: Coordinate) -> Bool {
 pub spec fn is_wet(mark: Mark, throws: Size) -> Bool {
   match mark {
     :line(line) => throws - line.drawn_at < line.glue.wet_throws
+    :coat(coat) => throws - coat.drawn_at < coat.glue.wet_throws
     :dot(_, _) => false
   }
 }
@@ -108,4 +117,5 @@ pub proof fn glues_are_wet_for_1_3_and_6_throws(line: Line, throws: Size) {
   }
 
   claim is_wet(:line(line), throws) == (throws < line.drawn_at + lasts)
+  claim is_wet(:coat(Coat { glue: line.glue, drawn_at: line.drawn_at, within: line.within }), throws) == (throws < line.drawn_at + lasts)
 }

@@ -4,9 +4,11 @@ import math { tau }
 import random
 import ./flight { Pose }
 import ./geometry { Point, card_height, card_width }
-import ./marks { Dot, Line, Mark }
-import ./materials { Paper, Stock }
+import ./marks { Coat, Dot, Line, Mark }
+import ./materials { Glue, Paper, Stock }
 import ./piping { smoothed }
+import ./region { Region }
+import ./tracing
 import ./vector { Vector }
 
 pub type Pen = CanvasRenderingContext2D
@@ -47,10 +49,12 @@ pub fn stock(pen: Pen, chosen: Stock) {
   }
 }
 
-// A mark as it will look for good, once all the glue has dried clear.
+// A mark as it will look for good, once all the glue has dried clear. A coat is too thin to stain,
+// so no number of them dulls the dots or the card.
 pub fn lasting(pen: Pen, mark: Mark) {
   match mark {
-    :line(line) => stroke_beads(pen, line.beads, F64(2 * line.radius), "rgb(190 170 130 / 0.11)")
+    :line(line) => only_within(pen, line.within.value, () => stroke_beads(pen, line.beads, F64(2 * line.radius), "rgb(190 170 130 / 0.11)"))
+    :coat(_) => {}
     :dot(dot, _) => {
       (center, radius) = (Vector.of(dot.disc.center), F64(dot.disc.radius))
       fill_oval(pen, center + Vector { x: 0.3, y: 0.6 }, radius + 0.2, "rgb(30 15 10 / 0.3)")
@@ -119,19 +123,48 @@ fn fill_oval(
 // A mark's part in the picture of wet glue. As on the card, it hides whatever is under it, so the
 // tint that's left is just the glue that can still catch a dot.
 pub fn wetness(pen: Pen, mark: Mark, throws: Size) {
-  pen.global_composite_operation = :destination_out
+  throws_left = mark.throws_left(throws)
   match mark {
-    :line(line) => stroke_beads(pen, line.beads, F64(2 * line.radius), "black")
-    :dot(dot, _) => fill_oval(pen, Vector.of(dot.disc.center), F64(dot.disc.radius), "black")
+    :line(line) => only_within(pen, line.within.value, () => {
+      erase(pen, () => stroke_beads(pen, line.beads, F64(2 * line.radius), "black"))
+      if throws_left > 0 { wet_line(pen, line, pallor_of(line.glue, throws_left)) }
+    })
+    :coat(coat) => {
+      erase(pen, () => fill_region(pen, coat.within.value, "black"))
+      if throws_left > 0 { wet_coat(pen, coat, pallor_of(coat.glue, throws_left)) }
+    }
+    :dot(dot, _) => erase(pen, () => fill_oval(pen, Vector.of(dot.disc.center), F64(dot.disc.radius), "black"))
   }
-
-  pen.global_composite_operation = :source_over
-  if mark is :line(line) and line.throws_left(throws) > 0 { wet_line(pen, line, throws) }
 }
 
-// A glossy bead, which grows paler as it dries.
-fn wet_line(pen: Pen, line: Line, throws: Size) {
-  pallor = 12 - 12 * line.throws_left(throws) / line.glue.wet_throws
+fn erase(pen: Pen, paint_shape: fn()) {
+  pen.global_composite_operation = :destination_out
+  paint_shape()
+  pen.global_composite_operation = :source_over
+}
+
+fn only_within(pen: Pen, region: Region, paint_it: fn()) {
+  pen.save()
+  pen.clip(Path2D(tracing.area(region)))
+  paint_it()
+  pen.restore()
+}
+
+fn fill_region(pen: Pen, region: Region, color: Str) {
+  pen.fill_style = color
+  pen.fill(Path2D(tracing.area(region)))
+}
+
+// Glue grows paler as it dries.
+fn pallor_of(glue: Glue, throws_left: Int) -> Int { 12 - 12 * throws_left / glue.wet_throws }
+
+// An even film, through which the picture still shows.
+fn wet_coat(pen: Pen, coat: Coat, pallor: Int) {
+  fill_region(pen, coat.within.value, "hsl({coat.glue.hue} 95% {66 + pallor}% / 0.8)")
+}
+
+// A glossy bead.
+fn wet_line(pen: Pen, line: Line, pallor: Int) {
   (hue, width) = (line.glue.hue, F64(2 * line.radius))
   stroke_beads(pen, line.beads, width, "hsl({hue} 78% {54 + pallor}%)")
   stroke_beads(pen, line.beads, width * 0.9 - 1.5, "hsl({hue} 95% {70 + pallor}%)")

@@ -1,7 +1,7 @@
 // A map of where a card is tacky. A throw asks that millions of times, which is too often to
 // search the marks, so the answers are worked out once, and proved to be the ones the marks give.
 import ./geometry { Coordinate, Disc, card_height, card_width }
-import ./marks { Line, Mark, beads_cover, from_first_wet, is_tacky, touches_wet_glue }
+import ./marks { Line, Mark, beads_cover, covers, from_first_wet, is_tacky, touches_wet_glue }
 import ./materials { Glue }
 import ./region { Region, Span }
 
@@ -26,24 +26,49 @@ pub fn Surface.of(marks: [Frozen<Mark>], throws: Size) -> Surface {
 
   var surface = Surface { cells: List.filled(card_width * card_height, false) }
 
-  // Until the first wet line there's nothing to hide, so the marks under it can be skipped.
+  // Until the first wet mark there's nothing to hide, so the marks under it can be skipped.
   var has_wet_glue = false
   for done, mark in marks {
     // Painting the marks from the bottom up leaves the uppermost one showing at each place.
     invariant surface.maps(marks[..done], throws)
     invariant has_wet_glue or every cell in surface.cells { not cell }
 
-    match mark {
-      :line(line) => {
-        is_wet = line.throws_left(throws) > 0
-        if is_wet { has_wet_glue = true }
-        if has_wet_glue { surface.paint_line(line, is_wet) }
-      }
-      :dot(dot, _) => if has_wet_glue { surface.paint(dot.disc, false) }
-    }
+    is_wet = mark.throws_left(throws) > 0
+    if is_wet { has_wet_glue = true }
+    if has_wet_glue { surface.paint_mark(mark.value, is_wet) }
   }
 
   surface
+}
+
+fn Surface.paint_mark(edit self, mark: Mark, is_wet: Bool) {
+  claim every y in 0..card_height {
+    every x in 0..card_width {
+      @at(x, y) == if covers(mark, x, y) { is_wet } else { old @at(x, y) }
+    }
+  }
+
+  match mark {
+    :line(line) => @paint_line(line, is_wet)
+    :coat(coat) => @paint_region(coat.within.value, is_wet)
+    :dot(dot, _) => @paint(dot.disc, is_wet)
+  }
+}
+
+fn Surface.paint_region(edit self, region: Region, is_wet: Bool) {
+  claim every y in 0..card_height {
+    every x in 0..card_width {
+      @at(x, y) == if region.has(x, y) { is_wet } else { old @at(x, y) }
+    }
+  }
+
+  for row, spans in region.rows {
+    for span in spans {
+      for column in max(span.from, 0)..min(span.to, card_width) {
+        @cells[row * card_width + column] = is_wet
+      }
+    }
+  }
 }
 
 fn Surface.paint_line(edit self, line: Line, is_wet: Bool) {
@@ -134,33 +159,59 @@ pub fn Surface.catches(self, disc: Disc) -> Bool {
   false
 }
 
-fn Surface.has_any_of(self, line: Line) -> Bool {
-  line.beads.any(center => {
-    disc = Disc { center, radius: line.radius }
-    (left, right) = disc.columns()
-    (top, bottom) = disc.rows()
-    for row in top..bottom {
-      for span in line.within.rows[row] {
-        for column in max(left, span.from)..min(right, span.to) {
-          if @cells[row * card_width + column] and disc.covers(column, row) { return true }
-        }
-      }
-    }
-
-    false
-  })
+// Whether any of the places that are mapped is under this mark.
+fn Surface.meets(self, mark: Mark) -> Bool {
+  match mark {
+    :line(line) => line.beads.any(center => @catches_within(line.within.value, Disc {
+      center,
+      radius: line.radius,
+    }))
+    :coat(coat) => @meets_region(coat.within.value)
+    :dot(dot, _) => @catches(dot.disc)
+  }
 }
 
-// The lines of one glue that were drawn between the same two throws, and so dry together.
+fn Surface.catches_within(self, region: Region, disc: Disc) -> Bool {
+  (left, right) = disc.columns()
+  (top, bottom) = disc.rows()
+  for row in top..bottom {
+    for span in region.rows[row] {
+      for column in max(left, span.from)..min(right, span.to) {
+        if @cells[row * card_width + column] and disc.covers(column, row) { return true }
+      }
+    }
+  }
+
+  false
+}
+
+fn Surface.meets_region(self, region: Region) -> Bool {
+  for row, spans in region.rows {
+    for span in spans {
+      for column in max(span.from, 0)..min(span.to, card_width) {
+        if @cells[row * card_width + column] { return true }
+      }
+    }
+  }
+
+  false
+}
+
+// The lines and coats of one glue that were made between the same two throws, and so dry together.
 pub data Batch { glue: Glue, throws_left: Int }
 
 fn wet_batch_of(mark: Mark, throws: Size) -> Batch? {
-  :line(line) = mark else return none
-  throws_left = line.throws_left(throws)
-  if throws_left > 0 { Batch { glue: line.glue, throws_left } } else { none }
+  glue = match mark {
+    :line(line) => line.glue
+    :coat(coat) => coat.glue
+    :dot(_, _) => return none
+  }
+
+  throws_left = mark.throws_left(throws)
+  if throws_left > 0 { Batch { glue, throws_left } } else { none }
 }
 
-// Each batch that a dot could still stick to, since it's wet and some of it is exposed.
+// Each batch that's wet, and has some place that no later mark hides. Stencils aren't marks.
 pub fn tacky_batches(marks: [Frozen<Mark>], throws: Size) -> List<Batch> {
   wet = Set.of(marks.filter_map(mark => wet_batch_of(mark.value, throws)))
   var found = List<Batch>()
@@ -169,18 +220,13 @@ pub fn tacky_batches(marks: [Frozen<Mark>], throws: Size) -> List<Batch> {
   var exposed = Surface { cells: List.filled(card_width * card_height, true) }
   for mark in reverse from_first_wet(marks, throws) {
     if found.size == wet.size { break }
-    match mark.value {
-      :line(line) => {
-        if wet_batch_of(mark.value, throws) is some(batch)
-            and not found.has(batch)
-            and exposed.has_any_of(line) {
-          found.push(batch)
-        }
-
-        exposed.paint_line(line, false)
-      }
-      :dot(dot, _) => exposed.paint(dot.disc, false)
+    if wet_batch_of(mark.value, throws) is some(batch)
+        and not found.has(batch)
+        and exposed.meets(mark.value) {
+      found.push(batch)
     }
+
+    exposed.paint_mark(mark.value, false)
   }
 
   found
