@@ -49,7 +49,7 @@ pub fn Kit.move_along(self, path: [Point], seed: u32) -> Move? {
       and handful.papers == @papers
       and handful.from == path.first()
       and handful.to == path.last()
-    some(:tip) => false
+    some(:tip | :coat(_) | :lay(_) | :lift) => false
     none => path.is_empty() or (@tool == :bottle and @figure != :freehand)
   }
 

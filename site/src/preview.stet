@@ -10,7 +10,7 @@ pub view MovePreview(move: Move) {
   match move {
     :glue(piping) => <GluePreview piping={piping}/>
     :throw(handful) => <Aim handful={handful}/>
-    :tip => {}
+    :tip | :coat(_) | :lay(_) | :lift => {}
   }
 }
 

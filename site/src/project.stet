@@ -2,12 +2,16 @@
 import json { Json }
 import extra/undo { History }
 import ./card { Card, Landing, Toss }
+import ./cover { most_stencils }
 import ./handful { Handful }
-import ./marks { Dot, Line, Mark, touches_wet_glue }
+import ./marks { Coat, Dot, Line, Mark, touches_wet_glue }
+import ./materials { Glue }
 import ./piping { Piping }
+import ./region { Region }
+import ./stencil { Stencil }
 import ./timeline { Timeline, proved_undos, steps_are_kept }
 
-pub type Move = glue(Piping) | throw(Handful) | tip
+pub type Move = glue(Piping) | throw(Handful) | tip | coat(Glue) | lay(Stencil) | lift
 pub Move is Json
 
 // What a move set in motion. It's all decided by the time that anything is shown.
@@ -15,6 +19,7 @@ pub type Motion = landed(tosses: List<Toss>, landings: List<Landing>) | shed(Lis
 
 // The plain statement of all that a move does to a card, and of what it sets in motion.
 pub spec fn Move.turns(self, before: Card, after: Card, motion: Motion) -> Bool {
+  stencils = before.cover.stencils
   match self {
     :glue(piping) => {
       lines = piping.rows().map(beads => Frozen.of(Mark.line(Line {
@@ -25,18 +30,18 @@ pub spec fn Move.turns(self, before: Card, after: Card, motion: Motion) -> Bool 
         within: before.cover.uncovered,
       })))
 
-      after.marks == before.marks + lines
-        and after.throws == before.throws
-        and after.loose
-          == before.loose.filter(dot => not touches_wet_glue(lines, after.throws, dot.disc))
-        and motion is :shed(dots)
-        and dots == before.loose.filter(dot => touches_wet_glue(lines, after.throws, dot.disc))
+      is_glued(lines, before, after, motion)
+    }
+    :coat(glue) => {
+      coat = Coat { glue, drawn_at: before.throws, within: before.cover.uncovered }
+      is_glued([Frozen.of(Mark.coat(coat))], before, after, motion)
     }
     :throw(handful) => {
       aftermath = before.aftermath(handful.tosses())
       after.marks == aftermath.marks
         and after.throws == before.throws + 1
         and after.loose == aftermath.loose
+        and after.cover == before.cover
         and motion is :landed(tosses, landings)
         and tosses == handful.tosses()
         and landings == aftermath.landings
@@ -44,9 +49,38 @@ pub spec fn Move.turns(self, before: Card, after: Card, motion: Motion) -> Bool 
     :tip => after.marks == before.marks
       and after.throws == before.throws
       and after.loose.is_empty()
+      and after.cover == before.cover
       and motion is :shed(dots)
       and dots == before.loose
+    :lay(stencil) if stencils.size < most_stencils => {
+      covered = stencil.covered()
+      after.cover.stencils == stencils + [Frozen.of(covered)]
+        and is_swept(covered, before, after, motion)
+    }
+    :lift if not stencils.is_empty() => after.cover.stencils == stencils[..stencils.size - 1]
+      and is_swept(stencils[stencils.size - 1].value, before, after, motion)
+    :lay(_) | :lift => after == before and motion is :shed(dots) and dots.is_empty()
   }
+}
+
+// The card gains this glue, and loses just the loose dots that touch it.
+spec fn is_glued(fresh: [Frozen<Mark>], before: Card, after: Card, motion: Motion) -> Bool {
+  after.marks == before.marks + fresh
+    and after.throws == before.throws
+    and after.cover == before.cover
+    and after.loose
+      == before.loose.filter(dot => not touches_wet_glue(fresh, after.throws, dot.disc))
+    and motion is :shed(dots)
+    and dots == before.loose.filter(dot => touches_wet_glue(fresh, after.throws, dot.disc))
+}
+
+// The card loses just the loose dots that touch this stencil, and its marks stay as they were.
+spec fn is_swept(stencil: Region, before: Card, after: Card, motion: Motion) -> Bool {
+  after.marks == before.marks
+    and after.throws == before.throws
+    and after.loose == before.loose.filter(dot => not stencil.meets(dot.disc))
+    and motion is :shed(dots)
+    and dots == before.loose.filter(dot => stencil.meets(dot.disc))
 }
 
 pub fn Move.apply(self, edit card: Card) -> Motion {
@@ -56,6 +90,11 @@ pub fn Move.apply(self, edit card: Card) -> Motion {
   claim card.throws == old card.throws + if self is :throw(_) { 1 } else { 0 }
   claim if self is :tip { card.loose.is_empty() and card.marks == old card.marks }
 
+  // Laying or lifting never sticks, moves or removes a stuck dot, and never dries any glue.
+  claim if self is :lay(_) | :lift {
+    card.marks == old card.marks and card.throws == old card.throws
+  }
+
   match self {
     :glue(piping) => :shed(card.draw(piping.glue, piping.nozzle.radius, piping.rows()))
     :throw(handful) => {
@@ -64,6 +103,11 @@ pub fn Move.apply(self, edit card: Card) -> Motion {
       :landed(tosses, landings)
     }
     :tip => :shed(card.tip())
+    :coat(glue) => :shed(card.coat(glue))
+
+    // The page never records one of these that can't be made, but storage could hold anything.
+    :lay(stencil) => :shed(if card.can_lay() { card.lay(Frozen.of(stencil.covered())) } else { [] })
+    :lift => :shed(if card.can_lift() { card.lift() } else { [] })
   }
 }
 
@@ -189,7 +233,7 @@ pub fn Project.redo(edit self) {
 }
 
 // The draft that Undo would bring back, and the one that Redo would. A draft holds the whole card,
-// which is every dot, every line of glue and the count of throws that dries them.
+// which is every dot, all the glue, the count of throws that dries it, and the stencils.
 spec fn Project.earlier(self, undos: Int) -> Draft { @timeline().back(undos).now }
 spec fn Project.later(self) -> Draft { @timeline().redone().now }
 

@@ -1,7 +1,17 @@
 import ./helpers { at }
 import ./materials { Glue }
+import ./stencil { Cut }
 
-type Step = draw(Glue, x: u8) | throw(seed: u8) | tip | undo | redo | start_over
+type Step =
+  | draw(Glue, x: u8)
+  | throw(seed: u8)
+  | tip
+  | coat(Glue)
+  | lay(Cut, x: u8)
+  | lift
+  | undo
+  | redo
+  | start_over
 
 // Every line and every throw is in one corner of the card, so that they meet.
 fn line(glue: Glue, x: u8) -> Move {
@@ -11,6 +21,8 @@ fn line(glue: Glue, x: u8) -> Move {
 fn pinch(seed: u8) -> Move {
   :throw(Handful { from: at(120, 100), to: at(120, 100), amount: :pinch, papers: [:gold], seed })
 }
+
+fn circle(cut: Cut, x: u8) -> Move { :lay(Stencil { cut, shape: :strokes([[at(x, 100)]], 60) }) }
 
 test "an undone throw leaves quick glue wet enough to catch the same dots again" {
   var project = Project([line(:quick, 100)])
@@ -35,6 +47,9 @@ test "undo and redo walk through a plain list of every card so far" (steps: List
       :draw(glue, x) => _ = project.play(line(glue, x))
       :throw(seed) => _ = project.play(pinch(seed))
       :tip => _ = project.play(:tip)
+      :coat(glue) => _ = project.play(:coat(glue))
+      :lay(cut, x) => _ = project.play(circle(cut, x))
+      :lift => _ = project.play(:lift)
       :start_over => project.start_over([line(:slow, 0)])
       :undo => project.undo()
       :redo => project.redo()
@@ -57,6 +72,13 @@ test "undo and redo walk through a plain list of every card so far" (steps: List
   expect Project(project.moves()).draft == project.draft
 }
 
+test "stored moves can't lay a thirteenth stencil, or lift one that isn't there" {
+  twelve = List.filled_by(12, i => circle(:shield, u8(i))) + [pinch(1)]
+  card = Project(twelve).draft.card
+  expect card.cover.stencils.size == 12 and card.loose.size == 260
+  expect Project([Move.lift] + twelve + [circle(:window, 0)]).draft.card == card
+}
+
 test "undo goes back 500 moves" {
   var project = Project(List.filled(501, line(:slow, 0)))
   while project.can_undo() { project.undo() }
@@ -69,6 +91,9 @@ test "each of 500 undos brings back its own card, across new cards, and so does 
   for i in 0..530 {
     match i % 53 {
       20 | 21 => _ = project.play(pinch(u8.wrap(i)))
+      10 | 25 => _ = project.play(circle(Cut.all[i % 2], u8.wrap(i)))
+      15 => _ = project.play(:coat(:medium))
+      30 => _ = project.play(:lift)
       40 => _ = project.play(:tip)
       52 => project.start_over([line(:quick, u8.wrap(i))])
       else => _ = project.play(line(Glue.all[i % 3], u8.wrap(i)))
