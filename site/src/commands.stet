@@ -9,7 +9,7 @@ import ./presses
 import ./studio
 
 pub type Dialog = new_card | save | help
-pub type Order = glue(Glue) | confetti | tip | undo | redo | replay | open(Dialog) | put_down
+pub type Order = glue(Glue) | coat | confetti | tip | undo | redo | replay | open(Dialog) | put_down
 
 pub var open_dialog: Dialog? = none
 
@@ -17,6 +17,7 @@ pub const all: List<Command<Order>> = [
   Command { id: :glue(:quick), label: "Quick glue", keys: "1" },
   Command { id: :glue(:medium), label: "Medium glue", keys: "2" },
   Command { id: :glue(:slow), label: "Slow glue", keys: "3" },
+  Command { id: :coat, label: "Coat", keys: "o" },
   Command { id: :confetti, label: "Confetti", keys: "c" },
   Command { id: :tip, label: "Tip the card", keys: "t" },
   Command { id: :undo, label: "Undo", keys: "mod+z" },
@@ -32,6 +33,7 @@ pub fn run(order: Order) {
   hand.cancel()
   match order {
     :glue(glue) => hand.choose_glue(glue)
+    :coat => studio.play(:coat(hand.kit.glue))
     :confetti => hand.pick_up(:confetti)
     :tip => studio.tip()
     :undo => studio.undo()

@@ -4,7 +4,8 @@ import ./card { Card }
 import ./geometry { card_width }
 import ./likeness { Likeness, Spot, has_hue, loose_dots_of, stuck_dots_of, wet_glue_of }
 import ./page_helpers {
-  counts, drag, looks_wet, open_blank_card, saved_card, saved_moves, start_drag, throw_at, tip,
+  color_on, colors_along, colors_on, counts, drag, looks_wet, open_blank_card, saved_card,
+  saved_moves, start_drag, throw_at, tip, wetness,
 }
 
 with test_tabs
@@ -173,4 +174,27 @@ test "the glue at the point of a sharp turn looks wet, since dots will stick to 
   turn = piping.paths[0][1]
   expect looks_wet(tab, F64(turn.x + 24), F64(turn.y))
   expect not looks_wet(tab, F64(turn.x + 28), F64(turn.y))
+}
+
+test "a coat is an even film, and leaves the picture as it was when it's dry" {
+  set_time_limit(120s)
+  tab = open_sharp_card()
+  draw(tab, "Slow glue", (100.0, 375.0), (950.0, 375.0))
+  tab.click("Pinch")
+  toss(tab, "Cherry", 500.0, 375.0)
+  var card = Card()
+  expect_change(tab, edit card)
+  picture = colors_along(tab, "#picture", 375.0)
+
+  tab.click("Quick glue")
+  tab.click("Coat")
+  expect_change(tab, edit card)
+  expect card.loose.is_empty() and wetness(tab) == ["Quick: 1 throw left"]
+  film = colors_on(tab, "#glue", [(0.0, 0.0), (150.0, 375.0), (500.0, 375.0), (1049.0, 749.0)])
+  expect film.all(color => color == film[0])
+
+  toss(tab, "Fern", 150.0, 150.0)
+  expect_change(tab, edit card)
+  expect wetness(tab) == ["No wet glue"] and color_on(tab, "#picture", 800.0, 600.0).a == 0
+  expect picture.size > 5 and colors_along(tab, "#picture", 375.0) == picture
 }

@@ -2,10 +2,9 @@
 import ./geometry { card_height, card_width }
 import ./region { Region }
 
-// A place is the middle of its square, and the last square reaches to the card's edge.
-fn side(place: Int, size: Int) -> F64 {
-  if place == size { F64(size) } else { F64(place) - 0.5 }
-}
+// A place is the middle of its square. The last square runs over the card's edge, since a canvas's
+// size is rounded to whole pixels.
+fn side(place: Int, size: Int) -> F64 { F64(place) + if place == size { 2.0 } else { -0.5 } }
 
 // All of a region, as a box for each span. Rows that are alike share their boxes.
 pub fn area(region: Region) -> Text {
@@ -24,4 +23,4 @@ pub fn area(region: Region) -> Text {
   path
 }
 
-expect area(Region.whole_card()) == "M-0.5 -0.5H1050V750H-0.5Z"
+expect area(Region.whole_card()) == "M-0.5 -0.5H1052V752H-0.5Z"

@@ -38,6 +38,10 @@ h2 {
   font: 700 0.8rem var(--font-sans);
 }
 
+.coat {
+  color: var(--ink);
+}
+
 .bottles,
 .choices {
   display: grid;

@@ -1,5 +1,6 @@
 // The tray of supplies beside the table.
 import icons { Icon }
+import ./commands
 import ./figure { Figure }
 import ./hand
 import ./lettering
@@ -8,7 +9,10 @@ import ./studio
 
 pub view GlueShelf() {
   <section class="shelf" class.in-hand={hand.kit.tool != :confetti} aria-label="Glue">
-    <h2><span class="step">"1"</span>"Draw in glue"</h2>
+    <header>
+      <h2><span class="step">"1"</span>"Draw in glue"</h2>
+      <CoatButton glue={hand.kit.glue}/>
+    </header>
     <div class="bottles" role="group" aria-label="Kind of glue">
       for glue in Glue.all { <Bottle glue={glue}/> }
     </div>
@@ -29,6 +33,17 @@ pub view GlueShelf() {
     <Figures/>
     if hand.kit.figure == :words { <WordsField/> }
   </section>
+}
+
+view CoatButton(glue: Glue) {
+  <button
+    class="small coat"
+    data-tip="Spread {glue.name} glue over every uncovered place"
+    style.background-color="hsl({glue.hue} 90% 80%)"
+    on.click={commands.run(:coat)}
+  >
+    <Icon name={icons.paint_roller}/>"Coat"
+  </button>
 }
 
 view Figures() {
