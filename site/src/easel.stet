@@ -28,13 +28,21 @@ fn Sheet.update<T>(edit self, look: Look, items: [T], paint_item: fn(Pen, T)) {
   @painted = items.size
 }
 
-pub type Easel { stock: Sheet, picture: Sheet, glue: Sheet, loose: Sheet, air: HTMLCanvasElement }
+pub type Easel {
+  stock: Sheet,
+  picture: Sheet,
+  glue: Sheet,
+  stencils: Sheet,
+  loose: Sheet,
+  air: HTMLCanvasElement,
+}
 
 pub fn Easel.new() -> Easel {
   Easel {
     stock: Sheet { canvas: document.element("canvas#stock") },
     picture: Sheet { canvas: document.element("canvas#picture") },
     glue: Sheet { canvas: document.element("canvas#glue") },
+    stencils: Sheet { canvas: document.element("canvas#stencils") },
     loose: Sheet { canvas: document.element("canvas#loose") },
     air: document.element("canvas#air"),
   }
@@ -52,6 +60,7 @@ pub fn Easel.show(edit self, scene: Scene, stock: Stock, scale: F64) {
     from_first_wet(marks, settled.throws),
     (pen, mark) => paint.wetness(pen, mark.value, settled.throws),
   )
+  @stencils.update(Look { ..look, variant: scene.coverings }, [scene.card.cover], paint.stencils)
   @loose.update(
     Look { ..look, variant: scene.sheddings },
     scene.card.loose[..settled.loose],

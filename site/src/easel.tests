@@ -2,11 +2,16 @@
 import test_tabs { BrowserTab, TestColor, css, wait }
 import ./card { Card }
 import ./geometry { card_width }
-import ./likeness { Likeness, Spot, has_hue, loose_dots_of, stuck_dots_of, wet_glue_of }
+import ./helpers { at }
+import ./likeness {
+  Likeness, Spot, has_hue, loose_dots_of, stencils_of, stuck_dots_of, wet_glue_of,
+}
 import ./page_helpers {
   color_on, colors_along, colors_on, counts, drag, looks_wet, open_blank_card, saved_card,
-  saved_moves, start_drag, throw_at, tip, wetness,
+  saved_moves, start_drag, store_moves, throw_at, tip, wetness,
 }
+import ./project { Move }
+import ./stencil { Stencil }
 
 with test_tabs
 
@@ -22,8 +27,8 @@ fn expect_canvas(tab: BrowserTab, canvas: Str, before: Likeness, now: Likeness) 
   var gained = List<Int>(), lost = List<Int>(), kept = List<Int>(), bare = List<Int>()
   for place, spot in now.spots {
     match (spot, spot == before.spots[place]) {
-      (:inked(_) | :filmed(_), false) => gained.push(place)
-      (:inked(_) | :filmed(_), true) => kept.push(place)
+      (:inked(_) | :filmed(_) | :papered, false) => gained.push(place)
+      (:inked(_) | :filmed(_) | :papered, true) => kept.push(place)
       (:bare, false) => if before.spots[place] != :unsure { lost.push(place) }
       (:bare, true) => bare.push(place)
       (:unsure, _) => {}
@@ -40,6 +45,7 @@ fn expect_canvas(tab: BrowserTab, canvas: Str, before: Likeness, now: Likeness) 
     expect match now.spots[place] {
       :inked(hue) => has_hue(color, hue) or is_gleam
       :filmed(hue) => 100 <= color.a < 220 and has_hue(TestColor { ..color, a: 255 }, hue)
+      :papered => 100 <= color.a < 170
       else => color.a < 100
     }
   }
@@ -50,6 +56,9 @@ fn expect_canvases(tab: BrowserTab, before: Card, now: Card) {
   expect_canvas(tab, "#picture", stuck_dots_of(before), stuck_dots_of(now))
   expect_canvas(tab, "#glue", wet_glue_of(before), wet_glue_of(now))
   expect_canvas(tab, "#loose", loose_dots_of(before), loose_dots_of(now))
+  if before.can_lift() or now.can_lift() {
+    expect_canvas(tab, "#stencils", stencils_of(before), stencils_of(now))
+  }
 }
 
 // Expects the page to have gone from showing `card` to showing the saved one, which replaces it.
@@ -197,4 +206,34 @@ test "a coat is an even film, and leaves the picture as it was when it's dry" {
   expect_change(tab, edit card)
   expect wetness(tab) == ["No wet glue"] and color_on(tab, "#picture", 800.0, 600.0).a == 0
   expect picture.size > 5 and colors_along(tab, "#picture", 375.0) == picture
+}
+
+test "stencils are seen where they cover the card, and glue only where it got past them" {
+  set_time_limit(120s)
+  tab = open_sharp_card()
+  window = Move.lay(Stencil { cut: :window, shape: :strokes([[at(525, 375)]], 300) })
+  shields = List.filled_by(11, i => Move.lay(Stencil {
+    cut: :shield,
+    shape: :strokes([[at(300 + 10 * i, 375)]], 120),
+  }))
+
+  store_moves(tab, [window] + shields)
+  var card = Card()
+  expect_change(tab, edit card)
+
+  // The card shows through eleven sheets as well as through one.
+  expect color_on(tab, "#stencils", 350.0, 375.0).a < 170
+  tab.click("Coat")
+  tab.click("Broad")
+  draw(tab, "Quick glue", (50.0, 375.0), (1000.0, 375.0))
+  expect_change(tab, edit card)
+  expect looks_wet(tab, 600.0, 375.0) and color_on(tab, "#picture", 600.0, 375.0).a > 0
+  for canvas in ["#picture", "#glue"] {
+    expect colors_on(tab, canvas, [(100.0, 375.0), (517.0, 375.0), (828.0, 375.0)])
+      .all(color => color.a == 0)
+  }
+
+  for _ in 0..13 { tab.click("Undo") }
+  expect_change(tab, edit card)
+  expect card.cover.stencils.size == 1
 }

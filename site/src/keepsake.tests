@@ -65,7 +65,7 @@ test "the downloaded file has the stuck dots in their places and colors, and not
     is_right = match spot {
       :inked(hue) => has_hue(color, hue)
       :bare => is_cream(color)
-      :filmed(_) => false
+      :filmed(_) | :papered => false
       :unsure => true
     }
 

@@ -8,14 +8,17 @@ import ./marks { Dot }
 import ./region { Region }
 
 // A place is `unsure` if it's so near an edge that smoothing or a shadow could color it either way.
-// What's behind a film shows through it.
-pub type Spot = bare | unsure | inked(hue: Int) | filmed(hue: Int)
+// What's behind a film, or a stencil's paper, shows through it.
+pub type Spot = bare | unsure | inked(hue: Int) | filmed(hue: Int) | papered
 
 pub data Likeness { spots: List<Spot> = List.filled(card_width * card_height, Spot.bare) }
 
 // How far an edge may blur, and how far a loose dot's shadow reaches past that.
 const blur = 2
 const shadow = 2
+
+// Half the width of the line round a stencil.
+const cut_edge = 3
 
 pub fn stuck_dots_of(card: Card) -> Likeness {
   var likeness = Likeness {}
@@ -55,21 +58,42 @@ pub fn wet_glue_of(card: Card) -> Likeness {
   likeness
 }
 
+// Each stencil has a line along its cut edge. Only every seventh place is worked out.
+pub fn stencils_of(card: Card) -> Likeness {
+  var likeness = all_of(:unsure)
+  for place in 0..likeness.spots.size by 7 {
+    sides = card.cover.stencils.map(stencil => is_surely_in(stencil.value, place, blur + cut_edge))
+    if sides.has(none) { continue }
+    likeness.spots[place] = if sides.has(true) { :papered } else { :bare }
+  }
+
+  likeness
+}
+
+// It's none if the region's edge is about this near.
+fn is_surely_in(region: Region, place: Int, reach: Int) -> Bool? {
+  (x, y) = (place % card_width, place / card_width)
+  is_inside = is_in(region, x, y)
+  for down in [-reach, 0, reach] {
+    for across in [-reach, 0, reach] {
+      near = ((x + across).clamp(0, card_width - 1), (y + down).clamp(0, card_height - 1))
+      if is_in(region, near.0, near.1) != is_inside { return none }
+    }
+  }
+
+  is_inside
+}
+
 fn all_of(spot: Spot) -> Likeness { Likeness { spots: List.filled(card_width * card_height, spot) } }
 
 // Becomes like `other` inside a region, and unsure where they differ by its edge.
 fn Likeness.take_within(edit self, region: Region, other: Likeness) {
   for place, spot in other.spots {
     if spot == @spots[place] { continue }
-    (x, y) = (place % card_width, place / card_width)
-    var inside = 0
-    for down in -blur..=blur by blur {
-      for across in -blur..=blur by blur {
-        if is_in(region, (x + across).clamp(0, card_width - 1), (y + down).clamp(0, card_height - 1)) { inside += 1 }
-      }
+    match is_surely_in(region, place, blur) {
+      some(is_inside) => if is_inside { @spots[place] = spot }
+      none => @spots[place] = :unsure
     }
-
-    if inside == 9 { @spots[place] = spot } else if inside > 0 { @spots[place] = :unsure }
   }
 }
 

@@ -28,6 +28,7 @@ fn painting_of(card: Card, stock: Stock) -> HTMLCanvasElement {
   paint.stock(pen, stock)
   for mark in card.marks { paint.lasting(pen, mark.value) }
   pen.draw_image(glue, 0, 0, card_width, card_height)
+  paint.stencils(pen, card.cover)
   for dot in card.loose { paint.loose(pen, dot.value) }
   canvas
 }

@@ -2,6 +2,7 @@
 import browser
 import math { tau }
 import random
+import ./cover { Cover }
 import ./flight { Pose }
 import ./geometry { Point, card_height, card_width }
 import ./marks { Coat, Dot, Line, Mark }
@@ -187,4 +188,31 @@ fn stroke_beads(pen: Pen, beads: [Point], width: F64, color: Str) {
   pen.line_width = width
   pen.stroke_style = color
   pen.stroke()
+}
+
+// Stencils are ruled tracing paper. Where they overlap it's painted only once, so that the card
+// shows through twelve as it does through one, but each has its own cut edge.
+pub fn stencils(pen: Pen, cover: Cover) {
+  if cover.stencils.is_empty() { return }
+  fill_region(pen, cover.covered.value, "rgb(228 228 234 / 0.55)")
+  only_within(pen, cover.covered.value, () => {
+    pen.begin_path()
+    for x in 0..card_width + card_height by 14 {
+      pen.move_to(x, 0)
+      pen.line_to(x - card_height, card_height)
+    }
+
+    pen.line_width = 1.5
+    pen.stroke_style = "rgb(70 65 90 / 0.2)"
+    pen.stroke()
+  })
+
+  for stencil in cover.stencils {
+    edges = Path2D(tracing.edges(stencil.value))
+    for (width, color) in [(5.0, "rgb(255 255 255 / 0.6)"), (1.8, "rgb(75 70 95)")] {
+      pen.line_width = width
+      pen.stroke_style = color
+      pen.stroke(edges)
+    }
+  }
 }

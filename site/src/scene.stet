@@ -4,15 +4,16 @@ import ./air { Air, Settled }
 import ./card { Card }
 import ./project { Motion, Move }
 
-// A painter can add to what it has painted for as long as two counts stay the same. `edition` goes
-// up when the card is swapped for another, and `sheddings` when loose dots are taken off it.
-// `changes` goes up whenever there's anything new to paint.
+// A painter can add to what it has painted for as long as three counts stay the same. `edition`
+// goes up when the card is swapped for another, `sheddings` when loose dots are taken off it, and
+// `coverings` when its stencils change. `changes` goes up whenever there's anything new to paint.
 pub type Scene {
   pub readonly card: Card,
   pub readonly wet: List<Drying>,
   pub readonly air: Air = Air(),
   pub readonly edition: Int = 0,
   pub readonly sheddings: Int = 0,
+  pub readonly coverings: Int = 0,
   pub readonly changes: Int = 0,
 }
   // Finding the wet glue is too slow to do on every frame, so it's kept.
@@ -40,12 +41,14 @@ pub fn Scene.follow(edit self, move: Move, motion: Motion, take card: Card) {
   claim if move.turns(old @card, card, motion) {
     @card.marks.starts_with(old @card.marks)
       and (@sheddings > old @sheddings or @card.loose.starts_with(old @card.loose))
+      and (@coverings > old @coverings or @card.cover == old @card.cover)
   }
 
   @air.show(move, motion, card)
   @wet = drying(card)
   @card = card
   if motion is :shed(dots) and not dots.is_empty() { @sheddings += 1 }
+  if move is :lay(_) | :lift { @coverings += 1 }
   @changes += 1
 }
 

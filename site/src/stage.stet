@@ -50,6 +50,7 @@ pub view Stage() {
       <canvas id="stock"></canvas>
       <canvas id="picture"></canvas>
       <canvas id="glue"></canvas>
+      <canvas id="stencils"></canvas>
       <canvas id="loose"></canvas>
       <canvas id="air"></canvas>
     </div>

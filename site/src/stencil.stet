@@ -36,7 +36,7 @@ pub fn Stencil.covered(self) -> Region {
 pub fn Shape.places(self) -> Region {
   match self {
     :lasso(path) => fenced_in_by(path)
-    :strokes(paths, reach) => places_near(paths.flat_map(path => beads_along(path, 2.0)), reach)
+    :strokes(paths, reach) => places_near(paths.flat_map(path => beads_along(path, 1.0)), reach)
   }
 }
 
