@@ -33,6 +33,8 @@ pub fn hint(card: Card, wet: [Drying], kit: Kit) -> Text {
     :confetti if is_wet => "Click the card to throw, or drag to sweep the dots along."
     :confetti if card.stuck_count() > 0 => "It's all dry. Save it, or draw more glue on top."
     :confetti => "Nothing will stick yet. Pick a glue, and draw first."
+    :stencil if not card.can_lay() => "No more stencils fit. Lift one to lay another."
+    :stencil => stencil_hint(kit)
     :bottle if kit.figure == :words and lettering.write(kit.words).outline.is_empty() =>
       "Type some words to write in glue."
     :bottle if kit.figure == :words => "Click to write, or drag to set the size and slant."
@@ -40,5 +42,17 @@ pub fn hint(card: Card, wet: [Drying], kit: Kit) -> Text {
       "Click to place the {kit.figure.name}, or drag to size it."
     :bottle if is_wet => "Keep drawing, or pick a color to throw."
     :bottle => "Drag on the card to draw in glue."
+  }
+}
+
+fn stencil_hint(kit: Kit) -> Text {
+  cut = kit.cut.label
+  match kit.stencil_figure {
+    :freehand => "Drag a loop to lay a {cut}. A straight line will close it."
+    :words if lettering.write(kit.stencil_words).outline.is_empty() =>
+      "Type some words to cut as a stencil."
+    :words => "Click to lay the words as a {cut}, or drag to size and slant them."
+    else =>
+      "Click to lay a {kit.stencil_figure.stencil_name.lower_ascii()} {cut}, or drag to size it."
   }
 }

@@ -11,7 +11,7 @@ import ./help { HelpDialog }
 import ./keepsake { SaveDialog }
 import ./presses
 import ./stage { Stage }
-import ./tray { ConfettiShelf, GlueShelf, StockShelf }
+import ./tray { ConfettiShelf, GlueShelf, StencilShelf, StockShelf }
 
 // Nothing takes a card off the list but Remove.
 claim never uses gallery.remove except [earlier.ask_to_remove]
@@ -35,7 +35,9 @@ view Page() {
       <div class="spot"><Stage/></div>
       <BottomBar/>
     </main>
-    <aside class="tray" aria-label="Supplies"><GlueShelf/><ConfettiShelf/><StockShelf/></aside>
+    <aside class="tray" aria-label="Supplies">
+      <GlueShelf/><ConfettiShelf/><StencilShelf/><StockShelf/>
+    </aside>
     match commands.open_dialog {
       some(:new_card) => <NewCardDialog
         on.choose={commands.start(value)}

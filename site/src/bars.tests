@@ -1,9 +1,7 @@
-import test_tabs { BrowserTab, css }
-import ./page_helpers { counts, drag, open_blank_card, throw_at, tip, wetness }
+import test_tabs { BrowserTab }
+import ./page_helpers { counts, drag, hint, open_blank_card, throw_at, tip, wetness }
 
 with test_tabs
-
-fn hint(tab: BrowserTab) -> Text { tab.texts(css(".hint"))[0] }
 
 fn draw(tab: BrowserTab, glue: Str, y: F64 = 300.0) {
   tab.click(glue)

@@ -6,10 +6,23 @@ import ./hand
 import ./materials { Glue }
 import ./patterns { Pattern }
 import ./presses
+import ./stencil { Cut }
 import ./studio
 
 pub type Dialog = new_card | save | help
-pub type Order = glue(Glue) | coat | confetti | tip | undo | redo | replay | open(Dialog) | put_down
+
+pub type Order =
+  | glue(Glue)
+  | coat
+  | confetti
+  | stencil(Cut)
+  | lift
+  | tip
+  | undo
+  | redo
+  | replay
+  | open(Dialog)
+  | put_down
 
 pub var open_dialog: Dialog? = none
 
@@ -19,12 +32,15 @@ pub const all: List<Command<Order>> = [
   Command { id: :glue(:slow), label: "Slow glue", keys: "3" },
   Command { id: :coat, label: "Coat", keys: "o" },
   Command { id: :confetti, label: "Confetti", keys: "c" },
+  Command { id: :stencil(:shield), label: "Shield stencil", keys: "s" },
+  Command { id: :stencil(:window), label: "Window stencil", keys: "w" },
+  Command { id: :lift, label: "Lift stencil", keys: "l" },
   Command { id: :tip, label: "Tip the card", keys: "t" },
   Command { id: :undo, label: "Undo", keys: "mod+z" },
   Command { id: :redo, label: "Redo", keys: "mod+shift+z" },
   Command { id: :replay, label: "Replay", keys: "r" },
   Command { id: :open(:save), label: "Save", keys: "mod+s" },
-  Command { id: :put_down, label: "Cancel a line or a throw", keys: "escape" },
+  Command { id: :put_down, label: "Cancel a line, a throw or a stencil", keys: "escape" },
   Command { id: :open(:help), label: "Help", keys: "?" },
 ]
 
@@ -35,6 +51,8 @@ pub fn run(order: Order) {
     :glue(glue) => hand.choose_glue(glue)
     :coat => studio.play(:coat(hand.kit.glue))
     :confetti => hand.pick_up(:confetti)
+    :stencil(cut) => hand.choose_cut(cut)
+    :lift => studio.play(:lift)
     :tip => studio.tip()
     :undo => studio.undo()
     :redo => studio.redo()

@@ -4,6 +4,7 @@ import ./figure { Figure }
 import ./geometry { Point, card_height, card_width }
 import ./kit { Kit, Tool }
 import ./materials { Amount, Glue, Nozzle, Paper }
+import ./stencil { Cut }
 import ./studio
 import ./vector { distance }
 
@@ -73,6 +74,21 @@ pub fn choose_amount(amount: Amount) {
 pub fn set_mixing(is_mixing: Bool) {
   pick_up(:confetti)
   @kit.set_mixing(is_mixing)
+}
+
+pub fn choose_cut(cut: Cut) {
+  pick_up(:stencil)
+  @kit.cut = cut
+}
+
+pub fn choose_stencil_figure(figure: Figure) {
+  pick_up(:stencil)
+  @kit.stencil_figure = figure
+}
+
+pub fn set_stencil_words(words: Str) {
+  choose_stencil_figure(:words)
+  @kit.stencil_words = words
 }
 
 // A second finger is ignored while the first is down. During a replay, a press only ends it, since

@@ -5,8 +5,9 @@ import ./handful { Handful, Papers }
 import ./materials { Amount, Glue, Nozzle, Paper }
 import ./piping { Piping }
 import ./project { Move }
+import ./stencil { Cut, Stencil }
 
-pub type Tool = bottle | confetti
+pub type Tool = bottle | confetti | stencil
 
 pub data Kit {
   tool: Tool = :confetti,
@@ -17,6 +18,9 @@ pub data Kit {
   amount: Amount = :handful,
   papers: Papers = [:cherry],
   is_mixing: Bool = false,
+  cut: Cut = :window,
+  stencil_figure: Figure = :heart,
+  stencil_words: Text = "Hello",
 }
 
 // While mixing, a paper goes into the mix or comes out of it, but the last one stays.
@@ -49,7 +53,8 @@ pub fn Kit.move_along(self, path: [Point], seed: u32) -> Move? {
       and handful.papers == @papers
       and handful.from == path.first()
       and handful.to == path.last()
-    some(:tip | :coat(_) | :lay(_) | :lift) => false
+    some(:lay(stencil)) => @tool == :stencil and stencil.cut == @cut
+    some(:tip | :coat(_) | :lift) => false
     none => path.is_empty() or (@tool == :bottle and @figure != :freehand)
   }
 
@@ -61,5 +66,6 @@ pub fn Kit.move_along(self, path: [Point], seed: u32) -> Move? {
       :glue(Piping { glue: @glue, nozzle: @nozzle, paths })
     }
     :confetti => :throw(Handful { from, to, amount: @amount, papers: @papers, seed })
+    :stencil => :lay(Stencil { cut: @cut, shape: @stencil_figure.shape(path, @stencil_words) })
   }
 }

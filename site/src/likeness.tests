@@ -48,7 +48,10 @@ pub fn wet_glue_of(card: Card) -> Likeness {
       }
       :coat(coat) => {
         is_wet = card.throws < coat.drawn_at + coat.glue.wet_throws
-        likeness.take_within(coat.within.value, all_of(if is_wet { :filmed(coat.glue.hue) } else { :bare }))
+        likeness.take_within(
+          coat.within.value,
+          all_of(if is_wet { :filmed(coat.glue.hue) } else { :bare }),
+        )
       }
       :dot(dot, _) =>
         likeness.add([dot.disc.center], dot.disc.radius - blur, dot.disc.radius + blur, :bare)
@@ -84,7 +87,9 @@ fn is_surely_in(region: Region, place: Int, reach: Int) -> Bool? {
   is_inside
 }
 
-fn all_of(spot: Spot) -> Likeness { Likeness { spots: List.filled(card_width * card_height, spot) } }
+fn all_of(spot: Spot) -> Likeness {
+  Likeness { spots: List.filled(card_width * card_height, spot) }
+}
 
 // Becomes like `other` inside a region, and unsure where they differ by its edge.
 fn Likeness.take_within(edit self, region: Region, other: Likeness) {

@@ -117,5 +117,8 @@ pub proof fn glues_are_wet_for_1_3_and_6_throws(line: Line, throws: Size) {
   }
 
   claim is_wet(:line(line), throws) == (throws < line.drawn_at + lasts)
-  claim is_wet(:coat(Coat { glue: line.glue, drawn_at: line.drawn_at, within: line.within }), throws) == (throws < line.drawn_at + lasts)
+  claim is_wet(
+    :coat(Coat { glue: line.glue, drawn_at: line.drawn_at, within: line.within }),
+    throws,
+  ) == (throws < line.drawn_at + lasts)
 }

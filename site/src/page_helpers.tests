@@ -78,8 +78,8 @@ pub const all_fresh: List<Text> = [
 data Stored { moves: List<Move>, stock: Stock }
 Stored is Json
 
-pub fn store_moves(tab: BrowserTab, take moves: List<Move>) {
-  tab.store(:local, "card", json.encode(Stored { moves, stock: :cream }))
+pub fn store_moves(tab: BrowserTab, take moves: List<Move>, is_heard: Bool = true) {
+  tab.store(:local, "card", json.encode(Stored { moves, stock: :cream }), is_heard: is_heard)
 }
 
 pub fn saved_moves(tab: BrowserTab) -> List<Move> {
@@ -156,3 +156,31 @@ pub fn make_card_a(tab: BrowserTab) {
   for label in ["Cherry", "Handful"] { tab.click(label) }
   throw_at(tab, 500.0, 300.0)
 }
+
+pub fn hint(tab: BrowserTab) -> Text { tab.texts(css(".hint"))[0] }
+
+// Lays a circle of radius 200 round the middle, as a "Shield" or a "Window".
+pub fn lay_circle(tab: BrowserTab, cut: Str) {
+  for label in [cut, "Circle stencil"] { tab.click(label) }
+  drag(tab, (525.0, 375.0), (725.0, 375.0))
+}
+
+pub fn coat_with(tab: BrowserTab, glue: Str) {
+  for label in ["{glue} glue", "Coat"] { tab.click(label) }
+}
+
+pub fn throw_some(tab: BrowserTab, paper: Str, amount: Str, x: F64, y: F64) {
+  for label in [paper, amount] { tab.click(label) }
+  throw_at(tab, x, y)
+}
+
+// How many stencils the page says are down.
+pub fn stencils_down(tab: BrowserTab) -> Int {
+  tab.texts(css(".down"))[0].strip_suffix(" of 12")?.to_int() else panic("that isn't a count")
+}
+
+pub fn looks_covered(tab: BrowserTab, x: F64, y: F64) -> Bool {
+  color_on(tab, "#stencils", x, y).a > 100
+}
+
+pub fn looks_coated(tab: BrowserTab, x: F64, y: F64) -> Bool { color_on(tab, "#glue", x, y).a > 100 }

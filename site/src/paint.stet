@@ -54,7 +54,11 @@ pub fn stock(pen: Pen, chosen: Stock) {
 // so no number of them dulls the dots or the card.
 pub fn lasting(pen: Pen, mark: Mark) {
   match mark {
-    :line(line) => only_within(pen, line.within.value, () => stroke_beads(pen, line.beads, F64(2 * line.radius), "rgb(190 170 130 / 0.11)"))
+    :line(line) => only_within(
+      pen,
+      line.within.value,
+      () => stroke_beads(pen, line.beads, F64(2 * line.radius), "rgb(190 170 130 / 0.11)"),
+    )
     :coat(_) => {}
     :dot(dot, _) => {
       (center, radius) = (Vector.of(dot.disc.center), F64(dot.disc.radius))
@@ -134,7 +138,8 @@ pub fn wetness(pen: Pen, mark: Mark, throws: Size) {
       erase(pen, () => fill_region(pen, coat.within.value, "black"))
       if throws_left > 0 { wet_coat(pen, coat, pallor_of(coat.glue, throws_left)) }
     }
-    :dot(dot, _) => erase(pen, () => fill_oval(pen, Vector.of(dot.disc.center), F64(dot.disc.radius), "black"))
+    :dot(dot, _) =>
+      erase(pen, () => fill_oval(pen, Vector.of(dot.disc.center), F64(dot.disc.radius), "black"))
   }
 }
 

@@ -16,3 +16,15 @@
   stroke-width: 10;
   stroke-linecap: round;
 }
+
+.stencil-preview .paper {
+  fill: rgb(140 140 150 / 0.3);
+}
+
+.stencil-preview .cut {
+  fill: none;
+  stroke: #e0245e;
+  stroke-width: 4;
+  stroke-linecap: round;
+  stroke-linejoin: round;
+}

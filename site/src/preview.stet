@@ -4,13 +4,16 @@ import ./geometry { Point }
 import ./handful { Handful }
 import ./piping { Piping }
 import ./project { Move }
+import ./stencil { Stencil }
+import ./tracing
 import ./vector { Vector }
 
 pub view MovePreview(move: Move) {
   match move {
     :glue(piping) => <GluePreview piping={piping}/>
     :throw(handful) => <Aim handful={handful}/>
-    :tip | :coat(_) | :lay(_) | :lift => {}
+    :lay(stencil) => <StencilPreview stencil={stencil}/>
+    :tip | :coat(_) | :lift => {}
   }
 }
 
@@ -21,6 +24,21 @@ view GluePreview(piping: Piping) {
     stroke-width={2 * piping.nozzle.radius}
   >
     for i, path in piping.paths key i { <path d={outline(path)}/> }
+  </g>
+}
+
+// Just the places that would be covered. A loop is seen as a line before it has gone round
+// anything.
+view StencilPreview(stencil: Stencil) {
+  covered = stencil.covered()
+  edges = tracing.edges(covered)
+
+  <g class="stencil-preview">
+    if not edges.is_empty() {
+      <path class="paper" d={tracing.area(covered)}/>
+      <path class="cut" d={edges}/>
+    }
+    if stencil.shape is :lasso(path) { <path class="cut" d={outline(path)}/> }
   </g>
 }
 

@@ -1,7 +1,9 @@
 // The card that's being made, and everything that the page can do to it.
 import json { Json }
 import storage
+import widgets/toasts
 import ./card { Card }
+import ./cover { most_stencils }
 import ./gallery
 import ./keeping { Kept, is_worth_keeping }
 import ./materials { Stock }
@@ -77,10 +79,28 @@ fn show_project() {
 
 pub fn play(move: Move) {
   hear_other_tabs()
+  if is_refused(move) { return }
   if replay.running { show_project() }
   motion = @project.play(move)
   @scene.follow(move, motion, @project.draft.card)
   keep(@stock)
+}
+
+// A stencil needs a shape, and room. This is asked only once the other tabs have been heard, since
+// one of them may have just laid the last that fits, or lifted the only one.
+fn is_refused(move: Move) -> Bool {
+  match move {
+    :lay(stencil) if stencil.shape.places().is_empty() => true
+    :lay(_) if not @project.draft.card.can_lay() => {
+      toasts.show(
+        "Only {most_stencils} stencils can be down at once. Lift one first.",
+        kind: :warning,
+      )
+      true
+    }
+    :lift => not @project.draft.card.can_lift()
+    else => false
+  }
 }
 
 pub live can_save = @project.draft.card.stuck_count() > 0

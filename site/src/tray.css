@@ -38,6 +38,11 @@ h2 {
   font: 700 0.8rem var(--font-sans);
 }
 
+.down {
+  margin-right: auto;
+  color: var(--muted-foreground);
+}
+
 .coat {
   color: var(--ink);
 }

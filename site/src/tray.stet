@@ -1,14 +1,16 @@
 // The tray of supplies beside the table.
 import icons { Icon }
 import ./commands
+import ./cover { most_stencils }
 import ./figure { Figure }
 import ./hand
 import ./lettering
 import ./materials { Amount, Glue, Nozzle, Paper, Stock }
+import ./stencil { Cut }
 import ./studio
 
 pub view GlueShelf() {
-  <section class="shelf" class.in-hand={hand.kit.tool != :confetti} aria-label="Glue">
+  <section class="shelf" class.in-hand={hand.kit.tool == :bottle} aria-label="Glue">
     <header>
       <h2><span class="step">"1"</span>"Draw in glue"</h2>
       <CoatButton glue={hand.kit.glue}/>
@@ -31,7 +33,14 @@ pub view GlueShelf() {
       }
     </div>
     <Figures/>
-    if hand.kit.figure == :words { <WordsField/> }
+    if hand.kit.figure == :words {
+      <WordsField
+        label="Words to write"
+        words={hand.kit.words}
+        excuse="The glue can't write"
+        on.type={hand.set_words(value)}
+      />
+    }
   </section>
 }
 
@@ -56,31 +65,36 @@ view Figures() {
         aria-pressed={hand.kit.figure == figure}
         on.click={hand.choose_figure(figure)}
       >
-        match figure {
-          :freehand => <Icon name={icons.signature}/>
-          :words => <Icon name={icons.case_upper}/>
-          :heart => <Icon name={icons.heart}/>
-          :star => <Icon name={icons.star}/>
-          :ring => <Icon name={icons.circle}/>
-        }
+        <FigureIcon figure={figure}/>
       </button>
     }
   </div>
 }
 
-view WordsField() {
-  live missing = lettering.missing(hand.kit.words).map(letter => "{letter}")
+view FigureIcon(figure: Figure) {
+  match figure {
+    :freehand => <Icon name={icons.signature}/>
+    :words => <Icon name={icons.case_upper}/>
+    :heart => <Icon name={icons.heart}/>
+    :star => <Icon name={icons.star}/>
+    :ring => <Icon name={icons.circle}/>
+  }
+}
+
+// `excuse` comes before any characters that the alphabet lacks.
+view WordsField(label: Str, words: Str, excuse: Str, on.type: Text) {
+  live missing = lettering.missing(words).map(letter => "{letter}")
 
   <input
-    aria-label="Words to write"
+    aria-label={label}
     placeholder="Happy birthday"
     maxlength="24"
     autofocus
-    value={hand.kit.words}
-    on.input={hand.set_words(value)}
+    value={words}
+    on.input={on.type(value)}
   />
   if not @missing.is_empty() {
-    <small role="status">"The glue can't write {@missing.join(" ")}"</small>
+    <small role="status">"{excuse} {@missing.join(" ")}"</small>
   }
 }
 
@@ -89,7 +103,7 @@ view Bottle(glue: Glue) {
     class="plain bottle"
     aria-label="{glue.label} glue"
     aria-description="Wet for {glue.wet_throws.with_noun("throw", "throws")}"
-    aria-pressed={hand.kit.tool != :confetti and hand.kit.glue == glue}
+    aria-pressed={hand.kit.tool == :bottle and hand.kit.glue == glue}
     on.click={hand.choose_glue(glue)}
   >
     <svg viewBox="0 0 40 70" aria-hidden="true">
@@ -154,6 +168,63 @@ pub view ConfettiShelf() {
       }
     </div>
   </section>
+}
+
+pub view StencilShelf() {
+  card = studio.project.draft.card
+
+  <section class="shelf" class.in-hand={hand.kit.tool == :stencil} aria-label="Stencils">
+    <header>
+      <h2>"Stencils"</h2>
+      <small class="down">"{card.cover.stencils.size} of {most_stencils}"</small>
+      <button class="small" disabled={not card.can_lift()} on.click={commands.run(:lift)}>
+        "Lift stencil"
+      </button>
+    </header>
+    <div class="choices" role="group" aria-label="Kind of stencil">
+      for cut in Cut.all { <CutButton cut={cut}/> }
+    </div>
+    <div class="choices" role="group" aria-label="Shape of stencil">
+      for figure in Figure.all {
+        <button
+          class="plain"
+          aria-label="{figure.stencil_name} stencil"
+          data-tip={figure.stencil_name}
+          aria-pressed={hand.kit.stencil_figure == figure}
+          on.click={hand.choose_stencil_figure(figure)}
+        >
+          <FigureIcon figure={figure}/>
+        </button>
+      }
+    </div>
+    if hand.kit.stencil_figure == :words {
+      <WordsField
+        label="Words to cut"
+        words={hand.kit.stencil_words}
+        excuse="A stencil can't have"
+        on.type={hand.set_stencil_words(value)}
+      />
+    }
+  </section>
+}
+
+view CutButton(cut: Cut) {
+  <button
+    class="plain"
+    data-tip={if cut == :shield { "Covers its shape" } else { "Covers all but its shape" }}
+    aria-pressed={hand.kit.cut == cut}
+    on.click={hand.choose_cut(cut)}
+  >
+    <svg viewBox="-10 -10 20 20" aria-hidden="true" fill="currentColor" fill-rule="evenodd">
+      <path
+        d={
+          "M-6 0a6 6 0 0 0 12 0a6 6 0 0 0-12 0"
+            + if cut == :window { "M-10-9h20v18h-20z" } else { "" }
+        }
+      />
+    </svg>
+    {cut.label}
+  </button>
 }
 
 pub view StockShelf() {
