@@ -3,6 +3,7 @@ import ./card { Card, most_loose }
 import ./kit { Kit }
 import ./lettering
 import ./materials { Glue }
+import ./region { Region }
 import ./surface { tacky_batches }
 
 // Lines of one glue may have been drawn at different times, so they have a range of throws left.
@@ -13,18 +14,34 @@ pub fn Drying.text(self) -> Text {
   if @fewest == @most { "{throws} left" } else { "{@fewest}–{throws} left" }
 }
 
-// Each glue that a dot could stick to, from the quickest to the slowest.
+// Each glue that a dot could stick to if there were no stencils, from the quickest to the slowest.
 pub fn drying(card: Card) -> List<Drying> {
-  batches = tacky_batches(card.marks, card.throws)
+  batches = tacky_batches(card.marks, card.throws, Region.union([]))
   Glue.all.filter_map(glue => {
     left = batches.filter(batch => batch.glue == glue).map(batch => batch.throws_left)
     Drying { glue, fewest: try left.min(), most: try left.max() }
   })
 }
 
-pub fn hint(card: Card, wet: [Drying], kit: Kit) -> Text {
+// Whether some glue is wet, but all of it is under stencils.
+pub fn is_all_covered(card: Card, wet: [Drying]) -> Bool {
+  card.can_lift()
+    and not wet.is_empty()
+    and tacky_batches(card.marks, card.throws, card.cover.covered.value).is_empty()
+}
+
+pub fn hint(card: Card, wet: [Drying], is_covered: Bool, kit: Kit) -> Text {
   is_wet = not wet.is_empty()
-  if card.loose.size == most_loose { return "The card can't hold any more loose dots. Tip it." }
+  is_heaped = card.loose.size == most_loose
+  if is_covered and is_heaped {
+    return "All the wet glue is covered, and the card is heaped. Lift a stencil."
+  }
+
+  if is_covered {
+    return "All the wet glue is covered. Lift a stencil to use it."
+  }
+
+  if is_heaped { return "The card can't hold any more loose dots. Tip it." }
   if kit.tool == :confetti and not is_wet and not card.loose.is_empty() {
     return "No glue is wet. Tip the card to see what stuck."
   }
@@ -41,6 +58,7 @@ pub fn hint(card: Card, wet: [Drying], kit: Kit) -> Text {
     :bottle if kit.figure != :freehand =>
       "Click to place the {kit.figure.name}, or drag to size it."
     :bottle if is_wet => "Keep drawing, or pick a color to throw."
+    :bottle if card.can_lift() => "Drag to draw in glue, or Coat all that's uncovered."
     :bottle => "Drag on the card to draw in glue."
   }
 }
@@ -51,7 +69,7 @@ fn stencil_hint(kit: Kit) -> Text {
     :freehand => "Drag a loop to lay a {cut}. A straight line will close it."
     :words if lettering.write(kit.stencil_words).outline.is_empty() =>
       "Type some words to cut as a stencil."
-    :words => "Click to lay the words as a {cut}, or drag to size and slant them."
+    :words => "Click to lay a {cut} of words, or drag to size it."
     else =>
       "Click to lay a {kit.stencil_figure.stencil_name.lower_ascii()} {cut}, or drag to size it."
   }

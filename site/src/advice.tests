@@ -70,11 +70,15 @@ test "the glue that's called wet is just what a dot could stick to, but for sten
 ) {
   set_time_limit(120s)
   card = card_after(steps[..min(steps.size, 8)])
-  var found = List<(Glue, Int)>()
+  var found = List<(Glue, Int)>(), is_any_open = false
   for y in 0..20 {
     for x in 0..45 {
       (glue, drawn_at) = glue_on_top(card, x, y) else continue
-      found.push((glue, drawn_at + glue.wet_throws - card.throws))
+      left = drawn_at + glue.wet_throws - card.throws
+      found.push((glue, left))
+      if left > 0 and not card.cover.stencils.any(stencil => is_in(stencil.value, x, y)) {
+        is_any_open = true
+      }
     }
   }
 
@@ -82,4 +86,6 @@ test "the glue that's called wet is just what a dot could stick to, but for sten
     left = found.filter(((kind, throws)) => kind == glue and throws > 0).map(pair => pair.1)
     Drying { glue, fewest: try left.min(), most: try left.max() }
   })
+
+  expect is_all_covered(card, drying(card)) == (not drying(card).is_empty() and not is_any_open)
 }

@@ -13,7 +13,7 @@ pub view TopBar() {
       if studio.is_replaying {
         "This is how your card was made."
       } else {
-        {advice.hint(studio.scene.card, studio.scene.wet, hand.kit)}
+        {advice.hint(studio.scene.card, studio.scene.wet, studio.scene.is_covered, hand.kit)}
       }
     </p>
     <Tool

@@ -1,5 +1,8 @@
-import test_tabs { BrowserTab }
-import ./page_helpers { counts, drag, hint, open_blank_card, throw_at, tip, wetness }
+import test_tabs { BrowserTab, role }
+import ./page_helpers {
+  counts, drag, hint, lay_circle, open_blank_card, saved_card, stencils_down, throw_at, throw_some,
+  coat_with, tip, wetness,
+}
 
 with test_tabs
 
@@ -79,4 +82,51 @@ test "glue that's sealed, covered with dots or off the card isn't called wet" {
   tab.click("Ring")
   drag(tab, (525.0, 375.0), (1080.0, 790.0))
   expect wetness(tab) == ["Quick: 1 throw left"]
+}
+
+test "glue under a Shield is listed, is said to be covered, and dries without catching a dot" {
+  tab = open_blank_card()
+  tab.click("Quick glue")
+  drag(tab, (450.0, 375.0), (600.0, 375.0))
+  lay_circle(tab, "Shield")
+  expect wetness(tab) == ["Quick: 1 throw left"]
+  for tool in ["Shield", "Slow glue", "Cherry"] {
+    tab.click(tool)
+    expect hint(tab) == "All the wet glue is covered. Lift a stencil to use it."
+  }
+
+  throw_some(tab, "Cherry", "Pinch", 525.0, 375.0)
+  expect counts(tab) == (0, 260) and wetness(tab) == ["No wet glue"]
+  expect hint(tab) == "No glue is wet. Tip the card to see what stuck."
+  thrown = saved_card(tab)
+  tab.click("Lift stencil")
+  expect counts(tab) == (0, 0) and stencils_down(tab) == 0
+
+  tab.click("Undo")
+  expect counts(tab) == (0, 260) and stencils_down(tab) == 1 and saved_card(tab) == thrown
+  tab.click("Undo")
+  expect counts(tab) == (0, 0) and stencils_down(tab) == 1
+  expect wetness(tab) == ["Quick: 1 throw left"]
+}
+
+test "the hints and the help lead from a Window to a Coat and a throw" {
+  tab = open_blank_card()
+  lay_circle(tab, "Window")
+  tab.click("Slow glue")
+  expect hint(tab) == "Drag to draw in glue, or Coat all that's uncovered."
+  coat_with(tab, "Slow")
+  expect hint(tab) == "Keep drawing, or pick a color to throw."
+  tab.click("Help")
+  expect tab.has_text(role(:dialog), "A Shield covers its shape, and a Window covers all the rest.")
+}
+
+test "a card that's heaped, with all its wet glue covered, says both" {
+  set_time_limit(120s)
+  tab = open_blank_card()
+  tab.set_reduced_motion(true)
+  draw(tab, "Slow glue")
+  lay_circle(tab, "Shield")
+  for _ in 0..5 { throw_some(tab, "Cherry", "Shower", 525.0, 375.0) }
+  expect counts(tab) == (0, 12_000)
+  expect hint(tab) == "All the wet glue is covered, and the card is heaped. Lift a stencil."
 }

@@ -2,6 +2,7 @@
 import widgets/dialog
 import widgets/shortcuts
 import ./commands
+import ./cover { most_stencils }
 import ./materials { Glue }
 
 pub view HelpDialog(on.close) {
@@ -19,6 +20,16 @@ pub view HelpDialog(on.close) {
           "A dot sticks where it first touches wet glue that nothing is covering. "
           "So quick glue keeps one color, and slow glue gathers several. "
           "Fresh glue can go on top of anything."
+        </p>
+        <p>
+          <strong>"Lay a stencil "</strong>
+          "to keep glue and dots off. A Shield covers its shape, and a Window covers all the rest. "
+          "Up to {most_stencils} can be down, and glue still dries under them. "
+          "Lift stencil takes off the latest, with the dots that lie on it."
+        </p>
+        <p>
+          <strong>"Coat "</strong>
+          "spreads the chosen glue over all that's uncovered. So a Window and a Coat make a filled shape."
         </p>
         <p>
           <strong>"Tip the card. "</strong>"The loose dots slide off, and your picture is left."

@@ -1,5 +1,5 @@
 // What the table shows, which is a card and the dots that are moving over it.
-import ./advice { Drying, drying }
+import ./advice { Drying, drying, is_all_covered }
 import ./air { Air, Settled }
 import ./card { Card }
 import ./project { Motion, Move }
@@ -10,6 +10,7 @@ import ./project { Motion, Move }
 pub type Scene {
   pub readonly card: Card,
   pub readonly wet: List<Drying>,
+  pub readonly is_covered: Bool,
   pub readonly air: Air = Air(),
   pub readonly edition: Int = 0,
   pub readonly sheddings: Int = 0,
@@ -17,16 +18,20 @@ pub type Scene {
   pub readonly changes: Int = 0,
 }
   // Finding the wet glue is too slow to do on every frame, so it's kept.
-  claim @wet == drying(@card)
+  claim @wet == drying(@card) and @is_covered == is_all_covered(@card, @wet)
   claim every pub method { @changes > old @changes }
 
-pub fn Scene.new(take card: Card) -> Scene { Scene { wet: drying(card), card } }
+pub fn Scene.new(take card: Card) -> Scene {
+  wet = drying(card)
+  Scene { is_covered: is_all_covered(card, wet), wet, card }
+}
 
 // Shows another card, with nothing moving.
 pub fn Scene.cut_to(edit self, take card: Card) {
   claim @card == card and @air.is_still() and @edition > old @edition
 
   @wet = drying(card)
+  @is_covered = is_all_covered(card, @wet)
   @card = card
   @air = Air()
   @edition += 1
@@ -46,6 +51,7 @@ pub fn Scene.follow(edit self, move: Move, motion: Motion, take card: Card) {
 
   @air.show(move, motion, card)
   @wet = drying(card)
+  @is_covered = is_all_covered(card, @wet)
   @card = card
   if motion is :shed(dots) and not dots.is_empty() { @sheddings += 1 }
   if move is :lay(_) | :lift { @coverings += 1 }

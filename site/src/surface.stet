@@ -211,13 +211,14 @@ fn wet_batch_of(mark: Mark, throws: Size) -> Batch? {
   if throws_left > 0 { Batch { glue, throws_left } } else { none }
 }
 
-// Each batch that's wet, and has some place that no later mark hides. Stencils aren't marks.
-pub fn tacky_batches(marks: [Frozen<Mark>], throws: Size) -> List<Batch> {
+// Each batch that's wet, and has some place that's under no later mark and isn't `left_out`.
+pub fn tacky_batches(marks: [Frozen<Mark>], throws: Size, left_out: Region) -> List<Batch> {
   wet = Set.of(marks.filter_map(mark => wet_batch_of(mark.value, throws)))
   var found = List<Batch>()
 
   // Going from the top down, this maps the places that no mark has covered yet.
   var exposed = Surface { cells: List.filled(card_width * card_height, true) }
+  exposed.paint_region(left_out, false)
   for mark in reverse from_first_wet(marks, throws) {
     if found.size == wet.size { break }
     if wet_batch_of(mark.value, throws) is some(batch)
