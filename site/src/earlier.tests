@@ -3,7 +3,8 @@ import ./handful { Handful }
 import ./helpers { at }
 import ./keeping { Kept }
 import ./page_helpers {
-  colors_on, drag, make_card_a, new_card, open_blank_card, open_touch_screen, saved_moves,
+  coat_with, lay_circle, stencils_down, colors_on, drag, make_card_a, new_card, open_blank_card,
+  open_touch_screen, saved_moves,
 }
 import ./piping { Piping }
 import ./project { Move }
@@ -101,4 +102,16 @@ test "a list that takes more than one frame to draw is drawn down to its last ca
   expect becomes_true(30s, () => tab.count(css(".earlier li")) == 45)
   tab.click("Earlier card 45")
   expect saved_moves(tab) == [:tip]
+}
+
+test "a card's picture shows its stencils and its coat" {
+  tab = open_blank_card()
+  tab.click("Midnight card")
+  lay_circle(tab, "Window")
+  coat_with(tab, "Medium")
+  new_card(tab, "Hearts")
+  expect stencils_down(tab) == 0
+  tab.click("New card")
+  expect pictured(tab, 1, 60.0).all(color => color.r > 110 and color.g > 110)
+  expect pictured(tab, 1, 375.0).all(color => color.r > color.g + 60)
 }

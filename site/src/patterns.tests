@@ -1,6 +1,8 @@
 import crc
 import json
+import test_tabs { open_blank_tab }
 import ./marks { Dot }
+import ./page_helpers { counts, new_card, wetness }
 import ./project { Project }
 
 // Saved cards are made again from their moves. If this count changes though the welcome card's
@@ -51,4 +53,21 @@ test "every pattern's glue is on the card" (pattern: Pattern) {
   for move in pattern.moves() {
     expect move is :glue(piping) and piping.paths.all(path => path.all(point => point.is_on_card()))
   }
+}
+
+test "a present card and an earlier one that were stored before stencils open as they did"
+    with test_tabs {
+  set_time_limit(120s)
+  stored = `{"stock":"mint","moves":` + stored_moves
+  tab = open_blank_tab()
+  tab.store(:local, "card", stored + "}")
+  tab.visit("/")
+  expect counts(tab) == (2401, 4992) and wetness(tab) == ["Slow: 1 throw left"]
+
+  tab.store(:local, "card", `{"stock":"cream","moves":[]}`)
+  tab.store_file("earlier/old", stored + `,"picture":"AQI="}`)
+  tab.reload()
+  expect counts(tab) == (0, 0)
+  new_card(tab, "Earlier card 1")
+  expect counts(tab) == (2401, 4992) and wetness(tab) == ["Slow: 1 throw left"]
 }

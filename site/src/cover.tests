@@ -1,0 +1,183 @@
+// Whole cards that are made with stencils, on the page. S is the circle that `lay_circle` lays.
+import test_tabs { BrowserTab, TestColor, becomes_true, css, open_tab, wait }
+import ./card { Card }
+import ./helpers { at }
+import ./likeness { has_hue }
+import ./marks { Dot }
+import ./page_helpers {
+  coat_with, color_on, colors_on, counts, drag, lay_circle, looks_coated, looks_covered, new_card,
+  open_blank_card, saved_card, stencils_down, throw_at, throw_some, tip, wetness,
+}
+import ./png_reading { Picture }
+import ./vector { distance }
+
+with test_tabs
+
+fn stuck_dots(card: Card) -> List<Dot> {
+  card.marks.filter_map(mark => if mark.value is :dot(dot, _) { dot } else { none })
+}
+
+// These two allow a unit at the edge.
+fn is_inside_s(dot: Dot) -> Bool {
+  distance(dot.disc.center, at(525, 375)) + F64(dot.disc.radius) <= 201.0
+}
+
+fn is_outside_s(dot: Dot) -> Bool {
+  distance(dot.disc.center, at(525, 375)) - F64(dot.disc.radius) >= 199.0
+}
+
+// At this size a pixel is a unit of the card, so the pointer can go to any place.
+fn open_true_size_card() -> BrowserTab {
+  tab = open_blank_card()
+  tab.resize(1426, 1000)
+  expect tab.bounding_box(css("#card")).width == 1050.0
+  tab
+}
+
+fn saved_png(tab: BrowserTab) -> List<u8> {
+  for label in ["Save", "Download"] { tab.click(label) }
+  expect becomes_true(10s, () => tab.is_visible("Downloaded as confetti-card.png."))
+  tab.click("Back to the table")
+  tab.downloads().last()?.body else panic("nothing was downloaded")
+}
+
+test "a Window and a Coat keep every dot inside the shape, and the rest of the picture bare" {
+  set_time_limit(240s)
+  tab = open_true_size_card()
+  lay_circle(tab, "Window")
+  coat_with(tab, "Slow")
+  for _ in 0..2 { throw_some(tab, "Cherry", "Shower", 525.0, 375.0) }
+  tab.click("Lift stencil")
+  if tab.is_enabled("Tip the card") { tip(tab) }
+  stuck = stuck_dots(saved_card(tab))
+  expect stuck.size > 1000 and counts(tab) == (stuck.size, 0) and stuck.all(is_inside_s)
+  expect wetness(tab) == ["Slow: 4 throws left"]
+  throw_some(tab, "Cherry", "Pinch", 150.0, 150.0)
+  expect counts(tab).0 == stuck.size
+
+  // A card with one speck of dots in the middle is bare everywhere outside S.
+  picture = Picture.read(saved_png(tab))
+  new_card(tab, "Blank")
+  drag(tab, (525.0, 375.0), (525.0, 375.0))
+  throw_some(tab, "Cherry", "Pinch", 525.0, 375.0)
+  bare = Picture.read(saved_png(tab))
+  for y in 0..750 {
+    for x in 0..1050 {
+      if (x - 525).pow(2) + (y - 375).pow(2) <= 201 * 201 { continue }
+      expect picture.color_at(2 * x, 2 * y) == bare.color_at(2 * x, 2 * y)
+    }
+  }
+}
+
+test "a Shield keeps a coat wet and free for the next color" {
+  set_time_limit(120s)
+  tab = open_true_size_card()
+  coat_with(tab, "Slow")
+  lay_circle(tab, "Shield")
+  throw_some(tab, "Cherry", "Shower", 525.0, 375.0)
+  stuck = stuck_dots(saved_card(tab))
+  expect stuck.size > 2000 and counts(tab).0 == stuck.size and stuck.all(is_outside_s)
+
+  tab.click("Lift stencil")
+  expect counts(tab).0 == stuck.size and saved_card(tab).loose.all(dot => is_outside_s(dot.value))
+  throw_some(tab, "Lemon", "Pinch", 525.0, 375.0)
+  expect counts(tab).0 > stuck.size + 200 and wetness(tab) == ["Slow: 4 throws left"]
+}
+
+test "a line that's drawn across a Shield is broken by it, and doesn't seal the glue beneath" {
+  set_time_limit(120s)
+  tab = open_blank_card()
+  tab.click("Slow glue")
+  drag(tab, (450.0, 375.0), (600.0, 375.0))
+  lay_circle(tab, "Shield")
+  for label in ["Quick glue", "Broad"] { tab.click(label) }
+  drag(tab, (100.0, 375.0), (950.0, 375.0))
+  tab.click("Lift stencil")
+  expect colors_on(tab, "#glue", [(200.0, 375.0), (850.0, 375.0)]).all(color => has_hue(color, 36))
+  expect colors_on(tab, "#glue", [(380.0, 375.0), (670.0, 375.0)]).all(color => color.a == 0)
+  expect has_hue(color_on(tab, "#glue", 525.0, 378.0), 200)
+
+  throw_some(tab, "Cherry", "Pinch", 150.0, 150.0)
+  expect wetness(tab) == ["Slow: 5 throws left"] and counts(tab).0 == 0
+  throw_at(tab, 525.0, 375.0)
+  expect counts(tab).0 > 20
+}
+
+// A heart Window, a slow coat, a Shield of the word MUM, and five showers.
+fn make_mums_card() -> BrowserTab {
+  tab = open_blank_card()
+  for label in ["Window", "Heart stencil"] { tab.click(label) }
+  drag(tab, (525.0, 375.0), (845.0, 375.0))
+  coat_with(tab, "Slow")
+  for label in ["Shield", "Words stencil"] { tab.click(label) }
+  tab.type("Words to cut", "MUM")
+  drag(tab, (525.0, 375.0), (525.0, 375.0))
+  tab.set_reduced_motion(true)
+  for _ in 0..5 { throw_some(tab, "Cherry", "Shower", 525.0, 375.0) }
+  tab
+}
+
+// The percentage of a box of the card that's red in the picture.
+fn redness(picture: Picture, left: Int, top: Int, right: Int, bottom: Int) -> Int {
+  var red = 0
+  for y in top..bottom {
+    for x in left..right {
+      color = picture.color_at(2 * x, 2 * y)
+      if color.r > color.b + 60 { red += 1 }
+    }
+  }
+
+  100 * red / ((right - left) * (bottom - top))
+}
+
+test "a word is left bare in a filled heart, and the picture is the same once the stencils are off" {
+  set_time_limit(240s)
+  tab = make_mums_card()
+  png = saved_png(tab)
+  picture = Picture.read(png)
+
+  // These are a lobe, the hollow of the U, its two uprights, and a corner of the card.
+  expect redness(picture, 300, 150, 450, 280) > 70 and redness(picture, 500, 310, 550, 400) > 70
+  expect redness(picture, 474, 310, 490, 385) == 0 and redness(picture, 560, 310, 576, 385) == 0
+  expect redness(picture, 0, 500, 350, 750) == 0
+
+  tab.click("Lift stencil")
+  expect stencils_down(tab) == 1 and looks_covered(tab, 50.0, 50.0)
+  expect not looks_covered(tab, 482.0, 350.0) and looks_coated(tab, 482.0, 350.0)
+  tab.click("Lift stencil")
+  expect tab.is_disabled("Lift stencil") and not looks_covered(tab, 50.0, 50.0)
+  expect saved_png(tab) == png
+}
+
+// What the page says of its card, and a line across each of its canvases.
+fn sight_of(tab: BrowserTab) -> ((Int, Int), List<Text>, Int, List<TestColor>) {
+  places = List.filled_by(12, i => (152.0 + 30.0 * F64(i), 350.0))
+  colors =
+    ["#picture", "#glue", "#stencils", "#loose"].flat_map(canvas => colors_on(tab, canvas, places))
+  (counts(tab), wetness(tab), stencils_down(tab), colors)
+}
+
+test "stencils and a coat outlast a reload, another tab, the list of earlier cards and a replay" {
+  set_time_limit(300s)
+  tab = make_mums_card()
+  before = sight_of(tab)
+  expect wetness(tab) == ["Slow: 1 throw left"] and stencils_down(tab) == 2
+  tab.reload()
+  expect sight_of(tab) == before
+  second = open_tab("/")
+  expect sight_of(second) == before
+  second.close()
+
+  new_card(tab, "Blank")
+  expect stencils_down(tab) == 0 and not looks_covered(tab, 50.0, 50.0)
+  tab.click("Midnight card")
+  new_card(tab, "Earlier card 1")
+  expect sight_of(tab) == before
+
+  tab.click("Replay")
+  expect not looks_covered(tab, 50.0, 50.0)
+  expect becomes_true(2s, () => looks_covered(tab, 50.0, 50.0))
+  expect not looks_covered(tab, 482.0, 350.0)
+  expect becomes_true(2s, () => looks_covered(tab, 482.0, 350.0))
+  expect becomes_true(20s, () => tab.is_visible("Replay")) and sight_of(tab) == before
+}
