@@ -16,15 +16,14 @@ data Look { scale: F64, edition: Int, variant: Int }
 type Sheet { canvas: HTMLCanvasElement, look: Look? = none, painted: Int = 0 }
 
 // Brings a sheet up to `items`. If its look has changed, it's wiped and they're all painted again.
-fn Sheet.update<T>(edit self, look: Look, items: [T], paint_item: fn(Pen, T)) {
+fn Sheet.update<T>(edit self, look: Look, items: [T], paint_items: fn(Pen, [T])) {
   if @look != look {
     paint.reset(@canvas, look.scale)
     @look = look
     @painted = 0
   }
 
-  pen = paint.pen_of(@canvas)
-  for item in items[@painted..] { paint_item(pen, item) }
+  if @painted < items.size { paint_items(paint.pen_of(@canvas), items[@painted..]) }
   @painted = items.size
 }
 
@@ -53,18 +52,28 @@ pub fn Easel.show(edit self, scene: Scene, stock: Stock, scale: F64) {
   marks = scene.card.marks[..settled.marks]
   look = Look { scale, edition: scene.edition, variant: 0 }
 
-  @stock.update(Look { scale, edition: 0, variant: Int(stock) }, [stock], paint.stock)
-  @picture.update(look, marks, (pen, mark) => paint.lasting(pen, mark.value))
+  @stock.update(
+    Look { scale, edition: 0, variant: Int(stock) },
+    [stock],
+    (pen, _) => paint.stock(pen, stock),
+  )
+  @picture.update(look, marks, paint.lasting)
   @glue.update(
     Look { ..look, variant: settled.throws },
     from_first_wet(marks, settled.throws),
-    (pen, mark) => paint.wetness(pen, mark.value, settled.throws),
+    (pen, fresh) => paint.wetness(pen, fresh, settled.throws),
   )
-  @stencils.update(Look { ..look, variant: scene.coverings }, [scene.card.cover], paint.stencils)
+  @stencils.update(
+    Look { ..look, variant: scene.coverings },
+    scene.card.cover.stencils,
+    (pen, _) => paint.stencils(pen, scene.card.cover),
+  )
   @loose.update(
     Look { ..look, variant: scene.sheddings },
     scene.card.loose[..settled.loose],
-    (pen, dot) => paint.loose(pen, dot.value),
+    (pen, dots) => {
+      for dot in dots { paint.loose(pen, dot.value) }
+    },
   )
   @show_air(scene.air, scale)
 }

@@ -12,7 +12,7 @@ fn paint_finished(canvas: HTMLCanvasElement) {
   paint.reset(canvas, print_scale)
   pen = paint.pen_of(canvas)
   paint.stock(pen, studio.stock)
-  for mark in studio.project.draft.card.marks { paint.lasting(pen, mark.value) }
+  paint.lasting(pen, studio.project.draft.card.marks)
 }
 
 // Returns false if the browser couldn't make the file.

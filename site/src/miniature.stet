@@ -18,15 +18,12 @@ pub fn of(card: Card, stock: Stock) -> List<u8> {
 
 fn painting_of(card: Card, stock: Stock) -> HTMLCanvasElement {
   glue = new_canvas()
-  glue_pen = paint.pen_of(glue)
-  for mark in from_first_wet(card.marks, card.throws) {
-    paint.wetness(glue_pen, mark.value, card.throws)
-  }
+  paint.wetness(paint.pen_of(glue), from_first_wet(card.marks, card.throws), card.throws)
 
   canvas = new_canvas()
   pen = paint.pen_of(canvas)
   paint.stock(pen, stock)
-  for mark in card.marks { paint.lasting(pen, mark.value) }
+  paint.lasting(pen, card.marks)
   pen.draw_image(glue, 0, 0, card_width, card_height)
   paint.stencils(pen, card.cover)
   for dot in card.loose { paint.loose(pen, dot.value) }

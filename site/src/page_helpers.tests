@@ -183,4 +183,6 @@ pub fn looks_covered(tab: BrowserTab, x: F64, y: F64) -> Bool {
   color_on(tab, "#stencils", x, y).a > 100
 }
 
-pub fn looks_coated(tab: BrowserTab, x: F64, y: F64) -> Bool { color_on(tab, "#glue", x, y).a > 100 }
+pub fn looks_coated(tab: BrowserTab, x: F64, y: F64) -> Bool {
+  color_on(tab, "#glue", x, y).a > 100
+}

@@ -5,7 +5,7 @@ import random
 import ./cover { Cover }
 import ./flight { Pose }
 import ./geometry { Point, card_height, card_width }
-import ./marks { Coat, Dot, Line, Mark }
+import ./marks { Dot, Line, Mark }
 import ./materials { Glue, Paper, Stock }
 import ./piping { smoothed }
 import ./region { Region }
@@ -50,22 +50,39 @@ pub fn stock(pen: Pen, chosen: Stock) {
   }
 }
 
-// A mark as it will look for good, once all the glue has dried clear. A coat is too thin to stain,
-// so no number of them dulls the dots or the card.
-pub fn lasting(pen: Pen, mark: Mark) {
+// Paints marks in turn, and keeps glue to where it reached the card. Setting that limit is slow
+// under an intricate stencil, so neighbors that have the same one share it.
+fn each_mark(pen: Pen, marks: [Frozen<Mark>], paint_mark: fn(Mark)) {
+  for run in marks.chunks_by(mark => reach_of(mark.value)) {
+    match reach_of(run[0].value) {
+      some(region) => only_within(pen, region.value, () => {
+        for mark in run { paint_mark(mark.value) }
+      })
+      none => for mark in run { paint_mark(mark.value) }
+    }
+  }
+}
+
+fn reach_of(mark: Mark) -> Frozen<Region>? {
   match mark {
-    :line(line) => only_within(
-      pen,
-      line.within.value,
-      () => stroke_beads(pen, line.beads, F64(2 * line.radius), "rgb(190 170 130 / 0.11)"),
-    )
+    :line(line) => line.within
+    :coat(coat) => coat.within
+    :dot(_, _) => none
+  }
+}
+
+// Marks as they will look for good, once all the glue has dried clear. A coat is too thin to stain,
+// so no number of them dulls the dots or the card.
+pub fn lasting(pen: Pen, marks: [Frozen<Mark>]) {
+  each_mark(pen, marks, mark => match mark {
+    :line(line) => stroke_beads(pen, line.beads, F64(2 * line.radius), "rgb(190 170 130 / 0.11)")
     :coat(_) => {}
     :dot(dot, _) => {
       (center, radius) = (Vector.of(dot.disc.center), F64(dot.disc.radius))
       fill_oval(pen, center + Vector { x: 0.3, y: 0.6 }, radius + 0.2, "rgb(30 15 10 / 0.3)")
       fill_oval(pen, center, radius, shade_of(dot))
     }
-  }
+  })
 }
 
 // A loose dot is a little curled, and stands off the card.
@@ -125,28 +142,25 @@ fn fill_oval(
   pen.fill()
 }
 
-// A mark's part in the picture of wet glue. As on the card, it hides whatever is under it, so the
-// tint that's left is just the glue that can still catch a dot.
-pub fn wetness(pen: Pen, mark: Mark, throws: Size) {
-  throws_left = mark.throws_left(throws)
-  match mark {
-    :line(line) => only_within(pen, line.within.value, () => {
-      erase(pen, () => stroke_beads(pen, line.beads, F64(2 * line.radius), "black"))
-      if throws_left > 0 { wet_line(pen, line, pallor_of(line.glue, throws_left)) }
-    })
-    :coat(coat) => {
-      erase(pen, () => fill_region(pen, coat.within.value, "black"))
-      if throws_left > 0 { wet_coat(pen, coat, pallor_of(coat.glue, throws_left)) }
+// The picture of wet glue. As on the card, each mark hides whatever is under it, so the tint that's
+// left is just the glue that can still catch a dot.
+pub fn wetness(pen: Pen, marks: [Frozen<Mark>], throws: Size) {
+  each_mark(pen, marks, mark => {
+    pen.global_composite_operation = :destination_out
+    match mark {
+      :line(line) => stroke_beads(pen, line.beads, F64(2 * line.radius), "black")
+      :coat(_) => fill_card(pen, "black")
+      :dot(dot, _) => fill_oval(pen, Vector.of(dot.disc.center), F64(dot.disc.radius), "black")
     }
-    :dot(dot, _) =>
-      erase(pen, () => fill_oval(pen, Vector.of(dot.disc.center), F64(dot.disc.radius), "black"))
-  }
-}
 
-fn erase(pen: Pen, paint_shape: fn()) {
-  pen.global_composite_operation = :destination_out
-  paint_shape()
-  pen.global_composite_operation = :source_over
+    pen.global_composite_operation = :source_over
+    throws_left = mark.throws_left(throws)
+    match mark {
+      :line(line) if throws_left > 0 => wet_line(pen, line, pallor_of(line.glue, throws_left))
+      :coat(coat) if throws_left > 0 => wet_coat(pen, coat.glue, pallor_of(coat.glue, throws_left))
+      else => {}
+    }
+  })
 }
 
 fn only_within(pen: Pen, region: Region, paint_it: fn()) {
@@ -156,17 +170,18 @@ fn only_within(pen: Pen, region: Region, paint_it: fn()) {
   pen.restore()
 }
 
-fn fill_region(pen: Pen, region: Region, color: Str) {
+// This runs over the card's edges, since a canvas's size is rounded to whole pixels.
+fn fill_card(pen: Pen, color: Str) {
   pen.fill_style = color
-  pen.fill(Path2D(tracing.area(region)))
+  pen.fill_rect(-1, -1, card_width + 3, card_height + 3)
 }
 
 // Glue grows paler as it dries.
 fn pallor_of(glue: Glue, throws_left: Int) -> Int { 12 - 12 * throws_left / glue.wet_throws }
 
 // An even film, through which the picture still shows.
-fn wet_coat(pen: Pen, coat: Coat, pallor: Int) {
-  fill_region(pen, coat.within.value, "hsl({coat.glue.hue} 95% {66 + pallor}% / 0.8)")
+fn wet_coat(pen: Pen, glue: Glue, pallor: Int) {
+  fill_card(pen, "hsl({glue.hue} 95% {66 + pallor}% / 0.8)")
 }
 
 // A glossy bead.
@@ -199,8 +214,8 @@ fn stroke_beads(pen: Pen, beads: [Point], width: F64, color: Str) {
 // shows through twelve as it does through one, but each has its own cut edge.
 pub fn stencils(pen: Pen, cover: Cover) {
   if cover.stencils.is_empty() { return }
-  fill_region(pen, cover.covered.value, "rgb(228 228 234 / 0.55)")
   only_within(pen, cover.covered.value, () => {
+    fill_card(pen, "rgb(228 228 234 / 0.55)")
     pen.begin_path()
     for x in 0..card_width + card_height by 14 {
       pen.move_to(x, 0)

@@ -31,14 +31,16 @@ view GluePreview(piping: Piping) {
 // anything.
 view StencilPreview(stencil: Stencil) {
   covered = stencil.covered()
-  edges = tracing.edges(covered)
 
   <g class="stencil-preview">
-    if not edges.is_empty() {
+    // A Window with no shape would cover everything, but won't be laid.
+    if not covered.is_empty() and not covered.inverse().is_empty() {
       <path class="paper" d={tracing.area(covered)}/>
-      <path class="cut" d={edges}/>
     }
-    if stencil.shape is :lasso(path) { <path class="cut" d={outline(path)}/> }
+    <path
+      class="cut"
+      d={if stencil.shape is :lasso(path) { outline(path) } else { tracing.edges(covered) }}
+    />
   </g>
 }
 
