@@ -173,6 +173,10 @@ fn Card.add_glue(edit self, fresh: [Frozen<Mark>]) -> List<Frozen<Dot>> {
 
   surface = Surface.of(fresh, @throws)
   proof tackiness_comes_from_either_layer(old @marks, fresh, @throws)
+  prove every dot in @loose {
+    surface.catches(dot.disc) == touches_wet_glue(fresh, @throws, dot.disc)
+  }
+
   brushed = @loose.filter(dot => surface.catches(dot.disc))
   @loose.retain(dot => not surface.catches(dot.disc))
   brushed

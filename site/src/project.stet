@@ -52,11 +52,9 @@ pub spec fn Move.turns(self, before: Card, after: Card, motion: Motion) -> Bool 
       and after.cover == before.cover
       and motion is :shed(dots)
       and dots == before.loose
-    :lay(stencil) if stencils.size < most_stencils => {
-      covered = stencil.covered()
-      after.cover.stencils == stencils + [Frozen.of(covered)]
-        and is_swept(covered, before, after, motion)
-    }
+    :lay(stencil) if stencils.size < most_stencils => after.cover.stencils.last() is some(latest)
+      and is_swept(latest.value, before, after, motion)
+      and after.cover.stencils == stencils + [Frozen.of(stencil.covered())]
     :lift if not stencils.is_empty() => after.cover.stencils == stencils[..stencils.size - 1]
       and is_swept(stencils[stencils.size - 1].value, before, after, motion)
     :lay(_) | :lift => after == before and motion is :shed(dots) and dots.is_empty()
@@ -65,6 +63,8 @@ pub spec fn Move.turns(self, before: Card, after: Card, motion: Motion) -> Bool 
 
 // The card gains this glue, and loses just the loose dots that touch it.
 spec fn is_glued(fresh: [Frozen<Mark>], before: Card, after: Card, motion: Motion) -> Bool {
+  claim if result and motion is :shed(dots) and dots.is_empty() { after.loose == before.loose }
+
   after.marks == before.marks + fresh
     and after.throws == before.throws
     and after.cover == before.cover
@@ -76,6 +76,8 @@ spec fn is_glued(fresh: [Frozen<Mark>], before: Card, after: Card, motion: Motio
 
 // The card loses just the loose dots that touch this stencil, and its marks stay as they were.
 spec fn is_swept(stencil: Region, before: Card, after: Card, motion: Motion) -> Bool {
+  claim if result and motion is :shed(dots) and dots.is_empty() { after.loose == before.loose }
+
   after.marks == before.marks
     and after.throws == before.throws
     and after.loose == before.loose.filter(dot => not stencil.meets(dot.disc))

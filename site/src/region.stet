@@ -18,7 +18,18 @@ pub fn gaps(spans: [Span], whole: Span) -> List<Span> {
   claim every x in whole.from..whole.to { spans_have(result, x) == not spans_have(spans, x) }
 
   var found = List<Span>(), from = whole.from
-  for span in spans.sorted_by(span => span.from) {
+  in_order = spans.sorted_by(span => span.from)
+  for done, span in in_order {
+    invariant from >= whole.from
+    invariant every earlier in in_order[..done] { earlier.to <= max(from, earlier.from) }
+    invariant every gap in found {
+      gap.to <= from and every later in in_order[done..] { gap.to <= later.from }
+    }
+
+    invariant every x in whole.from..min(from, whole.to) {
+      spans_have(found, x) == not spans_have(in_order[..done], x)
+    }
+
     if span.from >= span.to { continue }
     to = min(span.from, whole.to)
     if from < to { found.push(Span { from, to }) }
@@ -79,7 +90,15 @@ pub fn Region.touches(self, disc: Disc) -> Bool {
   (left, right) = disc.columns()
   (top, bottom) = disc.rows()
   for row in top..bottom {
-    for span in @rows[row] {
+    invariant every y in 0..row {
+      every x in 0..card_width { not (y < card_height and disc.covers(x, y) and @has(x, y)) }
+    }
+
+    for done, span in @rows[row] {
+      invariant every x in 0..card_width {
+        not (disc.covers(x, row) and spans_have(@rows[row][..done], x))
+      }
+
       for column in max(left, span.from)..min(right, span.to) {
         if disc.covers(column, row) { return true }
       }

@@ -3,7 +3,7 @@
 import ./geometry { Coordinate, Disc, card_height, card_width }
 import ./marks { Line, Mark, beads_cover, covers, from_first_wet, is_tacky, touches_wet_glue }
 import ./materials { Glue }
-import ./region { Region, Span }
+import ./region { Region, Span, spans_have }
 
 pub type Surface { cells: List<Bool> }
   claim @cells.size == card_width * card_height
@@ -55,6 +55,11 @@ fn Surface.paint_mark(edit self, mark: Mark, is_wet: Bool) {
   }
 }
 
+// Whether a walk through a region has passed this place, once it has done so many spans of `row`.
+spec fn is_passed(region: Region, row: Int, spans: Int, x: Int, y: Int) -> Bool {
+  if y == row { spans_have(region.rows[row][..spans], x) } else { y < row and region.has(x, y) }
+}
+
 fn Surface.paint_region(edit self, region: Region, is_wet: Bool) {
   claim every y in 0..card_height {
     every x in 0..card_width {
@@ -63,8 +68,31 @@ fn Surface.paint_region(edit self, region: Region, is_wet: Bool) {
   }
 
   for row, spans in region.rows {
-    for span in spans {
+    invariant every y in 0..card_height {
+      every x in 0..card_width {
+        @at(x, y) == if y < row and region.has(x, y) { is_wet } else { old @at(x, y) }
+      }
+    }
+
+    for done, span in spans {
+      invariant every y in 0..card_height {
+        every x in 0..card_width {
+          @at(x, y) == if is_passed(region, row, done, x, y) { is_wet } else { old @at(x, y) }
+        }
+      }
+
       for column in max(span.from, 0)..min(span.to, card_width) {
+        invariant every y in 0..card_height {
+          every x in 0..card_width {
+            @at(x, y)
+              == if is_passed(region, row, done, x, y) or (y == row and span.from <= x < column) {
+                is_wet
+              } else {
+                old @at(x, y)
+              }
+          }
+        }
+
         @cells[row * card_width + column] = is_wet
       }
     }
@@ -98,8 +126,38 @@ fn Surface.paint_within(edit self, region: Region, disc: Disc, is_wet: Bool) {
   (left, right) = disc.columns()
   (top, bottom) = disc.rows()
   for row in top..bottom {
-    for span in region.rows[row] {
+    invariant every y in 0..card_height {
+      every x in 0..card_width {
+        @at(x, y)
+          == if y < row and region.has(x, y) and disc.covers(x, y) { is_wet } else { old @at(x, y) }
+      }
+    }
+
+    for done, span in region.rows[row] {
+      invariant every y in 0..card_height {
+        every x in 0..card_width {
+          @at(x, y)
+            == if is_passed(region, row, done, x, y) and disc.covers(x, y) {
+              is_wet
+            } else {
+              old @at(x, y)
+            }
+        }
+      }
+
       for column in max(left, span.from)..min(right, span.to) {
+        invariant every y in 0..card_height {
+          every x in 0..card_width {
+            @at(x, y)
+              == if (is_passed(region, row, done, x, y) or (y == row and span.from <= x < column))
+                  and disc.covers(x, y) {
+                    is_wet
+                  } else {
+                    old @at(x, y)
+                  }
+          }
+        }
+
         if disc.covers(column, row) { @cells[row * card_width + column] = is_wet }
       }
     }
