@@ -195,6 +195,7 @@ pub fn Project.catch_up(edit self, moves: [Move]) {
   }
 
   shared = moves.common_prefix(@moves())
+  prove @moves().starts_with(moves) == (shared.size == moves.size)
 
   // Following an Undo with an Undo is far quicker than making the card again.
   if shared.size == moves.size and shared.size + 1 == @draft.moves.size and @can_undo() {
@@ -207,6 +208,10 @@ pub fn Project.catch_up(edit self, moves: [Move]) {
   spec steps_taken = if shared.size < old @draft.moves.size { 1 } else { 0 }
   for played, move in moves[shared.size..] {
     invariant @moves() == moves[..shared.size + played]
+    invariant if played > 0 {
+      not @can_redo() and @can_undo() and @earlier(1).moves == @draft.moves[..@draft.moves.size - 1]
+    }
+
     invariant if steps_taken + played <= proved_undos {
       @earlier(steps_taken + played) == old @draft
     }

@@ -20,7 +20,6 @@ pub fn gaps(spans: [Span], whole: Span) -> List<Span> {
   var found = List<Span>(), from = whole.from
   in_order = spans.sorted_by(span => span.from)
   for done, span in in_order {
-    invariant from >= whole.from
     invariant every earlier in in_order[..done] { earlier.to <= max(from, earlier.from) }
     invariant every gap in found {
       gap.to <= from and every later in in_order[done..] { gap.to <= later.from }

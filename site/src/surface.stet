@@ -68,12 +68,6 @@ fn Surface.paint_region(edit self, region: Region, is_wet: Bool) {
   }
 
   for row, spans in region.rows {
-    invariant every y in 0..card_height {
-      every x in 0..card_width {
-        @at(x, y) == if y < row and region.has(x, y) { is_wet } else { old @at(x, y) }
-      }
-    }
-
     for done, span in spans {
       invariant every y in 0..card_height {
         every x in 0..card_width {
@@ -82,17 +76,6 @@ fn Surface.paint_region(edit self, region: Region, is_wet: Bool) {
       }
 
       for column in max(span.from, 0)..min(span.to, card_width) {
-        invariant every y in 0..card_height {
-          every x in 0..card_width {
-            @at(x, y)
-              == if is_passed(region, row, done, x, y) or (y == row and span.from <= x < column) {
-                is_wet
-              } else {
-                old @at(x, y)
-              }
-          }
-        }
-
         @cells[row * card_width + column] = is_wet
       }
     }
