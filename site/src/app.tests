@@ -154,3 +154,12 @@ test "nothing that someone presses at random breaks the page" {
   tab.run_random_steps(60)
   expect tab.count(css("#card")) == 1
 }
+
+test "on a phone, the help opens at its start, with Got it in sight" {
+  tab = open_tab("/")
+  tab.resize(390, 660)
+  tab.click("Help")
+  wait(1s)
+  got_it = tab.bounding_box("Got it")
+  expect tab.bounding_box(css("dialog h2")).y > 0.0 and got_it.y + got_it.height < 660.0
+}
