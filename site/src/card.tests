@@ -1,4 +1,4 @@
-import ./helpers { at, box, disc_at, dot_at }
+import ./helpers { at, box, disc_at, dot_at, stuck_dots }
 
 // A dot that skates to the right along y = 100, a unit at a time.
 fn skate(from: Int, to: Int, paper: Paper = :cherry) -> Toss {
@@ -9,10 +9,6 @@ fn card_with_blob(glue: Glue) -> Card {
   var card = Card()
   _ = card.draw(glue, 10, [[at(100, 100)]])
   card
-}
-
-fn stuck_dots(card: Card) -> List<Dot> {
-  card.marks.filter_map(mark => if mark.value is :dot(dot, _) { dot } else { none })
 }
 
 test "a skating dot stops where it first meets wet glue, and the next one skates over it" {

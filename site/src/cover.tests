@@ -1,7 +1,6 @@
 // Whole cards that are made with stencils, on the page. S is the circle that `lay_circle` lays.
 import test_tabs { BrowserTab, TestColor, becomes_true, css, open_tab, wait }
-import ./card { Card }
-import ./helpers { at }
+import ./helpers { at, stuck_dots }
 import ./likeness { has_hue }
 import ./marks { Dot }
 import ./page_helpers {
@@ -12,10 +11,6 @@ import ./png_reading { Picture }
 import ./vector { distance }
 
 with test_tabs
-
-fn stuck_dots(card: Card) -> List<Dot> {
-  card.marks.filter_map(mark => if mark.value is :dot(dot, _) { dot } else { none })
-}
 
 // These two allow a unit at the edge.
 fn is_inside_s(dot: Dot) -> Bool {

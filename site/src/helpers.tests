@@ -1,4 +1,5 @@
 // Short ways to write the things that tests put on a card.
+import ./card { Card }
 import ./geometry { Coordinate, Disc, Point, Radius, card_height }
 import ./marks { Dot }
 import ./materials { Paper }
@@ -22,4 +23,8 @@ pub fn box(left: Int, top: Int, right: Int, bottom: Int) -> Region {
 
 pub fn is_in(region: Region, x: Int, y: Int) -> Bool {
   region.rows[y].any(span => span.from <= x < span.to)
+}
+
+pub fn stuck_dots(card: Card) -> List<Dot> {
+  card.marks.filter_map(mark => if mark.value is :dot(dot, _) { dot } else { none })
 }

@@ -1,6 +1,7 @@
 import crc
 import json
 import test_tabs { open_blank_tab }
+import ./helpers { stuck_dots }
 import ./marks { Dot }
 import ./page_helpers { counts, new_card, wetness }
 import ./project { Project }
@@ -43,10 +44,35 @@ fn fingerprint(dots: [Dot]) -> u32 {
 
 test "a card that someone has saved keeps the place, size and paper of every dot" {
   card = Project(json.decode<List<Move>>(stored_moves)).draft.card
-  stuck = card.marks.filter_map(mark => if mark.value is :dot(dot, _) { dot } else { none })
+  stuck = stuck_dots(card)
   loose = card.loose.map(dot => dot.value)
   expect stuck.size == 2401 and fingerprint(stuck) == 763096485
   expect loose.size == 4992 and fingerprint(loose) == 3528338407
+}
+
+// A stencil is stored as its shape, so a change to how that's cut would move dots too.
+const stored_stencils = `
+  [
+    {"lay":{"cut":"window","shape":{"lasso":[{"x":90,"y":60},{"x":990,"y":700},
+      {"x":1100,"y":-40},{"x":130,"y":730}]}}},
+    {"coat":"medium"},
+    {"lay":{"cut":"shield","shape":{"strokes":[[[{"x":150,"y":200},{"x":900,"y":410}]],11]}}},
+    {"lay":{"cut":"shield","shape":{"strokes":[[[{"x":800,"y":300}]],90]}}},
+    {"throw":{"from":{"x":500,"y":350},"to":{"x":500,"y":350},
+      "amount":"shower","papers":["sky","gold"],"seed":1}},
+    "lift",
+    {"glue":{"glue":"slow","nozzle":"broad","paths":[[{"x":90,"y":400},{"x":960,"y":330}]]}},
+    {"throw":{"from":{"x":200,"y":380},"to":{"x":800,"y":300},
+      "amount":"handful","papers":["fern"],"seed":2}}
+  ]
+  `
+
+test "a saved card with stencils and a coat keeps every dot too" {
+  card = Project(json.decode<List<Move>>(stored_stencils)).draft.card
+  stuck = stuck_dots(card)
+  loose = card.loose.map(dot => dot.value)
+  expect stuck.size == 3170 and fingerprint(stuck) == 1511053586
+  expect loose.size == 2651 and fingerprint(loose) == 125653465
 }
 
 test "every pattern's glue is on the card" (pattern: Pattern) {
