@@ -19,7 +19,8 @@ experimental. It has only been tried in Chromium.
 ## Using it
 
 1. **Draw in glue.** Quick glue is wet for 1 throw, medium for 3 and slow for 6. Draw freehand, or
-   place words, a heart, a star or a ring. Words are written in Latin capitals.
+   place words, a heart, a star or a ring. Words are written in Latin capitals. To fill a shape or
+   keep a color off it, lay a stencil (below).
 2. **Throw confetti.** Pick a color, or turn on Mix and pick several. Click to drop a pinch, a
    handful or a shower, or drag to sweep it along.
 3. **Tip the card,** and **Save** the picture as a PNG of 2100 by 1500 pixels.
@@ -73,18 +74,24 @@ Window and a Coat make a filled shape. **Lift stencil** takes off the latest.
 These are proved of the card as data, for every card and every move.
 
 - **A dot sticks only where it touches exposed glue that's still wet.** Glue is exposed where no
-  stuck dot and no later line of glue lies on it. Each dot of a throw sticks at the first step of
-  its skid where it touches such glue, with its own paper and size, and then hides that glue from
-  the dots after it. None is ever left lying loose on such glue.
-- **A stuck dot never moves.** No glue, throw or tip changes or removes one.
+  stuck dot and no later glue lies on it. Each dot of a throw sticks at the first step of its skid
+  where it touches such glue and no stencil, with its own paper and size, and then hides that glue
+  from the dots after it. None is ever left loose over such glue, unless it lies on a stencil.
+- **A stuck dot never moves.** No move changes or removes one.
+- **No new glue, and no part of a newly stuck dot, gets under a stencil.**
+- **Laying or lifting a stencil sticks no dot and dries no glue.** It takes away just the loose dots
+  that touch that stencil. Laying adds one, up to the limit, and lifting takes off the latest. No
+  other move changes the stencils.
+- **A Shield covers just its shape, and a Window just the rest of the card.**
 - **Drying is counted in throws.** Each throw adds one to the count, even if it misses the card,
   and no other move changes it. Quick glue is wet for 1 throw, medium for 3 and slow for 6.
-- **A glue move lays fresh glue of the chosen kind and width, and sticks no dot.** It brushes away
-  just the loose dots that would touch it.
+- **A line lays fresh glue of the chosen kind and width, and sticks no dot.** It reaches just the
+  uncovered places along it, and a coat reaches every uncovered place. Each brushes away just the
+  loose dots that touch it there.
 - **A throw holds only the chosen papers.**
 - **Tipping sheds every loose dot,** and changes nothing else.
-- **Undo restores exactly the earlier card,** with its dots and its wetness, for the last four moves
-  or new cards. Redo reverses any number of undos.
+- **Undo restores exactly the earlier card,** with its dots, wetness and stencils, for the last four
+  moves or new cards. Redo reverses any number of undos.
 - **A card is always exactly what its moves make,** however far back it's been undone. So the same
   moves give the same card after a reload, or in another tab.
 - **A new card in another tab doesn't lose this tab's card.** Undo or Redo brings it back.
@@ -97,8 +104,8 @@ These are proved of earlier cards.
 
 ### Where the proofs stop
 
-They cover calls that return, and so don't rule out a panic. They take a handful's skids and a
-line's beads as given. The rest is only tested:
+They cover calls that return, and so don't rule out a panic. They take a handful's skids, a
+line's beads and the places in a stencil's shape as given. The rest is only tested:
 
 - **Undo from the fifth move back to the 500th.** It's proved that each move hands Stet's History
   the card from before it, and that Undo and Redo each take one step there. But History's steps are
@@ -107,8 +114,13 @@ line's beads as given. The rest is only tested:
   pattern is. That no card is lost after more, or from further back in Undo, is tested.
 - **Skids and beads.** That's how many dots a handful has and how it spreads, that a skid's steps
   are too short to jump a line of glue, and that beads follow their path with no gaps.
+- **A stencil's shape.** That's which places a loop goes round, and how thick letters are. Random
+  loops are compared with a count of their turns round each place.
+- **Refusing a stencil.** It's proved that one over the limit changes nothing on the card. That the
+  limit is twelve, and that such a stencil or one with no shape makes no move, are tested.
 - **Gestures.** Given its path, a gesture is proved to make a move with the chosen glue and nozzle,
-  or papers and amount. Following the pointer, and shaping words and figures, are tested.
+  papers and amount, or kind of stencil. Following the pointer, shaping words and figures, and that
+  Coat uses the chosen glue, are tested.
 - **Saving.** As the page tests run, two `tested claim`s check that the saved moves are the card's,
   and that the scene holds that card unless it's replaying. They aren't checked in the built page.
   Other tests reload after each kind of change, and use two tabs at once.
@@ -119,19 +131,26 @@ line's beads as given. The rest is only tested:
 - **Closing a dialog, and the keyboard's aim.** Tests leave each dialog by a double click and a
   double tap, and bring the focus to the card in six ways.
 - **The canvases and the counts.** It's proved that the scene tells the painter when a move takes
-  dots off the card. The painting is compared with a plain picture of the card, at a few dozen
-  places on each canvas, both after moves and while dots are in the air.
-- **The list of wet glue.** It's compared with what's uppermost at each place on a card.
+  dots off the card or changes its stencils. The painting is compared with a plain picture of the
+  card, at a few dozen places on each canvas, both after moves and while dots are in the air.
+- **The list of wet glue,** and whether it's all covered. They're compared with what's uppermost at
+  each place on a card.
 - **The saved picture.** For one card, the downloaded file is read back and compared with that plain
-  picture all over, except at the edges of dots.
+  picture all over, except at the edges of dots. For another, it's bare card outside a Window, and
+  for a third, it's the same file with its stencils down or lifted.
 
 ## Where the brief was silent
 
 - Fresh glue can go over dots and over other glue. Only the top layer counts, so quick glue that
   has dried seals slow glue that's under it.
-- The bar under the card lists only glue that a dot could still stick to, if only by a speck. It
-  counts a throw as soon as it's made, since the next one will find the glue that much drier.
+- The bar under the card lists only glue that a dot could still stick to, if only by a speck, and
+  if there were no stencils. It counts a throw as soon as it's made, since the next one will find
+  the glue that much drier.
 - A new line of glue brushes away the loose dots in its path, and doesn't catch them.
+- New glue also brushes away a dot on a stencil's edge, if it touches the part that hangs over.
+- Stencils end at the card's edge. A dot whose middle is past that slides off, as it always does.
+- A coat dries without a trace, where a line leaves a faint stain. Coat leaves the same tool in hand.
+- The stencils have their own choice of shape and words, apart from the glue's.
 - Dots that slide off a tipped card don't stick on the way, even if they cross wet glue.
 - A card holds 12,000 loose dots. More slide off, though wet glue still catches its share.
 - The saved picture has dry glue and no loose dots, whether or not the card has been tipped.
@@ -152,19 +171,23 @@ It's all in site/src. A move is decided in full when it's made, and the animatio
 
 | Files | What they hold |
 |-|-|
-| marks, surface, card, project, timeline | The rules, their claims, and undo |
-| geometry, vector, materials | Places, and the glues, papers and cards |
-| handful, piping, figure, lettering, outline, patterns, kit | Turning a gesture into a move |
+| marks, surface, cover, card, project, timeline | The rules, their claims, and undo |
+| geometry, region, vector, materials | Places, and the glues, papers and cards |
+| handful, piping, stencil, figure, lettering, outline, patterns, kit | Turning a gesture into a move |
 | flight, air, scene, advice | What's shown while dots move, and the hints |
 | studio, hand, presses, commands | The page's state |
 | keeping, gallery | The rules for earlier cards, and their storage |
-| paint, easel, miniature | Drawing on the canvases |
+| paint, tracing, easel, miniature | Drawing on the canvases |
 | app, stage, preview, tray, bars, chooser, earlier, keepsake, help | The views |
 | likeness.tests, png_reading.tests | The plain picture that tests compare with, and a PNG reader |
 
-Since a card is saved as its moves, a change to how handfuls fall would change saved cards. Tests
-in patterns.tests watch for that. A card of 200 handfuls takes under two seconds to open, and one of
-300 showers on thick glue takes about 13.
+Since a card is saved as its moves, a change to how handfuls fall or shapes are cut would change
+saved cards. Tests in patterns.tests watch for that. A card of 200 handfuls takes under two seconds
+to open, and one of 300 showers on thick glue takes about 13. A shower on a coated card under twelve
+stencils of words takes about as long as one on thick glue with none.
+
+A page from before stencils can't read a card that has a stencil or a coat, so a tab that's been
+open since then should be reloaded.
 
 Choosing an earlier card takes as long as opening it would. With 20 earlier cards of 100 handfuls
 each, the page opens in a tenth of a second, as it does with none, and New card opens and closes in
