@@ -35,8 +35,9 @@ fn card_after(steps: [Step]) -> Card {
         skid: [at(place.x, 5)],
       }))
       :coat(glue) => _ = card.coat(glue)
-      :lay(left, right) =>
+      :lay(left, right) => if card.can_lay() {
         _ = card.lay(Frozen.of(box(left.x, 0, if right == :far { 1049 } else { right.x }, 749)))
+      }
       :lift => if card.can_lift() { _ = card.lift() }
     }
   }

@@ -172,11 +172,7 @@ test "however the keyboard comes to the card, the aim is where Space acts" {
   tab = open_blank_card()
   tab.click(each("Slow glue", "Pinch"))
   if arrival is :past_the_mouse | :under_the_mouse { tab.point_at(card(), 200.0, 100.0) }
-  if arrival == :backward {
-    tab.press_in("Quick glue", "shift+tab")
-  } else {
-    tab.press_in("Help", "tab")
-  }
+  if arrival == :backward { tab.press_in("Coat", "shift+tab") } else { tab.press_in("Help", "tab") }
 
   expect tab.is_focused(card())
   match arrival {
