@@ -4,8 +4,9 @@ import ./helpers { at, stuck_dots }
 import ./likeness { has_hue }
 import ./marks { Dot }
 import ./page_helpers {
-  coat_with, color_on, colors_on, counts, drag, lay_circle, looks_coated, looks_covered, new_card,
-  open_blank_card, saved_card, stencils_down, throw_at, throw_some, tip, wetness,
+  coat_with, color_on, colors_on, counts, drag, is_true_once_encoded, lay_circle, looks_coated,
+  looks_covered, new_card, open_blank_card, saved_card, stencils_down, throw_at, throw_some, tip,
+  wetness,
 }
 import ./png_reading { Picture }
 import ./vector { distance }
@@ -31,7 +32,7 @@ fn open_true_size_card() -> BrowserTab {
 
 fn saved_png(tab: BrowserTab) -> List<u8> {
   for label in ["Save", "Download"] { tab.click(label) }
-  expect becomes_true(10s, () => tab.is_visible("Downloaded as confetti-card.png."))
+  expect is_true_once_encoded(() => tab.is_visible("Downloaded as confetti-card.png."))
   tab.click("Back to the table")
   tab.downloads().last()?.body else panic("nothing was downloaded")
 }

@@ -3,8 +3,8 @@ import ./handful { Handful }
 import ./helpers { at }
 import ./keeping { Kept }
 import ./page_helpers {
-  coat_with, lay_circle, stencils_down, colors_on, drag, make_card_a, new_card, open_blank_card,
-  open_touch_screen, saved_moves,
+  coat_with, is_true_once_encoded, lay_circle, stencils_down, colors_on, drag, make_card_a,
+  new_card, open_blank_card, open_touch_screen, saved_moves,
 }
 import ./piping { Piping }
 import ./project { Move }
@@ -15,7 +15,7 @@ fn picture(number: Int) -> Text { "[aria-label='Earlier card {number}'] canvas" 
 
 // The colors along a level line of a listed card's picture, from x = 420 to 572.
 fn pictured(tab: BrowserTab, number: Int, y: F64) -> List<TestColor> {
-  expect becomes_true(30s, () => tab.color_at(css(picture(number)), 5.0, 5.0).a == 255)
+  expect is_true_once_encoded(() => tab.color_at(css(picture(number)), 5.0, 5.0).a == 255)
   colors_on(tab, picture(number), List.filled_by(20, i => (420.0 + 8.0 * F64(i), y)))
 }
 

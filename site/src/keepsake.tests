@@ -1,7 +1,9 @@
-import test_tabs { TestColor, becomes_true, open_tab }
+import test_tabs { TestColor, open_tab }
 import ./geometry { card_width }
 import ./likeness { Spot, has_hue, stuck_dots_of }
-import ./page_helpers { color_on, colors_along, drag, open_blank_card, saved_card, throw_at }
+import ./page_helpers {
+  color_on, colors_along, drag, is_true_once_encoded, open_blank_card, saved_card, throw_at,
+}
 import ./png_reading { Picture }
 
 with test_tabs
@@ -28,7 +30,7 @@ test "the picture has the stuck dots on the chosen card, with no loose dots or w
   expect is_midnight(color_on(tab, "#keepsake", 150.0, 330.0))
 
   tab.click("Download")
-  expect becomes_true(10s, () => tab.is_visible("Downloaded as confetti-card.png."))
+  expect is_true_once_encoded(() => tab.is_visible("Downloaded as confetti-card.png."))
   [file] = tab.downloads() else panic("expected one download")
   expect file.name == "confetti-card.png" and file.body[1..].starts_with("PNG")
   expect file.body.be32(16) == 2100 and file.body.be32(20) == 1500
@@ -52,7 +54,7 @@ test "the downloaded file has the stuck dots in their places and colors, and not
   drag(tab, (525.0, 560.0), (525.0, 560.0))
   tab.click("Save")
   tab.click("Download")
-  expect becomes_true(10s, () => tab.is_visible("Downloaded as confetti-card.png."))
+  expect is_true_once_encoded(() => tab.is_visible("Downloaded as confetti-card.png."))
   card = saved_card(tab)
   expect card.stuck_count() > 5200 and card.loose.size > 100
 

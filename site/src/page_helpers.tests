@@ -186,3 +186,14 @@ pub fn looks_covered(tab: BrowserTab, x: F64, y: F64) -> Bool {
 pub fn looks_coated(tab: BrowserTab, x: F64, y: F64) -> Bool {
   color_on(tab, "#glue", x, y).a > 100
 }
+
+// The browser encodes and decodes pictures in real time, which the page's clock knows nothing of.
+// `becomes_true` asks only twice if no timer is set, so this asks many times over.
+pub fn is_true_once_encoded(condition: fn() -> Bool) -> Bool {
+  for _ in 0..2000 {
+    if condition() { return true }
+    wait(5ms)
+  }
+
+  false
+}
