@@ -33,7 +33,8 @@ by mouse, touch or keyboard, and `?` lists the keys. Cards are kept in the brows
 
 A stencil keeps glue and dots off part of the card. A **Shield** covers its shape, and a **Window**
 covers all the card but its shape. **Coat** spreads the chosen glue over every uncovered place, so a
-Window and a Coat make a filled shape. **Lift stencil** takes off the latest.
+Window and a Coat make a filled shape. **Slide** pushes the latest along, and **Lift stencil** takes
+it off.
 
 - A stencil is a heart, a star, a circle, words or a freehand loop, placed and sized as glue figures
   are. Letters are cut a sixth as thick as they're tall, and never thinner than a Round line.
@@ -49,6 +50,23 @@ Window and a Coat make a filled shape. **Lift stencil** takes off the latest.
 - New glue reaches only the uncovered places, and brushes away only the loose dots that touch it
   there. What falls on a stencil leaves no trace, and seals nothing.
 - The saved picture never has a stencil in it. An earlier card's small picture does.
+
+### Sliding a stencil
+
+With **Slide** in hand, a drag anywhere on the card shifts the latest stencil by just the distance
+from the press to the release, even one unit. A preview shows where it will go.
+
+- It keeps its shape, size and kind, and it's still the latest. Any part of its shape that was off
+  the card can be slid on, and a Window still covers all the card but its shape.
+- Loose dots that lie wholly on it ride along, and are gone if that takes their middles off the
+  card. Any part of a dot that hangs over the card's edge doesn't count.
+- Dots that only overlap its edge are left behind. But one that would then lie on exposed wet glue,
+  and on no stencil, is brushed away, since no dot is left loose there and only a throw sticks one.
+- Where it comes down, it brushes away the loose dots that it touches and didn't carry. What it only
+  passes over is left alone.
+- A slide is one move, and isn't a throw. It works with twelve down.
+- There's no move if the drag ends where it began, if it would take the whole shape off the card, or
+  if no stencil is down. Slide is disabled while none is, but stays in hand if it was.
 
 ## Earlier cards
 
