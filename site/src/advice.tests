@@ -1,6 +1,6 @@
 import ./card { Toss }
 import ./geometry { Point }
-import ./helpers { at, box, is_in }
+import ./helpers { at, is_in, strip }
 
 // Everything happens by the card's top left corner, so that things cover each other or miss it.
 table Place | x: Int {
@@ -36,7 +36,7 @@ fn card_after(steps: [Step]) -> Card {
       }))
       :coat(glue) => _ = card.coat(glue)
       :lay(left, right) => if card.can_lay() {
-        _ = card.lay(Frozen.of(box(left.x, 0, if right == :far { 1049 } else { right.x }, 749)))
+        _ = card.lay(strip(left.x, if right == :far { 1049 } else { right.x }))
       }
       :lift => if card.can_lift() { _ = card.lift() }
     }
@@ -77,7 +77,7 @@ test "the glue that's called wet is just what a dot could stick to, but for sten
       (glue, drawn_at) = glue_on_top(card, x, y) else continue
       left = drawn_at + glue.wet_throws - card.throws
       found.push((glue, left))
-      if left > 0 and not card.cover.stencils.any(stencil => is_in(stencil.value, x, y)) {
+      if left > 0 and not card.cover.stencils.any(stencil => is_in(stencil.covered.value, x, y)) {
         is_any_open = true
       }
     }

@@ -6,7 +6,7 @@ import ./marks {
   touches_wet_glue,
 }
 import ./materials { Glue, Paper }
-import ./region { Region }
+import ./stencil { LaidStencil }
 import ./surface { Surface }
 
 // A card that's heaped with this many loose dots holds no more, and the rest slide off.
@@ -27,7 +27,7 @@ pub data Landing { fate: Fate, step: Size }
 // A dot that touches a stencil lies on that, and not on any glue.
 spec fn is_caught(
   marks: [Frozen<Mark>],
-  stencils: [Frozen<Region>],
+  stencils: [LaidStencil],
   throws: Size,
   disc: Disc,
 ) -> Bool {
@@ -39,7 +39,7 @@ spec fn is_caught(
 spec fn Toss.landing_on(
   self,
   marks: [Frozen<Mark>],
-  stencils: [Frozen<Region>],
+  stencils: [LaidStencil],
   throws: Size,
   loose: Int,
 ) -> Landing {
@@ -109,7 +109,7 @@ spec fn made_at(mark: Mark) -> Size {
   }
 }
 
-spec fn is_clear_of(mark: Mark, stencils: [Frozen<Region>]) -> Bool {
+spec fn is_clear_of(mark: Mark, stencils: [LaidStencil]) -> Bool {
   every y in 0..card_height {
     every x in 0..card_width { not (covers(mark, x, y) and is_covered(stencils, x, y)) }
   }
@@ -258,16 +258,16 @@ pub fn Card.tip(edit self) -> List<Frozen<Dot>> {
 pub fn Card.can_lay(self) -> Bool { @cover.stencils.size < most_stencils }
 pub fn Card.can_lift(self) -> Bool { not @cover.stencils.is_empty() }
 
-// Lays a stencil that covers this region, and returns the loose dots that it brushes away.
-pub fn Card.lay(edit self, take stencil: Frozen<Region>) -> List<Frozen<Dot>> {
+// Lays a stencil, and returns the loose dots that it brushes away.
+pub fn Card.lay(edit self, take stencil: LaidStencil) -> List<Frozen<Dot>> {
   proved require @can_lay()
   claim @cover.stencils == old @cover.stencils + [stencil]
-  claim @loose == (old @loose).filter(dot => not stencil.meets(dot.disc))
-  claim result == (old @loose).filter(dot => stencil.meets(dot.disc))
+  claim @loose == (old @loose).filter(dot => not stencil.covered.meets(dot.disc))
+  claim result == (old @loose).filter(dot => stencil.covered.meets(dot.disc))
   claim @marks == old @marks and @throws == old @throws
 
-  brushed = @loose.filter(dot => stencil.touches(dot.disc))
-  @loose.retain(dot => not stencil.touches(dot.disc))
+  brushed = @loose.filter(dot => stencil.covered.touches(dot.disc))
+  @loose.retain(dot => not stencil.covered.touches(dot.disc))
   @cover = Cover(@cover.stencils + [stencil])
   brushed
 }
@@ -277,14 +277,14 @@ pub fn Card.lift(edit self) -> List<Frozen<Dot>> {
   proved require @can_lift()
   spec latest = (old @cover.stencils)[old @cover.stencils.size - 1]
   claim @cover.stencils + [latest] == old @cover.stencils
-  claim @loose == (old @loose).filter(dot => not latest.meets(dot.disc))
-  claim result == (old @loose).filter(dot => latest.meets(dot.disc))
+  claim @loose == (old @loose).filter(dot => not latest.covered.meets(dot.disc))
+  claim result == (old @loose).filter(dot => latest.covered.meets(dot.disc))
   claim @marks == old @marks and @throws == old @throws
 
   rest = @cover.stencils.size - 1
   stencil = @cover.stencils[rest]
-  lifted = @loose.filter(dot => stencil.touches(dot.disc))
-  @loose.retain(dot => not stencil.touches(dot.disc))
+  lifted = @loose.filter(dot => stencil.covered.touches(dot.disc))
+  @loose.retain(dot => not stencil.covered.touches(dot.disc))
   @cover = Cover(copy @cover.stencils[..rest])
   lifted
 }

@@ -1,4 +1,4 @@
-import ./helpers { at, box, disc_at, dot_at, stuck_dots }
+import ./helpers { at, disc_at, dot_at, strip, stuck_dots }
 
 // A dot that skates to the right along y = 100, a unit at a time.
 fn skate(from: Int, to: Int, paper: Paper = :cherry) -> Toss {
@@ -67,9 +67,6 @@ test "a line is as quick to draw among loose dots, however much glue is wet" {
 
   expect card.marks.size == 600 and card.loose.size == 1
 }
-
-// A stencil over the whole height of the card, between these columns.
-fn strip(left: Int, right: Int) -> Frozen<Region> { Frozen.of(box(left, 0, right, 749)) }
 
 fn columns_of(dots: [Frozen<Dot>]) -> List<Int> { dots.map(dot => dot.disc.center.x) }
 

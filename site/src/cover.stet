@@ -1,21 +1,21 @@
-// The stencils that are down on a card, from the first to the latest. Each is the region that it
-// covers.
+// The stencils that are down on a card, from the first to the latest.
 import ./geometry { Disc, card_height, card_width }
 import ./region { Region }
+import ./stencil { LaidStencil }
 
 pub const most_stencils = 12
 
-pub spec fn is_covered(stencils: [Frozen<Region>], x: Int, y: Int) -> Bool {
-  any stencil in stencils { stencil.has(x, y) }
+pub spec fn is_covered(stencils: [LaidStencil], x: Int, y: Int) -> Bool {
+  any stencil in stencils { stencil.covered.has(x, y) }
 }
 
-pub spec fn touches_a_stencil(stencils: [Frozen<Region>], disc: Disc) -> Bool {
-  any stencil in stencils { stencil.meets(disc) }
+pub spec fn touches_a_stencil(stencils: [LaidStencil], disc: Disc) -> Bool {
+  any stencil in stencils { stencil.covered.meets(disc) }
 }
 
 // The stencils are merged once, so that twelve cost a throw no more than one does.
 pub type Cover {
-  pub readonly stencils: List<Frozen<Region>>,
+  pub readonly stencils: List<LaidStencil>,
   pub readonly covered: Frozen<Region>,
   pub readonly uncovered: Frozen<Region>,
 }
@@ -26,10 +26,10 @@ pub type Cover {
     }
   }
 
-pub fn Cover.new(take stencils: List<Frozen<Region>>) -> Cover {
+pub fn Cover.new(take stencils: List<LaidStencil>) -> Cover {
   claim result.stencils == stencils
 
-  uncovered = Region.union(stencils).inverse()
+  uncovered = Region.union(stencils.map(stencil => stencil.covered)).inverse()
   Cover { stencils, covered: Frozen.of(uncovered.inverse()), uncovered: Frozen.of(uncovered) }
 }
 

@@ -33,11 +33,12 @@ test "a stencil is placed and sized as the glue figure is" (from: Point, to: Poi
 test "letters are cut a sixth as thick as they're tall, and no thinner than a Round line" {
   // Two I's are 0.36 as far apart as they're tall.
   for (height, half) in [(600, 50), (300, 25), (150, 13), (100, 10)] {
-    places = Figure.words.shape([at(100, 375), at(100 + height * 36 / 100, 375)], "II").places()
+    places =
+      Figure.words.shape([at(100, 375), at(100 + height * 36 / 100, 375)], "II").places().on_card()
     expect is_in(places, 100 - half, 375) and not is_in(places, 99 - half, 375)
     expect is_in(places, 100 + half, 375) and not is_in(places, 101 + half, 375)
   }
 
   expect Figure.words.shape([at(525, 375)], "MUM") is :strokes(_, 11)
-  expect Figure.words.shape([at(525, 375)], " #").places().is_empty()
+  expect Figure.words.shape([at(525, 375)], " #").places().misses_the_card()
 }

@@ -1,9 +1,11 @@
 // Short ways to write the things that tests put on a card.
 import ./card { Card }
+import ./cutout { Cutout }
 import ./geometry { Coordinate, Disc, Point, Radius, card_height }
 import ./marks { Dot }
 import ./materials { Paper }
 import ./region { Region, Span }
+import ./stencil { LaidStencil }
 
 pub fn at(x: Coordinate, y: Coordinate) -> Point { Point { x, y } }
 
@@ -19,6 +21,11 @@ pub fn dot_at(x: Coordinate, y: Coordinate, paper: Paper = :cherry) -> Dot {
 pub fn box(left: Int, top: Int, right: Int, bottom: Int) -> Region {
   span = Span { from: left, to: right + 1 }
   Region { rows: List.filled_by(card_height, y => if top <= y <= bottom { [span] } else { [] }) }
+}
+
+// A Shield over the whole height of the card, between these columns.
+pub fn strip(left: Int, right: Int) -> LaidStencil {
+  LaidStencil(:shield, Cutout { rows: Frozen.of(box(left, 0, right, 749).rows) })
 }
 
 pub fn is_in(region: Region, x: Int, y: Int) -> Bool {

@@ -228,7 +228,7 @@ pub fn stencils(pen: Pen, cover: Cover) {
   })
 
   for stencil in cover.stencils {
-    edges = Path2D(tracing.edges(stencil.value))
+    edges = Path2D(tracing.edges(stencil.covered.value))
     for (width, color) in [(5.0, "rgb(255 255 255 / 0.6)"), (1.8, "rgb(75 70 95)")] {
       pen.line_width = width
       pen.stroke_style = color

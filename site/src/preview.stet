@@ -30,7 +30,7 @@ view GluePreview(piping: Piping) {
 // Just the places that would be covered. A loop is seen as a line before it has gone round
 // anything.
 view StencilPreview(stencil: Stencil) {
-  covered = stencil.covered()
+  covered = stencil.laid().covered.value
 
   <g class="stencil-preview">
     // A Window with no shape would cover everything, but won't be laid.

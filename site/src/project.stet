@@ -7,8 +7,7 @@ import ./handful { Handful }
 import ./marks { Coat, Dot, Line, Mark, touches_wet_glue }
 import ./materials { Glue }
 import ./piping { Piping }
-import ./region { Region }
-import ./stencil { Stencil }
+import ./stencil { LaidStencil, Stencil }
 import ./timeline { Timeline, proved_undos, steps_are_kept }
 
 pub type Move = glue(Piping) | throw(Handful) | tip | coat(Glue) | lay(Stencil) | lift
@@ -53,10 +52,10 @@ pub spec fn Move.turns(self, before: Card, after: Card, motion: Motion) -> Bool 
       and motion is :shed(dots)
       and dots == before.loose
     :lay(stencil) if stencils.size < most_stencils => after.cover.stencils.last() is some(latest)
-      and is_swept(latest.value, before, after, motion)
-      and after.cover.stencils == stencils + [Frozen.of(stencil.covered())]
+      and is_swept(latest, before, after, motion)
+      and after.cover.stencils == stencils + [stencil.laid()]
     :lift if not stencils.is_empty() => after.cover.stencils == stencils[..stencils.size - 1]
-      and is_swept(stencils[stencils.size - 1].value, before, after, motion)
+      and is_swept(stencils[stencils.size - 1], before, after, motion)
     :lay(_) | :lift => after == before and motion is :shed(dots) and dots.is_empty()
   }
 }
@@ -75,14 +74,14 @@ spec fn is_glued(fresh: [Frozen<Mark>], before: Card, after: Card, motion: Motio
 }
 
 // The card loses just the loose dots that touch this stencil, and its marks stay as they were.
-spec fn is_swept(stencil: Region, before: Card, after: Card, motion: Motion) -> Bool {
+spec fn is_swept(stencil: LaidStencil, before: Card, after: Card, motion: Motion) -> Bool {
   claim if result and motion is :shed(dots) and dots.is_empty() { after.loose == before.loose }
 
   after.marks == before.marks
     and after.throws == before.throws
-    and after.loose == before.loose.filter(dot => not stencil.meets(dot.disc))
+    and after.loose == before.loose.filter(dot => not stencil.covered.meets(dot.disc))
     and motion is :shed(dots)
-    and dots == before.loose.filter(dot => stencil.meets(dot.disc))
+    and dots == before.loose.filter(dot => stencil.covered.meets(dot.disc))
 }
 
 pub fn Move.apply(self, edit card: Card) -> Motion {
@@ -108,7 +107,7 @@ pub fn Move.apply(self, edit card: Card) -> Motion {
     :coat(glue) => :shed(card.coat(glue))
 
     // The page never records one of these that can't be made, but storage could hold anything.
-    :lay(stencil) => :shed(if card.can_lay() { card.lay(Frozen.of(stencil.covered())) } else { [] })
+    :lay(stencil) => :shed(if card.can_lay() { card.lay(stencil.laid()) } else { [] })
     :lift => :shed(if card.can_lift() { card.lift() } else { [] })
   }
 }

@@ -74,6 +74,10 @@ pub fn Region.inverse(self) -> Region {
 }
 
 pub fn Region.is_empty(self) -> Bool {
+  claim result == every y in 0..card_height {
+    every x in 0..card_width { not @has(x, y) }
+  }
+
   not @rows.any(row => row.any(span => span.overlaps(card_row)))
 }
 

@@ -1,5 +1,6 @@
 // A sheet of paper that's cut to a shape, and the places on the card that it covers.
 import json { Json }
+import ./cutout { Cutout }
 import ./geometry { Point, card_height, card_width, table_reach }
 import ./piping { beads_along }
 import ./region { Region, Span, card_row, gaps }
@@ -23,33 +24,54 @@ pub Cut is Json
 pub Shape is Json
 pub Stencil is Json
 
-pub fn Stencil.covered(self) -> Region {
-  spec inside = @shape.places()
+// A stencil as it lies on the card. It keeps all of its shape, though only the card is covered.
+pub type LaidStencil {
+  pub readonly cut: Cut,
+  pub readonly shape: Cutout,
+  pub readonly covered: Frozen<Region>,
+}
   claim every y in 0..card_height {
-    every x in 0..card_width { result.has(x, y) == (inside.has(x, y) == (@cut == :shield)) }
+    every x in 0..card_width {
+      @covered.has(x, y) == (@shape.has(x, y) == (@cut == :shield))
+    }
   }
 
-  outside = @shape.places().inverse()
-  if @cut == :window { outside } else { outside.inverse() }
+pub fn LaidStencil.new(cut: Cut, take shape: Cutout) -> LaidStencil {
+  claim result.cut == cut and result.shape == shape
+
+  outside = shape.on_card().inverse()
+  covered = if cut == :window { outside } else { outside.inverse() }
+  LaidStencil { cut, shape, covered: Frozen.of(covered) }
 }
 
-pub fn Shape.places(self) -> Region {
+pub fn Stencil.laid(self) -> LaidStencil {
+  claim result.cut == @cut and result.shape == @shape.places()
+
+  LaidStencil(@cut, @shape.places())
+}
+
+pub fn Shape.places(self) -> Cutout {
   match self {
     :lasso(path) => fenced_in_by(path)
     :strokes(paths, reach) => places_near(paths.flat_map(path => beads_along(path, 1.0)), reach)
   }
 }
 
-fn places_near(centers: [Point], reach: Reach) -> Region {
-  var rows = List.filled(card_height, List<Span>())
+const no_places = Cutout { rows: Frozen.of([]) }
+
+fn places_near(centers: [Point], reach: Reach) -> Cutout {
+  levels = centers.map(center => center.y)
+  (some(highest), some(lowest)) = (levels.min(), levels.max()) else return no_places
+  top = highest - reach
+  var rows = List.filled(lowest + reach + 1 - top, List<Span>())
   for center in centers {
-    for y in max(center.y - reach, 0)..min(center.y + reach + 1, card_height) {
+    for y in center.y - reach..=center.y + reach {
       half = F64(reach * reach - (y - center.y).pow(2)).sqrt().floor().to_int_clamped()
-      add_span(edit rows[y], Span { from: center.x - half, to: center.x + half + 1 })
+      add_span(edit rows[y - top], Span { from: center.x - half, to: center.x + half + 1 })
     }
   }
 
-  Region { rows }
+  Cutout { top, rows: Frozen.of(rows) }
 }
 
 // Neighbors along a path mostly meet, and joining them keeps a row short.
@@ -66,7 +88,7 @@ const table_row = Span { from: -table_reach - 1, to: table_reach + 2 }
 // The closed path, and all that can't be reached from outside without crossing it. Counting its
 // turns round a place would leave a hole where it had gone round once each way. It's empty if the
 // path fences in none of the card.
-fn fenced_in_by(path: [Point]) -> Region {
+fn fenced_in_by(path: [Point]) -> Cutout {
   fence = beads_along(path + path.first_items(1), 1.0)
 
   // The path may leave the card, so these rows reach past both, and the first is all outside.
@@ -80,10 +102,10 @@ fn fenced_in_by(path: [Point]) -> Region {
   var fields = posts.map(row => gaps(row, table_row))
   drop_the_outside(edit fields)
   if not fields[-top..card_height - top].flatten().any(field => field.overlaps(card_row)) {
-    return Region.union([])
+    return no_places
   }
 
-  Region { rows: List.filled_by(card_height, y => posts[y - top] + fields[y - top]) }
+  Cutout { top, rows: Frozen.of(List.filled_by(posts.size, row => posts[row] + fields[row])) }
 }
 
 // Floods the spans from the first row, and takes away each that's reached.

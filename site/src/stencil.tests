@@ -1,15 +1,21 @@
+import crc
 import math
+import ./figure { Figure }
 import ./helpers { at, is_in }
 import ./vector { Vector }
 
 const corners: List<Point> = [at(300, 200), at(700, 200), at(700, 500), at(300, 500)]
 
-fn shield_of(path: [Point]) -> Region { Stencil { cut: :shield, shape: :lasso(path) }.covered() }
+fn shield_of(path: [Point]) -> Region {
+  Stencil { cut: :shield, shape: :lasso(path) }.laid().covered.value
+}
 
 test "a Shield covers its shape, and a Window covers the rest of the card" {
   shape = Shape.strokes([[at(525, 375)]], 200)
-  (shield, window) =
-    (Stencil { cut: :shield, shape }.covered(), Stencil { cut: :window, shape }.covered())
+  (shield, window) = (
+    Stencil { cut: :shield, shape }.laid().covered.value,
+    Stencil { cut: :window, shape }.laid().covered.value,
+  )
   for y in 0..card_height {
     for x in 0..card_width {
       is_inside = (x - 525).pow(2) + (y - 375).pow(2) <= 200 * 200
@@ -50,10 +56,10 @@ test "a loop can close off the card, as far out as the table goes" {
 
 test "a path that goes round none of the card has no shape" (from: Point, to: Point) {
   for path in [[from, to][..0], [from][..], [from, to][..], [from, to, from, to][..]] {
-    expect Shape.lasso(path).places().is_empty()
+    expect Shape.lasso(path).places().misses_the_card()
   }
 
-  expect Shape.lasso([at(5, 5), at(-50, 5), at(-90, 50), at(-90, 5)]).places().is_empty()
+  expect Shape.lasso([at(5, 5), at(-50, 5), at(-90, 50), at(-90, 5)]).places().misses_the_card()
 }
 
 fn distance_to(place: Vector, start: Vector, end: Vector) -> F64 {
@@ -89,4 +95,25 @@ test "what a loop winds round is inside, and what has a clear way out isn't" (
       }
     }
   }
+}
+
+// Each figure is placed by each corner of the card, so that it hangs over two edges.
+fn overhanging_stencils() -> List<Stencil> {
+  drags = [
+    [at(30, 20), at(260, 130), at(-90, 200)],
+    [at(1040, 10), at(800, -120), at(850, 190)],
+    [at(5, 745), at(-200, 600), at(330, 650)],
+    [at(1020, 700), at(1300, 900), at(700, 830)],
+  ]
+
+  Figure.all.flat_map(figure => drags.flat_map(drag => Cut.all.map(cut => Stencil {
+    cut,
+    shape: figure.shape(drag, "MUM"),
+  })))
+}
+
+test "stencils that hang over the card's edges cover what they did before they could be slid" {
+  rows = overhanging_stencils().flat_map(stencil => stencil.laid().covered.value.rows)
+  spans = rows.map(row => row.map(span => "{span.from}-{span.to}").join(" "))
+  expect crc.crc32(0, spans.join(",")) == 3419056417
 }

@@ -90,7 +90,7 @@ pub fn play(move: Move) {
 // one of them may have just laid the last that fits, or lifted the only one.
 fn is_refused(move: Move) -> Bool {
   match move {
-    :lay(stencil) if stencil.shape.places().is_empty() => true
+    :lay(stencil) if stencil.shape.places().misses_the_card() => true
     :lay(_) if not @project.draft.card.can_lay() => {
       toasts.show(
         "Only {most_stencils} stencils can be down at once. Lift one first.",
