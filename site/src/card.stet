@@ -1,6 +1,7 @@
-// The card, and all that can happen to it: glue, a throw, a tip, and a stencil laid or lifted.
+// The card, and all that can happen to it: glue, a throw, a tip, and a stencil laid, slid or
+// lifted.
 import ./cover { Cover, is_covered, most_stencils, touches_a_stencil }
-import ./geometry { Disc, Point, Radius, card_height, card_width }
+import ./geometry { Disc, Drag, Point, Radius, card_height, card_width }
 import ./marks {
   Coat, Dot, Line, Mark, covers, drying_is_one_way, tackiness_comes_from_either_layer,
   touches_wet_glue,
@@ -88,6 +89,7 @@ pub type Card {
   claim is_honestly_stuck(@marks)
   // No dot is left lying loose on wet glue.
   claim every dot in @loose { not is_caught(@marks, @cover.stencils, @throws, dot.disc) }
+  claim every dot in @loose { dot.disc.center.is_on_card() }
   claim @loose.size <= most_loose and @cover.stencils.size <= most_stencils
   // These also bind any move that's added later. It can't disturb a mark, or backdate a new one.
   claim every pub method { @marks.starts_with(old @marks) }
@@ -95,7 +97,7 @@ pub type Card {
     every mark in @marks[old @marks.size..] { made_at(mark.value) == old @throws }
   }
   claim every pub method except [throw] { @throws == old @throws }
-  claim every pub method except [lay, lift] { @cover == old @cover }
+  claim every pub method except [lay, slide, lift] { @cover == old @cover }
   // No new glue, and no part of a newly stuck dot, gets under a stencil.
   claim every pub method {
     every mark in @marks[old @marks.size..] { is_clear_of(mark.value, old @cover.stencils) }
@@ -270,6 +272,68 @@ pub fn Card.lay(edit self, take stencil: LaidStencil) -> List<Frozen<Dot>> {
   @loose.retain(dot => not stencil.covered.touches(dot.disc))
   @cover = Cover(@cover.stencils + [stencil])
   brushed
+}
+
+// A slide has to go somewhere, and to leave some of the shape on the card.
+pub fn Card.can_slide(self, drag: Drag) -> Bool {
+  latest = @cover.stencils.last() else return false
+  drag.from != drag.to and not latest.shape.shifted(drag).misses_the_card()
+}
+
+// The plain statement of where a slide leaves a loose dot. It's none if the dot is gone.
+pub spec fn Card.leaves(self, drag: Drag, dot: Frozen<Dot>) -> Frozen<Dot>? {
+  latest = @cover.stencils.last() else return dot
+  if latest.covered.holds(dot.disc) { return Frozen.of(try dot.carried(drag)) }
+
+  slid = latest.slid(drag)
+  stencils = @cover.stencils[..@cover.stencils.size - 1] + [slid]
+  if slid.covered.meets(dot.disc) or is_caught(@marks, stencils, @throws, dot.disc) {
+    none
+  } else {
+    dot
+  }
+}
+
+// Slides the latest stencil with the dots that lie wholly on it, and returns the dots that are
+// gone, as they were. A dot that's left behind on wet glue is one of those, since only a throw
+// sticks any.
+pub fn Card.slide(edit self, drag: Drag) -> List<Frozen<Dot>> {
+  proved require @can_slide(drag)
+  spec others = (old @cover.stencils)[..old @cover.stencils.size - 1]
+  spec latest = (old @cover.stencils)[others.size]
+  claim @cover.stencils == others + [latest.slid(drag)]
+  claim @loose == (old @loose).filter_map(dot => (old self).leaves(drag, dot))
+  claim result == (old @loose).filter(dot => (old self).leaves(drag, dot) is none)
+  claim @marks == old @marks and @throws == old @throws
+
+  // A slide never loses the stencil, makes up a dot, or disturbs one that it only passes over.
+  spec slid = latest.slid(drag)
+  claim not slid.shape.misses_the_card()
+  claim @loose.size + result.size == old @loose.size
+  claim every dot in old @loose {
+    latest.covered.meets(dot.disc) or slid.covered.meets(dot.disc) or @loose.has(dot)
+  }
+
+  rest = @cover.stencils.size - 1
+  beside = @cover.stencils[rest].covered.inverse()
+  stencil = @cover.stencils[rest].slid(drag)
+  @cover = Cover(@cover.stencils[..rest] + [stencil])
+  if @loose.is_empty() { return [] }
+
+  surface = Surface.of(@marks, @throws)
+  var gone = List<Frozen<Dot>>()
+  for dot in replace(edit @loose, []) {
+    if not beside.touches(dot.disc) {
+      if dot.carried(drag) is some(rider) { @loose.push(Frozen.of(rider)) } else { gone.push(dot) }
+    } else if stencil.covered.touches(dot.disc)
+        or (surface.catches(dot.disc) and not @cover.touches(dot.disc)) {
+      gone.push(dot)
+    } else {
+      @loose.push(dot)
+    }
+  }
+
+  gone
 }
 
 // Lifts the latest stencil, and returns the loose dots that go with it.

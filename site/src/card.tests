@@ -153,3 +153,59 @@ test "a coat that has dried seals the glue under it" {
   _ = card.throw([])
   expect card.throw([skate(100, 100)])[0].fate == :loose
 }
+
+fn drag_by(across: Int, down: Int) -> Drag { Drag { from: at(7, 9), to: at(7 + across, 9 + down) } }
+
+fn drop_at(edit card: Card, columns: [Int]) { _ = card.throw(columns.map(x => skate(x, x))) }
+
+test "a slide carries the dots that are wholly on it, and brushes away those where it comes down" {
+  var card = Card()
+  _ = card.lay(strip(100, 200))
+  drop_at(edit card, [104, 105, 195, 196, 300, 494, 495, 605, 606])
+  expect columns_of(card.slide(drag_by(400, 0))) == [495, 605]
+  expect columns_of(card.loose) == [104, 505, 595, 196, 300, 494, 606] and card.throws == 1
+}
+
+test "a short slide comes down on the dots at its leading edge, and leaves those behind it" {
+  var card = Card()
+  _ = card.lay(strip(100, 200))
+  drop_at(edit card, [95, 96, 150, 205, 206, 207])
+  expect columns_of(card.slide(drag_by(1, 0))) == [96, 205, 206]
+  expect columns_of(card.loose) == [95, 151, 207]
+}
+
+test "a dot that's carried is gone once its middle is off the card, and until then can ride back" {
+  var card = Card()
+  _ = card.lay(strip(100, 200))
+  drop_at(edit card, [149, 150])
+  expect columns_of(card.slide(drag_by(-150, 0))) == [149] and columns_of(card.loose) == [0]
+  expect card.slide(drag_by(30, -100)).is_empty() and card.loose[0].value == dot_at(30, 0)
+  expect card.slide(drag_by(0, -1)).size == 1 and card.loose.is_empty()
+}
+
+test "a dot that's left behind on wet glue is brushed away, unless another stencil is under it" {
+  for (glue, is_on_another, kept) in [
+    (Glue.slow, false, 0),
+    (Glue.slow, true, 1),
+    (Glue.quick, false, 1),
+  ] {
+    var card = card_with_blob(glue)
+    if is_on_another { _ = card.lay(strip(105, 105)) }
+    _ = card.lay(strip(0, 100))
+    drop_at(edit card, [100])
+    marks = copy card.marks
+    expect card.slide(drag_by(500, 0)).size == 1 - kept
+    expect card.loose.size == kept and card.marks == marks
+  }
+}
+
+test "a slide needs a stencil and a drag, and has to leave some of the shape on the card" {
+  var card = Card()
+  expect not card.can_slide(drag_by(1, 0))
+  _ = card.lay(strip(100, 200))
+  expect not card.can_slide(drag_by(0, 0))
+  for (across, down) in [(-200, 0), (949, 0), (0, -749), (0, 749)] {
+    expect card.can_slide(drag_by(across, down))
+    expect not card.can_slide(drag_by(across + across.clamp(-1, 1), down + down.clamp(-1, 1)))
+  }
+}

@@ -17,6 +17,13 @@ pub Point is Json
 
 pub fn Point.is_on_card(self) -> Bool { 0 <= @x < card_width and 0 <= @y < card_height }
 
+// From a press to a release.
+pub data Drag { from: Point, to: Point }
+pub Drag is Json
+
+pub fn Drag.across(self) -> Int { @to.x - @from.x }
+pub fn Drag.down(self) -> Int { @to.y - @from.y }
+
 pub data Disc { center: Point, radius: Radius }
 
 pub fn Disc.covers(self, x: Coordinate, y: Coordinate) -> Bool {

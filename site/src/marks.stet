@@ -1,6 +1,6 @@
 // What can be fixed to a card, and what it means for a dot to touch exposed glue that's still wet.
 // The spec functions here are the plain statement of that rule. They never run.
-import ./geometry { Coordinate, Disc, Point, Radius, card_height, card_width }
+import ./geometry { Coordinate, Disc, Drag, Point, Radius, card_height, card_width }
 import ./materials { Glue, Paper }
 import ./region { Region }
 
@@ -18,6 +18,23 @@ pub data Line {
 pub data Coat { glue: Glue, drawn_at: Size, within: Frozen<Region> }
 
 pub data Dot { disc: Disc, paper: Paper }
+
+// The dot once it has ridden along a drag. It's none if that takes its middle off the card.
+pub fn Dot.carried(self, drag: Drag) -> Dot? {
+  spec x = @disc.center.x + drag.to.x - drag.from.x
+  spec y = @disc.center.y + drag.to.y - drag.from.y
+  claim (result is not none) == (0 <= x < card_width and 0 <= y < card_height)
+  claim if result is some(dot) {
+    dot.disc.center.x == x and dot.disc.center.y == y and dot.disc.radius == @disc.radius and dot.paper == @paper
+  }
+
+  center = Point {
+    x: try Coordinate.of(@disc.center.x + drag.across()),
+    y: try Coordinate.of(@disc.center.y + drag.down()),
+  }
+
+  if center.is_on_card() { Dot { ..self, disc: Disc { ..@disc, center } } } else { none }
+}
 
 // A card's marks are listed from the bottom up, and each hides what it's on top of. A dot's
 // `stuck_at` is how many throws came before its own.

@@ -87,6 +87,13 @@ pub spec fn Region.meets(self, disc: Disc) -> Bool {
   }
 }
 
+// Whether all of the disc that's on the card is in the region.
+pub spec fn Region.holds(self, disc: Disc) -> Bool {
+  every y in 0..card_height {
+    every x in 0..card_width { if disc.covers(x, y) { @has(x, y) } }
+  }
+}
+
 pub fn Region.touches(self, disc: Disc) -> Bool {
   claim result == @meets(disc)
 

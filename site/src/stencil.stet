@@ -1,7 +1,7 @@
 // A sheet of paper that's cut to a shape, and the places on the card that it covers.
 import json { Json }
 import ./cutout { Cutout }
-import ./geometry { Point, card_height, card_width, table_reach }
+import ./geometry { Drag, Point, card_height, card_width, table_reach }
 import ./piping { beads_along }
 import ./region { Region, Span, card_row, gaps }
 
@@ -42,6 +42,12 @@ pub fn LaidStencil.new(cut: Cut, take shape: Cutout) -> LaidStencil {
   outside = shape.on_card().inverse()
   covered = if cut == :window { outside } else { outside.inverse() }
   LaidStencil { cut, shape, covered: Frozen.of(covered) }
+}
+
+pub fn LaidStencil.slid(self, drag: Drag) -> LaidStencil {
+  claim result.cut == @cut and result.shape == @shape.shifted(drag)
+
+  LaidStencil(@cut, @shape.shifted(drag))
 }
 
 pub fn Stencil.laid(self) -> LaidStencil {

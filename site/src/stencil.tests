@@ -97,6 +97,19 @@ test "what a loop winds round is inside, and what has a clear way out isn't" (
   }
 }
 
+test "a slide brings on the part of a shape that was off the card" {
+  drag = Drag { from: at(0, 0), to: at(450, 350) }
+  corner = Shape.lasso([at(-150, -150), at(250, -150), at(250, 150), at(-150, 150)])
+  expect Stencil { cut: :shield, shape: corner }.laid().slid(drag).covered.value
+    == shield_of(corners)
+
+  for cut in Cut.all {
+    expect Stencil { cut, shape: :strokes([[at(1100, 800), at(1000, 700)]], 90) }.laid()
+        .slid(Drag { from: drag.to, to: drag.from }).covered
+      == Stencil { cut, shape: :strokes([[at(650, 450), at(550, 350)]], 90) }.laid().covered
+  }
+}
+
 // Each figure is placed by each corner of the card, so that it hangs over two edges.
 fn overhanging_stencils() -> List<Stencil> {
   drags = [
@@ -116,4 +129,19 @@ test "stencils that hang over the card's edges cover what they did before they c
   rows = overhanging_stencils().flat_map(stencil => stencil.laid().covered.value.rows)
   spans = rows.map(row => row.map(span => "{span.from}-{span.to}").join(" "))
   expect crc.crc32(0, spans.join(",")) == 3419056417
+}
+
+test "a slide moves every place of any figure by the drag, and sliding back restores it" {
+  drag = Drag { from: at(100, 300), to: at(131, 53) }
+  for stencil in overhanging_stencils() {
+    laid = stencil.laid()
+    slid = laid.slid(drag)
+    for y in 247..card_height {
+      for x in 0..card_width - 31 {
+        expect is_in(slid.covered.value, x + 31, y - 247) == is_in(laid.covered.value, x, y)
+      }
+    }
+
+    expect slid.slid(Drag { from: drag.to, to: drag.from }) == laid
+  }
 }
