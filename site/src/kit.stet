@@ -54,7 +54,7 @@ pub fn Kit.move_along(self, path: [Point], seed: u32) -> Move? {
       and handful.from == path.first()
       and handful.to == path.last()
     some(:lay(stencil)) => @tool == :stencil and stencil.cut == @cut
-    some(:tip | :coat(_) | :lift) => false
+    some(:tip | :coat(_) | :lift | :slide(_)) => false
     none => path.is_empty() or (@tool == :bottle and @figure != :freehand)
   }
 

@@ -13,7 +13,7 @@ pub view MovePreview(move: Move) {
     :glue(piping) => <GluePreview piping={piping}/>
     :throw(handful) => <Aim handful={handful}/>
     :lay(stencil) => <StencilPreview stencil={stencil}/>
-    :tip | :coat(_) | :lift => {}
+    :tip | :coat(_) | :lift | :slide(_) => {}
   }
 }
 

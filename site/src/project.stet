@@ -3,6 +3,7 @@ import json { Json }
 import extra/undo { History }
 import ./card { Card, Landing, Toss }
 import ./cover { most_stencils }
+import ./geometry { Drag }
 import ./handful { Handful }
 import ./marks { Coat, Dot, Line, Mark, touches_wet_glue }
 import ./materials { Glue }
@@ -10,7 +11,7 @@ import ./piping { Piping }
 import ./stencil { LaidStencil, Stencil }
 import ./timeline { Timeline, proved_undos, steps_are_kept }
 
-pub type Move = glue(Piping) | throw(Handful) | tip | coat(Glue) | lay(Stencil) | lift
+pub type Move = glue(Piping) | throw(Handful) | tip | coat(Glue) | lay(Stencil) | lift | slide(Drag)
 pub Move is Json
 
 // What a move set in motion. It's all decided by the time that anything is shown.
@@ -56,7 +57,14 @@ pub spec fn Move.turns(self, before: Card, after: Card, motion: Motion) -> Bool 
       and after.cover.stencils == stencils + [stencil.laid()]
     :lift if not stencils.is_empty() => after.cover.stencils == stencils[..stencils.size - 1]
       and is_swept(stencils[stencils.size - 1], before, after, motion)
-    :lay(_) | :lift => after == before and motion is :shed(dots) and dots.is_empty()
+    :slide(drag) if before.can_slide(drag) => after.cover.stencils
+        == stencils[..stencils.size - 1] + [stencils[stencils.size - 1].slid(drag)]
+      and after.marks == before.marks
+      and after.throws == before.throws
+      and after.loose == before.loose.filter_map(dot => before.leaves(drag, dot))
+      and motion is :shed(dots)
+      and dots == before.loose.filter(dot => before.leaves(drag, dot) is none)
+    :lay(_) | :lift | :slide(_) => after == before and motion is :shed(dots) and dots.is_empty()
   }
 }
 
@@ -91,8 +99,9 @@ pub fn Move.apply(self, edit card: Card) -> Motion {
   claim card.throws == old card.throws + if self is :throw(_) { 1 } else { 0 }
   claim if self is :tip { card.loose.is_empty() and card.marks == old card.marks }
 
-  // Laying or lifting never sticks, moves or removes a stuck dot, and never dries any glue.
-  claim if self is :lay(_) | :lift {
+  // Laying, lifting or sliding never sticks, moves or removes a stuck dot, and never moves, adds or
+  // dries any glue.
+  claim if self is :lay(_) | :lift | :slide(_) {
     card.marks == old card.marks and card.throws == old card.throws
   }
 
@@ -109,6 +118,7 @@ pub fn Move.apply(self, edit card: Card) -> Motion {
     // The page never records one of these that can't be made, but storage could hold anything.
     :lay(stencil) => :shed(if card.can_lay() { card.lay(stencil.laid()) } else { [] })
     :lift => :shed(if card.can_lift() { card.lift() } else { [] })
+    :slide(drag) => :shed(if card.can_slide(drag) { card.slide(drag) } else { [] })
   }
 }
 

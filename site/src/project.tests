@@ -9,6 +9,7 @@ type Step =
   | coat(Glue)
   | lay(Cut, x: u8)
   | lift
+  | slide(across: i8, down: i8)
   | undo
   | redo
   | start_over
@@ -23,6 +24,8 @@ fn pinch(seed: u8) -> Move {
 }
 
 fn circle(cut: Cut, x: u8) -> Move { :lay(Stencil { cut, shape: :strokes([[at(x, 100)]], 60) }) }
+
+fn slide(across: Int, down: Int) -> Move { :slide(Drag { from: at(0, 0), to: at(across, down) }) }
 
 test "an undone throw leaves quick glue wet enough to catch the same dots again" {
   var project = Project([line(:quick, 100)])
@@ -50,6 +53,7 @@ test "undo and redo walk through a plain list of every card so far" (steps: List
       :coat(glue) => _ = project.play(:coat(glue))
       :lay(cut, x) => _ = project.play(circle(cut, x))
       :lift => _ = project.play(:lift)
+      :slide(across, down) => _ = project.play(slide(across, down))
       :start_over => project.start_over([line(:slow, 0)])
       :undo => project.undo()
       :redo => project.redo()
@@ -79,6 +83,13 @@ test "stored moves can't lay a thirteenth stencil, or lift one that isn't there"
   expect Project([Move.lift] + twelve + [circle(:window, 0)]).draft.card == card
 }
 
+test "stored moves can't slide a stencil that isn't there, or slide one off the card" {
+  moves = [circle(each(Cut.all), 100), pinch(1)]
+  farthest = Move.slide(Drag { from: at(-4000, 4000), to: at(4000, -4000) })
+  expect Project([slide(5, 5)] + moves + [slide(0, 0), slide(-161, 0), farthest]).draft.card
+    == Project(moves).draft.card
+}
+
 test "undo goes back 500 moves" {
   var project = Project(List.filled(501, line(:slow, 0)))
   while project.can_undo() { project.undo() }
@@ -93,6 +104,7 @@ test "each of 500 undos brings back its own card, across new cards, and so does 
       20 | 21 => _ = project.play(pinch(u8.wrap(i)))
       10 | 25 => _ = project.play(circle(Cut.all[i % 2], u8.wrap(i)))
       15 => _ = project.play(:coat(:medium))
+      22 | 26 => _ = project.play(slide(i % 40, 9))
       30 => _ = project.play(:lift)
       40 => _ = project.play(:tip)
       52 => project.start_over([line(:quick, u8.wrap(i))])

@@ -5,8 +5,8 @@ import ./card { Card }
 import ./project { Motion, Move }
 
 // A painter can add to what it has painted for as long as three counts stay the same. `edition`
-// goes up when the card is swapped for another, `sheddings` when loose dots are taken off it, and
-// `coverings` when its stencils change. `changes` goes up whenever there's anything new to paint.
+// goes up when the card is swapped for another, `sheddings` when loose dots are taken off it or
+// moved, and `coverings` when its stencils change. `changes` goes up whenever there's anything new to paint.
 pub type Scene {
   pub readonly card: Card,
   pub readonly wet: List<Drying>,
@@ -53,8 +53,8 @@ pub fn Scene.follow(edit self, move: Move, motion: Motion, take card: Card) {
   @wet = drying(card)
   @is_covered = is_all_covered(card, @wet)
   @card = card
-  if motion is :shed(dots) and not dots.is_empty() { @sheddings += 1 }
-  if move is :lay(_) | :lift { @coverings += 1 }
+  if move is :slide(_) or (motion is :shed(dots) and not dots.is_empty()) { @sheddings += 1 }
+  if move is :lay(_) | :lift | :slide(_) { @coverings += 1 }
   @changes += 1
 }
 

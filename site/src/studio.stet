@@ -87,7 +87,7 @@ pub fn play(move: Move) {
 }
 
 // A stencil needs a shape, and room. This is asked only once the other tabs have been heard, since
-// one of them may have just laid the last that fits, or lifted the only one.
+// one of them may have just laid the last that fits, or slid or lifted the latest.
 fn is_refused(move: Move) -> Bool {
   match move {
     :lay(stencil) if stencil.shape.places().misses_the_card() => true
@@ -99,6 +99,7 @@ fn is_refused(move: Move) -> Bool {
       true
     }
     :lift => not @project.draft.card.can_lift()
+    :slide(drag) => not @project.draft.card.can_slide(drag)
     else => false
   }
 }
