@@ -52,6 +52,8 @@ pub fn hint(card: Card, wet: [Drying], is_covered: Bool, kit: Kit) -> Text {
     :confetti => "Nothing will stick yet. Pick a glue, and draw first."
     :stencil if not card.can_lay() => "No more stencils fit. Lift one to lay another."
     :stencil => stencil_hint(kit)
+    :slide if card.can_lift() => "Drag anywhere on the card to slide the latest stencil."
+    :slide => "There's no stencil to slide. Lay a Shield or a Window."
     :bottle if kit.figure == :words and lettering.write(kit.words).outline.is_empty() =>
       "Type some words to write in glue."
     :bottle if kit.figure == :words => "Click to write, or drag to set the size and slant."

@@ -16,6 +16,7 @@ pub type Order =
   | coat
   | confetti
   | stencil(Cut)
+  | slide
   | lift
   | tip
   | undo
@@ -34,13 +35,14 @@ pub const all: List<Command<Order>> = [
   Command { id: :confetti, label: "Confetti", keys: "c" },
   Command { id: :stencil(:shield), label: "Shield stencil", keys: "s" },
   Command { id: :stencil(:window), label: "Window stencil", keys: "w" },
+  Command { id: :slide, label: "Slide stencil", keys: "d" },
   Command { id: :lift, label: "Lift stencil", keys: "l" },
   Command { id: :tip, label: "Tip the card", keys: "t" },
   Command { id: :undo, label: "Undo", keys: "mod+z" },
   Command { id: :redo, label: "Redo", keys: "mod+shift+z" },
   Command { id: :replay, label: "Replay", keys: "r" },
   Command { id: :open(:save), label: "Save", keys: "mod+s" },
-  Command { id: :put_down, label: "Cancel a line, a throw or a stencil", keys: "escape" },
+  Command { id: :put_down, label: "Cancel a line, a throw, a stencil or a slide", keys: "escape" },
   Command { id: :open(:help), label: "Help", keys: "?" },
 ]
 
@@ -52,6 +54,7 @@ pub fn run(order: Order) {
     :coat => studio.play(:coat(hand.kit.glue))
     :confetti => hand.pick_up(:confetti)
     :stencil(cut) => hand.choose_cut(cut)
+    :slide => if studio.can_slide { hand.pick_up(:slide) }
     :lift => studio.play(:lift)
     :tip => studio.tip()
     :undo => studio.undo()

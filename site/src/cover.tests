@@ -1,11 +1,11 @@
 // Whole cards that are made with stencils, on the page. S is the circle that `lay_circle` lays.
-import test_tabs { BrowserTab, TestColor, becomes_true, css, open_tab, wait }
+import test_tabs { BrowserTab, TestColor, becomes_true, open_tab, wait }
 import ./helpers { at, stuck_dots }
 import ./likeness { has_hue }
 import ./marks { Dot }
 import ./page_helpers {
   coat_with, color_on, colors_on, counts, drag, is_true_once_encoded, lay_circle, looks_coated,
-  looks_covered, new_card, open_blank_card, saved_card, stencils_down, throw_at, throw_some, tip,
+  looks_covered, new_card, open_blank_card, open_true_size_card, saved_card, stencils_down, throw_at, throw_some, tip,
   wetness,
 }
 import ./png_reading { Picture }
@@ -20,14 +20,6 @@ fn is_inside_s(dot: Dot) -> Bool {
 
 fn is_outside_s(dot: Dot) -> Bool {
   distance(dot.disc.center, at(525, 375)) - F64(dot.disc.radius) >= 199.0
-}
-
-// At this size a pixel is a unit of the card, so the pointer can go to any place.
-fn open_true_size_card() -> BrowserTab {
-  tab = open_blank_card()
-  tab.resize(1426, 1000)
-  expect tab.bounding_box(css("#card")).width == 1050.0
-  tab
 }
 
 fn saved_png(tab: BrowserTab) -> List<u8> {

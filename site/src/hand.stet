@@ -8,7 +8,8 @@ import ./stencil { Cut }
 import ./studio
 import ./vector { distance }
 
-// Smaller moves than this are left out of a path, which smooths it and keeps it short.
+// Smaller moves than this are left out of a path, which smooths it and keeps it short. A slide
+// counts every unit.
 const least_move = 5.0
 
 // The keyboard acts as one more pointer, with an id that no real one has.
@@ -104,7 +105,8 @@ pub fn press(pointer: Int, point: Point) {
 pub fn move_to(pointer: Int, point: Point) {
   if edit @gesture is some(gesture) {
     if gesture.pointer != pointer { return }
-    if gesture.path.last() is some(last) and distance(last, point) >= least_move {
+    if @kit.tool == :slide
+        or (gesture.path.last() is some(last) and distance(last, point) >= least_move) {
       gesture.path.push(point)
     }
   }
@@ -112,8 +114,10 @@ pub fn move_to(pointer: Int, point: Point) {
   @position = point
 }
 
-pub fn release(pointer: Int) {
+// A pointer may be let go a little way from where it was last heard of, which matters to a slide.
+pub fn release(pointer: Int, point: Point) {
   if @gesture?.pointer != pointer { return }
+  if @kit.tool == :slide { move_to(pointer, point) }
   finished = @gesture.take() else return
   seed = u32.wrap(Random.below(1 << 32))
   if @kit.move_along(finished.path, seed) is some(move) { studio.play(move) }
@@ -158,7 +162,7 @@ pub fn key_down(event: KeyEvent) {
 }
 
 pub fn key_up(event: KeyEvent) {
-  if event.key is " " | "Enter" { release(keyboard) }
+  if event.key is " " | "Enter" { release(keyboard, @key_position) }
 }
 
 fn nudge(across: Int, down: Int) {

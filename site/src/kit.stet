@@ -1,13 +1,13 @@
 // What's in someone's hand, and the move that a gesture makes with it.
 import ./figure { Figure }
-import ./geometry { Point }
+import ./geometry { Drag, Point }
 import ./handful { Handful, Papers }
 import ./materials { Amount, Glue, Nozzle, Paper }
 import ./piping { Piping }
 import ./project { Move }
 import ./stencil { Cut, Stencil }
 
-pub type Tool = bottle | confetti | stencil
+pub type Tool = bottle | confetti | stencil | slide
 
 pub data Kit {
   tool: Tool = :confetti,
@@ -54,7 +54,8 @@ pub fn Kit.move_along(self, path: [Point], seed: u32) -> Move? {
       and handful.from == path.first()
       and handful.to == path.last()
     some(:lay(stencil)) => @tool == :stencil and stencil.cut == @cut
-    some(:tip | :coat(_) | :lift | :slide(_)) => false
+    some(:slide(drag)) => @tool == :slide and drag.from == path.first() and drag.to == path.last()
+    some(:tip | :coat(_) | :lift) => false
     none => path.is_empty() or (@tool == :bottle and @figure != :freehand)
   }
 
@@ -67,5 +68,6 @@ pub fn Kit.move_along(self, path: [Point], seed: u32) -> Move? {
     }
     :confetti => :throw(Handful { from, to, amount: @amount, papers: @papers, seed })
     :stencil => :lay(Stencil { cut: @cut, shape: @stencil_figure.shape(path, @stencil_words) })
+    :slide => :slide(Drag { from, to })
   }
 }

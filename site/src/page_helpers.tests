@@ -19,6 +19,14 @@ pub fn open_blank_card(has_touch: Bool = false) -> BrowserTab {
   tab
 }
 
+// At this size a pixel is a unit of the card, so the pointer can go to any place.
+pub fn open_true_size_card() -> BrowserTab {
+  tab = open_blank_card()
+  tab.resize(1426, 1000)
+  expect tab.bounding_box(card()).width == 1050.0
+  tab
+}
+
 pub fn start_drag(tab: BrowserTab, from: (F64, F64), to: (F64, F64)) {
   tab.point_at(card(), from.0, from.1)
   tab.pointer_down()

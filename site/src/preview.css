@@ -28,3 +28,16 @@
   stroke-linecap: round;
   stroke-linejoin: round;
 }
+
+.stencil-preview .drag {
+  stroke: gray;
+  stroke-width: 4;
+  stroke-dasharray: 1 10;
+  stroke-linecap: round;
+}
+
+.stencil-preview .grip {
+  fill: white;
+  stroke: #e0245e;
+  stroke-width: 4;
+}

@@ -1,19 +1,21 @@
 // Moves as SVG, for showing one that hasn't been made yet.
 import math { tau }
-import ./geometry { Point }
+import ./geometry { Drag, Point }
 import ./handful { Handful }
 import ./piping { Piping }
 import ./project { Move }
-import ./stencil { Stencil }
+import ./stencil { LaidStencil, Stencil }
 import ./tracing
 import ./vector { Vector }
 
-pub view MovePreview(move: Move) {
+// `latest` is the stencil that a slide would move.
+pub view MovePreview(move: Move, latest: LaidStencil? = none) {
   match move {
     :glue(piping) => <GluePreview piping={piping}/>
     :throw(handful) => <Aim handful={handful}/>
     :lay(stencil) => <StencilPreview stencil={stencil}/>
-    :tip | :coat(_) | :lift | :slide(_) => {}
+    :slide(drag) => <SlidePreview drag={drag} latest={latest}/>
+    :tip | :coat(_) | :lift => {}
   }
 }
 
@@ -41,6 +43,18 @@ view StencilPreview(stencil: Stencil) {
       class="cut"
       d={if stencil.shape is :lasso(path) { outline(path) } else { tracing.edges(covered) }}
     />
+  </g>
+}
+
+// Where the stencil would go, if it can, and the drag. The ring at its end is the keyboard's aim.
+view SlidePreview(drag: Drag, latest: LaidStencil?) {
+  <g class="stencil-preview">
+    if latest?.slid(drag) is some(slid) and not slid.shape.misses_the_card() {
+      <path class="paper" d={tracing.area(slid.covered.value)}/>
+      <path class="cut" d={tracing.edges(slid.covered.value)}/>
+    }
+    <path class="drag" d={outline([drag.from, drag.to])}/>
+    <circle class="grip" cx={drag.to.x} cy={drag.to.y} r="9"/>
   </g>
 }
 

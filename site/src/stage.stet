@@ -64,7 +64,7 @@ pub view Stage() {
       on.pointerdown={if event.button == 0 { hand.press(event.id, point_of(event)) }}
       on.mousedown={presses.count_click(event.click_count)}
       on.pointermove={hand.move_to(event.id, point_of(event))}
-      on.pointerup={hand.release(event.id)}
+      on.pointerup={hand.release(event.id, point_of(event))}
       on.pointercancel={hand.lose(event.id)}
       on.pointerleave={hand.leave()}
       on.keydown={hand.key_down(event)}
@@ -74,7 +74,7 @@ pub view Stage() {
     >
       if not studio.is_replaying and hand.preview is some(move) {
         <g opacity={if hand.is_pressing { 0.9 } else { 0.6 }}>
-          <MovePreview move={move}/>
+          <MovePreview move={move} latest={studio.project.draft.card.cover.stencils.last()}/>
         </g>
       }
     </svg>

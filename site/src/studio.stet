@@ -105,6 +105,7 @@ fn is_refused(move: Move) -> Bool {
 }
 
 pub live can_save = @project.draft.card.stuck_count() > 0
+pub live can_slide = @project.draft.card.can_lift()
 pub live can_tip = not @project.draft.card.loose.is_empty()
 
 pub fn tip() {

@@ -173,7 +173,7 @@ pub view ConfettiShelf() {
 pub view StencilShelf() {
   card = studio.project.draft.card
 
-  <section class="shelf" class.in-hand={hand.kit.tool == :stencil} aria-label="Stencils">
+  <section class="shelf" class.in-hand={hand.kit.tool is :stencil | :slide} aria-label="Stencils">
     <header>
       <h2>"Stencils"</h2>
       <small class="down">"{card.cover.stencils.size} of {most_stencils}"</small>
@@ -181,8 +181,9 @@ pub view StencilShelf() {
         "Lift stencil"
       </button>
     </header>
-    <div class="choices" role="group" aria-label="Kind of stencil">
+    <div class="choices" role="group" aria-label="Lay or slide a stencil">
       for cut in Cut.all { <CutButton cut={cut}/> }
+      <SlideButton/>
     </div>
     <div class="choices" role="group" aria-label="Shape of stencil">
       for figure in Figure.all {
@@ -212,7 +213,7 @@ view CutButton(cut: Cut) {
   <button
     class="plain"
     data-tip={if cut == :shield { "Covers its shape" } else { "Covers all but its shape" }}
-    aria-pressed={hand.kit.cut == cut}
+    aria-pressed={hand.kit.tool != :slide and hand.kit.cut == cut}
     on.click={hand.choose_cut(cut)}
   >
     <svg viewBox="-10 -10 20 20" aria-hidden="true" fill="currentColor" fill-rule="evenodd">
@@ -224,6 +225,18 @@ view CutButton(cut: Cut) {
       />
     </svg>
     {cut.label}
+  </button>
+}
+
+view SlideButton() {
+  <button
+    class="plain"
+    data-tip="Pushes the latest stencil along"
+    aria-pressed={hand.kit.tool == :slide}
+    disabled={not studio.can_slide}
+    on.click={commands.run(:slide)}
+  >
+    <Icon name={icons.move}/>"Slide"
   </button>
 }
 

@@ -1,0 +1,145 @@
+// Sliding stencils on the page, by mouse, keyboard and touch. S is the circle that `lay_s` lays.
+import test_tabs { BrowserTab, css, wait }
+import ./page_helpers {
+  card, drag, looks_covered, new_card, open_touch_screen, open_true_size_card, saved_card,
+  saved_moves, start_drag, stencils_down, store_moves, tab_to,
+}
+
+with test_tabs
+
+// A circle of radius 120 round (150, 375), as a "Shield" or a "Window".
+fn lay_s(tab: BrowserTab, cut: Str) {
+  for label in [cut, "Circle stencil"] { tab.click(label) }
+  drag(tab, (150.0, 375.0), (270.0, 375.0))
+}
+
+// The drag is centered on the card, wherever the stencil is.
+fn slide(tab: BrowserTab, across: Int, down: Int) {
+  tab.click("Slide")
+  (x, y) = (525 - across / 2, 375 - down / 2)
+  drag(tab, (F64(x), F64(y)), (F64(x + across), F64(y + down)))
+}
+
+// How far each of the saved slides goes, across and down.
+fn slides(tab: BrowserTab) -> List<(Int, Int)> {
+  saved_moves(tab).filter_map(move => {
+    :slide(made) = move else return none
+    (made.to.x - made.from.x, made.to.y - made.from.y)
+  })
+}
+
+// Which of these places, along the middle of the card, are seen to be covered.
+fn covered_of(tab: BrowserTab, columns: [Int]) -> List<Int> {
+  columns.filter(x => looks_covered(tab, F64(x), 375.0))
+}
+
+test "the latest stencil can be slid, even with twelve down, and that can be undone and redone" {
+  set_time_limit(120s)
+  tab = open_true_size_card()
+  tab.press_in(card(), "d")
+  expect tab.is_disabled("Slide") and tab.attribute("Slide", "aria-pressed") == "false"
+  lay_s(tab, "Shield")
+  slide(tab, 750, 0)
+  expect ["Shield", "Window", "Slide"].filter(
+    label => tab.attribute(label, "aria-pressed") == "true"
+  ) == ["Slide"]
+  columns = [150, 770, 900, 1010]
+  expect covered_of(tab, columns) == [900, 1010] and stencils_down(tab) == 1
+  tab.click("Undo")
+  expect covered_of(tab, columns) == [150]
+  tab.click("Redo")
+  expect covered_of(tab, columns) == [900, 1010]
+
+  tab.click("Shield")
+  for _ in 0..11 { drag(tab, (150.0, 375.0), (270.0, 375.0)) }
+  before = saved_card(tab).cover.stencils
+  slide(tab, 375, 0)
+  expect covered_of(tab, [150, 340, 525, 710, 900]) == [150, 525, 900] and stencils_down(tab) == 12
+  expect saved_card(tab).cover.stencils[..11] == before[..11]
+  tab.click("Lift stencil")
+  expect covered_of(tab, [150, 525, 900]) == [150, 900]
+}
+
+test "a slide is from the press to the release, however short and whichever way it went" {
+  tab = open_true_size_card()
+  lay_s(tab, "Shield")
+  slide(tab, 0, 1)
+  for end in [(502.0, 299.0), (500.0, 300.0)] {
+    start_drag(tab, (500.0, 300.0), (900.0, 600.0))
+    tab.point_at(card(), 504.0, 300.0)
+    tab.point_at(card(), end.0, end.1)
+    tab.pointer_up()
+  }
+
+  expect slides(tab) == [(0, 1), (2, -1)]
+}
+
+// The middle of the part of the preview that has this class, in the card's units.
+fn previewed(tab: BrowserTab, part: Str) -> (F64, F64) {
+  (frame, box) = (tab.bounding_box(card()), tab.bounding_box(css(".stencil-preview .{part}")))
+  (box.x + box.width / 2.0 - frame.x, box.y + box.height / 2.0 - frame.y)
+}
+
+test "the preview shows where the stencil will go, unless that's off the card" {
+  tab = open_true_size_card()
+  lay_s(tab, "Shield")
+  tab.click("Slide")
+  start_drag(tab, (400.0, 300.0), (850.0, 200.0))
+  expect previewed(tab, "paper") == (600.0, 275.0) and previewed(tab, "grip") == (850.0, 200.0)
+  expect covered_of(tab, [150, 600]) == [150] and slides(tab).is_empty()
+  tab.point_at(card(), 100.0, 300.0)
+  expect tab.count(css(".stencil-preview .paper")) == 0
+  tab.pointer_up()
+  expect slides(tab).is_empty()
+}
+
+test "the keyboard alone can slide a stencil by three units, and shows its aim" {
+  set_time_limit(120s)
+  tab = open_true_size_card()
+  lay_s(tab, "Shield")
+  tab.hover("Help")
+  if each(true, false) {
+    tab_to(tab, "Slide")
+    tab.press("space")
+    tab_to(tab, card(), key: "shift+tab")
+  } else {
+    for key in ["shift+tab", "tab", "d"] { tab.press(key) }
+  }
+
+  expect previewed(tab, "grip") == (525.0, 375.0)
+  tab.key_down("space")
+  for _ in 0..3 { tab.press("shift+right") }
+  expect previewed(tab, "paper") == (153.0, 375.0)
+  tab.key_up("space")
+  expect slides(tab) == [(3, 0)]
+}
+
+fn swipe(tab: BrowserTab, from: (F64, F64), to: (F64, F64)) {
+  tab.finger_down(card(), from.0, from.1)
+  tab.finger_move(card(), to.0, to.1)
+  tab.finger_up()
+}
+
+test "a stencil can be slid by touch on a phone" {
+  tab = open_touch_screen(390, 800)
+  new_card(tab, "Blank")
+  wait(1s)
+  for label in ["Shield", "Circle stencil"] { tab.tap(label) }
+  swipe(tab, (150.0, 375.0), (270.0, 375.0))
+  tab.tap("Slide")
+  swipe(tab, (100.0, 100.0), (850.0, 100.0))
+  expect slides(tab) == [(750, 0)]
+  expect covered_of(tab, [150, 760, 900, 1010]) == [900, 1010]
+  expect not tab.overflows_horizontally(css("html"))
+}
+
+test "a drag makes no move once the stencil has gone, even if another tab lifted it unheard" {
+  tab = open_true_size_card()
+  lay_s(tab, "Shield")
+  tab.click("Slide")
+  start_drag(tab, (100.0, 100.0), (850.0, 100.0))
+  store_moves(tab, saved_moves(tab) + [:lift], is_heard: false)
+  tab.pointer_up()
+  drag(tab, (100.0, 100.0), (850.0, 100.0))
+  expect saved_moves(tab) is [:lay(_), :lift] and tab.is_disabled("Slide")
+}
