@@ -37,6 +37,10 @@ pub fn hint(card: Card, wet: [Drying], is_covered: Bool, kit: Kit) -> Text {
     return "All the wet glue is covered, and the card is heaped. Lift a stencil."
   }
 
+  if is_covered and kit.tool == :slide {
+    return "All the wet glue is covered. Drag to slide the latest stencil."
+  }
+
   if is_covered {
     return "All the wet glue is covered. Lift a stencil to use it."
   }

@@ -28,6 +28,11 @@ pub view HelpDialog(on.close) {
           "Lift stencil takes off the latest, with the dots that lie on it."
         </p>
         <p>
+          <strong>"Slide "</strong>
+          "moves the latest stencil as far as you drag, from anywhere on the card. "
+          "Loose dots that lie wholly on it ride along, and it brushes away others where it comes down."
+        </p>
+        <p>
           <strong>"Coat "</strong>
           "spreads the chosen glue over all that's uncovered. So a Window and a Coat make a filled shape."
         </p>

@@ -1,8 +1,12 @@
 // Sliding stencils on the page, by mouse, keyboard and touch. S is the circle that `lay_s` lays.
 import test_tabs { BrowserTab, css, wait }
+import ./helpers { at }
+import ./marks { Dot }
+import ./geometry { Disc }
 import ./page_helpers {
-  card, drag, looks_covered, new_card, open_touch_screen, open_true_size_card, saved_card,
-  saved_moves, start_drag, stencils_down, store_moves, tab_to,
+  card, counts, hint, looks_wet, throw_some, wetness, colors_on, drag, looks_covered, new_card,
+  open_touch_screen, open_true_size_card, saved_card, saved_moves, start_drag, stencils_down,
+  store_moves, tab_to,
 }
 
 with test_tabs
@@ -142,4 +146,109 @@ test "a drag makes no move once the stencil has gone, even if another tab lifted
   tab.pointer_up()
   drag(tab, (100.0, 100.0), (850.0, 100.0))
   expect saved_moves(tab) is [:lay(_), :lift] and tab.is_disabled("Slide")
+}
+
+fn loose_dots(tab: BrowserTab) -> List<Dot> { saved_card(tab).loose.map(dot => dot.value) }
+
+fn moved(dot: Dot, across: Int, down: Int) -> Dot {
+  Disc { center, radius } = dot.disc
+  Dot { ..dot, disc: Disc { center: at(center.x + across, center.y + down), radius } }
+}
+
+// Whether a loose dot is painted at the middle of each of the first few of these.
+fn are_painted(tab: BrowserTab, dots: [Dot]) -> List<Bool> {
+  middles = dots[..5].map(dot => (F64(dot.disc.center.x), F64(dot.disc.center.y)))
+  colors_on(tab, "#loose", middles).map(color => color.a == 255)
+}
+
+test "a slide carries its own dots, passes over others, and brushes away those where it lands" {
+  set_time_limit(120s)
+  tab = open_true_size_card()
+  lay_s(tab, "Shield")
+  for (paper, x) in [("Cherry", 150.0), ("Lemon", 525.0), ("Sky", 900.0)] {
+    throw_some(tab, paper, "Pinch", x, 375.0)
+  }
+
+  before = loose_dots(tab)
+  expect counts(tab) == (0, 780)
+  slide(tab, 750, 0)
+  expect counts(tab) == (0, 520)
+  expect loose_dots(tab) == before[..260].map(dot => moved(dot, 750, 0)) + before[260..520]
+  tab.click("Undo")
+  expect counts(tab) == (0, 780) and loose_dots(tab) == before
+}
+
+fn is_wholly_on_s(dot: Dot) -> Bool {
+  Disc { center, radius } = dot.disc
+  for y in -radius..=radius {
+    for x in -radius..=radius {
+      is_off_s = (center.x + x - 150).pow(2) + (center.y + y - 375).pow(2) > 120 * 120
+      if is_off_s and x * x + y * y <= radius * radius { return false }
+    }
+  }
+
+  true
+}
+
+test "dots that only overlap the edge are left behind, and the others are painted where they ride to" {
+  set_time_limit(120s)
+  tab = open_true_size_card()
+  lay_s(tab, "Shield")
+  throw_some(tab, "Cherry", "Pinch", 270.0, 375.0)
+  before = loose_dots(tab)
+  slide(tab, 0, -250)
+  expect counts(tab) == (0, 260)
+  expect loose_dots(tab)
+    == before.map(dot => if is_wholly_on_s(dot) { moved(dot, 0, -250) } else { dot })
+
+  riders = before.filter(dot => dot.disc.center.x < 240 and is_wholly_on_s(dot))
+  expect not are_painted(tab, riders).has(true)
+  expect not are_painted(tab, riders.map(dot => moved(dot, 0, -250))).has(false)
+}
+
+test "a stencil that's slid partly off the card loses the dots there, but none of its shape" {
+  set_time_limit(120s)
+  tab = open_true_size_card()
+  lay_s(tab, "Shield")
+  throw_some(tab, "Cherry", "Pinch", 150.0, 375.0)
+  kept = loose_dots(tab).filter(dot => dot.disc.center.x >= 150)
+  slide(tab, -150, 0)
+  expect 100 < kept.size < 160 and counts(tab) == (0, kept.size)
+  expect loose_dots(tab) == kept.map(dot => moved(dot, -150, 0))
+  slide(tab, 375, 0)
+  expect covered_of(tab, [245, 265, 485, 505]) == [265, 485]
+  expect loose_dots(tab) == kept.map(dot => moved(dot, 225, 0))
+
+  slide(tab, 900, 0)
+  slide(tab, 0, 0)
+  start_drag(tab, (100.0, 100.0), (200.0, 100.0))
+  tab.press("escape")
+  tab.pointer_up()
+  expect slides(tab) == [(-150, 0), (375, 0)]
+}
+
+test "a slide uncovers wet glue, and neither moves it nor dries it" {
+  set_time_limit(120s)
+  tab = open_true_size_card()
+  for label in ["Slow glue", "Round"] { tab.click(label) }
+  drag(tab, (100.0, 375.0), (200.0, 375.0))
+  lay_s(tab, "Shield")
+  expect hint(tab) == "All the wet glue is covered. Lift a stencil to use it."
+  tab.click("Slide")
+  expect hint(tab) == "All the wet glue is covered. Drag to slide the latest stencil."
+  slide(tab, 750, 0)
+  expect hint(tab) == "Drag anywhere on the card to slide the latest stencil."
+  expect wetness(tab) == ["Slow: 6 throws left"]
+  expect looks_wet(tab, 150.0, 375.0) and not looks_wet(tab, 900.0, 375.0)
+  throw_some(tab, "Cherry", "Pinch", 150.0, 375.0)
+  expect counts(tab).0 > 20
+}
+
+test "the hint says when there's nothing left to slide, and the help explains Slide" {
+  tab = open_true_size_card()
+  lay_s(tab, "Window")
+  for label in ["Slide", "Lift stencil"] { tab.click(label) }
+  expect hint(tab) == "There's no stencil to slide. Lay a Shield or a Window."
+  tab.click("Help")
+  expect tab.has_text(css("dialog"), "Slide moves the latest stencil as far as you drag")
 }
