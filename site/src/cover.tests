@@ -1,12 +1,12 @@
 // Whole cards that are made with stencils, on the page. S is the circle that `lay_circle` lays.
 import test_tabs { BrowserTab, TestColor, becomes_true, open_tab, wait }
-import ./helpers { at, stuck_dots }
+import ./helpers { at, is_in, stuck_dots }
 import ./likeness { has_hue }
 import ./marks { Dot }
 import ./page_helpers {
-  coat_with, color_on, colors_on, counts, drag, is_true_once_encoded, lay_circle, looks_coated,
-  looks_covered, new_card, open_blank_card, open_true_size_card, saved_card, stencils_down, throw_at, throw_some, tip,
-  wetness,
+  coat_with, lay_left_circle, slide, color_on, colors_on, counts, drag, is_true_once_encoded,
+  lay_circle, looks_coated, looks_covered, new_card, open_blank_card, open_true_size_card,
+  saved_card, stencils_down, throw_at, throw_some, tip, wetness,
 }
 import ./png_reading { Picture }
 import ./vector { distance }
@@ -91,15 +91,16 @@ test "a line that's drawn across a Shield is broken by it, and doesn't seal the 
   expect counts(tab).0 > 20
 }
 
-// A heart Window, a slow coat, a Shield of the word MUM, and five showers.
-fn make_mums_card() -> BrowserTab {
-  tab = open_blank_card()
+// A heart Window, a slow coat, a Shield of the word MUM that's slid up by `rise`, and five showers.
+fn make_mums_card(rise: Int = 0) -> BrowserTab {
+  tab = if rise > 0 { open_true_size_card() } else { open_blank_card() }
   for label in ["Window", "Heart stencil"] { tab.click(label) }
   drag(tab, (525.0, 375.0), (845.0, 375.0))
   coat_with(tab, "Slow")
   for label in ["Shield", "Words stencil"] { tab.click(label) }
   tab.type("Words to cut", "MUM")
   drag(tab, (525.0, 375.0), (525.0, 375.0))
+  if rise > 0 { slide(tab, 0, -rise) }
   tab.set_reduced_motion(true)
   for _ in 0..5 { throw_some(tab, "Cherry", "Shower", 525.0, 375.0) }
   tab
@@ -167,5 +168,70 @@ test "stencils and a coat outlast a reload, another tab, the list of earlier car
   expect becomes_true(2s, () => looks_covered(tab, 50.0, 50.0))
   expect not looks_covered(tab, 482.0, 350.0)
   expect becomes_true(2s, () => looks_covered(tab, 482.0, 350.0))
+  expect becomes_true(20s, () => tab.is_visible("Replay")) and sight_of(tab) == before
+}
+
+test "a Window that's slid along makes a second disc like the first" {
+  set_time_limit(240s)
+  tab = open_true_size_card()
+  lay_left_circle(tab, "Window")
+  coat_with(tab, "Quick")
+  throw_some(tab, "Cherry", "Handful", 150.0, 375.0)
+  tip(tab)
+  marks = saved_card(tab).marks
+  slide(tab, 750, 0)
+  expect saved_card(tab).marks == marks and counts(tab) == (marks.size - 1, 0)
+  expect looks_covered(tab, 150.0, 375.0) and looks_covered(tab, 20.0, 20.0)
+  coat_with(tab, "Quick")
+  throw_some(tab, "Lemon", "Handful", 900.0, 375.0)
+
+  picture = Picture.read(saved_png(tab))
+  for (hue, middle) in [(354, at(150, 375)), (49, at(900, 375))] {
+    var reaches = List<F64>()
+    for y in 0..750 {
+      for x in 0..1050 {
+        // The bare card is a pale yellow too.
+        color = picture.color_at(2 * x, 2 * y)
+        if color.b < 150 and has_hue(color, hue) { reaches.push(distance(at(x, y), middle)) }
+      }
+    }
+
+    expect reaches.size > 15_000 and (reaches.max() else 0.0).is_near(120.0, 2.0)
+  }
+}
+
+test "a word that's slid up is all inside its heart, wherever and however the card is seen again" {
+  set_time_limit(300s)
+  tab = make_mums_card(rise: 60)
+  made = saved_card(tab)
+  [heart, word] = made.cover.stencils else panic("expected two stencils")
+  picture = Picture.read(saved_png(tab))
+  expect redness(picture, 500, 250, 550, 340) > 70 and redness(picture, 474, 400, 576, 440) > 70
+  expect redness(picture, 474, 250, 490, 325) == 0 and redness(picture, 560, 250, 576, 325) == 0
+  for y, row in word.covered.rows {
+    for span in row {
+      for x in span.from..span.to { expect not is_in(heart.covered.value, x, y) }
+    }
+  }
+
+  before = sight_of(tab)
+  tab.reload()
+  expect sight_of(tab) == before
+  second = open_tab("/")
+  second.resize(1426, 1000)
+  expect sight_of(second) == before
+  second.close()
+  for choice in ["Blank", "Earlier card 1"] { new_card(tab, choice) }
+  expect sight_of(tab) == before and saved_card(tab) == made
+
+  // The U's left side is seen where it was laid, and then higher up.
+  tab.click("Replay")
+  var seen = List<List<Bool>>()
+  for _ in 0..10 {
+    now = colors_on(tab, "#stencils", [(482.0, 380.0), (482.0, 260.0)]).map(color => color.a > 100)
+    if seen.last() != now { seen.push(now) }
+  }
+
+  expect seen == [[false, false], [true, false], [false, true]]
   expect becomes_true(20s, () => tab.is_visible("Replay")) and sight_of(tab) == before
 }

@@ -173,6 +173,19 @@ pub fn lay_circle(tab: BrowserTab, cut: Str) {
   drag(tab, (525.0, 375.0), (725.0, 375.0))
 }
 
+// A circle of radius 120 round (150, 375), as a "Shield" or a "Window".
+pub fn lay_left_circle(tab: BrowserTab, cut: Str) {
+  for label in [cut, "Circle stencil"] { tab.click(label) }
+  drag(tab, (150.0, 375.0), (270.0, 375.0))
+}
+
+// The drag is centered on the card, wherever the stencil is.
+pub fn slide(tab: BrowserTab, across: Int, down: Int) {
+  tab.click("Slide")
+  (x, y) = (525 - across / 2, 375 - down / 2)
+  drag(tab, (F64(x), F64(y)), (F64(x + across), F64(y + down)))
+}
+
 pub fn coat_with(tab: BrowserTab, glue: Str) {
   for label in ["{glue} glue", "Coat"] { tab.click(label) }
 }

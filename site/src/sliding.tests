@@ -1,28 +1,16 @@
-// Sliding stencils on the page, by mouse, keyboard and touch. S is the circle that `lay_s` lays.
+// Sliding stencils on the page, by mouse, keyboard and touch. S is the circle that
+// `lay_left_circle` lays.
 import test_tabs { BrowserTab, css, wait }
 import ./helpers { at }
 import ./marks { Dot }
 import ./geometry { Disc }
 import ./page_helpers {
   card, counts, hint, looks_wet, throw_some, wetness, colors_on, drag, looks_covered, new_card,
-  open_touch_screen, open_true_size_card, saved_card, saved_moves, start_drag, stencils_down,
-  store_moves, tab_to,
+  open_touch_screen, open_true_size_card, saved_card, saved_moves, lay_left_circle, slide,
+  start_drag, stencils_down, store_moves, tab_to,
 }
 
 with test_tabs
-
-// A circle of radius 120 round (150, 375), as a "Shield" or a "Window".
-fn lay_s(tab: BrowserTab, cut: Str) {
-  for label in [cut, "Circle stencil"] { tab.click(label) }
-  drag(tab, (150.0, 375.0), (270.0, 375.0))
-}
-
-// The drag is centered on the card, wherever the stencil is.
-fn slide(tab: BrowserTab, across: Int, down: Int) {
-  tab.click("Slide")
-  (x, y) = (525 - across / 2, 375 - down / 2)
-  drag(tab, (F64(x), F64(y)), (F64(x + across), F64(y + down)))
-}
 
 // How far each of the saved slides goes, across and down.
 fn slides(tab: BrowserTab) -> List<(Int, Int)> {
@@ -42,7 +30,7 @@ test "the latest stencil can be slid, even with twelve down, and that can be und
   tab = open_true_size_card()
   tab.press_in(card(), "d")
   expect tab.is_disabled("Slide") and tab.attribute("Slide", "aria-pressed") == "false"
-  lay_s(tab, "Shield")
+  lay_left_circle(tab, "Shield")
   slide(tab, 750, 0)
   expect ["Shield", "Window", "Slide"].filter(
     label => tab.attribute(label, "aria-pressed") == "true"
@@ -66,7 +54,7 @@ test "the latest stencil can be slid, even with twelve down, and that can be und
 
 test "a slide is from the press to the release, however short and whichever way it went" {
   tab = open_true_size_card()
-  lay_s(tab, "Shield")
+  lay_left_circle(tab, "Shield")
   slide(tab, 0, 1)
   for end in [(502.0, 299.0), (500.0, 300.0)] {
     start_drag(tab, (500.0, 300.0), (900.0, 600.0))
@@ -86,7 +74,7 @@ fn previewed(tab: BrowserTab, part: Str) -> (F64, F64) {
 
 test "the preview shows where the stencil will go, unless that's off the card" {
   tab = open_true_size_card()
-  lay_s(tab, "Shield")
+  lay_left_circle(tab, "Shield")
   tab.click("Slide")
   start_drag(tab, (400.0, 300.0), (850.0, 200.0))
   expect previewed(tab, "paper") == (600.0, 275.0) and previewed(tab, "grip") == (850.0, 200.0)
@@ -100,7 +88,7 @@ test "the preview shows where the stencil will go, unless that's off the card" {
 test "the keyboard alone can slide a stencil by three units, and shows its aim" {
   set_time_limit(120s)
   tab = open_true_size_card()
-  lay_s(tab, "Shield")
+  lay_left_circle(tab, "Shield")
   tab.hover("Help")
   if each(true, false) {
     tab_to(tab, "Slide")
@@ -139,7 +127,7 @@ test "a stencil can be slid by touch on a phone" {
 
 test "a drag makes no move once the stencil has gone, even if another tab lifted it unheard" {
   tab = open_true_size_card()
-  lay_s(tab, "Shield")
+  lay_left_circle(tab, "Shield")
   tab.click("Slide")
   start_drag(tab, (100.0, 100.0), (850.0, 100.0))
   store_moves(tab, saved_moves(tab) + [:lift], is_heard: false)
@@ -164,7 +152,7 @@ fn are_painted(tab: BrowserTab, dots: [Dot]) -> List<Bool> {
 test "a slide carries its own dots, passes over others, and brushes away those where it lands" {
   set_time_limit(120s)
   tab = open_true_size_card()
-  lay_s(tab, "Shield")
+  lay_left_circle(tab, "Shield")
   for (paper, x) in [("Cherry", 150.0), ("Lemon", 525.0), ("Sky", 900.0)] {
     throw_some(tab, paper, "Pinch", x, 375.0)
   }
@@ -193,7 +181,7 @@ fn is_wholly_on_s(dot: Dot) -> Bool {
 test "dots that only overlap the edge are left behind, and the others are painted where they ride to" {
   set_time_limit(120s)
   tab = open_true_size_card()
-  lay_s(tab, "Shield")
+  lay_left_circle(tab, "Shield")
   throw_some(tab, "Cherry", "Pinch", 270.0, 375.0)
   before = loose_dots(tab)
   slide(tab, 0, -250)
@@ -209,7 +197,7 @@ test "dots that only overlap the edge are left behind, and the others are painte
 test "a stencil that's slid partly off the card loses the dots there, but none of its shape" {
   set_time_limit(120s)
   tab = open_true_size_card()
-  lay_s(tab, "Shield")
+  lay_left_circle(tab, "Shield")
   throw_some(tab, "Cherry", "Pinch", 150.0, 375.0)
   kept = loose_dots(tab).filter(dot => dot.disc.center.x >= 150)
   slide(tab, -150, 0)
@@ -232,7 +220,7 @@ test "a slide uncovers wet glue, and neither moves it nor dries it" {
   tab = open_true_size_card()
   for label in ["Slow glue", "Round"] { tab.click(label) }
   drag(tab, (100.0, 375.0), (200.0, 375.0))
-  lay_s(tab, "Shield")
+  lay_left_circle(tab, "Shield")
   expect hint(tab) == "All the wet glue is covered. Lift a stencil to use it."
   tab.click("Slide")
   expect hint(tab) == "All the wet glue is covered. Drag to slide the latest stencil."
@@ -246,7 +234,7 @@ test "a slide uncovers wet glue, and neither moves it nor dries it" {
 
 test "the hint says when there's nothing left to slide, and the help explains Slide" {
   tab = open_true_size_card()
-  lay_s(tab, "Window")
+  lay_left_circle(tab, "Window")
   for label in ["Slide", "Lift stencil"] { tab.click(label) }
   expect hint(tab) == "There's no stencil to slide. Lay a Shield or a Window."
   tab.click("Help")
