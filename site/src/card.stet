@@ -276,6 +276,13 @@ pub fn Card.lay(edit self, take stencil: LaidStencil) -> List<Frozen<Dot>> {
 
 // A slide has to go somewhere, and to leave some of the shape on the card.
 pub fn Card.can_slide(self, drag: Drag) -> Bool {
+  claim result
+    == (drag.from != drag.to
+      and @cover.stencils.last() is some(stencil)
+      and any y in 0..card_height {
+        any x in 0..card_width { stencil.shape.has(x - drag.across(), y - drag.down()) }
+      })
+
   latest = @cover.stencils.last() else return false
   drag.from != drag.to and not latest.shape.shifted(drag).misses_the_card()
 }
@@ -308,31 +315,52 @@ pub fn Card.slide(edit self, drag: Drag) -> List<Frozen<Dot>> {
 
   // A slide never loses the stencil, makes up a dot, or disturbs one that it only passes over.
   spec slid = latest.slid(drag)
-  claim not slid.shape.misses_the_card()
+  claim not @cover.stencils[others.size].shape.misses_the_card()
   claim @loose.size + result.size == old @loose.size
   claim every dot in old @loose {
     latest.covered.meets(dot.disc) or slid.covered.meets(dot.disc) or @loose.has(dot)
   }
 
   rest = @cover.stencils.size - 1
-  beside = @cover.stencils[rest].covered.inverse()
+  off_the_stencil = @cover.stencils[rest].covered.inverse()
   stencil = @cover.stencils[rest].slid(drag)
   @cover = Cover(@cover.stencils[..rest] + [stencil])
   if @loose.is_empty() { return [] }
 
   surface = Surface.of(@marks, @throws)
-  var gone = List<Frozen<Dot>>()
-  for dot in replace(edit @loose, []) {
-    if not beside.touches(dot.disc) {
-      if dot.carried(drag) is some(rider) { @loose.push(Frozen.of(rider)) } else { gone.push(dot) }
+  var kept = List<Frozen<Dot>>(), gone = List<Frozen<Dot>>()
+  for done, dot in @loose {
+    invariant kept == @loose[..done].filter_map(one => (old self).leaves(drag, one))
+    invariant gone == @loose[..done].filter(one => (old self).leaves(drag, one) is none)
+    invariant kept.size + gone.size == done
+    invariant every one in @loose[..done] {
+      latest.covered.meets(one.disc) or slid.covered.meets(one.disc) or kept.has(one)
+    }
+
+    invariant every one in kept {
+      one.disc.center.is_on_card() and not is_caught(@marks, @cover.stencils, @throws, one.disc)
+    }
+
+    if not off_the_stencil.touches(dot.disc) {
+      // The middle of a dot that rides is on the stencil, and so it's never caught where it lands.
+      prove latest.covered.has(dot.disc.center.x, dot.disc.center.y)
+      prove latest.covered.meets(dot.disc)
+      if dot.carried(drag) is some(rider) {
+        prove stencil.covered.has(rider.disc.center.x, rider.disc.center.y)
+        prove stencil.covered.meets(rider.disc)
+        kept.push(Frozen.of(rider))
+      } else {
+        gone.push(dot)
+      }
     } else if stencil.covered.touches(dot.disc)
         or (surface.catches(dot.disc) and not @cover.touches(dot.disc)) {
       gone.push(dot)
     } else {
-      @loose.push(dot)
+      kept.push(dot)
     }
   }
 
+  @loose = kept
   gone
 }
 

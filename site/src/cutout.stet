@@ -12,7 +12,9 @@ pub spec fn Cutout.has(self, x: Int, y: Int) -> Bool {
 
 pub fn Cutout.shifted(self, drag: Drag) -> Cutout {
   claim every x: Int {
-    every y: Int { result.has(x + drag.to.x, y + drag.to.y) == @has(x + drag.from.x, y + drag.from.y) }
+    every y: Int {
+      result.has(x + drag.to.x, y + drag.to.y) == @has(x + drag.from.x, y + drag.from.y)
+    }
   }
 
   Cutout { ..self, left: @left + drag.across(), top: @top + drag.down() }

@@ -65,7 +65,9 @@ pub fn wet_glue_of(card: Card) -> Likeness {
 pub fn stencils_of(card: Card) -> Likeness {
   var likeness = all_of(:unsure)
   for place in 0..likeness.spots.size by 7 {
-    sides = card.cover.stencils.map(stencil => is_surely_in(stencil.covered.value, place, blur + cut_edge))
+    sides = card.cover.stencils.map(
+      stencil => is_surely_in(stencil.covered.value, place, blur + cut_edge)
+    )
     if sides.has(none) { continue }
     likeness.spots[place] = if sides.has(true) { :papered } else { :bare }
   }

@@ -25,7 +25,10 @@ pub fn Dot.carried(self, drag: Drag) -> Dot? {
   spec y = @disc.center.y + drag.to.y - drag.from.y
   claim (result is not none) == (0 <= x < card_width and 0 <= y < card_height)
   claim if result is some(dot) {
-    dot.disc.center.x == x and dot.disc.center.y == y and dot.disc.radius == @disc.radius and dot.paper == @paper
+    dot.disc.center.x == x
+      and dot.disc.center.y == y
+      and dot.disc.radius == @disc.radius
+      and dot.paper == @paper
   }
 
   center = Point {

@@ -78,7 +78,16 @@ pub fn Region.is_empty(self) -> Bool {
     every x in 0..card_width { not @has(x, y) }
   }
 
-  not @rows.any(row => row.any(span => span.overlaps(card_row)))
+  for y, row in @rows {
+    for span in row {
+      if span.overlaps(card_row) {
+        prove @has(max(span.from, 0), y)
+        return false
+      }
+    }
+  }
+
+  true
 }
 
 pub spec fn Region.meets(self, disc: Disc) -> Bool {
@@ -90,7 +99,9 @@ pub spec fn Region.meets(self, disc: Disc) -> Bool {
 // Whether all of the disc that's on the card is in the region.
 pub spec fn Region.holds(self, disc: Disc) -> Bool {
   every y in 0..card_height {
-    every x in 0..card_width { if disc.covers(x, y) { @has(x, y) } }
+    every x in 0..card_width {
+      if disc.covers(x, y) { @has(x, y) }
+    }
   }
 }
 

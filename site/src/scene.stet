@@ -6,7 +6,8 @@ import ./project { Motion, Move }
 
 // A painter can add to what it has painted for as long as three counts stay the same. `edition`
 // goes up when the card is swapped for another, `sheddings` when loose dots are taken off it or
-// moved, and `coverings` when its stencils change. `changes` goes up whenever there's anything new to paint.
+// moved, and `coverings` when its stencils change. `changes` goes up whenever there's anything new
+// to paint.
 pub type Scene {
   pub readonly card: Card,
   pub readonly wet: List<Drying>,
