@@ -9,6 +9,12 @@ experimental. It has only been tried in Chromium.
     stet prove          # proves the claims
     stet release        # writes the site to site/dist
 
+## An open question
+
+**What should a slide do with a dot that it leaves behind on wet glue?** A dot that only overlaps
+the stencil's edge is left behind, but no dot may lie loose on exposed wet glue, and only a throw
+sticks one. So for now it's brushed away. It could stick instead, which would speckle the old edge.
+
 ## What the owner has decided
 
 1. **Cards that are put aside outlast a visit.** Undone moves needn't, and don't.
@@ -99,7 +105,13 @@ These are proved of the card as data, for every card and every move.
 - **No new glue, and no part of a newly stuck dot, gets under a stencil.**
 - **Laying or lifting a stencil sticks no dot and dries no glue.** It takes away just the loose dots
   that touch that stencil. Laying adds one, up to the limit, and lifting takes off the latest. No
-  other move changes the stencils.
+  other move but a slide changes the stencils.
+- **A slide shifts the latest stencil's whole shape by just the drag,** and keeps its kind and its
+  place in the pile. It sticks no dot, and moves, adds and dries no glue. It changes nothing if no
+  stencil is down, if it goes nowhere, or if it would leave none of the shape on the card.
+- **A slide carries just the loose dots that lie wholly on that stencil.** It takes away just those
+  that it carries off the card, the others that it comes down on, and any that it would leave loose
+  on wet glue. The rest stay where they were.
 - **A Shield covers just its shape, and a Window just the rest of the card.**
 - **Drying is counted in throws.** Each throw adds one to the count, even if it misses the card,
   and no other move changes it. Quick glue is wet for 1 throw, medium for 3 and slow for 6.
@@ -132,13 +144,15 @@ line's beads and the places in a stencil's shape as given. The rest is only test
   pattern is. That no card is lost after more, or from further back in Undo, is tested.
 - **Skids and beads.** That's how many dots a handful has and how it spreads, that a skid's steps
   are too short to jump a line of glue, and that beads follow their path with no gaps.
-- **A stencil's shape.** That's which places a loop goes round, and how thick letters are. Random
-  loops are compared with a count of their turns round each place.
+- **A stencil's shape.** That's which places a loop goes round, how thick letters are, and that the
+  part off the card is cut too. Random loops are compared with a count of their turns round each
+  place, and random slides with a plain model.
 - **Refusing a stencil.** It's proved that one over the limit changes nothing on the card. That the
-  limit is twelve, and that such a stencil or one with no shape makes no move, are tested.
+  limit is twelve, and that such a stencil or one with no shape makes no move, are tested. So is that
+  a slide that can't be made leaves nothing to undo.
 - **Gestures.** Given its path, a gesture is proved to make a move with the chosen glue and nozzle,
-  papers and amount, or kind of stencil. Following the pointer, shaping words and figures, and that
-  Coat uses the chosen glue, are tested.
+  papers and amount, or kind of stencil, or a slide from its first point to its last. Following the
+  pointer, the previews, shaping words and figures, and that Coat uses the chosen glue, are tested.
 - **Saving.** As the page tests run, two `tested claim`s check that the saved moves are the card's,
   and that the scene holds that card unless it's replaying. They aren't checked in the built page.
   Other tests reload after each kind of change, and use two tabs at once.
@@ -148,9 +162,10 @@ line's beads and the places in a stencil's shape as given. The rest is only test
   Cancel or a reload in the moment while a card is being stored was only tried by hand.
 - **Closing a dialog, and the keyboard's aim.** Tests leave each dialog by a double click and a
   double tap, and bring the focus to the card in six ways.
-- **The canvases and the counts.** It's proved that the scene tells the painter when a move takes
-  dots off the card or changes its stencils. The painting is compared with a plain picture of the
-  card, at a few dozen places on each canvas, both after moves and while dots are in the air.
+- **The canvases and the counts.** It's proved that the scene tells the painter when a move shifts
+  dots, takes them off the card or changes its stencils. The painting is compared with a plain
+  picture of the card, at a few dozen places on each canvas, both after moves and while dots are in
+  the air.
 - **The list of wet glue,** and whether it's all covered. They're compared with what's uppermost at
   each place on a card.
 - **The saved picture.** For one card, the downloaded file is read back and compared with that plain
@@ -167,6 +182,8 @@ line's beads and the places in a stencil's shape as given. The rest is only test
 - A new line of glue brushes away the loose dots in its path, and doesn't catch them.
 - New glue also brushes away a dot on a stencil's edge, if it touches the part that hangs over.
 - Stencils end at the card's edge. A dot whose middle is past that slides off, as it always does.
+- A stencil that's slid is in its new place at once, in Replay too. Dots that are lost hop away from
+  where they were.
 - A coat dries without a trace, where a line leaves a faint stain. Coat leaves the same tool in hand.
 - The stencils have their own choice of shape and words, apart from the glue's.
 - Dots that slide off a tipped card don't stick on the way, even if they cross wet glue.
@@ -190,7 +207,7 @@ It's all in site/src. A move is decided in full when it's made, and the animatio
 | Files | What they hold |
 |-|-|
 | marks, surface, cover, card, project, timeline | The rules, their claims, and undo |
-| geometry, region, vector, materials | Places, and the glues, papers and cards |
+| geometry, region, cutout, vector, materials | Places, and the glues, papers and cards |
 | handful, piping, stencil, figure, lettering, outline, patterns, kit | Turning a gesture into a move |
 | flight, air, scene, advice | What's shown while dots move, and the hints |
 | studio, hand, presses, commands | The page's state |
@@ -198,19 +215,21 @@ It's all in site/src. A move is decided in full when it's made, and the animatio
 | paint, tracing, easel, miniature | Drawing on the canvases |
 | app, stage, preview, tray, bars, chooser, earlier, keepsake, help | The views |
 | likeness.tests, png_reading.tests | The plain picture that tests compare with, and a PNG reader |
+| slide_model.tests, sliding.tests | The plain model of a slide, and slides on the page |
 
 Since a card is saved as its moves, a change to how handfuls fall or shapes are cut would change
 saved cards. Tests in patterns.tests watch for that. A card of 200 handfuls takes under two seconds
 to open, and one of 300 showers on thick glue takes about 13. A shower on a coated card under twelve
-stencils of words takes about as long as one on thick glue with none.
+stencils of words takes about as long as one on thick glue with none. A slide on such a card, when
+it's heaped with loose dots, adds about 35 ms to opening it.
 
-A page from before stencils can't read a card that has a stencil or a coat, so a tab that's been
-open since then should be reloaded.
+A page from before slides can't read a card that has one, and a page from before stencils can't read
+a stencil or a coat either. So a tab that's been open since then should be reloaded.
 
 Choosing an earlier card takes as long as opening it would. With 20 earlier cards of 100 handfuls
 each, the page opens in a tenth of a second, as it does with none, and New card opens and closes in
 half that. With a thousand, the page is as quick and the dialog takes 0.3 s.
 
 It uses Stet's look, icons, dialog, toasts, tooltips, shortcuts and undo. It leaves out zoomable and
-gestures, since the whole card is always in view and every drag is a line or a throw. Earlier cards
-are files in Storage and not `storage.records`, which reads every record as the page opens.
+gestures, since the whole card is always in view and every drag is a move. Earlier cards are files in
+Storage and not `storage.records`, which reads every record as the page opens.
