@@ -39,8 +39,9 @@ test "a double tap that closes any dialog makes no move, whatever is under it" {
     }
   }
 
-  // A tap outside a dialog closes it too.
-  tab.resize(1280, 800)
+  // A tap outside a dialog closes it too. This window is tall enough that the help is clear of
+  // Undo.
+  tab.resize(1280, 900)
   for under in ["Undo", "Tip the card"] {
     apart = Vector { x: 38.0 }
     place = middle_of(tab, under) - apart * 0.5
