@@ -98,9 +98,10 @@ from the press to the release, even one unit. A preview shows where it will go.
 These are proved of the card as data, for every card and every move.
 
 - **A dot sticks only where it touches exposed glue that's still wet.** Glue is exposed where no
-  stuck dot and no later glue lies on it. Each dot of a throw sticks at the first step of its skid
-  where it touches such glue and no stencil, with its own paper and size, and then hides that glue
-  from the dots after it. None is ever left loose over such glue, unless it lies on a stencil.
+  stuck dot and no later glue lies on it. A thrown dot skids across the card in short steps, and
+  sticks at the first where it touches such glue and no stencil. It keeps its paper and size, and
+  hides that glue from the dots after it. A dot is never left loose on such glue, unless it touches
+  a stencil.
 - **A stuck dot never moves.** No move changes or removes one.
 - **No new glue, and no part of a newly stuck dot, gets under a stencil.**
 - **Laying or lifting a stencil sticks no dot and dries no glue.** It takes away just the loose dots
@@ -109,9 +110,9 @@ These are proved of the card as data, for every card and every move.
 - **A slide shifts the latest stencil's whole shape by just the drag,** and keeps its kind and its
   place in the pile. It sticks no dot, and moves, adds and dries no glue. It changes nothing if no
   stencil is down, if it goes nowhere, or if it would leave none of the shape on the card.
-- **A slide carries just the loose dots that lie wholly on that stencil.** It takes away just those
-  that it carries off the card, the others that it comes down on, and any that it would leave loose
-  on wet glue. The rest stay where they were.
+- **A slide carries just the loose dots that lie wholly on that stencil.** A dot is lost if it's
+  carried off the card. One that isn't carried is lost if the stencil comes down on it, or if it
+  would be left loose on wet glue. The rest stay where they were.
 - **A Shield covers just its shape, and a Window just the rest of the card.**
 - **Drying is counted in throws.** Each throw adds one to the count, even if it misses the card,
   and no other move changes it. Quick glue is wet for 1 throw, medium for 3 and slow for 6.
@@ -120,28 +121,32 @@ These are proved of the card as data, for every card and every move.
   loose dots that touch it there.
 - **A throw holds only the chosen papers.**
 - **Tipping sheds every loose dot,** and changes nothing else.
-- **Undo restores exactly the earlier card,** with its dots, wetness and stencils, for the last four
-  moves or new cards. Redo reverses any number of undos.
+- **Undo restores exactly the earlier card,** with its dots, wetness and stencils. That's proved for
+  the last four moves or new cards, and tested back to the 500th. Redo reverses any number of undos.
 - **A card is always exactly what its moves make,** however far back it's been undone. So the same
   moves give the same card after a reload, or in another tab.
-- **A new card in another tab doesn't lose this tab's card.** Undo or Redo brings it back.
+- **When another tab starts a blank card or a pattern, Undo or Redo here brings the old card back.**
+  That's proved only until the next move. After that, look for it under Earlier cards.
 
 These are proved of earlier cards.
 
-- **What's written for a card reads back as the same moves and color,** and so makes the same card.
-- **Only Remove's code deletes a stored card.**
+- **A card's stored text reads back as the same moves and color,** and so makes the same card.
+- **Nothing but Remove deletes a stored card.** That it asks first, that it takes the right card,
+  and that storing one card never overwrites a different one, are only tested.
 - **Putting the list in order neither drops nor repeats a card.**
 
 ### Where the proofs stop
 
-They cover calls that return, and so don't rule out a panic. They take a handful's skids, a
-line's beads and the places in a stencil's shape as given. The rest is only tested:
+The proofs don't rule out a move that stops with an error. They take three things as given: the path
+that each dot skids along, the round beads that make up a line of glue, and the places in a
+stencil's shape. The rest is only tested:
 
 - **Undo from the fifth move back to the 500th.** It's proved that each move hands Stet's History
   the card from before it, and that Undo and Redo each take one step there. But History's steps are
   private, so no claim can speak of them all. A test goes back through all 500, card by card.
-- **Longer changes in another tab.** The proof covers a new card of up to three moves, as each
-  pattern is. That no card is lost after more, or from further back in Undo, is tested.
+- **Other changes in another tab,** such as choosing an earlier card. Each of that card's moves can
+  take up one of this tab's 500 undos, so a long one puts the old card out of Undo's reach. Short
+  changes are tested, and so is that the old card is listed under Earlier cards.
 - **Skids and beads.** That's how many dots a handful has and how it spreads, that a skid's steps
   are too short to jump a line of glue, and that beads follow their path with no gaps.
 - **A stencil's shape.** That's which places a loop goes round, how thick letters are, and that the
@@ -157,9 +162,9 @@ line's beads and the places in a stencil's shape as given. The rest is only test
   and that the scene holds that card unless it's replaying. They aren't checked in the built page.
   Other tests reload after each kind of change, and use two tabs at once.
 - **Earlier cards.** That's which cards are put aside, that the right one is stored and chosen, that
-  the latest is first and none replaces another, that Remove asks first, the pictures, and full or
-  damaged storage. Two tabs take random turns, and are compared with a plain list. A change, a
-  Cancel or a reload in the moment while a card is being stored was only tried by hand.
+  the latest is first, the pictures, and full or damaged storage. Two tabs take random turns, and
+  are compared with a plain list. A change, a Cancel or a reload in the moment while a card is being
+  stored was only tried by hand.
 - **Closing a dialog, and the keyboard's aim.** Tests leave each dialog by a double click and a
   double tap, and bring the focus to the card in six ways.
 - **The canvases and the counts.** It's proved that the scene tells the painter when a move shifts
