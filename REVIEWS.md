@@ -58,3 +58,72 @@ The built page was driven in Chromium, by mouse, keyboard and emulated touch. Tw
 - Another tab replacing the card. Undo and Redo can't always bring it back: not after an earlier card
   of 520 moves, nor when a card of one move gives way to a blank one that's then drawn on. Both times
   it was under Earlier cards, so only README.md's wording was wrong.
+
+## 2027-01-09, a second review, at 2c1ea9a
+
+The built page was driven in Chromium, where the first review hadn't looked. Four more bugs were
+found. The code hasn't changed since that review, so its two still stand.
+
+### Bugs
+
+1. **A click on the New card dialog, while an earlier card is opening, throws confetti at that card.**
+   - **Input.** At 1280 by 800, on a blank card, Coat with Slow and drop six showers in the middle,
+     five times over. Start a blank card and pick Cherry. Open New card, click the earlier card, and
+     0.7 s later click Cancel. The dialog is still showing, since that card takes a second to open.
+   - **Right answer.** The earlier card as it was, with 211 loose dots, or else the blank one.
+     README.md says that a chosen card comes with its dots and wetness, and that closing a dialog
+     never makes a move.
+   - **What it did.** It opened the card and dropped a shower where Cancel had been: 2,015 loose. The
+     throw was saved, and Undo is needed to take it back. At 1426 by 1000, a second click on the
+     card's own picture did the same. On a card of 200 handfuls that was still wet, it stuck 761
+     Cherry dots, and "Slow: 4 throws left" became 3.
+2. **When the browser's graphics restart, the card vanishes, and Download can save an empty picture.**
+   - **Input.** At 1280 by 800 with a pixel ratio of 2, open the welcome card and press Save. Restart
+     the graphics, as a driver's reset does, by the DevTools command `Browser.crashGpuProcess`. Wait
+     six seconds, and press Download. Go back to the table. In another run, with no dialog open,
+     restart them and throw at HOORAY.
+   - **Right answer.** The card is shown again, and the file has its 4,983 dots, or else the page says
+     that it couldn't make the file. The browser does tell the page that its canvases are back.
+   - **What it did.** It said "Downloaded as confetti-card.png.", and every pixel of the file was
+     transparent. The table showed no card, glue or dots. The throw's dots were drawn too small, and
+     far up and to the left of the glue that caught them. Undo brought the picture back, but even after
+     New card there was no card under it. A reload mended that, and opening Save again gave a good file.
+3. **What's drawn in a second tab, while an earlier card is opening, is replaced and isn't put aside.**
+   - **Input.** Put aside a card of 100 showers, with a Slow coat before every six, for a blank one.
+     Open a second tab. In the first, choose that earlier card, which takes 3 to 4 s. One second later,
+     draw a line in the second tab, which shows it and saves it.
+   - **Right answer.** The card with the line is listed under Earlier cards, or is the present card.
+     README.md says that a replaced card is put aside, and allows a loss only between moves that are
+     "a few milliseconds apart".
+   - **What it did.** Both tabs ended on the earlier card, with no warning, and it was the only one
+     listed. Undo in the first tab gave a blank card, without the line. This happened in all three runs.
+4. **On a phone of 667 by 375, held sideways, the card is too small to use.**
+   - **Input.** Open the page on a touch screen of that size, which is an iPhone SE's or an 8's.
+   - **Right answer.** A card that can be drawn on. README.md says that the page works by touch, and
+     its own test asks for a card over 200 pixels wide "in a window of any shape".
+   - **What it did.** The card was 114 by 82 pixels, narrower than the Tip button, and Help and
+     Save each had a row to themselves. With 44 pixels less height, as under a browser's bar, it was
+     56 by 40. It's 114 wide at widths from 660 to 676, and 184 from 680 to 700. With a mouse it's 235.
+
+### For the owner to decide
+
+- **Should the papers keep their colors in a high-contrast theme?** With forced colors, 13 of the 14
+  papers and four of the five cards are empty outlines. Only the chosen one shows its color.
+- **Should the page say that words stop at 24 characters?** "Happy birthday Grandmother" is cut to
+  "Happy birthday Grandmoth" without a word. Neither the help nor README.md gives the limit.
+- **Should pressing Words again go to its field?** The first press does. After a word is placed, a
+  second doesn't, so typing "love you" runs the shortcuts, and coats the card twice.
+
+### Tried, and nothing found
+
+- Blocked storage, site data cleared while the page is open, a restart of the browser, and earlier
+  cards whose files on disk were deleted or cut short. The damaged ones were marked, and harmed no other.
+- Back to a page that another tab had changed, a frozen tab, and quick undos in one tab and then the
+  other. The Save dialog kept its picture through another tab's new card and a resize.
+- Shortcuts with Caps Lock, with a Russian layout, after the focused button is disabled, and in a
+  dialog that has lost the focus. A pen, and two mouse buttons at once.
+- Words with emoji, Hebrew, combining accents, a dead key, markup, only spaces, or one thin letter.
+- About 75 sizes of window, by mouse and by touch, with the bars at their fullest. Apart from bug 4,
+  Save loses up to 8 pixels of its edge on a touch screen about 680 wide.
+- Long histories. A card of 1,000 lines opens in 1.4 s. One of 293,000 stuck dots and 660 moves opens
+  in 9 s, and takes 640 MB.
