@@ -1,6 +1,8 @@
 import test_tabs { BrowserTab, css, wait }
+import ./keeping { Kept }
 import ./page_helpers {
-  card, middle_of, new_card, open_blank_card, open_touch_screen, saved_moves, throw_at, touch,
+  card, listed, middle_of, new_card, open_blank_card, open_touch_screen, saved_moves, throw_at,
+  touch,
 }
 import ./patterns { Pattern }
 
@@ -145,4 +147,59 @@ test "a double tap on an earlier card, or on an answer to Remove, does only the 
     expect tab.count(css("dialog")) == 1 and tab.count(css(".earlier li")) == left
     expect saved_moves(tab) == earlier
   }
+}
+
+// A phone with six earlier cards and a mess on the table.
+fn open_phone(width: Int = 390, height: Int = 800) -> BrowserTab {
+  tab = open_touch_screen(width, height)
+  for i in 0..6 {
+    tab.store_file("earlier/{i}", Kept { moves: [:tip], stock: :mint, picture: [] }.text())
+  }
+
+  throw_at(tab, 525.0, 560.0)
+  tab
+}
+
+// Opens New card, and taps the second card's Remove when it's halfway down the screen.
+fn tap_remove_at_439(tab: BrowserTab) {
+  tab.tap("New card")
+  wait(1s)
+  tab.scroll_by(css(".offers"), 0.0, middle_of(tab, "Remove earlier card 2").y - 439.0)
+  wait(1s)
+  expect middle_of(tab, "Remove earlier card 2").y.is_near(439.0, 1.0)
+  touch(tab, Vector { x: 283.0, y: 439.0 })
+}
+
+test "a double tap on Remove leaves its question open" {
+  set_time_limit(120s)
+  tab = open_phone()
+  tap_remove_at_439(tab)
+  wait(each(100ms, 200ms, 300ms))
+  touch(tab, Vector { x: 313.0, y: 439.0 })
+  expect tab.is_visible("Remove this earlier card?")
+  wait(1s)
+  tab.tap("Keep it")
+  expect tab.count(css(".earlier li")) == 6
+  tab.reload()
+  expect listed(tab) == 6
+}
+
+test "a tap that comes a whole second after Remove answers its question" {
+  set_time_limit(120s)
+  tab = open_phone()
+  tap_remove_at_439(tab)
+  wait(1s)
+  touch(tab, Vector { x: 313.0, y: 439.0 })
+  expect tab.count(css(".earlier li")) == 5
+}
+
+test "a double tap on New card doesn't choose the pattern that appears under it" {
+  set_time_limit(120s)
+  tab = open_phone()
+  moves = saved_moves(tab)
+  touch(tab, Vector { x: 270.0, y: 129.0 })
+  wait(200ms)
+  touch(tab, Vector { x: 270.0, y: 159.0 })
+  wait(1s)
+  expect saved_moves(tab) == moves and tab.count(css(".earlier li")) == 6
 }
