@@ -1,3 +1,5 @@
+import math { tau }
+import random
 import test_tabs { BrowserTab, css, wait }
 import ./keeping { Kept }
 import ./page_helpers {
@@ -202,4 +204,72 @@ test "a double tap on New card doesn't choose the pattern that appears under it"
   touch(tab, Vector { x: 270.0, y: 159.0 })
   wait(1s)
   expect saved_moves(tab) == moves and tab.count(css(".earlier li")) == 6
+}
+
+const openers: List<Text> = ["Help", "Save", "New card", "Remove earlier card 2"]
+
+// Brings a button that opens a dialog or a question into sight, with nothing else in front of it.
+fn go_to_opener(tab: BrowserTab, opener: Str) {
+  while tab.count(css("dialog")) > 0 { tab.press("escape") }
+  if opener.starts_with("Remove") { tab.press_in("New card", "enter") }
+  tab.focus(opener)
+  wait(1s)
+}
+
+// All that a press could have changed.
+fn state_of(tab: BrowserTab) -> (Text, Text?, Int) {
+  (tab.screen(), tab.stored(:local, "card"), tab.downloads().size)
+}
+
+test "wherever its second half lands, a double tap on what opens a dialog does just what a tap does" {
+  set_time_limit(240s)
+  (width, height) = each((390, 800), (800, 390))
+  tab = open_phone(width, height)
+  var rng = random.new(width)
+  for opener in openers {
+    for _ in 0..4 {
+      go_to_opener(tab, opener)
+      first = middle_of(tab, opener)
+      touch(tab, first)
+      opened = state_of(tab)
+      expect tab.count(css("dialog")) == if opener.starts_with("Remove") { 2 } else { 1 }
+
+      wait(1ms * rng.below(490))
+      second = first + Vector.polar(tau * rng.float(), 39.5 * rng.float().sqrt())
+      touch(tab, Vector {
+        x: second.x.clamp(1.0, F64(width - 1)),
+        y: second.y.clamp(1.0, F64(height - 1)),
+      })
+
+      wait(1s)
+      expect state_of(tab) == opened
+    }
+  }
+}
+
+test "a double click on what opens a dialog does just what a click does" {
+  set_time_limit(240s)
+  (width, height) = each((390, 800), (1280, 800))
+  tab = open_phone(width, height)
+  for opener in openers {
+    go_to_opener(tab, opener)
+    tab.click(opener)
+    opened = state_of(tab)
+    go_to_opener(tab, opener)
+    tab.double_click(opener)
+    wait(1s)
+    expect state_of(tab) == opened
+  }
+}
+
+test "a tap that's over half a second or 40 pixels from the one that opened a dialog counts" {
+  set_time_limit(120s)
+  tab = open_phone()
+  for (pause, down, is_chosen) in [(480ms, 39.0, false), (520ms, 39.0, true), (0ms, 42.0, true)] {
+    go_to_opener(tab, "New card")
+    touch(tab, Vector { x: 270.0, y: 129.0 })
+    wait(pause)
+    touch(tab, Vector { x: 270.0, y: 129.0 + down })
+    expect (pause, down, tab.count(css("dialog")) == 0) == (pause, down, is_chosen)
+  }
 }
