@@ -198,8 +198,9 @@ stencil's shape. The rest is only tested:
   there's nothing to redo. The color of the card is a setting, and isn't undone.
 - Tabs share one card. If one starts a new card, the others can still get the old one back. Of two
   moves a few milliseconds apart only one is kept, though Undo in the other's tab still reaches it.
-- Closing a dialog never makes a move. A touch that starts within half a second and 40 pixels of the
-  tap that closed one does nothing, on the card or on a button. A pen counts as a finger.
+- A double tap or double click that opens or closes a dialog, or Remove's question, does nothing
+  more. A double tap is two within half a second and 40 pixels, and a pen counts as a finger. A
+  double click is whatever the browser counts as one. The keyboard never has to wait.
 - The aim shows as soon as the keyboard brings the focus to the card. It's at the middle, unless the
   arrows have moved it or the mouse is over the card. A focus that came by a click or a tap shows
   none until an arrow or Space is pressed.

@@ -69,7 +69,6 @@ pub fn run(order: Order) {
 pub fn close_dialog() {
   start.stop()
   @open_dialog = none
-  presses.ignore_the_rest()
 }
 
 pub type Choice = pattern(Pattern) | earlier(id: Text)
@@ -77,6 +76,7 @@ pub type Choice = pattern(Pattern) | earlier(id: Text)
 pub action start(choice: Choice) {
   skip if running
 
+  // The dialog stays for a moment yet, and a double tap mustn't press Cancel or Remove in it.
   presses.ignore_the_rest()
   match choice {
     :pattern(pattern) => {

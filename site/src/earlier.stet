@@ -6,7 +6,6 @@ import widgets/toasts
 import ./gallery
 import ./materials { Stock }
 import ./miniature
-import ./presses
 
 pub action ask_to_remove(id: Text) {
   skip if running
@@ -19,7 +18,6 @@ pub action ask_to_remove(id: Text) {
     is_destructive: true,
   )
 
-  presses.ignore_the_rest()
   if is_agreed and not await gallery.remove(id) {
     toasts.show("That card couldn't be removed.", kind: :error)
   }

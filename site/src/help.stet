@@ -4,9 +4,15 @@ import widgets/shortcuts
 import ./commands
 import ./cover { most_stencils }
 import ./materials { Glue }
+import ./presses
 
 pub view HelpDialog(on.close) {
-  <dialog.Dialog class="help" aria-label="How it works" on.close={on.close()}>
+  <dialog.Dialog
+    class="help"
+    aria-label="How it works"
+    on.close={on.close()}
+    on.pointerdown={presses.pointer_down(event)}
+  >
     <h2>"How it works"</h2>
     <div class="columns">
       <div>

@@ -3,6 +3,7 @@ import browser
 import icons { Icon }
 import widgets/dialog
 import ./paint
+import ./presses
 import ./studio
 
 // This makes the file 2100 by 1500 pixels, which prints at 300 to the inch.
@@ -26,7 +27,12 @@ fn download() -> Bool {
 pub view SaveDialog(on.close) {
   var notice = "It's sized for a print of 7 by 5 inches."
 
-  <dialog.Dialog class="keepsake" aria-label="Your card" on.close={on.close()}>
+  <dialog.Dialog
+    class="keepsake"
+    aria-label="Your card"
+    on.close={on.close()}
+    on.pointerdown={presses.pointer_down(event)}
+  >
     <h2>"Your card"</h2>
     <p class="muted">"This is how it looks with the glue dry and the loose dots gone."</p>
     <canvas

@@ -1,5 +1,5 @@
-// If a double click or a double tap closes a dialog, its second half lands on whatever was under
-// it. Stet drops that for a button that's very near, but not for the card.
+// If a double click or a double tap opens or closes a dialog, its second half lands on whatever has
+// come under it. Stet drops that for a button that's very near, but not for the rest of the page.
 import browser
 import ./hand
 import ./vector { Vector }
@@ -21,23 +21,43 @@ fn touch_of(event: PointerEvent) -> Touch? {
 
 // These are none if that press was by a mouse or a key.
 var latest_tap: Touch? = none
-var closing_tap: Touch? = none
+var first_half: Touch? = none
 
 pub var was_last_by_pointer = false
-var is_touch_ignored = false
-var has_dialog_just_closed = false
+var is_by_mouse = false
+var is_press_ignored = false
+var is_double_click_ignored = false
 
-// Call this for the press that closes a dialog.
+// If the latest press turns out to be half of a double click or tap, the other half does nothing.
 pub fn ignore_the_rest() {
-  @closing_tap = @latest_tap
-  @has_dialog_just_closed = true
+  @first_half = @latest_tap
+  @is_double_click_ignored = true
 }
 
-// The page hears of a touch after the card does, so its gesture has already begun.
+// Dialogs are counted in the document, so that none is missed, whoever opens or closes it.
+var open_dialogs = 0
+
+task watch_dialogs {
+  MutationObserver(_ => count_dialogs()).observe(document, child_list: true, subtree: true)
+  await until false
+}
+
+fn count_dialogs() {
+  count = document.query_selector_all("dialog").size
+  if count == @open_dialogs { return }
+  @open_dialogs = count
+  ignore_the_rest()
+}
+
+// Whether this pointerdown was meant for something other than what it has landed on.
+pub fn is_stray(event: PointerEvent) -> Bool {
+  (touch_of(event), @first_half) is (some(second), some(first)) and second.follows(first)
+}
+
+// A Dialog keeps this event from the page, so each one has to pass it on.
 pub fn pointer_down(event: PointerEvent) {
-  @is_touch_ignored =
-    (touch_of(event), @closing_tap) is (some(touch), some(tap)) and touch.follows(tap)
-  if @is_touch_ignored { hand.lose(event.id) }
+  @is_by_mouse = touch_of(event) is none
+  @is_press_ignored = is_stray(event)
 }
 
 pub fn pointer_up(event: PointerEvent) {
@@ -45,28 +65,37 @@ pub fn pointer_up(event: PointerEvent) {
   @latest_tap = touch_of(event)
 }
 
-// The browser only counts a click on the card after the press that began its gesture.
-pub fn count_click(clicks_in_a_row: Int) {
-  if clicks_in_a_row <= 1 { @has_dialog_just_closed = false }
-  if @has_dialog_just_closed { hand.cancel() }
-}
-
-// These listeners hear each event before any button or dialog does.
-task guard_buttons {
+// These listeners hear each event before the card, any button or any dialog does.
+task guard_presses {
+  window.on_pointerdown(_ => @is_press_ignored = false, capture: true)
+  window.on_mousedown(event => hear_mouse_down(event), capture: true)
   window.on_click(event => hear_click(event), capture: true)
   window.on_keydown(_ => hear_key(), capture: true)
   await until false
 }
 
-fn hear_click(event: Event) {
-  if not @is_touch_ignored { return }
-  @is_touch_ignored = false
-  event.stop_propagation()
-  event.prevent_default()
+// The browser only counts a click after its pointerdown, which may have begun a gesture.
+fn hear_mouse_down(event: MouseEvent) {
+  if event.detail <= 1 { @is_double_click_ignored = false }
+  if @is_by_mouse and @is_double_click_ignored {
+    @is_press_ignored = true
+    hand.cancel()
+  }
+
+  if @is_press_ignored { swallow(event) }
+}
+
+// A click that no pointer made, such as a key's, has a count of 0.
+fn hear_click(event: MouseEvent) {
+  if @is_press_ignored and event.detail > 0 { swallow(event) }
 }
 
 fn hear_key() {
   @was_last_by_pointer = false
   @latest_tap = none
-  @is_touch_ignored = false
+}
+
+fn swallow(event: Event) {
+  event.stop_propagation()
+  event.prevent_default()
 }

@@ -61,8 +61,11 @@ pub view Stage() {
       aria-label="The card"
       aria-description="Aim with the arrow keys, and Shift for fine steps. Press Space to click, or hold it to drag."
       tabindex="0"
-      on.pointerdown={if event.button == 0 { hand.press(event.id, point_of(event)) }}
-      on.mousedown={presses.count_click(event.click_count)}
+      on.pointerdown={
+        if event.button == 0 and not presses.is_stray(event) {
+          hand.press(event.id, point_of(event))
+        }
+      }
       on.pointermove={hand.move_to(event.id, point_of(event))}
       on.pointerup={hand.release(event.id, point_of(event))}
       on.pointercancel={hand.lose(event.id)}
