@@ -13,7 +13,7 @@ import subprocess
 import tempfile
 import threading
 import time
-from concurrent.futures import Future
+from concurrent.futures import Future, wait
 
 PATIENCE = 120  # Seconds. Only a script that's failing waits this long.
 
@@ -124,6 +124,11 @@ class Tab:
           for (let i = 0; i < 4; i++) await new Promise(requestAnimationFrame)
           await Promise.allSettled(document.getAnimations().map(animation => animation.finished))
         })()""")
+
+    def wait_until_busy(self, seconds):
+        """Waits until the page has been too busy to answer for this long."""
+        wait_until(lambda: wait([self.send("Runtime.evaluate", expression="0")], seconds).not_done,
+                   "the page is busy")
 
     def count(self, selector):
         return self.evaluate(f"document.querySelectorAll({json.dumps(selector)}).length")

@@ -1,7 +1,6 @@
 #!/usr/bin/env python3
 """A line that's drawn in a second tab, while the first opens a card of 100 showers, is kept."""
 import sys
-import time
 
 sys.dont_write_bytecode = True
 from chromium import Browser, Tab, showers, wait_until
@@ -15,7 +14,7 @@ with Browser() as browser:
 
     first.click("New card")
     first.press(first.middle_of("Earlier card 1"))
-    time.sleep(0.5)
+    first.wait_until_busy(0.4)
     second.draw_line()
     line = second.saved_moves()
     assert len(line) == 1, "the earlier card opened before the line could be drawn"
