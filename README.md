@@ -87,8 +87,9 @@ from the press to the release, even one unit. A preview shows where it will go.
   front.
 - Only Remove takes a card off the list. It asks first, and never changes the present card. There's
   no limit but the browser's room.
-- The old card is stored before it's replaced, which takes a moment. Canceling or reloading in that
-  moment leaves it as the present card, and it may be listed as well.
+- The new card is made first, which can take seconds. Then the old one is stored as it is by that
+  time, with whatever another tab has added, and only then replaced. Canceling or reloading before
+  that leaves it as the present card, and it may be listed as well.
 - If a card can't be stored, the page says so until that's dismissed. The card isn't listed, and
   Undo brings it back until the page is closed or reloaded.
 - A listed card that can't be read is marked so, and stays until it's removed.

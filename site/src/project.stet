@@ -174,10 +174,20 @@ pub fn Project.start_over(edit self, moves: [Move]) {
   claim @moves() == moves
   claim @can_undo() and @earlier(1) == old @draft and not @can_redo()
   claim identical(@timeline(), (old @timeline()).recorded(@draft))
+  claim @keeps_the_steps_of(old self)
+
+  @switch_to(Project(moves).draft)
+}
+
+// The same, for a card that has been made already. This takes no time, however large it is.
+pub fn Project.switch_to(edit self, take draft: Draft) {
+  claim @draft == draft
+  claim @can_undo() and @earlier(1) == old @draft and not @can_redo()
+  claim identical(@timeline(), (old @timeline()).recorded(@draft))
   claim @keeps_the_steps_of(old self) by { steps_are_kept(old @timeline(), @draft) }
 
   @history.record(@draft)
-  @draft = Project(moves).draft
+  @draft = draft
 }
 
 pub fn Project.moves(self) -> List<Move> { @draft.moves.map(move => move.value) }

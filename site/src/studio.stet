@@ -82,8 +82,8 @@ pub fn play(move: Move) {
   if is_refused(move) { return }
   if replay.running { show_project() }
   motion = @project.play(move)
-  @scene.follow(move, motion, @project.draft.card)
   keep(@stock)
+  @scene.follow(move, motion, @project.draft.card)
 }
 
 // A stencil needs a shape, and room. This is asked only once the other tabs have been heard, since
@@ -115,10 +115,12 @@ pub fn tip() {
 // Replaces the card with the one that these moves make, but not until the old one has been stored,
 // so that closing the page can't lose it. Returns false if it couldn't be.
 pub fn start_over(moves: [Move], color: Stock? = none) -> Bool {
+  // This can take seconds, in which another tab may change the old card. So it comes first.
+  draft = Project(moves).draft
   is_kept = await put_aside()
-  @project.start_over(moves)
-  show_project()
+  @project.switch_to(draft)
   keep(color else @stock)
+  show_project()
   is_kept
 }
 
@@ -127,9 +129,13 @@ fn put_aside() -> Bool {
   hear_other_tabs()
   loop {
     present = @saved.value
-    if not is_worth_keeping(present.moves) { return true }
-    picture = miniature.of(@project.draft.card, present.stock)
-    is_kept = await gallery.add(Kept { moves: present.moves, stock: present.stock, picture })
+    var is_kept = true
+    if is_worth_keeping(present.moves) {
+      picture = miniature.of(@project.draft.card, present.stock)
+      is_kept = await gallery.add(Kept { moves: present.moves, stock: present.stock, picture })
+    }
+
+    await let_news_in()
     hear_other_tabs()
     if @saved.value == present { return is_kept }
   }
@@ -138,15 +144,15 @@ fn put_aside() -> Bool {
 pub fn undo() {
   hear_other_tabs()
   @project.undo()
-  show_project()
   keep(@stock)
+  show_project()
 }
 
 pub fn redo() {
   hear_other_tabs()
   @project.redo()
-  show_project()
   keep(@stock)
+  show_project()
 }
 
 pub fn choose_stock(chosen: Stock) {
@@ -157,6 +163,12 @@ pub fn choose_stock(chosen: Stock) {
 // This tab may not have been told yet of another's latest moves, and `keep` would save over them.
 fn hear_other_tabs() { @saved.read_again() }
 
+// A busy tab can't even read what the others have saved meanwhile, until it has paused. This
+// question is only asked for the wait, since a timer's would be drawn out in a hidden tab.
+fn let_news_in() { _ = await Storage.get_file("card") }
+
+// This saves over whatever another tab has done since it was last heard. So call it before any slow
+// work, such as showing the card.
 fn keep(chosen: Stock) { @saved.set(Saved { moves: @project.moves(), stock: chosen }) }
 
 fn follow_other_tab() {
