@@ -88,8 +88,9 @@ class Browser:
 class Tab:
     """The page, in a window of its own. Steps wait for the page, unless they say that they don't."""
 
-    def __init__(self, browser, width=1280, height=800, pixel_ratio=1, has_touch=False):
+    def __init__(self, browser, width=1280, height=800, pixel_ratio=1, has_touch=False, path=""):
         self.browser, self.has_touch = browser, has_touch
+        self.address = f"http://127.0.0.1:{browser.server.server_port}/{path}"
         target = browser.call("Target.createTarget", url="about:blank", newWindow=True)
         self.session = browser.call("Target.attachToTarget", flatten=True, **target)["sessionId"]
         self.call("Emulation.setFocusEmulationEnabled", enabled=True)
@@ -111,8 +112,8 @@ class Tab:
         return reply["result"].get("value")
 
     def load(self):
-        self.call("Page.navigate", url=f"http://127.0.0.1:{self.browser.server.server_port}/")
-        wait_until(lambda: self.count("#card"), "the page has opened")
+        self.call("Page.navigate", url=self.address)
+        wait_until(lambda: self.count("svg"), "the page has opened")
         self.settle()
 
     def close(self):
