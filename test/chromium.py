@@ -3,11 +3,13 @@
 Page tests take one step at a time, on a clock that stands still while the page works. These
 scripts are for what they can't do: act while the page is busy, and restart the graphics.
 """
+import contextlib
 import functools
 import http.server
 import itertools
 import json
 import os
+import queue
 import shutil
 import subprocess
 import tempfile
@@ -25,7 +27,15 @@ def wait_until(is_so, what):
         time.sleep(0.05)
 
 
-class QuietHandler(http.server.SimpleHTTPRequestHandler):
+class Handler(http.server.SimpleHTTPRequestHandler):
+    def do_POST(self):
+        """This is a page asking to be held up. It's answered once the script lets it go."""
+        is_let_go = threading.Event()
+        self.server.holds.put(is_let_go)
+        is_let_go.wait(PATIENCE)
+        self.send_response(204)
+        self.end_headers()
+
     def log_message(self, *_):
         pass
 
@@ -34,8 +44,9 @@ class Browser:
     """A browser with empty storage, and a server for the site. Use it in a `with`."""
 
     def __init__(self, *flags):
-        handler = functools.partial(QuietHandler, directory=os.environ["SITE"])
+        handler = functools.partial(Handler, directory=os.environ["SITE"])
         self.server = http.server.ThreadingHTTPServer(("127.0.0.1", 0), handler)
+        self.server.holds = queue.Queue()
         threading.Thread(target=self.server.serve_forever, daemon=True).start()
         self.folder = tempfile.mkdtemp()
         self.ids, self.replies = itertools.count(1), {}
@@ -84,6 +95,14 @@ class Browser:
         assert "error" not in reply, (method, reply["error"])
         return reply["result"]
 
+    @contextlib.contextmanager
+    def held(self):
+        """Waits until a page has called `hold`, and keeps it still until the `with` ends."""
+        is_let_go = self.server.holds.get(timeout=PATIENCE)
+        yield
+        self.call("Browser.getVersion")  # By its reply, every press has been given its time.
+        is_let_go.set()
+
 
 class Tab:
     """The page, in a window of its own. Steps wait for the page, unless they say that they don't."""
@@ -131,6 +150,16 @@ class Tab:
         wait_until(lambda: wait([self.send("Runtime.evaluate", expression="0")], seconds).not_done,
                    "the page is busy")
 
+    def arrange_to_hold(self, script):
+        """Runs a script that may call `hold`. See `Browser.held`."""
+        self.evaluate("""{
+          const hold = () => {
+            const request = new XMLHttpRequest()
+            request.open('POST', '/', false)
+            request.send()
+          }
+          """ + script + "}")
+
     def count(self, selector):
         return self.evaluate(f"document.querySelectorAll({json.dumps(selector)}).length")
 
@@ -158,8 +187,17 @@ class Tab:
                               clickCount=1)
         return reply
 
+    def press_key(self, key):
+        """This doesn't wait for the page either."""
+        code, text = {"Enter": (13, "\r"), "Escape": (27, "")}.get(key) or (ord(key), key)
+        self.send("Input.dispatchKeyEvent", type="keyDown", key=key, windowsVirtualKeyCode=code,
+                  text=text)
+        return self.send("Input.dispatchKeyEvent", type="keyUp", key=key, windowsVirtualKeyCode=code)
+
     def click(self, *labels):
         for label in labels:
+            if self.has_touch:
+                time.sleep(0.5)  # Any sooner, and this could be half of a double tap.
             self.press(self.middle_of(label)).result(PATIENCE)
             self.settle()
 

@@ -273,3 +273,22 @@ test "a tap that's over half a second or 40 pixels from the one that opened a di
     expect (pause, down, tab.count(css("dialog")) == 0) == (pause, down, is_chosen)
   }
 }
+
+test "a finger that's put down on a dialog presses nothing, if it's lifted once that has gone" {
+  set_time_limit(120s)
+  tab = open_phone(1280, 900)
+  before = state_of(tab)
+  for opener in ["Help", "Save", "New card"] {
+    for under in ["Undo", "Tip the card", "Coat", card()] {
+      place = middle_of(tab, under)
+      tab.press_in(opener, "enter")
+      wait(1s)
+      box = tab.bounding_box(css("dialog"))
+      tab.finger_down(css("dialog"), place.x - box.x, place.y - box.y)
+      tab.press("escape")
+      tab.finger_up()
+      wait(1s)
+      expect state_of(tab) == before
+    }
+  }
+}
