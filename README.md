@@ -202,6 +202,9 @@ stencil's shape. The rest is only tested:
 - A double tap or double click that opens or closes a dialog, or Remove's question, does nothing
   more. A double tap is two within half a second and 40 pixels, and a pen counts as a finger. A
   double click is whatever the browser counts as one. The keyboard never has to wait.
+- A click or a tap is for what was on the screen when it began. So it does nothing if a dialog has
+  come or gone since, however busy the page was. Nor do Enter and Space reach the table from a
+  dialog that's still showing. A Cancel that's too late for an opening card just does nothing.
 - The aim shows as soon as the keyboard brings the focus to the card. It's at the middle, unless the
   arrows have moved it or the mouse is over the card. A focus that came by a click or a tap shows
   none until an arrow or Space is pressed.

@@ -22,7 +22,10 @@ view Page() {
 
   <div
     class="studio light"
-    on.keydown={if @listener.press(event, commands.all) is some(order) { commands.run(order) }}
+    on.keydown={
+      if presses.is_stray_key(event) { event.prevent_default() }
+      if @listener.press(event, commands.all) is some(order) { commands.run(order) }
+    }
     on.pointerdown={presses.pointer_down(event)}
     on.pointerup={presses.pointer_up(event)}
   >

@@ -1,5 +1,6 @@
-// If a double click or a double tap opens or closes a dialog, its second half lands on whatever has
-// come under it. Stet drops that for a button that's very near, but not for the rest of the page.
+// When a dialog comes or goes, a press can land on something that it wasn't meant for. It may be
+// the second half of a double click or tap, which Stet drops only for a button that's very near. Or
+// it may have begun before the screen showed the change. These stray presses do nothing.
 import browser
 import ./hand
 import ./vector { Vector }
@@ -47,11 +48,36 @@ fn count_dialogs() {
   if count == @open_dialogs { return }
   @open_dialogs = count
   ignore_the_rest()
+  wait_for_the_screen()
+
+  // A finger that's down, or whose click has yet to be heard, was put on what was there before.
+  @is_press_ignored = true
 }
+
+// When the screen showed the latest change of dialogs. It's none until it has.
+var shown_at: F64? = 0.0
+
+// The first frame draws the change, and the second can't begin until that's done. A frame's own
+// time won't do, since it may be from before the page was busy.
+action wait_for_the_screen() {
+  restart if running
+
+  @shown_at = none
+  for _ in 0..2 { _ = await Window.next_frame() }
+  @shown_at = window.performance.now()
+}
+
+fn is_too_early(time: F64) -> Bool { time < (@shown_at else window.performance.now()) }
 
 // Whether this pointerdown was meant for something other than what it has landed on.
 pub fn is_stray(event: PointerEvent) -> Bool {
-  (touch_of(event), @first_half) is (some(second), some(first)) and second.follows(first)
+  is_too_early(event.time_stamp)
+    or ((touch_of(event), @first_half) is (some(second), some(first)) and second.follows(first))
+}
+
+// Only these two keys press a dialog's buttons. Any other can be typed ahead.
+pub fn is_stray_key(event: KeyEvent) -> Bool {
+  event.key is " " | "Enter" and is_too_early(event.time_stamp)
 }
 
 // A Dialog keeps this event from the page, so each one has to pass it on.

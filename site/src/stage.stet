@@ -70,7 +70,7 @@ pub view Stage() {
       on.pointerup={hand.release(event.id, point_of(event))}
       on.pointercancel={hand.lose(event.id)}
       on.pointerleave={hand.leave()}
-      on.keydown={hand.key_down(event)}
+      on.keydown={if not presses.is_stray_key(event) { hand.key_down(event) }}
       on.keyup={hand.key_up(event)}
       on.focus={hand.gain_focus(is_focused_by_key())}
       on.blur={hand.lose_focus()}
