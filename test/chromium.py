@@ -9,6 +9,7 @@ import http.server
 import itertools
 import json
 import os
+import pathlib
 import queue
 import shutil
 import subprocess
@@ -59,6 +60,8 @@ class Browser:
              *flags],
             stdin=subprocess.PIPE, stdout=subprocess.PIPE, stderr=subprocess.DEVNULL)
         threading.Thread(target=self.read_replies, daemon=True).start()
+        self.downloads = pathlib.Path(self.folder, "downloads")
+        self.call("Browser.setDownloadBehavior", behavior="allow", downloadPath=str(self.downloads))
 
     def __enter__(self):
         return self
@@ -227,6 +230,52 @@ class Tab:
           storage.close()
           return Promise.all(files.map(async file => (await new Response(file.body).json()).moves))
         })()""")
+
+    def canvases(self):
+        """A hash of what's on each canvas."""
+        return self.evaluate("""Promise.all([...document.querySelectorAll('canvas')].map(
+          async canvas => {
+            const picture = new TextEncoder().encode(canvas.toDataURL())
+            return new Uint32Array(await crypto.subtle.digest('SHA-256', picture))[0]
+          }))""")
+
+    def wait_until_still(self):
+        """Waits until no dot is moving."""
+        def is_still():
+            before = self.canvases()
+            self.settle()
+            return self.canvases() == before
+
+        wait_until(is_still, "the dots are at rest")
+
+    @contextlib.contextmanager
+    def graphics_away(self):
+        """Restarts the browser's graphics, as a driver's reset does. The `with` begins once they've
+        gone, and ends once they're back. After three restarts, Chromium gives up."""
+        are_lost = """[...document.querySelectorAll('canvas')].some(
+          canvas => canvas.getContext('2d').isContextLost())"""
+        self.evaluate("""window.wereLost = false
+          addEventListener('contextlost', () => wereLost = true, true)""")
+        self.browser.send("Browser.crashGpuProcess")
+        wait_until(lambda: self.evaluate("wereLost"), "the graphics have gone")
+        yield
+        wait_until(lambda: not self.evaluate(are_lost), "the graphics are back")
+        self.settle()
+
+    def download(self):
+        """Presses Download, and gives the file. It's None if the page says that it couldn't."""
+        self.click("Download")
+        wait_until(lambda: not self.count("[aria-busy=true]"), "the page has made the file")
+        notice = self.text("dialog [role=status]")
+        if notice == "This browser couldn't make the file.":
+            return None
+
+        assert notice == "Downloaded as confetti-card.png.", notice
+        file = self.browser.downloads / "confetti-card.png"
+        wait_until(lambda: file.exists() and file.stat().st_size, "the file has been written")
+        picture = file.read_bytes()
+        file.unlink()
+        return picture
 
     def draw_line(self, down=0):
         """Drags across the card's middle, or this many pixels below it."""
