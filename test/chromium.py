@@ -267,11 +267,12 @@ class Tab:
         self.click("Download")
         wait_until(lambda: not self.count("[aria-busy=true]"), "the page has made the file")
         notice = self.text("dialog [role=status]")
+        file = self.browser.downloads / "confetti-card.png"
         if notice == "This browser couldn't make the file.":
+            assert not file.exists()
             return None
 
         assert notice == "Downloaded as confetti-card.png.", notice
-        file = self.browser.downloads / "confetti-card.png"
         wait_until(lambda: file.exists() and file.stat().st_size, "the file has been written")
         picture = file.read_bytes()
         file.unlink()
