@@ -195,6 +195,8 @@ stencil's shape. The rest is only tested:
 - Dots that slide off a tipped card don't stick on the way, even if they cross wet glue.
 - A card holds 12,000 loose dots. More slide off, though wet glue still catches its share.
 - The saved picture has dry glue and no loose dots, whether or not the card has been tipped.
+- When the browser's graphics restart, the table and any open dialog are painted again as they were.
+  Until they're back, Download writes nothing and says that it couldn't make the file.
 - Undo goes back 500 moves. After a reload it reaches only to the start of the present card, and
   there's nothing to redo. The color of the card is a setting, and isn't undone.
 - Tabs share one card. If one starts a new card, the others can still get the old one back. Of two

@@ -44,7 +44,7 @@ class Handler(http.server.SimpleHTTPRequestHandler):
 class Browser:
     """A browser with empty storage, and a server for the site. Use it in a `with`."""
 
-    def __init__(self, *flags):
+    def __init__(self):
         handler = functools.partial(Handler, directory=os.environ["SITE"])
         self.server = http.server.ThreadingHTTPServer(("127.0.0.1", 0), handler)
         self.server.holds = queue.Queue()
@@ -52,12 +52,13 @@ class Browser:
         self.folder = tempfile.mkdtemp()
         self.ids, self.replies = itertools.count(1), {}
 
-        # Chromium takes commands on descriptor 3 and answers on 4.
+        # Chromium takes commands on descriptor 3 and answers on 4. With a GPU, one painting of a
+        # picture could differ a little from the next.
         program = os.environ.get("CHROME_PATH") or os.environ.get("CHROME") or "chromium"
         self.process = subprocess.Popen(
             ["sh", "-c", 'exec "$@" 3<&0 4>&1 </dev/null >/dev/null', "sh", program, "--headless",
-             "--no-sandbox", "--remote-debugging-pipe", f"--user-data-dir={self.folder}/profile",
-             *flags],
+             "--no-sandbox", "--disable-gpu", "--remote-debugging-pipe",
+             f"--user-data-dir={self.folder}/profile"],
             stdin=subprocess.PIPE, stdout=subprocess.PIPE, stderr=subprocess.DEVNULL)
         threading.Thread(target=self.read_replies, daemon=True).start()
         self.downloads = pathlib.Path(self.folder, "downloads")

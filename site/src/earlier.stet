@@ -6,6 +6,7 @@ import widgets/toasts
 import ./gallery
 import ./materials { Stock }
 import ./miniature
+import ./paint
 
 pub action ask_to_remove(id: Text) {
   skip if running
@@ -68,7 +69,7 @@ view Tile(id: Str, number: Int, on.choose) {
     }
 
     @stock = kept.stock
-    await miniature.show(canvas, kept.picture)
+    await paint.now_and_after_restarts(canvas, () => await miniature.show(canvas, kept.picture))
   }
 
   <li>

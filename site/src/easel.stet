@@ -27,6 +27,10 @@ fn Sheet.update<T>(edit self, look: Look, items: [T], paint_items: fn(Pen, [T]))
   @painted = items.size
 }
 
+fn Sheet.forget(edit self, id: Str) {
+  if @canvas.id == id { @look = none }
+}
+
 pub type Easel {
   stock: Sheet,
   picture: Sheet,
@@ -45,6 +49,15 @@ pub fn Easel.new() -> Easel {
     loose: Sheet { canvas: document.element("canvas#loose") },
     air: document.element("canvas#air"),
   }
+}
+
+// Call this when the browser has wiped a canvas. The next `show` then paints it afresh.
+pub fn Easel.forget(edit self, id: Str) {
+  @stock.forget(id)
+  @picture.forget(id)
+  @glue.forget(id)
+  @stencils.forget(id)
+  @loose.forget(id)
 }
 
 pub fn Easel.show(edit self, scene: Scene, stock: Stock, scale: F64) {

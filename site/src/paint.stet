@@ -30,6 +30,15 @@ pub fn reset(canvas: HTMLCanvasElement, scale: F64, margin: Int = 0) {
   pen.line_join = :round
 }
 
+// When the browser's graphics restart, every canvas comes back wiped, and its pen forgets its
+// scale. This paints one now and after each restart, so `paint_it` has to begin with `reset`.
+pub fn now_and_after_restarts(canvas: HTMLCanvasElement, paint_it: fn()) {
+  loop {
+    await paint_it()
+    _ = await canvas.next_contextrestored()
+  }
+}
+
 // The bare card, with a few fibers in it.
 pub fn stock(pen: Pen, chosen: Stock) {
   pen.fill_style = chosen.color

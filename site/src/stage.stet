@@ -18,13 +18,20 @@ fn follow_size(element: HTMLElement) {
   }).observe(element)
 }
 
+// The ids of the canvases that a restart of the browser's graphics has wiped. They come back one by
+// one, and painting them all each time would take seconds on a large card.
+var wiped = List<Text>()
+
 // The canvases are painted only when there's something new to show.
-fn keep_painted() {
+fn keep_painted(sheets: HTMLElement) {
+  sheets.on_contextrestored(event => @wiped.push(event.target_element?.id else ""), capture: true)
+
   var easel = Easel()
   loop {
+    while @wiped.pop() is some(id) { easel.forget(id) }
     if @scale is some(scale) { easel.show(studio.scene, studio.stock, scale) }
     shown = @showing
-    await until @showing != shown
+    await until @showing != shown or not @wiped.is_empty()
   }
 }
 
@@ -45,7 +52,7 @@ pub view Stage() {
     <div
       class="sheets"
       class.tipped={studio.scene.air.is_tipping()}
-      on.mount={await keep_painted()}
+      on.mount={await keep_painted(element)}
     >
       <canvas id="stock"></canvas>
       <canvas id="picture"></canvas>
