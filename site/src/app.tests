@@ -1,6 +1,6 @@
 import test_tabs { BrowserTab, TestColor, css, open_tab, wait }
 import ./page_helpers {
-  card, colors_along, counts, drag, looks_wet, open_blank_card, throw_at, tip,
+  card, colors_along, counts, drag, looks_wet, open_blank_card, open_touch_screen, throw_at, tip,
 }
 
 with test_tabs
@@ -144,6 +144,26 @@ test "in a window of any shape, the card is large enough to use and nothing by i
         expect table.y <= box.y and box.y + box.height <= table.y + table.height
       }
     }
+  }
+}
+
+test "on a small phone that's held sideways, the card is large and its buttons are in sight" {
+  set_time_limit(120s)
+  tab = open_touch_screen(667, 375)
+  expect tab.count(css(".wetness li")) == 3 and tab.bounding_box(card()).width >= 250.0
+  for width in [660, 667, 676, 680, 700, 740] {
+    for height in [331, 375] {
+      tab.resize(width, height)
+      expect tab.bounding_box(card()).width > 200.0
+      for box in tab.bounding_boxes(css(".bar button, #card")) {
+        expect box.x + box.width <= F64(width) and 0.0 <= box.y <= F64(height) - box.height
+      }
+    }
+  }
+
+  for (width, height, least) in [(390, 800, 370.0), (1280, 800, 904.0)] {
+    tab.resize(width, height)
+    expect tab.bounding_box(card()).width >= least
   }
 }
 
