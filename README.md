@@ -197,6 +197,8 @@ stencil's shape. The rest is only tested:
 - The saved picture has dry glue and no loose dots, whether or not the card has been tipped.
 - When the browser's graphics restart, the table and any open dialog are painted again as they were.
   Until they're back, Download writes nothing and says that it couldn't make the file.
+- The card is over 200 pixels wide in a window of any shape that's at least 320 across, by mouse or
+  by touch, and at least 250 on a phone of 667 by 375. The buttons by it are 44 or more for a finger.
 - Undo goes back 500 moves. After a reload it reaches only to the start of the present card, and
   there's nothing to redo. The color of the card is a setting, and isn't undone.
 - Tabs share one card. If one starts a new card, the others can still get the old one back. Of two

@@ -86,6 +86,20 @@ h1 em {
   --toasts-inset: auto 1rem 6rem auto;
 }
 
+/* A small phone that's held sideways has no room to spare, either across or down. */
+@media (width < 740px) and (orientation: landscape) {
+  .table {
+    padding-inline: 6px;
+  }
+}
+
+@media (height < 400px) {
+  .table {
+    gap: 4px;
+    padding-block: 4px;
+  }
+}
+
 /* On an upright or narrow screen the tray goes under the table. */
 @media (width < 900px) and (orientation: portrait), (width < 660px) {
   .studio {

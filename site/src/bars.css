@@ -26,12 +26,19 @@ button.bright:hover:enabled {
   background: #ffe48f;
 }
 
+/* Long counts take a second line, so that they never push a button along or onto a new row. */
 .counts {
-  margin: 0 6px 0 auto;
+  flex: 1;
+  margin: 0 6px 0 0;
   font-size: 0.85rem;
-  white-space: nowrap;
+  line-height: 1.2;
+  text-align: end;
   opacity: 0.8;
   font-variant-numeric: tabular-nums;
+}
+
+.counts span {
+  white-space: nowrap;
 }
 
 /* The bars never change their height, so the card never moves under the hand. */
@@ -109,6 +116,20 @@ button.bright:hover:enabled {
   }
 
   .counts {
-    margin: 0 auto 0 0;
+    margin: 0;
+    text-align: start;
+  }
+}
+
+/* A finger's buttons are larger, and have to close up to share a row. */
+@container table (width < 360px) {
+  .bar {
+    column-gap: 4px;
+  }
+}
+
+@media (height < 400px) {
+  .bar {
+    row-gap: 3px;
   }
 }

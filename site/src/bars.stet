@@ -70,5 +70,7 @@ view Wetness() {
 view Counts() {
   (stuck, loose) = studio.scene.counts()
 
-  <p class="counts">"{stuck.with_commas()} stuck · {loose.with_commas()} loose"</p>
+  <p class="counts">
+    <span>"{stuck.with_commas()} stuck ·"</span>" "<span>"{loose.with_commas()} loose"</span>
+  </p>
 }
