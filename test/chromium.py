@@ -109,7 +109,7 @@ class Browser:
 
 
 class Tab:
-    """The page, in a window of its own. Steps wait for the page, unless they say that they don't."""
+    """The page, in a window of its own. A step waits for it, unless it says that it doesn't."""
 
     def __init__(self, browser, width=1280, height=800, pixel_ratio=1, has_touch=False, path=""):
         self.browser, self.has_touch = browser, has_touch
@@ -194,9 +194,9 @@ class Tab:
     def press_key(self, key):
         """This doesn't wait for the page either."""
         code, text = {"Enter": (13, "\r"), "Escape": (27, "")}.get(key) or (ord(key), key)
-        self.send("Input.dispatchKeyEvent", type="keyDown", key=key, windowsVirtualKeyCode=code,
-                  text=text)
-        return self.send("Input.dispatchKeyEvent", type="keyUp", key=key, windowsVirtualKeyCode=code)
+        which = {"key": key, "windowsVirtualKeyCode": code}
+        self.send("Input.dispatchKeyEvent", type="keyDown", text=text, **which)
+        return self.send("Input.dispatchKeyEvent", type="keyUp", **which)
 
     def click(self, *labels):
         for label in labels:
@@ -225,7 +225,7 @@ class Tab:
     def listed_moves(self):
         """The moves of each earlier card. They're read from storage, since opening one is slow."""
         return self.evaluate("""(async () => {
-          const result = request => new Promise(done => request.onsuccess = () => done(request.result))
+          const result = asked => new Promise(done => asked.onsuccess = () => done(asked.result))
           const storage = await result(indexedDB.open('stet-files/'))
           const files = await result(storage.transaction('files').objectStore('files').getAll())
           storage.close()
