@@ -6,14 +6,9 @@ experimental. It has only been tried in Chromium.
 
     stet run --watch    # serves it at http://127.0.0.1:8080, and needs Node 22.15 or later
     stet test           # runs the tests, and needs Chromium
+    stet test --scripts # also runs those in test/, which need Python 3
     stet prove          # proves the claims
     stet release        # writes the site to site/dist
-
-## An open question
-
-**What should a slide do with a dot that it leaves behind on wet glue?** A dot that only overlaps
-the stencil's edge is left behind, but no dot may lie loose on exposed wet glue, and only a throw
-sticks one. So for now it's brushed away. It could stick instead, which would speckle the old edge.
 
 ## What the owner has decided
 
@@ -21,6 +16,8 @@ sticks one. So for now it's brushed away. It could stick instead, which would sp
 2. **Tabs share one card.** A new card in one tab is a new card in all.
 3. **The Save dialog keeps the picture that it opened with,** whatever another tab does meanwhile.
 4. **A browser's crash may lose the last minute** of work on the present card.
+5. **A dot that a slide would leave loose on wet glue is brushed away.** It doesn't stick.
+6. **The reviews' other findings stay as they are.** They're under Known limits.
 
 ## Using it
 
@@ -136,6 +133,12 @@ These are proved of earlier cards.
   and that storing one card never overwrites a different one, are only tested.
 - **Putting the list in order neither drops nor repeats a card.**
 
+This is checked on every download.
+
+- **A file is downloaded only if it isn't an empty picture.** It's proved that Download can't skip
+  that check, and that it succeeds just when it has handed over a file. The check itself, that it's
+  the right picture, and what the dialog then says, are only tested.
+
 ### Where the proofs stop
 
 The proofs don't rule out a move that stops with an error. They take three things as given: the path
@@ -154,8 +157,8 @@ stencil's shape. The rest is only tested:
   part off the card is cut too. Random loops are compared with a count of their turns round each
   place, and random slides with a plain model.
 - **Refusing a stencil.** It's proved that one over the limit changes nothing on the card. That the
-  limit is twelve, and that such a stencil or one with no shape makes no move, are tested. So is that
-  a slide that can't be made leaves nothing to undo.
+  limit is twelve, and that such a stencil or one with no shape makes no move, are tested. So is
+  that a slide that can't be made leaves nothing to undo.
 - **Gestures.** Given its path, a gesture is proved to make a move with the chosen glue and nozzle,
   papers and amount, or kind of stencil, or a slide from its first point to its last. Following the
   pointer, the previews, shaping words and figures, and that Coat uses the chosen glue, are tested.
@@ -164,10 +167,15 @@ stencil's shape. The rest is only tested:
   Other tests reload after each kind of change, and use two tabs at once.
 - **Earlier cards.** That's which cards are put aside, that the right one is stored and chosen, that
   the latest is first, the pictures, and full or damaged storage. Two tabs take random turns, and
-  are compared with a plain list. A change, a Cancel or a reload in the moment while a card is being
-  stored was only tried by hand.
-- **Closing a dialog, and the keyboard's aim.** Tests leave each dialog by a double click and a
-  double tap, and bring the focus to the card in six ways.
+  are compared with a plain list. Scripts draw in one tab while another is busy opening a card,
+  undoing or moving, and cancel a card that's opening. A reload while a card is being stored was
+  only tried by hand.
+- **Stray presses, and the keyboard's aim.** Tests open and leave each dialog by a double click and
+  a double tap, and bring the focus to the card in six ways. A script holds the page still as each
+  dialog closes or the question opens, and presses what's about to be in front.
+- **A restart of the graphics.** Scripts crash Chromium's, and compare every canvas and the
+  downloaded file with what they were.
+- **The layout.** It's measured in about 70 windows, by mouse and by touch.
 - **The canvases and the counts.** It's proved that the scene tells the painter when a move shifts
   dots, takes them off the card or changes its stencils. The painting is compared with a plain
   picture of the card, at a few dozen places on each canvas, both after moves and while dots are in
@@ -190,7 +198,8 @@ stencil's shape. The rest is only tested:
 - Stencils end at the card's edge. A dot whose middle is past that slides off, as it always does.
 - A stencil that's slid is in its new place at once, in Replay too. Dots that are lost hop away from
   where they were.
-- A coat dries without a trace, where a line leaves a faint stain. Coat leaves the same tool in hand.
+- A coat dries without a trace, where a line leaves a faint stain. Coat leaves the same tool in
+  hand.
 - The stencils have their own choice of shape and words, apart from the glue's.
 - Dots that slide off a tipped card don't stick on the way, even if they cross wet glue.
 - A card holds 12,000 loose dots. More slide off, though wet glue still catches its share.
@@ -198,11 +207,14 @@ stencil's shape. The rest is only tested:
 - When the browser's graphics restart, the table and any open dialog are painted again as they were.
   Until they're back, Download writes nothing and says that it couldn't make the file.
 - The card is over 200 pixels wide in a window of any shape that's at least 320 across, by mouse or
-  by touch, and at least 250 on a phone of 667 by 375. The buttons by it are 44 or more for a finger.
+  by touch, and at least 250 on a phone of 667 by 375. The buttons by it are 44 or more for a
+  finger.
 - Undo goes back 500 moves. After a reload it reaches only to the start of the present card, and
   there's nothing to redo. The color of the card is a setting, and isn't undone.
 - Tabs share one card. If one starts a new card, the others can still get the old one back. Of two
-  moves a few milliseconds apart only one is kept, though Undo in the other's tab still reaches it.
+  changes that tabs save at the same moment only one is kept, though Undo in the other's tab still
+  reaches it. For a new card that moment is a few milliseconds. For a move, it's as long as the move
+  waits for a busy tab and takes to work out.
 - A double tap or double click that opens or closes a dialog, or Remove's question, does nothing
   more. A double tap is two within half a second and 40 pixels, and a pen counts as a finger. A
   double click is whatever the browser counts as one. The keyboard never has to wait.
@@ -213,6 +225,22 @@ stencil's shape. The rest is only tested:
   arrows have moved it or the mouse is over the card. A focus that came by a click or a tap shows
   none until an arrow or Space is pressed.
 - A throw that's undone and made again falls differently. Redo brings back the first one.
+
+## Known limits
+
+- **The focus can hide in a narrow, upright window.** Going back through the tray with Shift and
+  Tab, the button that has it may be behind the table, and its tooltip over some other button.
+- **A present card that can't be read gives the welcome card, without a word.** That happens if its
+  text is damaged, or was saved by a newer page. The next move takes its place. Its text stays in
+  storage as `card.unread`, which the page never offers.
+- **Slides over a lot of wet glue make a card slow to open.** With 30 Broad strokes and a shower, 30
+  slides take 2 s and 100 take 7 s. With 300 scribbles and 100 slides it's over a minute and a half.
+- **The hint may say to throw when the uncovered glue is too narrow for any dot.** The throw then
+  sticks nothing, and dries the glue by a step.
+- **A high-contrast theme takes the colors from the papers and the cards** in the tray. Only the
+  chosen one shows its color.
+- **Words stop at 24 characters,** and the page doesn't say so.
+- **Pressing Words a second time doesn't go to its field,** so what's typed next runs the shortcuts.
 
 ## The code
 
@@ -230,6 +258,9 @@ It's all in site/src. A move is decided in full when it's made, and the animatio
 | app, stage, preview, tray, bars, chooser, earlier, keepsake, help | The views |
 | likeness.tests, png_reading.tests | The plain picture that tests compare with, and a PNG reader |
 | slide_model.tests, sliding.tests | The plain model of a slide, and slides on the page |
+
+The scripts in test/ drive the built page in real time, for what a page test can't do: act while the
+page is busy, and restart the graphics.
 
 Since a card is saved as its moves, a change to how handfuls fall or shapes are cut would change
 saved cards. Tests in patterns.tests watch for that. A card of 200 handfuls takes under two seconds
