@@ -4,8 +4,8 @@ import ./handful { Handful }
 import ./helpers { at }
 import ./materials { Glue }
 import ./page_helpers {
-  card, colors_along, counts, drag, looks_wet, open_blank_card, open_touch_screen, store_moves,
-  throw_at, tip, wetness,
+  card, click_at, colors_along, counts, draw, looks_wet, open_blank_card, open_touch_screen,
+  store_moves, throw_at, tip, wetness,
 }
 import ./piping { Piping }
 import ./project { Move }
@@ -15,26 +15,19 @@ with test_tabs
 fn is_red(color: TestColor) -> Bool { color.r > color.b + 60 }
 fn is_blue(color: TestColor) -> Bool { color.b > color.r + 60 }
 
-fn draw_level(tab: BrowserTab, glue: Str, y: F64) {
-  tab.click(glue)
-  drag(tab, (100.0, y), (950.0, y))
-}
-
 test "quick glue keeps the first color, slow glue takes the second too, and a tip sheds the rest" {
   set_time_limit(120s)
   tab = open_blank_card()
-  draw_level(tab, "Quick glue", 330.0)
-  draw_level(tab, "Slow glue", 420.0)
-  tab.click("Cherry")
-  throw_at(tab, 500.0, 375.0)
+  draw(tab, "Quick", (100.0, 330.0), (950.0, 330.0))
+  draw(tab, "Slow", (100.0, 420.0), (950.0, 420.0))
+  throw_at(tab, 500.0, 375.0, paper: "Cherry")
   (stuck, loose) = counts(tab)
   expect stuck > 100 and stuck + loose == 1000
   expect not looks_wet(tab, 150.0, 330.0) and looks_wet(tab, 150.0, 420.0)
   first_quick = colors_along(tab, "#picture", 330.0)
   expect first_quick.size > 5 and first_quick.all(is_red)
 
-  tab.click("Cobalt")
-  throw_at(tab, 500.0, 375.0)
+  throw_at(tab, 500.0, 375.0, paper: "Cobalt")
   expect colors_along(tab, "#picture", 330.0) == first_quick
   expect colors_along(tab, "#picture", 420.0).any(is_blue)
   expect colors_along(tab, "#loose", 375.0).size > 3
@@ -50,9 +43,8 @@ test "quick glue keeps the first color, slow glue takes the second too, and a ti
 
 test "undo brings back the loose dots, and then the wet glue" {
   tab = open_blank_card()
-  draw_level(tab, "Quick glue", 330.0)
-  tab.click("Cherry")
-  throw_at(tab, 500.0, 375.0)
+  draw(tab, "Quick", (100.0, 330.0), (950.0, 330.0))
+  throw_at(tab, 500.0, 375.0, paper: "Cherry")
   (before, mess) = (counts(tab), colors_along(tab, "#loose", 400.0))
   tip(tab)
   tab.click("Undo")
@@ -64,11 +56,10 @@ test "undo brings back the loose dots, and then the wet glue" {
 
 test "thinking costs nothing" {
   tab = open_blank_card()
-  draw_level(tab, "Quick glue", 330.0)
+  draw(tab, "Quick", (100.0, 330.0), (950.0, 330.0))
   tab.set_frame_rate(1)
   wait(5m)
-  tab.click("Pinch")
-  throw_at(tab, 500.0, 330.0)
+  throw_at(tab, 500.0, 330.0, amount: "Pinch")
   wait(2s)
   (stuck, loose) = counts(tab)
   expect stuck > 50 and stuck + loose == 260
@@ -77,20 +68,19 @@ test "thinking costs nothing" {
 test "a mix throws each of its colors" {
   tab = open_blank_card()
   tab.click("Broad")
-  draw_level(tab, "Slow glue", 375.0)
+  draw(tab, "Slow", (100.0, 375.0), (950.0, 375.0))
   tab.click("Cherry")
   tab.click("Mix")
-  tab.click("Cobalt")
-  throw_at(tab, 500.0, 375.0)
+  throw_at(tab, 500.0, 375.0, paper: "Cobalt")
   caught = colors_along(tab, "#picture", 355.0) + colors_along(tab, "#picture", 395.0)
   expect caught.any(is_red) and caught.any(is_blue)
 }
 
 test "undo and tip can each interrupt a throw that's still in the air" {
   tab = open_blank_card()
-  draw_level(tab, "Quick glue", 330.0)
+  draw(tab, "Quick", (100.0, 330.0), (950.0, 330.0))
   tab.click("Cherry")
-  drag(tab, (500.0, 375.0), (500.0, 375.0))
+  click_at(tab, 500.0, 375.0)
   wait(1.2s)
   (stuck, loose) = counts(tab)
   expect 0 < stuck + loose < 1000
@@ -98,7 +88,7 @@ test "undo and tip can each interrupt a throw that's still in the air" {
   wait(2s)
   expect counts(tab) == (0, 0) and looks_wet(tab, 500.0, 330.0)
 
-  drag(tab, (500.0, 375.0), (500.0, 375.0))
+  click_at(tab, 500.0, 375.0)
   tip(tab)
   expect counts(tab).0 > 50 and counts(tab).1 == 0 and not looks_wet(tab, 150.0, 330.0)
 }
@@ -107,7 +97,7 @@ test "with reduced motion, a throw lands at once" {
   tab = open_blank_card()
   tab.set_reduced_motion(true)
   tab.click("Pinch")
-  drag(tab, (500.0, 375.0), (500.0, 375.0))
+  click_at(tab, 500.0, 375.0)
   wait(500ms)
   expect counts(tab) == (0, 260)
 }
@@ -213,7 +203,7 @@ test "on a small phone that's held sideways, the card is large and its buttons a
 test "nothing that someone presses at random breaks the page" {
   set_time_limit(120s)
   tab = open_blank_card()
-  draw_level(tab, "Slow glue", 375.0)
+  draw(tab, "Slow", (100.0, 375.0), (950.0, 375.0))
   tab.run_random_steps(60)
   expect tab.count(css("#card")) == 1
 }

@@ -1,39 +1,29 @@
-import test_tabs { BrowserTab, role }
+import test_tabs { role }
 import ./page_helpers {
-  counts, drag, hint, lay_circle, open_blank_card, saved_card, stencils_down, throw_at, throw_some,
-  coat_with, tip, wetness,
+  all_fresh, coat_with, counts, drag, draw, hint, lay_circle, open_blank_card, saved_card,
+  stencils_down, throw_at, tip, wetness,
 }
 
 with test_tabs
 
-fn draw(tab: BrowserTab, glue: Str, y: F64 = 300.0) {
-  tab.click(glue)
-  drag(tab, (400.0, y), (600.0, y))
-}
-
-fn throw_pinch(tab: BrowserTab) {
-  tab.click("Pinch")
-  throw_at(tab, 500.0, 300.0)
-}
-
 test "each throw takes one from every glue, and undo gives it back" {
   tab = open_blank_card()
   expect wetness(tab) == ["No wet glue"]
-  for i, glue in ["Slow glue", "Quick glue", "Medium glue"] {
-    draw(tab, glue, y: 270.0 + 30.0 * F64(i))
+  for i, glue in ["Slow", "Quick", "Medium"] {
+    y = 270.0 + 30.0 * F64(i)
+    draw(tab, glue, (400.0, y), (600.0, y))
   }
 
-  fresh: List<Text> = ["Quick: 1 throw left", "Medium: 3 throws left", "Slow: 6 throws left"]
-  expect wetness(tab) == fresh
+  expect wetness(tab) == all_fresh
 
-  throw_pinch(tab)
+  throw_at(tab, 500.0, 300.0, amount: "Pinch")
   expect wetness(tab) == ["Medium: 2 throws left", "Slow: 5 throws left"]
   tab.click("Undo")
-  expect wetness(tab) == fresh
+  expect wetness(tab) == all_fresh
 
-  for _ in 0..2 { throw_pinch(tab) }
+  for _ in 0..2 { throw_at(tab, 500.0, 300.0, amount: "Pinch") }
   tip(tab)
-  draw(tab, "Slow glue")
+  draw(tab, "Slow", (400.0, 300.0), (600.0, 300.0))
   expect wetness(tab) == ["Medium: 1 throw left", "Slow: 4–6 throws left"]
 }
 
@@ -43,11 +33,11 @@ test "the hint follows a card from start to finish" {
   expect hint(tab) == "Nothing will stick yet. Pick a glue, and draw first."
   tab.click("Quick glue")
   expect hint(tab) == "Drag on the card to draw in glue."
-  draw(tab, "Quick glue")
+  draw(tab, "Quick", (400.0, 300.0), (600.0, 300.0))
   expect hint(tab) == "Keep drawing, or pick a color to throw."
   tab.click("Cherry")
   expect hint(tab) == "Click the card to throw, or drag to sweep the dots along."
-  throw_pinch(tab)
+  throw_at(tab, 500.0, 300.0, amount: "Pinch")
   expect hint(tab) == "No glue is wet. Tip the card to see what stuck."
   tip(tab)
   expect hint(tab) == "It's all dry. Save it, or draw more glue on top."
@@ -67,15 +57,14 @@ test "glue that's sealed, covered with dots or off the card isn't called wet" {
   set_time_limit(120s)
   tab = open_blank_card()
   tab.click("Fine")
-  tab.click("Slow glue")
-  drag(tab, (495.0, 300.0), (505.0, 300.0))
-  for _ in 0..4 { throw_pinch(tab) }
+  draw(tab, "Slow", (495.0, 300.0), (505.0, 300.0))
+  for _ in 0..4 { throw_at(tab, 500.0, 300.0, amount: "Pinch") }
   expect wetness(tab) == ["No wet glue"]
   expect hint(tab) == "No glue is wet. Tip the card to see what stuck."
 
-  draw(tab, "Slow glue")
+  draw(tab, "Slow", (400.0, 300.0), (600.0, 300.0))
   tab.click("Broad")
-  draw(tab, "Quick glue")
+  draw(tab, "Quick", (400.0, 300.0), (600.0, 300.0))
   expect wetness(tab) == ["Quick: 1 throw left"]
 
   tab.click("Medium glue")
@@ -86,8 +75,7 @@ test "glue that's sealed, covered with dots or off the card isn't called wet" {
 
 test "glue under a Shield is listed, is said to be covered, and dries without catching a dot" {
   tab = open_blank_card()
-  tab.click("Quick glue")
-  drag(tab, (450.0, 375.0), (600.0, 375.0))
+  draw(tab, "Quick", (450.0, 375.0), (600.0, 375.0))
   lay_circle(tab, "Shield")
   expect wetness(tab) == ["Quick: 1 throw left"]
   for tool in ["Shield", "Slow glue", "Cherry"] {
@@ -95,7 +83,7 @@ test "glue under a Shield is listed, is said to be covered, and dries without ca
     expect hint(tab) == "All the wet glue is covered. Lift a stencil to use it."
   }
 
-  throw_some(tab, "Cherry", "Pinch", 525.0, 375.0)
+  throw_at(tab, 525.0, 375.0, paper: "Cherry", amount: "Pinch")
   expect counts(tab) == (0, 260) and wetness(tab) == ["No wet glue"]
   expect hint(tab) == "No glue is wet. Tip the card to see what stuck."
   thrown = saved_card(tab)
@@ -124,9 +112,12 @@ test "a card that's heaped, with all its wet glue covered, says both" {
   set_time_limit(120s)
   tab = open_blank_card()
   tab.set_reduced_motion(true)
-  draw(tab, "Slow glue")
+  draw(tab, "Slow", (400.0, 300.0), (600.0, 300.0))
   lay_circle(tab, "Shield")
-  for _ in 0..5 { throw_some(tab, "Cherry", "Shower", 525.0, 375.0) }
+  for _ in 0..5 {
+    throw_at(tab, 525.0, 375.0, paper: "Cherry", amount: "Shower")
+  }
+
   expect counts(tab) == (0, 12_000)
   expect hint(tab) == "All the wet glue is covered, and the card is heaped. Lift a stencil."
 }

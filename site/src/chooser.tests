@@ -1,13 +1,12 @@
 import test_tabs { css, open_tab, wait }
 import ./page_helpers {
-  all_fresh, counts, looks_wet, middle_of, open_touch_screen, throw_at, touch, wetness,
+  all_fresh, counts, looks_wet, middle_of, open_page, open_touch_screen, throw_at, touch, wetness,
 }
 
 with test_tabs
 
 test "a first visit finds a half-made card, where one click throws onto wet glue" {
-  tab = open_tab("/")
-  tab.set_frame_rate(5)
+  tab = open_page()
   (stuck, loose) = counts(tab)
   expect stuck > 1000 and loose == 0 and wetness(tab) == all_fresh
   throw_at(tab, 525.0, 560.0)
@@ -15,8 +14,7 @@ test "a first visit finds a half-made card, where one click throws onto wet glue
 }
 
 test "a new card starts with just its pattern, and undo brings the old one back" {
-  tab = open_tab("/")
-  tab.set_frame_rate(5)
+  tab = open_page()
   before = counts(tab)
   tab.click("New card")
   tab.click("Cancel")
@@ -30,8 +28,7 @@ test "a new card starts with just its pattern, and undo brings the old one back"
 }
 
 test "the dialog says whether the old card will be kept, and Undo can't reach it after a reload" {
-  tab = open_tab("/")
-  tab.set_frame_rate(5)
+  tab = open_page()
   tab.click("New card")
   expect tab.texts(css("dialog footer p"))
     == ["The card that you have now is untouched, so it won't be kept."]
@@ -46,8 +43,7 @@ test "the dialog says whether the old card will be kept, and Undo can't reach it
 }
 
 test "a double click on a pattern doesn't throw at the card that's under the dialog" {
-  tab = open_tab("/")
-  tab.set_frame_rate(5)
+  tab = open_page()
   tab.click("New card")
   tab.double_click("Hearts")
   wait(2.2s)

@@ -3,7 +3,8 @@ import test_tabs { BrowserTab, role, wait }
 import ./geometry { Point }
 import ./helpers { at }
 import ./page_helpers {
-  aim_of, card, counts, drag, looks_wet, open_blank_card, saved_moves, start_drag, tab_to, wetness,
+  aim_of, card, click_at, counts, draw, looks_wet, open_blank_card, saved_moves, start_drag, tab_to,
+  wetness,
 }
 import ./vector { distance }
 
@@ -69,8 +70,7 @@ test "shortcuts don't reach the card from the words field or from a dialog" {
 test "a double click that closes a dialog makes no move, and one on the card makes two" {
   set_time_limit(120s)
   tab = open_blank_card()
-  tab.click("Slow glue")
-  drag(tab, (100.0, 330.0), (950.0, 330.0))
+  draw(tab, "Slow", (100.0, 330.0), (950.0, 330.0))
   tab.click("Pinch")
   tab.double_click(card())
   moves = saved_moves(tab)
@@ -193,7 +193,7 @@ test "a mouse or a finger leaves no aim behind, and nor does a focus that only p
     tab.click(tool)
     for has_tabbed in [false, true] {
       if has_tabbed { tab.press_in("Help", "tab") }
-      drag(tab, (200.0, 100.0), (200.0, 100.0))
+      click_at(tab, 200.0, 100.0)
       expect aim_of(tab) is not none
       tab.hover("Help")
       expect tab.is_focused(card()) and aim_of(tab) is none

@@ -4,9 +4,9 @@ import ./helpers { at, is_in, stuck_dots }
 import ./likeness { has_hue }
 import ./marks { Dot }
 import ./page_helpers {
-  coat_with, lay_left_circle, slide, color_on, colors_on, counts, drag, is_true_once_encoded,
-  lay_circle, looks_coated, looks_covered, new_card, open_blank_card, open_true_size_card,
-  saved_card, stencils_down, throw_at, throw_some, tip, wetness,
+  click_at, coat_with, color_on, colors_on, counts, drag, draw, is_true_once_encoded, lay_circle,
+  lay_left_circle, looks_coated, looks_covered, new_card, open_blank_card, open_true_size_card,
+  saved_card, slide, stencils_down, throw_at, tip, wetness,
 }
 import ./png_reading { Picture }
 import ./vector { distance }
@@ -34,20 +34,23 @@ test "a Window and a Coat keep every dot inside the shape, and the rest of the p
   tab = open_true_size_card()
   lay_circle(tab, "Window")
   coat_with(tab, "Slow")
-  for _ in 0..2 { throw_some(tab, "Cherry", "Shower", 525.0, 375.0) }
+  for _ in 0..2 {
+    throw_at(tab, 525.0, 375.0, paper: "Cherry", amount: "Shower")
+  }
+
   tab.click("Lift stencil")
   if tab.is_enabled("Tip the card") { tip(tab) }
   stuck = stuck_dots(saved_card(tab))
   expect stuck.size > 1000 and counts(tab) == (stuck.size, 0) and stuck.all(is_inside_s)
   expect wetness(tab) == ["Slow: 4 throws left"]
-  throw_some(tab, "Cherry", "Pinch", 150.0, 150.0)
+  throw_at(tab, 150.0, 150.0, paper: "Cherry", amount: "Pinch")
   expect counts(tab).0 == stuck.size
 
   // A card with one speck of dots in the middle is bare everywhere outside S.
   picture = Picture.read(saved_png(tab))
   new_card(tab, "Blank")
-  drag(tab, (525.0, 375.0), (525.0, 375.0))
-  throw_some(tab, "Cherry", "Pinch", 525.0, 375.0)
+  click_at(tab, 525.0, 375.0)
+  throw_at(tab, 525.0, 375.0, paper: "Cherry", amount: "Pinch")
   bare = Picture.read(saved_png(tab))
   for y in 0..750 {
     for x in 0..1050 {
@@ -62,21 +65,20 @@ test "a Shield keeps a coat wet and free for the next color" {
   tab = open_true_size_card()
   coat_with(tab, "Slow")
   lay_circle(tab, "Shield")
-  throw_some(tab, "Cherry", "Shower", 525.0, 375.0)
+  throw_at(tab, 525.0, 375.0, paper: "Cherry", amount: "Shower")
   stuck = stuck_dots(saved_card(tab))
   expect stuck.size > 2000 and counts(tab).0 == stuck.size and stuck.all(is_outside_s)
 
   tab.click("Lift stencil")
   expect counts(tab).0 == stuck.size and saved_card(tab).loose.all(dot => is_outside_s(dot.value))
-  throw_some(tab, "Lemon", "Pinch", 525.0, 375.0)
+  throw_at(tab, 525.0, 375.0, paper: "Lemon", amount: "Pinch")
   expect counts(tab).0 > stuck.size + 200 and wetness(tab) == ["Slow: 4 throws left"]
 }
 
 test "a line that's drawn across a Shield is broken by it, and doesn't seal the glue beneath" {
   set_time_limit(120s)
   tab = open_blank_card()
-  tab.click("Slow glue")
-  drag(tab, (450.0, 375.0), (600.0, 375.0))
+  draw(tab, "Slow", (450.0, 375.0), (600.0, 375.0))
   lay_circle(tab, "Shield")
   for label in ["Quick glue", "Broad"] { tab.click(label) }
   drag(tab, (100.0, 375.0), (950.0, 375.0))
@@ -85,7 +87,7 @@ test "a line that's drawn across a Shield is broken by it, and doesn't seal the 
   expect colors_on(tab, "#glue", [(380.0, 375.0), (670.0, 375.0)]).all(color => color.a == 0)
   expect has_hue(color_on(tab, "#glue", 525.0, 378.0), 200)
 
-  throw_some(tab, "Cherry", "Pinch", 150.0, 150.0)
+  throw_at(tab, 150.0, 150.0, paper: "Cherry", amount: "Pinch")
   expect wetness(tab) == ["Slow: 5 throws left"] and counts(tab).0 == 0
   throw_at(tab, 525.0, 375.0)
   expect counts(tab).0 > 20
@@ -99,10 +101,13 @@ fn make_mums_card(rise: Int = 0) -> BrowserTab {
   coat_with(tab, "Slow")
   for label in ["Shield", "Words stencil"] { tab.click(label) }
   tab.type("Words to cut", "MUM")
-  drag(tab, (525.0, 375.0), (525.0, 375.0))
+  click_at(tab, 525.0, 375.0)
   if rise > 0 { slide(tab, 0, -rise) }
   tab.set_reduced_motion(true)
-  for _ in 0..5 { throw_some(tab, "Cherry", "Shower", 525.0, 375.0) }
+  for _ in 0..5 {
+    throw_at(tab, 525.0, 375.0, paper: "Cherry", amount: "Shower")
+  }
+
   tab
 }
 
@@ -176,14 +181,14 @@ test "a Window that's slid along makes a second disc like the first" {
   tab = open_true_size_card()
   lay_left_circle(tab, "Window")
   coat_with(tab, "Quick")
-  throw_some(tab, "Cherry", "Handful", 150.0, 375.0)
+  throw_at(tab, 150.0, 375.0, paper: "Cherry", amount: "Handful")
   tip(tab)
   marks = saved_card(tab).marks
   slide(tab, 750, 0)
   expect saved_card(tab).marks == marks and counts(tab) == (marks.size - 1, 0)
   expect looks_covered(tab, 150.0, 375.0) and looks_covered(tab, 20.0, 20.0)
   coat_with(tab, "Quick")
-  throw_some(tab, "Lemon", "Handful", 900.0, 375.0)
+  throw_at(tab, 900.0, 375.0, paper: "Lemon", amount: "Handful")
 
   picture = Picture.read(saved_png(tab))
   for (hue, middle) in [(354, at(150, 375)), (49, at(900, 375))] {

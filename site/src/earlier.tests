@@ -3,8 +3,8 @@ import ./handful { Handful }
 import ./helpers { at }
 import ./keeping { Kept }
 import ./page_helpers {
-  coat_with, is_true_once_encoded, lay_circle, stencils_down, colors_on, drag, make_card_a,
-  new_card, open_blank_card, open_touch_screen, saved_moves,
+  coat_with, colors_on, drag, is_true_once_encoded, lay_circle, make_card_a, new_card,
+  open_blank_card, open_touch_screen, saved_moves, stencils_down,
 }
 import ./piping { Piping }
 import ./project { Move }

@@ -7,7 +7,7 @@ import ./likeness {
   Likeness, Spot, has_hue, loose_dots_of, stencils_of, stuck_dots_of, wet_glue_of,
 }
 import ./page_helpers {
-  color_on, colors_along, colors_on, counts, drag, looks_wet, open_blank_card, saved_card,
+  click_at, color_on, colors_along, colors_on, counts, draw, looks_wet, open_blank_card, saved_card,
   saved_moves, start_drag, store_moves, throw_at, tip, wetness,
 }
 import ./project { Move }
@@ -76,25 +76,15 @@ fn open_sharp_card() -> BrowserTab {
   tab
 }
 
-fn draw(tab: BrowserTab, glue: Str, from: (F64, F64), to: (F64, F64)) {
-  tab.click(glue)
-  drag(tab, from, to)
-}
-
-fn toss(tab: BrowserTab, paper: Str, x: F64, y: F64) {
-  tab.click(paper)
-  drag(tab, (x, y), (x, y))
-}
-
 test "dots that the nozzle brushes away are gone from the card, until that's undone" {
   set_time_limit(120s)
   tab = open_sharp_card()
   var card = Card()
-  toss(tab, "Cherry", 500.0, 375.0)
+  throw_at(tab, 500.0, 375.0, paper: "Cherry")
   expect_change(tab, edit card)
 
   tab.click("Broad")
-  draw(tab, "Medium glue", (200.0, 375.0), (800.0, 375.0))
+  draw(tab, "Medium", (200.0, 375.0), (800.0, 375.0))
   expect_change(tab, edit card)
   expect card.loose.size < 900 and card.stuck_count() == 0
   tab.click("Undo")
@@ -102,7 +92,7 @@ test "dots that the nozzle brushes away are gone from the card, until that's und
   tab.click("Redo")
   expect_change(tab, edit card)
 
-  toss(tab, "Cobalt", 500.0, 375.0)
+  throw_at(tab, 500.0, 375.0, paper: "Cobalt")
   expect_change(tab, edit card)
   tip(tab)
   expect_change(tab, edit card)
@@ -112,40 +102,40 @@ test "slow glue that's sealed under dry glue doesn't look wet, and catches nothi
   set_time_limit(120s)
   tab = open_sharp_card()
   tab.click("Round")
-  draw(tab, "Slow glue", (100.0, 375.0), (950.0, 375.0))
+  draw(tab, "Slow", (100.0, 375.0), (950.0, 375.0))
   var card = Card()
   expect_change(tab, edit card)
   tab.click("Broad")
-  draw(tab, "Quick glue", (300.0, 375.0), (700.0, 375.0))
+  draw(tab, "Quick", (300.0, 375.0), (700.0, 375.0))
   expect_change(tab, edit card)
 
   // This one is too far off to touch any glue, and only dries it.
-  tab.click("Pinch")
-  toss(tab, "Fern", 500.0, 100.0)
+  throw_at(tab, 500.0, 100.0, paper: "Fern", amount: "Pinch")
   expect_change(tab, edit card)
   expect not looks_wet(tab, 500.0, 375.0) and looks_wet(tab, 150.0, 375.0)
 
-  toss(tab, "Violet", 500.0, 375.0)
+  throw_at(tab, 500.0, 375.0, paper: "Violet")
   expect_change(tab, edit card)
   expect card.stuck_count() == 0
-  toss(tab, "Lemon", 150.0, 375.0)
+  throw_at(tab, 150.0, 375.0, paper: "Lemon")
   expect_change(tab, edit card)
   expect card.stuck_count() > 20
 
   // Fresh glue lies on top of those dots.
-  draw(tab, "Medium glue", (150.0, 300.0), (150.0, 450.0))
+  draw(tab, "Medium", (150.0, 300.0), (150.0, 450.0))
   expect_change(tab, edit card)
 }
 
 test "glue looks wet until the last dot of the throw that dries it has landed" {
   set_time_limit(120s)
   tab = open_sharp_card()
-  draw(tab, "Quick glue", (100.0, 375.0), (950.0, 375.0))
+  draw(tab, "Quick", (100.0, 375.0), (950.0, 375.0))
   var card = Card()
   expect_change(tab, edit card)
 
   // Before any dot is down, the card looks as it did.
-  toss(tab, "Cherry", 600.0, 375.0)
+  tab.click("Cherry")
+  click_at(tab, 600.0, 375.0)
   wait(400ms)
   expect_canvases(tab, saved_card(tab), card)
 
@@ -162,7 +152,7 @@ test "the canvases show the whole card on opening, after a resize and after a ne
   var card = Card()
   tab.click("Undo")
   expect_change(tab, edit card)
-  toss(tab, "Cobalt", 525.0, 560.0)
+  throw_at(tab, 525.0, 560.0, paper: "Cobalt")
   expect_change(tab, edit card)
 
   tab.resize(1000, 900, pixel_ratio: 3.0)
@@ -188,9 +178,8 @@ test "the glue at the point of a sharp turn looks wet, since dots will stick to 
 test "a coat is an even film, and leaves the picture as it was when it's dry" {
   set_time_limit(120s)
   tab = open_sharp_card()
-  draw(tab, "Slow glue", (100.0, 375.0), (950.0, 375.0))
-  tab.click("Pinch")
-  toss(tab, "Cherry", 500.0, 375.0)
+  draw(tab, "Slow", (100.0, 375.0), (950.0, 375.0))
+  throw_at(tab, 500.0, 375.0, paper: "Cherry", amount: "Pinch")
   var card = Card()
   expect_change(tab, edit card)
   picture = colors_along(tab, "#picture", 375.0)
@@ -202,7 +191,7 @@ test "a coat is an even film, and leaves the picture as it was when it's dry" {
   film = colors_on(tab, "#glue", [(0.0, 0.0), (150.0, 375.0), (500.0, 375.0), (1049.0, 749.0)])
   expect film.all(color => color == film[0])
 
-  toss(tab, "Fern", 150.0, 150.0)
+  throw_at(tab, 150.0, 150.0, paper: "Fern")
   expect_change(tab, edit card)
   expect wetness(tab) == ["No wet glue"] and color_on(tab, "#picture", 800.0, 600.0).a == 0
   expect picture.size > 5 and colors_along(tab, "#picture", 375.0) == picture
@@ -225,7 +214,7 @@ test "stencils are seen where they cover the card, and glue only where it got pa
   expect color_on(tab, "#stencils", 350.0, 375.0).a < 170
   tab.click("Coat")
   tab.click("Broad")
-  draw(tab, "Quick glue", (50.0, 375.0), (1000.0, 375.0))
+  draw(tab, "Quick", (50.0, 375.0), (1000.0, 375.0))
   expect_change(tab, edit card)
   expect looks_wet(tab, 600.0, 375.0) and color_on(tab, "#picture", 600.0, 375.0).a > 0
   for canvas in ["#picture", "#glue"] {

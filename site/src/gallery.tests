@@ -85,8 +85,7 @@ test "an untouched card isn't listed, but the welcome card is after one pinch" {
 
   other = open_tab("/", browser: "other")
   other.set_frame_rate(5)
-  other.click("Pinch")
-  throw_at(other, 525.0, 560.0)
+  throw_at(other, 525.0, 560.0, amount: "Pinch")
   new_card(other, "Blank")
   other.click("New card")
   expect other.is_visible(role(:heading, "Earlier cards")) and other.count(css(".earlier li")) == 1

@@ -1,7 +1,7 @@
 import test_tabs { css, open_blank_tab }
 import ./helpers { at }
 import ./page_helpers {
-  card, color_on, drag, looks_wet, open_blank_card, saved_moves, start_drag, wetness,
+  card, color_on, drag, drag_through, draw, looks_wet, open_blank_card, saved_moves, wetness,
 }
 
 with test_tabs
@@ -28,12 +28,7 @@ test "a long scribble is one line of glue, through every place that the pointer 
   tab = open_blank_card()
   tab.click("Medium glue")
   corners = List.filled_by(150, i => at(60 + 6 * i, if i % 2 == 0 { 200 } else { 500 }))
-  for i, corner in corners {
-    tab.point_at(card(), F64(corner.x), F64(corner.y))
-    if i == 0 { tab.pointer_down() }
-  }
-
-  tab.pointer_up()
+  drag_through(tab, corners.map(corner => (F64(corner.x), F64(corner.y))))
   [:glue(piping)] = saved_moves(tab) else panic("expected one move, of glue")
   expect piping.glue == :medium and piping.paths.size == 1 and piping.paths[0].size == corners.size
 
@@ -43,8 +38,7 @@ test "a long scribble is one line of glue, through every place that the pointer 
 
 test "a line can be undone and redone" {
   tab = open_blank_card()
-  tab.click("Slow glue")
-  drag(tab, (200.0, 300.0), (800.0, 300.0))
+  draw(tab, "Slow", (200.0, 300.0), (800.0, 300.0))
   expect looks_wet(tab, 500.0, 300.0) and tab.is_disabled("Redo")
   tab.click("Undo")
   expect not looks_wet(tab, 500.0, 300.0)
@@ -54,8 +48,7 @@ test "a line can be undone and redone" {
 
 test "a line that runs off the card is kept" {
   tab = open_blank_card()
-  tab.click("Slow glue")
-  drag(tab, (900.0, 300.0), (1080.0, 300.0))
+  draw(tab, "Slow", (900.0, 300.0), (1080.0, 300.0))
   expect looks_wet(tab, 1045.0, 300.0)
 }
 

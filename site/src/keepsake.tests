@@ -2,7 +2,8 @@ import test_tabs { TestColor, open_tab }
 import ./geometry { card_width }
 import ./likeness { Spot, has_hue, stuck_dots_of }
 import ./page_helpers {
-  color_on, colors_along, drag, is_true_once_encoded, open_blank_card, saved_card, throw_at,
+  click_at, color_on, colors_along, draw, is_true_once_encoded, open_blank_card, open_page,
+  saved_card, throw_at,
 }
 import ./png_reading { Picture }
 
@@ -17,11 +18,9 @@ test "the picture has the stuck dots on the chosen card, with no loose dots or w
   tab = open_blank_card()
   tab.click("Midnight card")
   expect is_midnight(color_on(tab, "#stock", 500.0, 375.0))
-  tab.click("Slow glue")
-  drag(tab, (100.0, 330.0), (950.0, 330.0))
+  draw(tab, "Slow", (100.0, 330.0), (950.0, 330.0))
   expect tab.is_disabled("Save")
-  tab.click("Cherry")
-  throw_at(tab, 500.0, 375.0)
+  throw_at(tab, 500.0, 375.0, paper: "Cherry")
   expect colors_along(tab, "#loose", 420.0).size > 1
 
   tab.click("Save")
@@ -46,12 +45,11 @@ fn is_cream(color: TestColor) -> Bool {
 
 test "the downloaded file has the stuck dots in their places and colors, and nothing else" {
   set_time_limit(120s)
-  tab = open_tab("/")
-  tab.set_frame_rate(5)
+  tab = open_page()
   for label in ["Mix", "Cobalt", "Fern", "Lemon"] { tab.click(label) }
 
   // It's saved while this throw is still in the air, and leaves loose dots and wet glue.
-  drag(tab, (525.0, 560.0), (525.0, 560.0))
+  click_at(tab, 525.0, 560.0)
   tab.click("Save")
   tab.click("Download")
   expect is_true_once_encoded(() => tab.is_visible("Downloaded as confetti-card.png."))

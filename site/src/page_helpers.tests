@@ -1,6 +1,6 @@
 // Steps and questions that the page tests share. Places are in the card's units.
 import json { Json }
-import test_tabs { BrowserTab, TestColor, css, open_blank_tab, wait }
+import test_tabs { BrowserTab, TestColor, css, open_blank_tab, open_tab, wait }
 import ./card { Card }
 import ./geometry { Point }
 import ./materials { Stock }
@@ -8,6 +8,13 @@ import ./project { Move, Project }
 import ./vector { Vector }
 
 pub fn card() -> Text { css("#card") }
+
+// Opens the page in a new tab. On a first visit, it has the welcome card.
+pub fn open_page() -> BrowserTab {
+  tab = open_tab("/")
+  tab.set_frame_rate(5)
+  tab
+}
 
 pub fn open_blank_card(has_touch: Bool = false) -> BrowserTab {
   tab = open_blank_tab()
@@ -33,9 +40,30 @@ pub fn start_drag(tab: BrowserTab, from: (F64, F64), to: (F64, F64)) {
   tab.point_at(card(), to.0, to.1)
 }
 
-pub fn drag(tab: BrowserTab, from: (F64, F64), to: (F64, F64)) {
-  start_drag(tab, from, to)
+pub fn drag(tab: BrowserTab, from: (F64, F64), to: (F64, F64)) { drag_through(tab, [from, to]) }
+
+pub fn drag_through(tab: BrowserTab, places: [(F64, F64)]) {
+  for i, place in places {
+    tab.point_at(card(), place.0, place.1)
+    if i == 0 { tab.pointer_down() }
+  }
+
   tab.pointer_up()
+}
+
+pub fn click_at(tab: BrowserTab, x: F64, y: F64) { drag(tab, (x, y), (x, y)) }
+
+// A drag by a finger.
+pub fn swipe(tab: BrowserTab, from: (F64, F64), to: (F64, F64)) {
+  tab.finger_down(card(), from.0, from.1)
+  tab.finger_move(card(), to.0, to.1)
+  tab.finger_up()
+}
+
+// Picks a glue, such as "Slow", and drags with it.
+pub fn draw(tab: BrowserTab, glue: Str, from: (F64, F64), to: (F64, F64)) {
+  tab.click("{glue} glue")
+  drag(tab, from, to)
 }
 
 // The colors of one of the card's canvases at these places, once the next frame has been painted.
@@ -51,9 +79,11 @@ pub fn color_on(tab: BrowserTab, canvas: Str, x: F64, y: F64) -> TestColor {
 
 pub fn looks_wet(tab: BrowserTab, x: F64, y: F64) -> Bool { color_on(tab, "#glue", x, y).a > 200 }
 
-// Throws at one place, and waits until every dot is at rest.
-pub fn throw_at(tab: BrowserTab, x: F64, y: F64) {
-  drag(tab, (x, y), (x, y))
+// Throws at one place, and waits until every dot is at rest. A paper or an amount is picked first.
+pub fn throw_at(tab: BrowserTab, x: F64, y: F64, paper: Str? = none, amount: Str? = none) {
+  if paper is some(label) { tab.click(label) }
+  if amount is some(label) { tab.click(label) }
+  click_at(tab, x, y)
   wait(2.2s)
 }
 
@@ -161,8 +191,7 @@ pub fn listed(tab: BrowserTab) -> Int {
 pub fn make_card_a(tab: BrowserTab) {
   for label in ["Midnight card", "Slow glue", "Round"] { tab.click(label) }
   drag(tab, (200.0, 300.0), (850.0, 300.0))
-  for label in ["Cherry", "Handful"] { tab.click(label) }
-  throw_at(tab, 500.0, 300.0)
+  throw_at(tab, 500.0, 300.0, paper: "Cherry", amount: "Handful")
 }
 
 pub fn hint(tab: BrowserTab) -> Text { tab.texts(css(".hint"))[0] }
@@ -188,11 +217,6 @@ pub fn slide(tab: BrowserTab, across: Int, down: Int) {
 
 pub fn coat_with(tab: BrowserTab, glue: Str) {
   for label in ["{glue} glue", "Coat"] { tab.click(label) }
-}
-
-pub fn throw_some(tab: BrowserTab, paper: Str, amount: Str, x: F64, y: F64) {
-  for label in [paper, amount] { tab.click(label) }
-  throw_at(tab, x, y)
 }
 
 // How many stencils the page says are down.

@@ -14,12 +14,6 @@ const ways_out: List<(Text, Text)> = [
   ("Help", "Got it"), ("Save", "Back to the table"), ("New card", "Cancel"),
 ]
 
-// Leaves a card that can be saved, tipped and undone.
-fn make_a_mess(tab: BrowserTab) {
-  tab.click("Pinch")
-  throw_at(tab, 525.0, 560.0)
-}
-
 // Taps a place and then another, which is `apart` from it, after a pause.
 fn touch_twice(tab: BrowserTab, place: Vector, pause: Duration, apart: Vector = Vector {}) {
   touch(tab, place)
@@ -32,7 +26,7 @@ fn touch_twice(tab: BrowserTab, place: Vector, pause: Duration, apart: Vector = 
 test "a double tap that closes any dialog makes no move, whatever is under it" {
   set_time_limit(120s)
   tab = open_touch_screen(820, 1100)
-  make_a_mess(tab)
+  throw_at(tab, 525.0, 560.0, amount: "Pinch")
   moves = saved_moves(tab)
   for tool in ["Pinch", "Slow glue"] {
     tab.click(tool)
@@ -97,7 +91,7 @@ test "a double tap on the card throws twice, even straight after a dialog has cl
 
 test "a double click outside a dialog doesn't press the button that's under it" {
   tab = open_blank_card()
-  make_a_mess(tab)
+  throw_at(tab, 525.0, 560.0, amount: "Pinch")
   moves = saved_moves(tab)
   for under in ["Undo", "Tip the card"] {
     place = middle_of(tab, under)
@@ -111,7 +105,7 @@ test "a double click outside a dialog doesn't press the button that's under it" 
 
 test "holding Enter on a dialog's button doesn't press the button that gets the focus back" {
   tab = open_blank_card()
-  make_a_mess(tab)
+  throw_at(tab, 525.0, 560.0, amount: "Pinch")
   moves = saved_moves(tab)
   tab.press_in("Tip the card", "?")
   tab.focus("Got it")
@@ -128,7 +122,7 @@ test "holding Enter on a dialog's button doesn't press the button that gets the 
 test "a double tap on an earlier card, or on an answer to Remove, does only the one thing" {
   set_time_limit(120s)
   tab = open_touch_screen(820, 1100)
-  make_a_mess(tab)
+  throw_at(tab, 525.0, 560.0, amount: "Pinch")
   earlier = saved_moves(tab)
   new_card(tab, "Blank")
   tab.tap("New card")

@@ -5,9 +5,9 @@ import ./helpers { at }
 import ./marks { Dot }
 import ./geometry { Disc }
 import ./page_helpers {
-  card, counts, hint, looks_wet, throw_some, wetness, colors_on, drag, looks_covered, new_card,
-  open_touch_screen, open_true_size_card, saved_card, saved_moves, lay_left_circle, slide,
-  start_drag, stencils_down, store_moves, tab_to,
+  card, colors_on, counts, drag, hint, lay_left_circle, looks_covered, looks_wet, new_card,
+  open_touch_screen, open_true_size_card, saved_card, saved_moves, slide, start_drag, stencils_down,
+  store_moves, swipe, tab_to, throw_at, wetness,
 }
 
 with test_tabs
@@ -106,12 +106,6 @@ test "the keyboard alone can slide a stencil by three units, and shows its aim" 
   expect slides(tab) == [(3, 0)]
 }
 
-fn swipe(tab: BrowserTab, from: (F64, F64), to: (F64, F64)) {
-  tab.finger_down(card(), from.0, from.1)
-  tab.finger_move(card(), to.0, to.1)
-  tab.finger_up()
-}
-
 test "a stencil can be slid by touch on a phone" {
   tab = open_touch_screen(390, 800)
   new_card(tab, "Blank")
@@ -154,7 +148,7 @@ test "a slide carries its own dots, passes over others, and brushes away those w
   tab = open_true_size_card()
   lay_left_circle(tab, "Shield")
   for (paper, x) in [("Cherry", 150.0), ("Lemon", 525.0), ("Sky", 900.0)] {
-    throw_some(tab, paper, "Pinch", x, 375.0)
+    throw_at(tab, x, 375.0, paper: paper, amount: "Pinch")
   }
 
   before = loose_dots(tab)
@@ -182,7 +176,7 @@ test "dots that only overlap the edge are left behind, and the others are painte
   set_time_limit(120s)
   tab = open_true_size_card()
   lay_left_circle(tab, "Shield")
-  throw_some(tab, "Cherry", "Pinch", 270.0, 375.0)
+  throw_at(tab, 270.0, 375.0, paper: "Cherry", amount: "Pinch")
   before = loose_dots(tab)
   slide(tab, 0, -250)
   expect counts(tab) == (0, 260)
@@ -198,7 +192,7 @@ test "a stencil that's slid partly off the card loses the dots there, but none o
   set_time_limit(120s)
   tab = open_true_size_card()
   lay_left_circle(tab, "Shield")
-  throw_some(tab, "Cherry", "Pinch", 150.0, 375.0)
+  throw_at(tab, 150.0, 375.0, paper: "Cherry", amount: "Pinch")
   kept = loose_dots(tab).filter(dot => dot.disc.center.x >= 150)
   slide(tab, -150, 0)
   expect 100 < kept.size < 160 and counts(tab) == (0, kept.size)
@@ -228,7 +222,7 @@ test "a slide uncovers wet glue, and neither moves it nor dries it" {
   expect hint(tab) == "Drag anywhere on the card to slide the latest stencil."
   expect wetness(tab) == ["Slow: 6 throws left"]
   expect looks_wet(tab, 150.0, 375.0) and not looks_wet(tab, 900.0, 375.0)
-  throw_some(tab, "Cherry", "Pinch", 150.0, 375.0)
+  throw_at(tab, 150.0, 375.0, paper: "Cherry", amount: "Pinch")
   expect counts(tab).0 > 20
 }
 

@@ -1,5 +1,7 @@
 import test_tabs { BrowserTab, TestColor, css, wait }
-import ./page_helpers { card, colors_along, colors_on, drag, open_blank_card, start_drag, throw_at }
+import ./page_helpers {
+  card, click_at, colors_along, colors_on, drag, open_blank_card, start_drag, throw_at,
+}
 
 with test_tabs
 
@@ -31,7 +33,7 @@ test "a sweep covers what its outline promised, and the dots hide the glue that 
 test "dots are seen in the air before they land, and not afterward" {
   tab = open_blank_card()
   tab.click("Shower")
-  drag(tab, (525.0, 375.0), (525.0, 375.0))
+  click_at(tab, 525.0, 375.0)
   wait(400ms)
   expect across(tab, "#air").any(color => color.a == 255)
   wait(2s)
@@ -40,8 +42,7 @@ test "dots are seen in the air before they land, and not afterward" {
 
 test "a throw that's undone and tried again falls differently" {
   tab = open_blank_card()
-  tab.click("Cherry")
-  throw_at(tab, 500.0, 375.0)
+  throw_at(tab, 500.0, 375.0, paper: "Cherry")
   first_try = colors_along(tab, "#loose", 400.0)
   tab.click("Undo")
   throw_at(tab, 500.0, 375.0)

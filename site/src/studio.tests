@@ -1,8 +1,8 @@
 import test_tabs { BrowserTab, TestColor, becomes_true, open_blank_tab, open_tab, wait }
 import ./helpers { at }
 import ./page_helpers {
-  all_fresh, colors_along, counts, drag, looks_wet, open_blank_card, saved_moves, start_drag,
-  store_moves, throw_at, wetness,
+  all_fresh, click_at, colors_along, counts, drag, draw, looks_wet, open_blank_card, open_page,
+  saved_moves, start_drag, store_moves, throw_at, wetness,
 }
 import ./piping { Piping }
 
@@ -11,10 +11,8 @@ with test_tabs
 test "a reload brings back the same dots and wetness, and can still be undone" {
   tab = open_blank_card()
   tab.click("Kraft card")
-  tab.click("Medium glue")
-  drag(tab, (100.0, 330.0), (950.0, 330.0))
-  tab.click("Violet")
-  throw_at(tab, 500.0, 375.0)
+  draw(tab, "Medium", (100.0, 330.0), (950.0, 330.0))
+  throw_at(tab, 500.0, 375.0, paper: "Violet")
   throw_at(tab, 500.0, 300.0)
   tab.click("Undo")
   (before, picture) = (counts(tab), colors_along(tab, "#picture", 330.0))
@@ -74,8 +72,7 @@ test "a card with more moves than Undo can reach keeps them all" {
   tab = open_blank_tab()
   store_moves(tab, moves)
   tab.visit("/")
-  tab.click("Quick glue")
-  drag(tab, (100.0, 330.0), (950.0, 330.0))
+  draw(tab, "Quick", (100.0, 330.0), (950.0, 330.0))
   expect saved_moves(tab).size == 701 and saved_moves(tab).starts_with(moves)
 
   tab.reload()
@@ -87,11 +84,9 @@ test "a card with more moves than Undo can reach keeps them all" {
 test "two tabs work on the same card, and neither loses the other's moves" {
   first = open_blank_card()
   second = open_tab("/")
-  first.click("Quick glue")
-  drag(first, (100.0, 200.0), (900.0, 200.0))
+  draw(first, "Quick", (100.0, 200.0), (900.0, 200.0))
   wait(1s)
-  second.click("Slow glue")
-  drag(second, (100.0, 500.0), (900.0, 500.0))
+  draw(second, "Slow", (100.0, 500.0), (900.0, 500.0))
   wait(1s)
   expect wetness(first) == ["Quick: 1 throw left", "Slow: 6 throws left"]
 
@@ -103,14 +98,13 @@ test "two tabs work on the same card, and neither loses the other's moves" {
 test "a move in one tab while the other is drawing, throwing or replaying loses neither's work" {
   set_time_limit(120s)
   first = small_card()
-  second = open_tab("/")
-  second.set_frame_rate(5)
+  second = open_page()
   first.click("Slow glue")
   second.click("Pinch")
 
   // One throws in the middle of the other's line, which then ends while those dots are in the air.
   start_drag(first, (100.0, 600.0), (900.0, 600.0))
-  drag(second, (500.0, 330.0), (500.0, 330.0))
+  click_at(second, 500.0, 330.0)
   wait(300ms)
   first.pointer_up()
   wait(2.2s)
@@ -180,8 +174,7 @@ test "a tab that missed another's moves doesn't save over them" {
   expect wetness_saved_after(["New card", "Blank", "Undo"]) == all_fresh
 
   tab = tab_that_missed_the_hearts()
-  tab.click("Pinch")
-  throw_at(tab, 500.0, 375.0)
+  throw_at(tab, 500.0, 375.0, amount: "Pinch")
   expect wetness(tab) == ["Medium: 2 throws left", "Slow: 5 throws left"]
 }
 
@@ -201,11 +194,9 @@ test "the card still works when storage is full" {
   expect looks_wet(tab, 500.0, 200.0) and tab.attribute("Mint card", "aria-pressed") == "true"
 
   // Moves that couldn't be saved are kept, and are saved with the first one that can be.
-  tab.click("Quick glue")
-  drag(tab, (100.0, 400.0), (900.0, 400.0))
+  draw(tab, "Quick", (100.0, 400.0), (900.0, 400.0))
   tab.set_storage_full(false)
-  tab.click("Medium glue")
-  drag(tab, (100.0, 600.0), (900.0, 600.0))
+  draw(tab, "Medium", (100.0, 600.0), (900.0, 600.0))
   tab.reload()
   expect wetness(tab) == all_fresh and tab.attribute("Mint card", "aria-pressed") == "true"
 }
@@ -213,10 +204,8 @@ test "the card still works when storage is full" {
 fn small_card() -> BrowserTab {
   tab = open_blank_card()
   expect tab.is_disabled("Replay")
-  tab.click("Medium glue")
-  drag(tab, (100.0, 330.0), (950.0, 330.0))
-  tab.click("Pinch")
-  throw_at(tab, 500.0, 330.0)
+  draw(tab, "Medium", (100.0, 330.0), (950.0, 330.0))
+  throw_at(tab, 500.0, 330.0, amount: "Pinch")
   page_helpers.tip(tab)
   tab
 }

@@ -1,9 +1,9 @@
 // Laying and lifting stencils, by mouse, keyboard and touch.
 import test_tabs { BrowserTab, css, wait }
 import ./page_helpers {
-  card, coat_with, counts, drag, hint, lay_circle, looks_coated, looks_covered, new_card,
-  open_blank_card, open_touch_screen, saved_card, saved_moves, start_drag, stencils_down,
-  store_moves, throw_some, tip, wetness,
+  card, coat_with, counts, drag, drag_through, hint, lay_circle, looks_coated, looks_covered,
+  new_card, open_blank_card, open_touch_screen, saved_card, saved_moves, start_drag, stencils_down,
+  store_moves, swipe, tab_to, throw_at, tip, wetness,
 }
 
 with test_tabs
@@ -13,8 +13,8 @@ const refusal = "Only 12 stencils can be down at once. Lift one first."
 test "a stencil brushes away the dots that it covers, and a thirteenth is refused" {
   set_time_limit(120s)
   tab = open_blank_card()
-  throw_some(tab, "Cherry", "Pinch", 525.0, 375.0)
-  throw_some(tab, "Lemon", "Pinch", 150.0, 150.0)
+  throw_at(tab, 525.0, 375.0, paper: "Cherry", amount: "Pinch")
+  throw_at(tab, 150.0, 150.0, paper: "Lemon", amount: "Pinch")
   expect counts(tab) == (0, 520) and tab.is_disabled("Lift stencil")
 
   lay_circle(tab, "Shield")
@@ -36,19 +36,13 @@ test "a stencil brushes away the dots that it covers, and a thirteenth is refuse
   expect stencils_down(tab) == 11
 }
 
-fn trace(tab: BrowserTab, corners: [(F64, F64)]) {
-  for i, corner in corners {
-    tab.point_at(card(), corner.0, corner.1)
-    if i == 0 { tab.pointer_down() }
-  }
-
-  tab.pointer_up()
-}
-
 test "a freehand Window and a Coat make a filled shape, however often the loop goes round" {
   tab = open_blank_card()
   for label in ["Window", "Freehand stencil"] { tab.click(label) }
-  trace(tab, [(300.0, 200.0), (700.0, 200.0), (700.0, 500.0), (300.0, 500.0)].repeat(each(1, 2)))
+  drag_through(
+    tab,
+    [(300.0, 200.0), (700.0, 200.0), (700.0, 500.0), (300.0, 500.0)].repeat(each(1, 2)),
+  )
   coat_with(tab, "Medium")
   tab.click("Lift stencil")
   expect looks_coated(tab, 310.0, 350.0) and looks_coated(tab, 690.0, 490.0)
@@ -59,15 +53,15 @@ test "a freehand Window and a Coat make a filled shape, however often the loop g
 test "a gesture that gives no shape makes no move, and nor does lifting nothing" {
   tab = open_blank_card()
   for label in [each("Shield", "Window"), "Freehand stencil"] { tab.click(label) }
-  trace(tab, [(300.0, 200.0)])
-  trace(tab, [(300.0, 200.0), (500.0, 200.0), (700.0, 200.0)])
+  drag_through(tab, [(300.0, 200.0)])
+  drag_through(tab, [(300.0, 200.0), (500.0, 200.0), (700.0, 200.0)])
   tab.click("Words stencil")
   tab.type("Words to cut", "")
   expect hint(tab) == "Type some words to cut as a stencil."
-  trace(tab, [(300.0, 200.0)])
+  drag_through(tab, [(300.0, 200.0)])
   tab.type("Words to cut", "#")
   expect tab.is_visible("A stencil can't have #")
-  trace(tab, [(300.0, 200.0), (700.0, 200.0)])
+  drag_through(tab, [(300.0, 200.0), (700.0, 200.0)])
   tab.press_in(card(), "l")
   expect saved_moves(tab).is_empty()
 }
@@ -109,7 +103,7 @@ fn expect_a_filled_heart(tab: BrowserTab) {
 
 test "a Window can be laid, coated and lifted by the keyboard's shortcuts" {
   tab = open_blank_card()
-  page_helpers.tab_to(tab, card())
+  tab_to(tab, card())
   tab.press("w")
   tab.key_down("space")
   for _ in 0..10 { tab.press("right") }
@@ -122,7 +116,7 @@ test "a Window can be laid, coated and lifted by tabbing to its buttons" {
   set_time_limit(120s)
   tab = open_blank_card()
   for target in ["Window", card(), "Coat", "Lift stencil"] {
-    page_helpers.tab_to(tab, target)
+    tab_to(tab, target)
     tab.press("space")
   }
 
@@ -138,9 +132,7 @@ test "a Window can be laid, coated and lifted by touch on a phone" {
   new_card(tab, "Blank")
   wait(1s)
   tab.tap("Window")
-  tab.finger_down(card(), 525.0, 375.0)
-  tab.finger_move(card(), 725.0, 375.0)
-  tab.finger_up()
+  swipe(tab, (525.0, 375.0), (725.0, 375.0))
   expect looks_covered(tab, 150.0, 150.0)
 
   // The tray scrolls under the card, which stays in sight.
