@@ -1,24 +1,18 @@
-import ./helpers { at }
-import ./piping { Piping }
+import ./helpers { at, line, pinch }
+
+// A pinch here is so near the corner that some of its dots are lost over the edge.
+const corner = at(50, 50)
 
 fn play(edit air: Air, edit card: Card, move: Move) {
   motion = move.apply(edit card)
   air.show(move, motion, card)
 }
 
-fn line() -> Move {
-  :glue(Piping { glue: :slow, nozzle: :round, paths: [[at(0, 60), at(200, 60)]] })
-}
-
-fn pinch(seed: u32) -> Move {
-  :throw(Handful { from: at(50, 50), to: at(50, 50), amount: :pinch, papers: [:gold], seed })
-}
-
 test "however fast the throws come, the dots in the air are those not yet on show" (gaps: [u8; 4]) {
   var air = Air(), card = Card()
-  play(edit air, edit card, line())
+  play(edit air, edit card, line(:slow, 0, to: at(200, 60)))
   for i, gap in gaps {
-    play(edit air, edit card, pinch(u32(i)))
+    play(edit air, edit card, pinch(u8(i), place: corner))
     air.advance(F64(gap) / 150.0)
 
     settled = air.settled(card)
@@ -40,8 +34,8 @@ test "however fast the throws come, the dots in the air are those not yet on sho
 
 test "each flight ends exactly where the card has its dot" {
   var air = Air(), card = Card()
-  play(edit air, edit card, line())
-  play(edit air, edit card, pinch(1))
+  play(edit air, edit card, line(:slow, 0, to: at(200, 60)))
+  play(edit air, edit card, pinch(1, place: corner))
   expect air.flights.size == 260 and air.settled(card) == Settled { marks: 1, loose: 0, throws: 0 }
   for flight in air.flights {
     expect flight.pose(flight.rest)?.place == Vector.of(flight.dot.disc.center)
@@ -50,7 +44,7 @@ test "each flight ends exactly where the card has its dot" {
 
 test "a tip brings a throw down, and its dots are out of sight before they're forgotten" {
   var air = Air(), card = Card()
-  play(edit air, edit card, pinch(1))
+  play(edit air, edit card, pinch(1, place: corner))
   loose = card.loose.size
   play(edit air, edit card, :tip)
   expect air.flights.is_empty() and air.falls.size == loose and air.is_tipping()

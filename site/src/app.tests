@@ -1,19 +1,16 @@
-import test_tabs { BrowserTab, TestColor, css, open_tab, wait }
+import test_tabs { BrowserTab, css, open_tab, wait }
 import ./geometry { Coordinate }
 import ./handful { Handful }
 import ./helpers { at }
 import ./materials { Glue }
 import ./page_helpers {
-  card, click_at, colors_along, counts, draw, looks_wet, open_blank_card, open_touch_screen,
-  store_moves, throw_at, tip, wetness,
+  card, click_at, colors_along, counts, draw, is_blue, is_red, looks_wet, open_blank_card,
+  open_touch_screen, store_moves, throw_at, tip, wetness,
 }
 import ./piping { Piping }
 import ./project { Move }
 
 with test_tabs
-
-fn is_red(color: TestColor) -> Bool { color.r > color.b + 60 }
-fn is_blue(color: TestColor) -> Bool { color.b > color.r + 60 }
 
 test "quick glue keeps the first color, slow glue takes the second too, and a tip sheds the rest" {
   set_time_limit(120s)

@@ -1,7 +1,7 @@
 import test_tabs { role }
 import ./page_helpers {
-  all_fresh, coat_with, counts, drag, draw, hint, lay_circle, open_blank_card, saved_card,
-  stencils_down, throw_at, tip, wetness,
+  all_fresh, coat_with, counts, drag, draw, hint, lay_circle, middle_circle, open_blank_card,
+  saved_card, stencils_down, throw_at, tip, wetness,
 }
 
 with test_tabs
@@ -76,7 +76,7 @@ test "glue that's sealed, covered with dots or off the card isn't called wet" {
 test "glue under a Shield is listed, is said to be covered, and dries without catching a dot" {
   tab = open_blank_card()
   draw(tab, "Quick", (450.0, 375.0), (600.0, 375.0))
-  lay_circle(tab, "Shield")
+  lay_circle(tab, "Shield", middle_circle)
   expect wetness(tab) == ["Quick: 1 throw left"]
   for tool in ["Shield", "Slow glue", "Cherry"] {
     tab.click(tool)
@@ -99,7 +99,7 @@ test "glue under a Shield is listed, is said to be covered, and dries without ca
 
 test "the hints and the help lead from a Window to a Coat and a throw" {
   tab = open_blank_card()
-  lay_circle(tab, "Window")
+  lay_circle(tab, "Window", middle_circle)
   tab.click("Slow glue")
   expect hint(tab) == "Drag to draw in glue, or Coat all that's uncovered."
   coat_with(tab, "Slow")
@@ -113,7 +113,7 @@ test "a card that's heaped, with all its wet glue covered, says both" {
   tab = open_blank_card()
   tab.set_reduced_motion(true)
   draw(tab, "Slow", (400.0, 300.0), (600.0, 300.0))
-  lay_circle(tab, "Shield")
+  lay_circle(tab, "Shield", middle_circle)
   for _ in 0..5 {
     throw_at(tab, 525.0, 375.0, paper: "Cherry", amount: "Shower")
   }

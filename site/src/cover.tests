@@ -1,12 +1,13 @@
-// Whole cards that are made with stencils, on the page. S is the circle that `lay_circle` lays.
-import test_tabs { BrowserTab, TestColor, becomes_true, open_tab, wait }
+// Whole cards that are made with stencils, on the page.
+import test_tabs { BrowserTab, becomes_true, open_tab }
 import ./helpers { at, is_in, stuck_dots }
 import ./likeness { has_hue }
 import ./marks { Dot }
 import ./page_helpers {
-  click_at, coat_with, color_on, colors_on, counts, drag, draw, is_true_once_encoded, lay_circle,
-  lay_left_circle, looks_coated, looks_covered, new_card, open_blank_card, open_true_size_card,
-  saved_card, slide, stencils_down, throw_at, tip, wetness,
+  Circle, click_at, coat_with, color_on, colors_on, counts, drag, draw, is_red, lay_circle,
+  left_circle, looks_coated, looks_covered, middle_circle, new_card, open_blank_card,
+  open_true_size_card, press_download, saved_card, sight_of, slide, stencils_down, throw_at, tip,
+  wetness,
 }
 import ./png_reading { Picture }
 import ./vector { distance }
@@ -14,25 +15,25 @@ import ./vector { distance }
 with test_tabs
 
 // These two allow a unit at the edge.
-fn is_inside_s(dot: Dot) -> Bool {
-  distance(dot.disc.center, at(525, 375)) + F64(dot.disc.radius) <= 201.0
+fn is_inside(dot: Dot, circle: Circle) -> Bool {
+  distance(dot.disc.center, circle.center) + F64(dot.disc.radius) <= F64(circle.radius + 1)
 }
 
-fn is_outside_s(dot: Dot) -> Bool {
-  distance(dot.disc.center, at(525, 375)) - F64(dot.disc.radius) >= 199.0
+fn is_outside(dot: Dot, circle: Circle) -> Bool {
+  distance(dot.disc.center, circle.center) - F64(dot.disc.radius) >= F64(circle.radius - 1)
 }
 
 fn saved_png(tab: BrowserTab) -> List<u8> {
-  for label in ["Save", "Download"] { tab.click(label) }
-  expect is_true_once_encoded(() => tab.is_visible("Downloaded as confetti-card.png."))
+  tab.click("Save")
+  file = press_download(tab)
   tab.click("Back to the table")
-  tab.downloads().last()?.body else panic("nothing was downloaded")
+  file.body
 }
 
 test "a Window and a Coat keep every dot inside the shape, and the rest of the picture bare" {
   set_time_limit(240s)
   tab = open_true_size_card()
-  lay_circle(tab, "Window")
+  lay_circle(tab, "Window", middle_circle)
   coat_with(tab, "Slow")
   for _ in 0..2 {
     throw_at(tab, 525.0, 375.0, paper: "Cherry", amount: "Shower")
@@ -41,12 +42,13 @@ test "a Window and a Coat keep every dot inside the shape, and the rest of the p
   tab.click("Lift stencil")
   if tab.is_enabled("Tip the card") { tip(tab) }
   stuck = stuck_dots(saved_card(tab))
-  expect stuck.size > 1000 and counts(tab) == (stuck.size, 0) and stuck.all(is_inside_s)
+  expect stuck.size > 1000 and counts(tab) == (stuck.size, 0)
+  expect stuck.all(dot => is_inside(dot, middle_circle))
   expect wetness(tab) == ["Slow: 4 throws left"]
   throw_at(tab, 150.0, 150.0, paper: "Cherry", amount: "Pinch")
   expect counts(tab).0 == stuck.size
 
-  // A card with one speck of dots in the middle is bare everywhere outside S.
+  // A card with one speck of dots in the middle is bare everywhere outside the circle.
   picture = Picture.read(saved_png(tab))
   new_card(tab, "Blank")
   click_at(tab, 525.0, 375.0)
@@ -64,13 +66,15 @@ test "a Shield keeps a coat wet and free for the next color" {
   set_time_limit(120s)
   tab = open_true_size_card()
   coat_with(tab, "Slow")
-  lay_circle(tab, "Shield")
+  lay_circle(tab, "Shield", middle_circle)
   throw_at(tab, 525.0, 375.0, paper: "Cherry", amount: "Shower")
   stuck = stuck_dots(saved_card(tab))
-  expect stuck.size > 2000 and counts(tab).0 == stuck.size and stuck.all(is_outside_s)
+  expect stuck.size > 2000 and counts(tab).0 == stuck.size
+  expect stuck.all(dot => is_outside(dot, middle_circle))
 
   tab.click("Lift stencil")
-  expect counts(tab).0 == stuck.size and saved_card(tab).loose.all(dot => is_outside_s(dot.value))
+  expect counts(tab).0 == stuck.size
+  expect saved_card(tab).loose.all(dot => is_outside(dot.value, middle_circle))
   throw_at(tab, 525.0, 375.0, paper: "Lemon", amount: "Pinch")
   expect counts(tab).0 > stuck.size + 200 and wetness(tab) == ["Slow: 4 throws left"]
 }
@@ -79,7 +83,7 @@ test "a line that's drawn across a Shield is broken by it, and doesn't seal the 
   set_time_limit(120s)
   tab = open_blank_card()
   draw(tab, "Slow", (450.0, 375.0), (600.0, 375.0))
-  lay_circle(tab, "Shield")
+  lay_circle(tab, "Shield", middle_circle)
   for label in ["Quick glue", "Broad"] { tab.click(label) }
   drag(tab, (100.0, 375.0), (950.0, 375.0))
   tab.click("Lift stencil")
@@ -116,8 +120,7 @@ fn redness(picture: Picture, left: Int, top: Int, right: Int, bottom: Int) -> In
   var red = 0
   for y in top..bottom {
     for x in left..right {
-      color = picture.color_at(2 * x, 2 * y)
-      if color.r > color.b + 60 { red += 1 }
+      if is_red(picture.color_at(2 * x, 2 * y)) { red += 1 }
     }
   }
 
@@ -141,14 +144,6 @@ test "a word is left bare in a filled heart, and the picture is the same once th
   tab.click("Lift stencil")
   expect tab.is_disabled("Lift stencil") and not looks_covered(tab, 50.0, 50.0)
   expect saved_png(tab) == png
-}
-
-// What the page says of its card, and a line across each of its canvases.
-fn sight_of(tab: BrowserTab) -> ((Int, Int), List<Text>, Int, List<TestColor>) {
-  places = List.filled_by(12, i => (152.0 + 30.0 * F64(i), 350.0))
-  colors =
-    ["#picture", "#glue", "#stencils", "#loose"].flat_map(canvas => colors_on(tab, canvas, places))
-  (counts(tab), wetness(tab), stencils_down(tab), colors)
 }
 
 test "stencils and a coat outlast a reload, another tab, the list of earlier cards and a replay" {
@@ -179,7 +174,7 @@ test "stencils and a coat outlast a reload, another tab, the list of earlier car
 test "a Window that's slid along makes a second disc like the first" {
   set_time_limit(240s)
   tab = open_true_size_card()
-  lay_left_circle(tab, "Window")
+  lay_circle(tab, "Window", left_circle)
   coat_with(tab, "Quick")
   throw_at(tab, 150.0, 375.0, paper: "Cherry", amount: "Handful")
   tip(tab)

@@ -3,8 +3,8 @@ import ./handful { Handful }
 import ./helpers { at }
 import ./keeping { Kept }
 import ./page_helpers {
-  coat_with, colors_on, drag, is_true_once_encoded, lay_circle, make_card_a, new_card,
-  open_blank_card, open_touch_screen, saved_moves, stencils_down,
+  coat_with, colors_on, drag, is_blue, is_red, is_true_once_encoded, lay_circle, make_midnight_card,
+  middle_circle, new_card, open_blank_card, open_touch_screen, saved_moves, stencils_down,
 }
 import ./piping { Piping }
 import ./project { Move }
@@ -23,12 +23,10 @@ fn is_near(color: TestColor, r: Int, g: Int, b: Int) -> Bool {
   [color.r - r, color.g - g, color.b - b].all(difference => difference.abs() < 16)
 }
 
-fn is_red(color: TestColor) -> Bool { color.r > color.b + 40 }
-
 test "each card is pictured on its own color, with its stuck dots, loose dots and wet glue" {
   set_time_limit(120s)
   tab = open_blank_card()
-  make_card_a(tab)
+  make_midnight_card(tab)
 
   // It's put aside during a replay, when the table shows a bare card.
   tab.click("Replay")
@@ -44,7 +42,7 @@ test "each card is pictured on its own color, with its stuck dots, loose dots an
   expect pictured(tab, 2, 292.0).count(is_red) > 12
   expect pictured(tab, 2, 360.0).count(is_red) > 2
   expect pictured(tab, 1, 300.0).all(color => is_near(color, 0xcb, 0xa7, 0x7a))
-  expect pictured(tab, 1, 660.0).all(color => color.b > color.r + 60)
+  expect pictured(tab, 1, 660.0).all(is_blue)
 }
 
 // A card of glue and 100 handfuls, which takes most of a second to make.
@@ -107,7 +105,7 @@ test "a list that takes more than one frame to draw is drawn down to its last ca
 test "a card's picture shows its stencils and its coat" {
   tab = open_blank_card()
   tab.click("Midnight card")
-  lay_circle(tab, "Window")
+  lay_circle(tab, "Window", middle_circle)
   coat_with(tab, "Medium")
   new_card(tab, "Hearts")
   expect stencils_down(tab) == 0

@@ -3,8 +3,8 @@ import test_tabs { BrowserTab, becomes_true, css, open_tab, role, wait }
 import ./keeping { Kept }
 import ./materials { Stock }
 import ./page_helpers {
-  all_fresh, colors_along, counts, drag, listed, make_card_a, new_card, open_blank_card, saved_card,
-  saved_moves, tab_to, throw_at, tip, wetness,
+  all_fresh, colors_along, counts, drag, listed, make_midnight_card, new_card, open_blank_card,
+  saved_card, saved_moves, tab_to, throw_at, tip, wetness,
 }
 import ./patterns { Pattern }
 import ./project { Move }
@@ -28,8 +28,8 @@ fn moves_listed(tab: BrowserTab) -> List<List<Move>> {
 test "a card that's put aside comes back exactly on a later visit, as one step of Undo" {
   set_time_limit(120s)
   tab = open_blank_card()
-  make_card_a(tab)
-  (card_a, before) = (saved_card(tab), counts(tab))
+  make_midnight_card(tab)
+  (made, before) = (saved_card(tab), counts(tab))
   (stuck, loose) = (colors_along(tab, "#picture", 300.0), colors_along(tab, "#loose", 340.0))
   new_card(tab, "Hearts")
   tab.click("Mint card")
@@ -37,7 +37,7 @@ test "a card that's put aside comes back exactly on a later visit, as one step o
   expect listed(tab) == 1
 
   new_card(tab, "Earlier card 1")
-  expect saved_card(tab) == card_a and counts(tab) == before
+  expect saved_card(tab) == made and counts(tab) == before
   expect colors_along(tab, "#picture", 300.0) == stuck
     and colors_along(tab, "#loose", 340.0) == loose
   expect wetness(tab) == ["Slow: 5 throws left"]
@@ -57,22 +57,22 @@ test "a card that's put aside comes back exactly on a later visit, as one step o
 test "the latest card is first, none is listed twice, and a chosen one stays as it was" {
   set_time_limit(120s)
   tab = open_blank_card()
-  make_card_a(tab)
-  a = saved_moves(tab)
+  make_midnight_card(tab)
+  first = saved_moves(tab)
   new_card(tab, "Blank")
   drag(tab, (200.0, 500.0), (850.0, 500.0))
-  b = saved_moves(tab)
+  second = saved_moves(tab)
   new_card(tab, "Blank")
-  expect moves_listed(tab) == [b, a]
+  expect moves_listed(tab) == [second, first]
 
   new_card(tab, "Earlier card 2")
   new_card(tab, "Blank")
-  expect moves_listed(tab) == [a, b]
+  expect moves_listed(tab) == [first, second]
 
   new_card(tab, "Earlier card 1")
   tip(tab)
   new_card(tab, "Blank")
-  expect moves_listed(tab) == [a + [:tip], a, b]
+  expect moves_listed(tab) == [first + [:tip], first, second]
 }
 
 test "an untouched card isn't listed, but the welcome card is after one pinch" {
@@ -94,8 +94,8 @@ test "an untouched card isn't listed, but the welcome card is after one pinch" {
 test "Remove asks first, empties the list in every tab, and leaves the present card" {
   set_time_limit(120s)
   tab = open_blank_card()
-  make_card_a(tab)
-  (a, before) = (saved_moves(tab), counts(tab))
+  make_midnight_card(tab)
+  (moves, before) = (saved_moves(tab), counts(tab))
   new_card(tab, "Blank")
   new_card(tab, "Earlier card 1")
   second = open_tab("/")
@@ -110,7 +110,7 @@ test "Remove asks first, empties the list in every tab, and leaves the present c
   tab.click("Remove it")
   expect not tab.is_visible(role(:heading, "Earlier cards"))
   expect becomes_true(2s, () => not second.is_visible(role(:heading, "Earlier cards")))
-  expect saved_moves(tab) == a
+  expect saved_moves(tab) == moves
   tab.reload()
   expect listed(tab) == 0 and counts(tab) == before
 }
@@ -161,7 +161,7 @@ fn is_warned(tab: BrowserTab) -> Bool {
 test "when storage is full, the page says that the card wasn't kept, and Undo brings it back" {
   set_time_limit(120s)
   tab = open_blank_card()
-  make_card_a(tab)
+  make_midnight_card(tab)
   (before, stuck) = (counts(tab), colors_along(tab, "#picture", 300.0))
   tab.set_storage_full(true)
   new_card(tab, "Blank")

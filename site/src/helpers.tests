@@ -2,8 +2,11 @@
 import ./card { Card }
 import ./cutout { Cutout }
 import ./geometry { Coordinate, Disc, Point, Radius, card_height }
+import ./handful { Handful }
 import ./marks { Dot }
-import ./materials { Paper }
+import ./materials { Glue, Paper }
+import ./piping { Piping }
+import ./project { Move }
 import ./region { Region, Span }
 import ./stencil { LaidStencil }
 
@@ -34,4 +37,13 @@ pub fn is_in(region: Region, x: Int, y: Int) -> Bool {
 
 pub fn stuck_dots(card: Card) -> List<Dot> {
   card.marks.filter_map(mark => if mark.value is :dot(dot, _) { dot } else { none })
+}
+
+// This line and this pinch are by the card's top left corner, so that they meet.
+pub fn line(glue: Glue, x: u8, to: Point = at(120, 140)) -> Move {
+  :glue(Piping { glue, nozzle: :round, paths: [[at(x, 60), to]] })
+}
+
+pub fn pinch(seed: u8, place: Point = at(120, 100)) -> Move {
+  :throw(Handful { from: place, to: place, amount: :pinch, papers: [:gold], seed })
 }

@@ -1,9 +1,9 @@
-import test_tabs { TestColor, open_tab }
+import test_tabs { TestColor }
 import ./geometry { card_width }
 import ./likeness { Spot, has_hue, stuck_dots_of }
 import ./page_helpers {
-  click_at, color_on, colors_along, draw, is_true_once_encoded, open_blank_card, open_page,
-  saved_card, throw_at,
+  click_at, color_on, colors_along, draw, open_blank_card, open_page, press_download, saved_card,
+  throw_at,
 }
 import ./png_reading { Picture }
 
@@ -28,9 +28,8 @@ test "the picture has the stuck dots on the chosen card, with no loose dots or w
   expect colors_along(tab, "#keepsake", 420.0).count(is_midnight) == 20
   expect is_midnight(color_on(tab, "#keepsake", 150.0, 330.0))
 
-  tab.click("Download")
-  expect is_true_once_encoded(() => tab.is_visible("Downloaded as confetti-card.png."))
-  [file] = tab.downloads() else panic("expected one download")
+  file = press_download(tab)
+  expect tab.downloads().size == 1
   expect file.name == "confetti-card.png" and file.body[1..].starts_with("PNG")
   expect file.body.be32(16) == 2100 and file.body.be32(20) == 1500
 
@@ -51,12 +50,10 @@ test "the downloaded file has the stuck dots in their places and colors, and not
   // It's saved while this throw is still in the air, and leaves loose dots and wet glue.
   click_at(tab, 525.0, 560.0)
   tab.click("Save")
-  tab.click("Download")
-  expect is_true_once_encoded(() => tab.is_visible("Downloaded as confetti-card.png."))
+  picture = Picture.read(press_download(tab).body)
   card = saved_card(tab)
   expect card.stuck_count() > 5200 and card.loose.size > 100
 
-  picture = Picture.read(tab.downloads()[0].body)
   spots = stuck_dots_of(card).spots
   var wrong = List<(Int, Int, Spot, TestColor)>()
   for place, spot in spots {

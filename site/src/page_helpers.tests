@@ -1,6 +1,6 @@
 // Steps and questions that the page tests share. Places are in the card's units.
 import json { Json }
-import test_tabs { BrowserTab, TestColor, css, open_blank_tab, open_tab, wait }
+import test_tabs { BrowserTab, TestColor, TestFile, css, open_blank_tab, open_tab, wait }
 import ./card { Card }
 import ./geometry { Point }
 import ./materials { Stock }
@@ -76,6 +76,9 @@ pub fn colors_on(tab: BrowserTab, canvas: Str, places: [(F64, F64)]) -> List<Tes
 pub fn color_on(tab: BrowserTab, canvas: Str, x: F64, y: F64) -> TestColor {
   colors_on(tab, canvas, [(x, y)])[0]
 }
+
+pub fn is_red(color: TestColor) -> Bool { color.r > color.b + 60 }
+pub fn is_blue(color: TestColor) -> Bool { color.b > color.r + 60 }
 
 pub fn looks_wet(tab: BrowserTab, x: F64, y: F64) -> Bool { color_on(tab, "#glue", x, y).a > 200 }
 
@@ -188,7 +191,7 @@ pub fn listed(tab: BrowserTab) -> Int {
 }
 
 // A slow line on Midnight, with one handful thrown at it. It begins with a blank card.
-pub fn make_card_a(tab: BrowserTab) {
+pub fn make_midnight_card(tab: BrowserTab) {
   for label in ["Midnight card", "Slow glue", "Round"] { tab.click(label) }
   drag(tab, (200.0, 300.0), (850.0, 300.0))
   throw_at(tab, 500.0, 300.0, paper: "Cherry", amount: "Handful")
@@ -196,16 +199,16 @@ pub fn make_card_a(tab: BrowserTab) {
 
 pub fn hint(tab: BrowserTab) -> Text { tab.texts(css(".hint"))[0] }
 
-// Lays a circle of radius 200 round the middle, as a "Shield" or a "Window".
-pub fn lay_circle(tab: BrowserTab, cut: Str) {
-  for label in [cut, "Circle stencil"] { tab.click(label) }
-  drag(tab, (525.0, 375.0), (725.0, 375.0))
-}
+pub data Circle { center: Point, radius: Int }
 
-// A circle of radius 120 round (150, 375), as a "Shield" or a "Window".
-pub fn lay_left_circle(tab: BrowserTab, cut: Str) {
+pub const middle_circle = Circle { center: Point { x: 525, y: 375 }, radius: 200 }
+pub const left_circle = Circle { center: Point { x: 150, y: 375 }, radius: 120 }
+
+// Lays it as a "Shield" or a "Window".
+pub fn lay_circle(tab: BrowserTab, cut: Str, circle: Circle) {
   for label in [cut, "Circle stencil"] { tab.click(label) }
-  drag(tab, (150.0, 375.0), (270.0, 375.0))
+  (x, y) = (F64(circle.center.x), F64(circle.center.y))
+  drag(tab, (x, y), (x + F64(circle.radius), y))
 }
 
 // The drag is centered on the card, wherever the stencil is.
@@ -241,4 +244,26 @@ pub fn is_true_once_encoded(condition: fn() -> Bool) -> Bool {
   }
 
   false
+}
+
+// What the page says of its card, and a line across each of its canvases.
+pub data Sight { counts: (Int, Int), wetness: List<Text>, stencils: Int, colors: List<TestColor> }
+
+pub fn sight_of(tab: BrowserTab) -> Sight {
+  places = List.filled_by(12, i => (152.0 + 30.0 * F64(i), 350.0))
+  canvases = ["#picture", "#glue", "#stencils", "#loose"]
+  Sight {
+    counts: counts(tab),
+    wetness: wetness(tab),
+    stencils: stencils_down(tab),
+    colors: colors_along(tab, "#picture", 330.0)
+      + canvases.flat_map(canvas => colors_on(tab, canvas, places)),
+  }
+}
+
+// Presses Download in the Save dialog, and gives the file.
+pub fn press_download(tab: BrowserTab) -> TestFile {
+  tab.click("Download")
+  expect is_true_once_encoded(() => tab.is_visible("Downloaded as confetti-card.png."))
+  tab.downloads().last() else panic("nothing was downloaded")
 }

@@ -81,7 +81,7 @@ test "every pattern's glue is on the card" (pattern: Pattern) {
   }
 }
 
-test "a present card and an earlier one that were stored before stencils open as they did"
+test "a present card and an earlier one that an older page stored open with the same dots"
     with test_tabs {
   set_time_limit(120s)
   stored = `{"stock":"mint","moves":` + stored_moves

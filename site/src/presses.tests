@@ -156,22 +156,26 @@ fn open_phone(width: Int = 390, height: Int = 800) -> BrowserTab {
   tab
 }
 
-// Opens New card, and taps the second card's Remove when it's halfway down the screen.
-fn tap_remove_at_439(tab: BrowserTab) {
+// Both of these are on a phone's Remove button, once that's scrolled to the middle of the screen.
+// The second is also on "Remove it", when the question has opened.
+const on_remove = Vector { x: 283.0, y: 439.0 }
+const on_remove_and_its_answer = Vector { x: 313.0, y: 439.0 }
+
+fn tap_remove_where_its_answer_appears(tab: BrowserTab) {
   tab.tap("New card")
   wait(1s)
-  tab.scroll_by(css(".offers"), 0.0, middle_of(tab, "Remove earlier card 2").y - 439.0)
+  tab.scroll_by(css(".offers"), 0.0, middle_of(tab, "Remove earlier card 2").y - on_remove.y)
   wait(1s)
-  expect middle_of(tab, "Remove earlier card 2").y.is_near(439.0, 1.0)
-  touch(tab, Vector { x: 283.0, y: 439.0 })
+  expect middle_of(tab, "Remove earlier card 2").y.is_near(on_remove.y, 1.0)
+  touch(tab, on_remove)
 }
 
 test "a double tap on Remove leaves its question open" {
   set_time_limit(120s)
   tab = open_phone()
-  tap_remove_at_439(tab)
+  tap_remove_where_its_answer_appears(tab)
   wait(each(100ms, 200ms, 300ms))
-  touch(tab, Vector { x: 313.0, y: 439.0 })
+  touch(tab, on_remove_and_its_answer)
   expect tab.is_visible("Remove this earlier card?")
   wait(1s)
   tab.tap("Keep it")
@@ -183,19 +187,22 @@ test "a double tap on Remove leaves its question open" {
 test "a tap that comes a whole second after Remove answers its question" {
   set_time_limit(120s)
   tab = open_phone()
-  tap_remove_at_439(tab)
+  tap_remove_where_its_answer_appears(tab)
   wait(1s)
-  touch(tab, Vector { x: 313.0, y: 439.0 })
+  touch(tab, on_remove_and_its_answer)
   expect tab.count(css(".earlier li")) == 5
 }
+
+// This is on a phone's New card button. A pattern appears just below it.
+const on_new_card = Vector { x: 270.0, y: 129.0 }
 
 test "a double tap on New card doesn't choose the pattern that appears under it" {
   set_time_limit(120s)
   tab = open_phone()
   moves = saved_moves(tab)
-  touch(tab, Vector { x: 270.0, y: 129.0 })
+  touch(tab, on_new_card)
   wait(200ms)
-  touch(tab, Vector { x: 270.0, y: 159.0 })
+  touch(tab, on_new_card + Vector { y: 30.0 })
   wait(1s)
   expect saved_moves(tab) == moves and tab.count(css(".earlier li")) == 6
 }
@@ -261,9 +268,9 @@ test "a tap that's over half a second or 40 pixels from the one that opened a di
   tab = open_phone()
   for (pause, down, is_chosen) in [(480ms, 39.0, false), (520ms, 39.0, true), (0ms, 42.0, true)] {
     go_to_opener(tab, "New card")
-    touch(tab, Vector { x: 270.0, y: 129.0 })
+    touch(tab, on_new_card)
     wait(pause)
-    touch(tab, Vector { x: 270.0, y: 129.0 + down })
+    touch(tab, on_new_card + Vector { y: down })
     expect (pause, down, tab.count(css("dialog")) == 0) == (pause, down, is_chosen)
   }
 }

@@ -1,4 +1,4 @@
-import ./helpers { at }
+import ./helpers { at, line, pinch }
 import ./materials { Glue }
 import ./stencil { Cut }
 
@@ -13,15 +13,6 @@ type Step =
   | undo
   | redo
   | start_over
-
-// Every line and every throw is in one corner of the card, so that they meet.
-fn line(glue: Glue, x: u8) -> Move {
-  :glue(Piping { glue, nozzle: :round, paths: [[at(x, 60), at(120, 140)]] })
-}
-
-fn pinch(seed: u8) -> Move {
-  :throw(Handful { from: at(120, 100), to: at(120, 100), amount: :pinch, papers: [:gold], seed })
-}
 
 fn circle(cut: Cut, x: u8) -> Move { :lay(Stencil { cut, shape: :strokes([[at(x, 100)]], 60) }) }
 

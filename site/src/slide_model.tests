@@ -1,6 +1,5 @@
-// Slides, compared with a slow, plain model that's written from the ticket's words. Its stencils
-// are circles by the card's top left corner, and its glue is one coat. It shares no code with the
-// card.
+// Slides, compared with a slow, plain model of the rules in README.md. Its stencils are circles by
+// the card's top left corner, and its glue is one coat. It shares no code with the card.
 import ./card { Card, Toss }
 import ./geometry { Disc, Drag }
 import ./helpers { at, is_in }

@@ -1,13 +1,12 @@
-// Sliding stencils on the page, by mouse, keyboard and touch. S is the circle that
-// `lay_left_circle` lays.
+// Sliding stencils on the page, by mouse, keyboard and touch.
 import test_tabs { BrowserTab, css, wait }
 import ./helpers { at }
 import ./marks { Dot }
 import ./geometry { Disc }
 import ./page_helpers {
-  card, colors_on, counts, drag, hint, lay_left_circle, looks_covered, looks_wet, new_card,
-  open_touch_screen, open_true_size_card, saved_card, saved_moves, slide, start_drag, stencils_down,
-  store_moves, swipe, tab_to, throw_at, wetness,
+  Circle, card, colors_on, counts, drag, hint, lay_circle, left_circle, looks_covered, looks_wet,
+  new_card, open_touch_screen, open_true_size_card, saved_card, saved_moves, slide, start_drag,
+  stencils_down, store_moves, swipe, tab_to, throw_at, wetness,
 }
 
 with test_tabs
@@ -30,7 +29,7 @@ test "the latest stencil can be slid, even with twelve down, and that can be und
   tab = open_true_size_card()
   tab.press_in(card(), "d")
   expect tab.is_disabled("Slide") and tab.attribute("Slide", "aria-pressed") == "false"
-  lay_left_circle(tab, "Shield")
+  lay_circle(tab, "Shield", left_circle)
   slide(tab, 750, 0)
   expect ["Shield", "Window", "Slide"].filter(
     label => tab.attribute(label, "aria-pressed") == "true"
@@ -54,7 +53,7 @@ test "the latest stencil can be slid, even with twelve down, and that can be und
 
 test "a slide is from the press to the release, however short and whichever way it went" {
   tab = open_true_size_card()
-  lay_left_circle(tab, "Shield")
+  lay_circle(tab, "Shield", left_circle)
   slide(tab, 0, 1)
   for end in [(502.0, 299.0), (500.0, 300.0)] {
     start_drag(tab, (500.0, 300.0), (900.0, 600.0))
@@ -74,7 +73,7 @@ fn previewed(tab: BrowserTab, part: Str) -> (F64, F64) {
 
 test "the preview shows where the stencil will go, unless that's off the card" {
   tab = open_true_size_card()
-  lay_left_circle(tab, "Shield")
+  lay_circle(tab, "Shield", left_circle)
   tab.click("Slide")
   start_drag(tab, (400.0, 300.0), (850.0, 200.0))
   expect previewed(tab, "paper") == (600.0, 275.0) and previewed(tab, "grip") == (850.0, 200.0)
@@ -88,7 +87,7 @@ test "the preview shows where the stencil will go, unless that's off the card" {
 test "the keyboard alone can slide a stencil by three units, and shows its aim" {
   set_time_limit(120s)
   tab = open_true_size_card()
-  lay_left_circle(tab, "Shield")
+  lay_circle(tab, "Shield", left_circle)
   tab.hover("Help")
   if each(true, false) {
     tab_to(tab, "Slide")
@@ -121,7 +120,7 @@ test "a stencil can be slid by touch on a phone" {
 
 test "a drag makes no move once the stencil has gone, even if another tab lifted it unheard" {
   tab = open_true_size_card()
-  lay_left_circle(tab, "Shield")
+  lay_circle(tab, "Shield", left_circle)
   tab.click("Slide")
   start_drag(tab, (100.0, 100.0), (850.0, 100.0))
   store_moves(tab, saved_moves(tab) + [:lift], is_heard: false)
@@ -146,7 +145,7 @@ fn are_painted(tab: BrowserTab, dots: [Dot]) -> List<Bool> {
 test "a slide carries its own dots, passes over others, and brushes away those where it lands" {
   set_time_limit(120s)
   tab = open_true_size_card()
-  lay_left_circle(tab, "Shield")
+  lay_circle(tab, "Shield", left_circle)
   for (paper, x) in [("Cherry", 150.0), ("Lemon", 525.0), ("Sky", 900.0)] {
     throw_at(tab, x, 375.0, paper: paper, amount: "Pinch")
   }
@@ -160,12 +159,13 @@ test "a slide carries its own dots, passes over others, and brushes away those w
   expect counts(tab) == (0, 780) and loose_dots(tab) == before
 }
 
-fn is_wholly_on_s(dot: Dot) -> Bool {
+fn is_wholly_on(dot: Dot, circle: Circle) -> Bool {
   Disc { center, radius } = dot.disc
+  (across, down) = (center.x - circle.center.x, center.y - circle.center.y)
   for y in -radius..=radius {
     for x in -radius..=radius {
-      is_off_s = (center.x + x - 150).pow(2) + (center.y + y - 375).pow(2) > 120 * 120
-      if is_off_s and x * x + y * y <= radius * radius { return false }
+      is_off = (across + x).pow(2) + (down + y).pow(2) > circle.radius.pow(2)
+      if is_off and x * x + y * y <= radius * radius { return false }
     }
   }
 
@@ -175,15 +175,15 @@ fn is_wholly_on_s(dot: Dot) -> Bool {
 test "dots that only overlap the edge are left behind, and the others are painted where they ride to" {
   set_time_limit(120s)
   tab = open_true_size_card()
-  lay_left_circle(tab, "Shield")
+  lay_circle(tab, "Shield", left_circle)
   throw_at(tab, 270.0, 375.0, paper: "Cherry", amount: "Pinch")
   before = loose_dots(tab)
   slide(tab, 0, -250)
   expect counts(tab) == (0, 260)
   expect loose_dots(tab)
-    == before.map(dot => if is_wholly_on_s(dot) { moved(dot, 0, -250) } else { dot })
+    == before.map(dot => if is_wholly_on(dot, left_circle) { moved(dot, 0, -250) } else { dot })
 
-  riders = before.filter(dot => dot.disc.center.x < 240 and is_wholly_on_s(dot))
+  riders = before.filter(dot => dot.disc.center.x < 240 and is_wholly_on(dot, left_circle))
   expect not are_painted(tab, riders).has(true)
   expect not are_painted(tab, riders.map(dot => moved(dot, 0, -250))).has(false)
 }
@@ -191,7 +191,7 @@ test "dots that only overlap the edge are left behind, and the others are painte
 test "a stencil that's slid partly off the card loses the dots there, but none of its shape" {
   set_time_limit(120s)
   tab = open_true_size_card()
-  lay_left_circle(tab, "Shield")
+  lay_circle(tab, "Shield", left_circle)
   throw_at(tab, 150.0, 375.0, paper: "Cherry", amount: "Pinch")
   kept = loose_dots(tab).filter(dot => dot.disc.center.x >= 150)
   slide(tab, -150, 0)
@@ -214,7 +214,7 @@ test "a slide uncovers wet glue, and neither moves it nor dries it" {
   tab = open_true_size_card()
   for label in ["Slow glue", "Round"] { tab.click(label) }
   drag(tab, (100.0, 375.0), (200.0, 375.0))
-  lay_left_circle(tab, "Shield")
+  lay_circle(tab, "Shield", left_circle)
   expect hint(tab) == "All the wet glue is covered. Lift a stencil to use it."
   tab.click("Slide")
   expect hint(tab) == "All the wet glue is covered. Drag to slide the latest stencil."
@@ -228,7 +228,7 @@ test "a slide uncovers wet glue, and neither moves it nor dries it" {
 
 test "the hint says when there's nothing left to slide, and the help explains Slide" {
   tab = open_true_size_card()
-  lay_left_circle(tab, "Window")
+  lay_circle(tab, "Window", left_circle)
   for label in ["Slide", "Lift stencil"] { tab.click(label) }
   expect hint(tab) == "There's no stencil to slide. Lay a Shield or a Window."
   tab.click("Help")

@@ -125,7 +125,7 @@ fn overhanging_stencils() -> List<Stencil> {
   })))
 }
 
-test "stencils that hang over the card's edges cover what they did before they could be slid" {
+test "stencils that hang over the card's edges still cover the same places" {
   rows = overhanging_stencils().flat_map(stencil => stencil.laid().covered.value.rows)
   spans = rows.map(row => row.map(span => "{span.from}-{span.to}").join(" "))
   expect crc.crc32(0, spans.join(",")) == 3419056417

@@ -1,8 +1,8 @@
-import test_tabs { BrowserTab, TestColor, becomes_true, open_blank_tab, open_tab, wait }
+import test_tabs { BrowserTab, becomes_true, open_blank_tab, open_tab, wait }
 import ./helpers { at }
 import ./page_helpers {
-  all_fresh, click_at, colors_along, counts, drag, draw, looks_wet, open_blank_card, open_page,
-  saved_moves, start_drag, store_moves, throw_at, wetness,
+  Sight, all_fresh, click_at, colors_along, counts, drag, draw, looks_wet, open_blank_card,
+  open_page, saved_moves, sight_of, start_drag, store_moves, throw_at, wetness,
 }
 import ./piping { Piping }
 
@@ -23,17 +23,6 @@ test "a reload brings back the same dots and wetness, and can still be undone" {
   expect tab.attribute("Kraft card", "aria-pressed") == "true"
   tab.click("Undo")
   expect counts(tab) == (0, 0) and wetness(tab) == ["Medium: 3 throws left"]
-}
-
-// What the page says of its card, and one line of its picture.
-data Sight { counts: (Int, Int), wetness: List<Text>, picture: List<TestColor> }
-
-fn sight_of(tab: BrowserTab) -> Sight {
-  Sight {
-    counts: counts(tab),
-    wetness: wetness(tab),
-    picture: colors_along(tab, "#picture", 330.0),
-  }
 }
 
 fn expect_reload_to_keep(tab: BrowserTab, unlike: Sight) {

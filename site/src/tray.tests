@@ -2,8 +2,8 @@
 import test_tabs { BrowserTab, css, wait }
 import ./page_helpers {
   card, coat_with, counts, drag, drag_through, hint, lay_circle, looks_coated, looks_covered,
-  new_card, open_blank_card, open_touch_screen, saved_card, saved_moves, start_drag, stencils_down,
-  store_moves, swipe, tab_to, throw_at, tip, wetness,
+  middle_circle, new_card, open_blank_card, open_touch_screen, saved_card, saved_moves, start_drag,
+  stencils_down, store_moves, swipe, tab_to, throw_at, tip, wetness,
 }
 
 with test_tabs
@@ -17,10 +17,10 @@ test "a stencil brushes away the dots that it covers, and a thirteenth is refuse
   throw_at(tab, 150.0, 150.0, paper: "Lemon", amount: "Pinch")
   expect counts(tab) == (0, 520) and tab.is_disabled("Lift stencil")
 
-  lay_circle(tab, "Shield")
+  lay_circle(tab, "Shield", middle_circle)
   expect counts(tab) == (0, 260) and saved_card(tab).loose.all(dot => dot.paper == :lemon)
   tab.click("Undo")
-  lay_circle(tab, "Window")
+  lay_circle(tab, "Window", middle_circle)
   expect counts(tab) == (0, 260) and saved_card(tab).loose.all(dot => dot.paper == :cherry)
   tip(tab)
   expect counts(tab) == (0, 0) and stencils_down(tab) == 1
@@ -145,10 +145,10 @@ test "a Window can be laid, coated and lifted by touch on a phone" {
 test "a tab that missed another's stencils doesn't lay a thirteenth, or lift one that's gone" {
   set_time_limit(120s)
   tab = open_blank_card()
-  lay_circle(tab, "Shield")
+  lay_circle(tab, "Shield", middle_circle)
   one = saved_moves(tab)
   store_moves(tab, one.repeat(12), is_heard: false)
-  lay_circle(tab, "Shield")
+  lay_circle(tab, "Shield", middle_circle)
   expect tab.is_visible(refusal) and saved_moves(tab).size == 12 and stencils_down(tab) == 12
 
   store_moves(tab, [], is_heard: false)
