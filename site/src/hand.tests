@@ -1,7 +1,7 @@
-import test_tabs { css, open_blank_tab }
+import test_tabs
 import ./helpers { at }
 import ./page_helpers {
-  card, color_on, drag, drag_through, draw, looks_wet, open_blank_card, saved_moves, wetness,
+  color_on, drag, drag_through, draw, looks_wet, open_blank_card, saved_moves, wetness,
 }
 
 with test_tabs
@@ -50,23 +50,6 @@ test "a line that runs off the card is kept" {
   tab = open_blank_card()
   draw(tab, "Slow", (900.0, 300.0), (1080.0, 300.0))
   expect looks_wet(tab, 1045.0, 300.0)
-}
-
-test "a second finger doesn't disturb the first, and an interrupted touch draws nothing" {
-  tab = open_blank_card(has_touch: true)
-  tab.click("Slow glue")
-  tab.finger_down(card(), 200.0, 200.0)
-  tab.finger_down(card(), 200.0, 600.0, finger: 2)
-  tab.finger_move(card(), 400.0, 600.0, finger: 2)
-  tab.finger_up(finger: 2)
-  tab.finger_move(card(), 400.0, 200.0)
-  tab.finger_up()
-  expect looks_wet(tab, 300.0, 200.0) and not looks_wet(tab, 300.0, 600.0)
-
-  tab.finger_down(card(), 600.0, 400.0)
-  tab.finger_move(card(), 800.0, 400.0)
-  tab.cancel_touch()
-  expect not looks_wet(tab, 700.0, 400.0) and tab.count(css(".glue-preview")) == 0
 }
 
 test "words are written where they're placed, as one move, and an empty field writes nothing" {

@@ -1,18 +1,67 @@
+// Double clicks, double taps and held presses, as a dialog comes or goes. The scripts
+// test/stray_presses_*.py press while the page is busy.
 import math { tau }
 import random
 import test_tabs { BrowserTab, css, wait }
-import ./keeping { Kept }
-import ./page_helpers {
-  card, listed, middle_of, new_card, open_blank_card, open_touch_screen, saved_moves, throw_at,
-  touch,
+import ../keeping { Kept }
+import ../page_helpers {
+  all_fresh, card, counts, draw, listed, middle_of, new_card, open_blank_card, open_page,
+  open_touch_screen, saved_moves, throw_at, touch, wetness,
 }
-import ./patterns { Pattern }
+import ../patterns { Pattern }
+import ../vector { Vector }
 
 with test_tabs
 
 const ways_out: List<(Text, Text)> = [
   ("Help", "Got it"), ("Save", "Back to the table"), ("New card", "Cancel"),
 ]
+
+test "a double click that closes a dialog makes no move, and one on the card makes two" {
+  set_time_limit(120s)
+  tab = open_blank_card()
+  draw(tab, "Slow", (100.0, 330.0), (950.0, 330.0))
+  tab.click("Pinch")
+  tab.double_click(card())
+  moves = saved_moves(tab)
+  expect moves.size == 3
+
+  for tool in ["Pinch", "Slow glue"] {
+    tab.click(tool)
+    for (opener, closer) in ways_out {
+      tab.click(opener)
+      tab.double_click(closer)
+      expect saved_moves(tab) == moves
+    }
+  }
+
+  tab.double_click(card())
+  expect saved_moves(tab).size == 5
+  for pattern in Pattern.all {
+    tab.click("New card")
+    tab.double_click(pattern.label)
+    expect saved_moves(tab) == pattern.moves()
+  }
+}
+
+test "a double click on a pattern doesn't throw at the card that's under the dialog" {
+  tab = open_page()
+  tab.click("New card")
+  tab.double_click("Hearts")
+  wait(2.2s)
+  expect counts(tab) == (0, 0) and wetness(tab) == all_fresh
+}
+
+test "a double tap on a pattern doesn't throw at the card that's under the dialog" {
+  tab = open_touch_screen(820, 1100)
+  tab.tap("New card")
+  hearts = middle_of(tab, "Hearts")
+  touch(tab, hearts)
+  wait(150ms)
+  touch(tab, hearts)
+  wait(2.2s)
+  expect counts(tab) == (0, 0) and wetness(tab) == all_fresh
+}
 
 // Taps a place and then another, which is `apart` from it, after a pause.
 fn touch_twice(tab: BrowserTab, place: Vector, pause: Duration, apart: Vector = Vector {}) {
@@ -159,6 +208,7 @@ fn open_phone(width: Int = 390, height: Int = 800) -> BrowserTab {
 // Both of these are on a phone's Remove button, once that's scrolled to the middle of the screen.
 // The second is also on "Remove it", when the question has opened.
 const on_remove = Vector { x: 283.0, y: 439.0 }
+
 const on_remove_and_its_answer = Vector { x: 313.0, y: 439.0 }
 
 fn tap_remove_where_its_answer_appears(tab: BrowserTab) {

@@ -1,7 +1,6 @@
-import test_tabs { css, open_tab, wait }
-import ./page_helpers {
-  all_fresh, counts, looks_wet, middle_of, open_page, open_touch_screen, throw_at, touch, wetness,
-}
+// The welcome card, and starting from a blank card or a pattern.
+import test_tabs { css }
+import ../page_helpers { all_fresh, counts, looks_wet, open_page, throw_at, wetness }
 
 with test_tabs
 
@@ -40,23 +39,4 @@ test "the dialog says whether the old card will be kept, and Undo can't reach it
   tab.click("Blank")
   tab.reload()
   expect tab.is_disabled("Undo")
-}
-
-test "a double click on a pattern doesn't throw at the card that's under the dialog" {
-  tab = open_page()
-  tab.click("New card")
-  tab.double_click("Hearts")
-  wait(2.2s)
-  expect counts(tab) == (0, 0) and wetness(tab) == all_fresh
-}
-
-test "a double tap on a pattern doesn't throw at the card that's under the dialog" {
-  tab = open_touch_screen(820, 1100)
-  tab.tap("New card")
-  hearts = middle_of(tab, "Hearts")
-  touch(tab, hearts)
-  wait(150ms)
-  touch(tab, hearts)
-  wait(2.2s)
-  expect counts(tab) == (0, 0) and wetness(tab) == all_fresh
 }

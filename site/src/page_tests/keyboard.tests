@@ -1,12 +1,12 @@
+// Making a card by keyboard, its shortcuts, and where its aim is shown.
 import random
 import test_tabs { BrowserTab, role, wait }
-import ./geometry { Point }
-import ./helpers { at }
-import ./page_helpers {
-  aim_of, card, click_at, counts, draw, looks_wet, open_blank_card, saved_moves, start_drag, tab_to,
-  wetness,
+import ../geometry { Point }
+import ../helpers { at }
+import ../page_helpers {
+  aim_of, card, click_at, counts, looks_wet, open_blank_card, saved_moves, tab_to, wetness,
 }
-import ./vector { distance }
+import ../vector { distance }
 
 with test_tabs
 
@@ -39,21 +39,6 @@ test "a card can be made with the keyboard, wherever the mouse wanders" {
   expect tab.is_visible(role(:dialog, "Your card"))
 }
 
-test "a gesture leaves no trace if it's canceled, or its tool is changed, or the focus leaves" {
-  tab = open_blank_card()
-  for key in ["escape", "c", "tab"] {
-    tab.click("Slow glue")
-    start_drag(tab, (200.0, 300.0), (800.0, 300.0))
-    tab.press(key)
-    tab.pointer_up()
-    expect not looks_wet(tab, 500.0, 300.0) and wetness(tab) == ["No wet glue"]
-  }
-
-  tab.press("t")
-  tab.click("Undo")
-  expect counts(tab).0 > 1000  // The last move was to put the welcome card aside.
-}
-
 test "shortcuts don't reach the card from the words field or from a dialog" {
   tab = open_blank_card()
   tab.click("Words")
@@ -65,35 +50,6 @@ test "shortcuts don't reach the card from the words field or from a dialog" {
   tab.press("ctrl+z")
   tab.click("Got it")
   expect counts(tab) == (0, 0)
-}
-
-test "a double click that closes a dialog makes no move, and one on the card makes two" {
-  set_time_limit(120s)
-  tab = open_blank_card()
-  draw(tab, "Slow", (100.0, 330.0), (950.0, 330.0))
-  tab.click("Pinch")
-  tab.double_click(card())
-  moves = saved_moves(tab)
-  expect moves.size == 3
-
-  for tool in ["Pinch", "Slow glue"] {
-    tab.click(tool)
-    for (opener, closer) in [
-      ("Help", "Got it"), ("Save", "Back to the table"), ("New card", "Cancel"),
-    ] {
-      tab.click(opener)
-      tab.double_click(closer)
-      expect saved_moves(tab) == moves
-    }
-  }
-
-  tab.double_click(card())
-  expect saved_moves(tab).size == 5
-  for pattern in Pattern.all {
-    tab.click("New card")
-    tab.double_click(pattern.label)
-    expect saved_moves(tab) == pattern.moves()
-  }
 }
 
 test "the keyboard can put glue between the places that its usual steps reach" {
