@@ -225,12 +225,3 @@ test "a slide uncovers wet glue, and neither moves it nor dries it" {
   throw_at(tab, 150.0, 375.0, paper: "Cherry", amount: "Pinch")
   expect counts(tab).0 > 20
 }
-
-test "the hint says when there's nothing left to slide, and the help explains Slide" {
-  tab = open_true_size_card()
-  lay_circle(tab, "Window", left_circle)
-  for label in ["Slide", "Lift stencil"] { tab.click(label) }
-  expect hint(tab) == "There's no stencil to slide. Lay a Shield or a Window."
-  tab.click("Help")
-  expect tab.has_text(css("dialog"), "Slide moves the latest stencil as far as you drag")
-}

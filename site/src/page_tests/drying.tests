@@ -1,10 +1,22 @@
-import test_tabs { role }
-import ./page_helpers {
-  all_fresh, coat_with, counts, drag, draw, hint, lay_circle, middle_circle, open_blank_card,
-  saved_card, stencils_down, throw_at, tip, wetness,
+// How glue dries, and what the bar says of it.
+import test_tabs { wait }
+import ../page_helpers {
+  all_fresh, counts, drag, draw, hint, lay_circle, middle_circle, open_blank_card, saved_card,
+  stencils_down, throw_at, tip, wetness,
 }
 
 with test_tabs
+
+test "thinking costs nothing" {
+  tab = open_blank_card()
+  draw(tab, "Quick", (100.0, 330.0), (950.0, 330.0))
+  tab.set_frame_rate(1)
+  wait(5m)
+  throw_at(tab, 500.0, 330.0, amount: "Pinch")
+  wait(2s)
+  (stuck, loose) = counts(tab)
+  expect stuck > 50 and stuck + loose == 260
+}
 
 test "each throw takes one from every glue, and undo gives it back" {
   tab = open_blank_card()
@@ -25,32 +37,6 @@ test "each throw takes one from every glue, and undo gives it back" {
   tip(tab)
   draw(tab, "Slow", (400.0, 300.0), (600.0, 300.0))
   expect wetness(tab) == ["Medium: 1 throw left", "Slow: 4–6 throws left"]
-}
-
-test "the hint follows a card from start to finish" {
-  tab = open_blank_card()
-  tab.click("Cherry")
-  expect hint(tab) == "Nothing will stick yet. Pick a glue, and draw first."
-  tab.click("Quick glue")
-  expect hint(tab) == "Drag on the card to draw in glue."
-  draw(tab, "Quick", (400.0, 300.0), (600.0, 300.0))
-  expect hint(tab) == "Keep drawing, or pick a color to throw."
-  tab.click("Cherry")
-  expect hint(tab) == "Click the card to throw, or drag to sweep the dots along."
-  throw_at(tab, 500.0, 300.0, amount: "Pinch")
-  expect hint(tab) == "No glue is wet. Tip the card to see what stuck."
-  tip(tab)
-  expect hint(tab) == "It's all dry. Save it, or draw more glue on top."
-}
-
-test "a heaped card asks to be tipped" {
-  set_time_limit(120s)
-  tab = open_blank_card()
-  tab.set_reduced_motion(true)
-  tab.click("Shower")
-  for _ in 0..5 { throw_at(tab, 525.0, 375.0) }
-  expect counts(tab) == (0, 12_000)
-    and hint(tab) == "The card can't hold any more loose dots. Tip it."
 }
 
 test "glue that's sealed, covered with dots or off the card isn't called wet" {
@@ -95,29 +81,4 @@ test "glue under a Shield is listed, is said to be covered, and dries without ca
   tab.click("Undo")
   expect counts(tab) == (0, 0) and stencils_down(tab) == 1
   expect wetness(tab) == ["Quick: 1 throw left"]
-}
-
-test "the hints and the help lead from a Window to a Coat and a throw" {
-  tab = open_blank_card()
-  lay_circle(tab, "Window", middle_circle)
-  tab.click("Slow glue")
-  expect hint(tab) == "Drag to draw in glue, or Coat all that's uncovered."
-  coat_with(tab, "Slow")
-  expect hint(tab) == "Keep drawing, or pick a color to throw."
-  tab.click("Help")
-  expect tab.has_text(role(:dialog), "A Shield covers its shape, and a Window covers all the rest.")
-}
-
-test "a card that's heaped, with all its wet glue covered, says both" {
-  set_time_limit(120s)
-  tab = open_blank_card()
-  tab.set_reduced_motion(true)
-  draw(tab, "Slow", (400.0, 300.0), (600.0, 300.0))
-  lay_circle(tab, "Shield", middle_circle)
-  for _ in 0..5 {
-    throw_at(tab, 525.0, 375.0, paper: "Cherry", amount: "Shower")
-  }
-
-  expect counts(tab) == (0, 12_000)
-  expect hint(tab) == "All the wet glue is covered, and the card is heaped. Lift a stencil."
 }

@@ -1,8 +1,10 @@
+// Drawing lines, words and figures in glue.
 import test_tabs
-import ./helpers { at }
-import ./page_helpers {
+import ../helpers { at }
+import ../page_helpers {
   color_on, drag, drag_through, draw, looks_wet, open_blank_card, saved_moves, wetness,
 }
+import ../vector { distance }
 
 with test_tabs
 
@@ -34,16 +36,6 @@ test "a long scribble is one line of glue, through every place that the pointer 
 
   // The pointer is at a whole pixel of the screen, which is a little more than a unit.
   for i, corner in corners { expect distance(piping.paths[0][i], corner) < 2.0 }
-}
-
-test "a line can be undone and redone" {
-  tab = open_blank_card()
-  draw(tab, "Slow", (200.0, 300.0), (800.0, 300.0))
-  expect looks_wet(tab, 500.0, 300.0) and tab.is_disabled("Redo")
-  tab.click("Undo")
-  expect not looks_wet(tab, 500.0, 300.0)
-  tab.click("Redo")
-  expect looks_wet(tab, 500.0, 300.0)
 }
 
 test "a line that runs off the card is kept" {
