@@ -1,11 +1,12 @@
+// The Save dialog, and the file that it downloads.
 import test_tabs { TestColor }
-import ./geometry { card_width }
-import ./likeness { Spot, has_hue, stuck_dots_of }
-import ./page_helpers {
+import ../geometry { card_width }
+import ../likeness { Spot, has_hue, stuck_dots_of }
+import ../page_helpers {
   click_at, color_on, colors_along, draw, open_blank_card, open_page, press_download, saved_card,
   throw_at,
 }
-import ./png_reading { Picture }
+import ../png_reading { Picture }
 
 with test_tabs
 

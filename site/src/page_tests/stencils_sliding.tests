@@ -1,9 +1,9 @@
-// Sliding stencils on the page, by mouse, keyboard and touch.
+// Sliding stencils, by mouse, keyboard and touch.
 import test_tabs { BrowserTab, css, wait }
-import ./helpers { at }
-import ./marks { Dot }
-import ./geometry { Disc }
-import ./page_helpers {
+import ../geometry { Disc }
+import ../helpers { at }
+import ../marks { Dot }
+import ../page_helpers {
   Circle, card, colors_on, counts, drag, hint, lay_circle, left_circle, looks_covered, looks_wet,
   new_card, open_touch_screen, open_true_size_card, saved_card, saved_moves, slide, start_drag,
   stencils_down, store_moves, swipe, tab_to, throw_at, wetness,

@@ -1,16 +1,16 @@
-// Whole cards that are made with stencils, on the page.
+// What stencils keep off a card, on whole cards that are made with them.
 import test_tabs { BrowserTab, becomes_true, open_tab }
-import ./helpers { at, is_in, stuck_dots }
-import ./likeness { has_hue }
-import ./marks { Dot }
-import ./page_helpers {
+import ../helpers { at, is_in, stuck_dots }
+import ../likeness { has_hue }
+import ../marks { Dot }
+import ../page_helpers {
   Circle, click_at, coat_with, color_on, colors_on, counts, drag, draw, is_red, lay_circle,
   left_circle, looks_coated, looks_covered, middle_circle, new_card, open_blank_card,
   open_true_size_card, press_download, saved_card, sight_of, slide, stencils_down, throw_at, tip,
   wetness,
 }
-import ./png_reading { Picture }
-import ./vector { distance }
+import ../png_reading { Picture }
+import ../vector { distance }
 
 with test_tabs
 

@@ -1,6 +1,6 @@
 // Laying and lifting stencils, by mouse, keyboard and touch.
 import test_tabs { BrowserTab, css, wait }
-import ./page_helpers {
+import ../page_helpers {
   card, coat_with, counts, drag, drag_through, hint, lay_circle, looks_coated, looks_covered,
   middle_circle, new_card, open_blank_card, open_touch_screen, saved_card, saved_moves, start_drag,
   stencils_down, store_moves, swipe, tab_to, throw_at, tip, wetness,

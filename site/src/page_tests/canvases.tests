@@ -1,17 +1,16 @@
-// These hold each canvas up against a plain picture of the card that the saved moves make.
+// These hold each canvas up against a plain picture of the card that the saved moves make. The
+// scripts test/graphics_restart_*.py check that the canvases outlast a restart of the graphics.
 import test_tabs { BrowserTab, TestColor, css, wait }
-import ./card { Card }
-import ./geometry { card_width }
-import ./helpers { at }
-import ./likeness {
-  Likeness, Spot, has_hue, loose_dots_of, stencils_of, stuck_dots_of, wet_glue_of,
-}
-import ./page_helpers {
+import ../card { Card }
+import ../geometry { card_width }
+import ../helpers { at }
+import ../likeness { Likeness, has_hue, loose_dots_of, stencils_of, stuck_dots_of, wet_glue_of }
+import ../page_helpers {
   click_at, color_on, colors_along, colors_on, counts, draw, looks_wet, open_blank_card, saved_card,
   saved_moves, start_drag, store_moves, throw_at, tip, wetness,
 }
-import ./project { Move }
-import ./stencil { Stencil }
+import ../project { Move }
+import ../stencil { Stencil }
 
 with test_tabs
 
