@@ -267,3 +267,35 @@ pub fn press_download(tab: BrowserTab) -> TestFile {
   expect is_true_once_encoded(() => tab.is_visible("Downloaded as confetti-card.png."))
   tab.downloads().last() else panic("nothing was downloaded")
 }
+
+// The moves of each listed card, as choosing it gives them. Choosing from the end brings each to
+// the front as the next is chosen, so the list ends as it began. The present card has to be blank.
+pub fn moves_listed(tab: BrowserTab) -> List<List<Move>> {
+  var found = List<List<Move>>()
+  count = listed(tab)
+  for _ in 0..count {
+    new_card(tab, "Earlier card {count}")
+    found.insert(0, saved_moves(tab))
+    new_card(tab, "Blank")
+  }
+
+  found
+}
+
+// Puts aside a card that has one level line, and gives its moves.
+pub fn put_aside_a_line(tab: BrowserTab, y: F64) -> List<Move> {
+  drag(tab, (200.0, y), (850.0, y))
+  moves = saved_moves(tab)
+  new_card(tab, "Blank")
+  moves
+}
+
+// A card of three moves: a Medium line, a pinch at its middle, and a tip.
+pub fn open_tipped_card() -> BrowserTab {
+  tab = open_blank_card()
+  expect tab.is_disabled("Replay")
+  draw(tab, "Medium", (100.0, 330.0), (950.0, 330.0))
+  throw_at(tab, 500.0, 330.0, amount: "Pinch")
+  tip(tab)
+  tab
+}

@@ -1,13 +1,14 @@
+// How the New card dialog lists earlier cards, with their pictures.
 import test_tabs { BrowserTab, TestColor, becomes_true, css, wait }
-import ./handful { Handful }
-import ./helpers { at }
-import ./keeping { Kept }
-import ./page_helpers {
+import ../handful { Handful }
+import ../helpers { at }
+import ../keeping { Kept }
+import ../page_helpers {
   coat_with, colors_on, drag, is_blue, is_red, is_true_once_encoded, lay_circle, make_midnight_card,
   middle_circle, new_card, open_blank_card, open_touch_screen, saved_moves, stencils_down,
 }
-import ./piping { Piping }
-import ./project { Move }
+import ../piping { Piping }
+import ../project { Move }
 
 with test_tabs
 
