@@ -299,3 +299,7 @@ pub fn open_tipped_card() -> BrowserTab {
   tip(tab)
   tab
 }
+
+pub fn is_chosen(tab: BrowserTab, label: Str) -> Bool {
+  tab.attribute(label, "aria-pressed") == "true"
+}

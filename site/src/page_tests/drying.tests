@@ -1,8 +1,8 @@
 // How glue dries, and what the bar says of it.
 import test_tabs { wait }
 import ../page_helpers {
-  all_fresh, counts, drag, draw, hint, lay_circle, middle_circle, open_blank_card, saved_card,
-  stencils_down, throw_at, tip, wetness,
+  all_fresh, coat_with, counts, drag, draw, hint, lay_circle, middle_circle, open_blank_card,
+  saved_card, stencils_down, throw_at, tip, wetness,
 }
 
 with test_tabs
@@ -81,4 +81,19 @@ test "glue under a Shield is listed, is said to be covered, and dries without ca
   tab.click("Undo")
   expect counts(tab) == (0, 0) and stencils_down(tab) == 1
   expect wetness(tab) == ["Quick: 1 throw left"]
+}
+
+test "a line and a coat of one glue share a range, until another coat hides the line" {
+  tab = open_blank_card()
+  draw(tab, "Slow", (100.0, 100.0), (300.0, 100.0))
+  for _ in 0..2 { throw_at(tab, 900.0, 650.0, amount: "Pinch") }
+  lay_circle(tab, "Window", middle_circle)
+  coat_with(tab, "Slow")
+  expect wetness(tab) == ["Slow: 4–6 throws left"]
+  tab.click("Lift stencil")
+  expect wetness(tab) == ["Slow: 4–6 throws left"]
+  tab.click("Coat")
+  expect wetness(tab) == ["Slow: 6 throws left"]
+  tab.click("Undo")
+  expect wetness(tab) == ["Slow: 4–6 throws left"]
 }

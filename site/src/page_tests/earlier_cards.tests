@@ -3,8 +3,9 @@ import random
 import test_tabs { BrowserTab, becomes_true, css, open_tab, role, wait }
 import ../materials { Stock }
 import ../page_helpers {
-  all_fresh, colors_along, counts, drag, listed, make_midnight_card, moves_listed, new_card,
-  open_blank_card, put_aside_a_line, saved_card, saved_moves, tab_to, throw_at, tip, wetness,
+  all_fresh, colors_along, counts, drag, is_chosen, listed, make_midnight_card, moves_listed,
+  new_card, open_blank_card, put_aside_a_line, saved_card, saved_moves, tab_to, throw_at, tip,
+  wetness,
 }
 import ../patterns { Pattern }
 import ../project { Move }
@@ -27,7 +28,7 @@ test "a card that's put aside comes back exactly on a later visit, as one step o
   expect colors_along(tab, "#picture", 300.0) == stuck
     and colors_along(tab, "#loose", 340.0) == loose
   expect wetness(tab) == ["Slow: 5 throws left"]
-  expect tab.attribute("Midnight card", "aria-pressed") == "true" and listed(tab) == 1
+  expect is_chosen(tab, "Midnight card") and listed(tab) == 1
 
   tab.click("Replay")
   expect counts(tab) == (0, 0)
@@ -37,7 +38,7 @@ test "a card that's put aside comes back exactly on a later visit, as one step o
 
   tab.click("Undo")
   expect counts(tab) == (0, 0) and wetness(tab) == all_fresh
-  expect tab.attribute("Midnight card", "aria-pressed") == "true" and listed(tab) == 1
+  expect is_chosen(tab, "Midnight card") and listed(tab) == 1
 }
 
 test "the latest card is first, none is listed twice, and a chosen one stays as it was" {
@@ -148,8 +149,7 @@ test "a tab that missed another's last move puts the card aside with that move" 
 data Held { moves: List<Move>, stock: Stock }
 
 fn present_card(tab: BrowserTab) -> Held {
-  stock =
-    Stock.all.first_where(stock => tab.attribute("{stock.label} card", "aria-pressed") == "true")
+  stock = Stock.all.first_where(stock => is_chosen(tab, "{stock.label} card"))
   Held { moves: saved_moves(tab), stock: stock else panic("no color is chosen") }
 }
 

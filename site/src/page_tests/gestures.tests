@@ -1,6 +1,8 @@
-// A gesture that is interrupted makes no move.
+// Gestures that make no move: those that are interrupted, and those of another button.
 import test_tabs { css }
-import ../page_helpers { card, counts, looks_wet, open_blank_card, start_drag, wetness }
+import ../page_helpers {
+  card, counts, looks_wet, open_blank_card, saved_moves, start_drag, wetness,
+}
 
 with test_tabs
 
@@ -34,4 +36,13 @@ test "a second finger doesn't disturb the first, and an interrupted touch draws 
   tab.finger_move(card(), 800.0, 400.0)
   tab.cancel_touch()
   expect not looks_wet(tab, 700.0, 400.0) and tab.count(css(".glue-preview")) == 0
+}
+
+test "a right click on the card makes no move" {
+  tab = open_blank_card()
+  for tool in ["Slow glue", "Cherry"] {
+    tab.click(tool)
+    tab.right_click(card())
+    expect saved_moves(tab).is_empty()
+  }
 }

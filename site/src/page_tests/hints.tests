@@ -66,3 +66,17 @@ test "the hint says when there's nothing left to slide, and the help explains Sl
   tab.click("Help")
   expect tab.has_text(css("dialog"), "Slide moves the latest stencil as far as you drag")
 }
+
+test "the hint says how to place the chosen figure or stencil" {
+  tab = open_blank_card()
+  tab.click("Ring")
+  expect hint(tab) == "Click to place the ring, or drag to size it."
+  tab.click("Words")
+  expect hint(tab) == "Click to write, or drag to set the size and slant."
+  for label in ["Window", "Circle stencil"] { tab.click(label) }
+  expect hint(tab) == "Click to lay a circle Window, or drag to size it."
+  for label in ["Shield", "Words stencil"] { tab.click(label) }
+  expect hint(tab) == "Click to lay a Shield of words, or drag to size it."
+  tab.click("Freehand stencil")
+  expect hint(tab) == "Drag a loop to lay a Shield. A straight line will close it."
+}

@@ -4,7 +4,8 @@ import test_tabs { BrowserTab, role, wait }
 import ../geometry { Point }
 import ../helpers { at }
 import ../page_helpers {
-  aim_of, card, click_at, counts, looks_wet, open_blank_card, saved_moves, tab_to, wetness,
+  aim_of, card, click_at, counts, is_chosen, looks_wet, open_blank_card, saved_moves, tab_to,
+  wetness,
 }
 import ../vector { distance }
 
@@ -43,7 +44,7 @@ test "shortcuts don't reach the card from the words field or from a dialog" {
   tab = open_blank_card()
   tab.click("Words")
   tab.type("Words to write", "cat 1")
-  expect tab.attribute("Slow glue", "aria-pressed") == "true"
+  expect is_chosen(tab, "Slow glue")
 
   tab.press_in(card(), "?")
   expect tab.has_text(role(:dialog), "Quick glue is wet for 1 throw, medium for 3 and slow for 6.")

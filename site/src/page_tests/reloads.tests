@@ -2,8 +2,8 @@
 import test_tabs { BrowserTab, open_blank_tab }
 import ../helpers { at }
 import ../page_helpers {
-  Sight, all_fresh, colors_along, counts, drag, draw, looks_wet, open_blank_card, open_tipped_card,
-  saved_moves, sight_of, store_moves, throw_at, tip, wetness,
+  Sight, all_fresh, colors_along, counts, drag, draw, is_chosen, looks_wet, open_blank_card,
+  open_tipped_card, saved_moves, sight_of, store_moves, throw_at, tip, wetness,
 }
 import ../piping { Piping }
 import ../project { Move }
@@ -22,7 +22,7 @@ test "a reload brings back the same dots and wetness, and can still be undone" {
   tab.reload()
   expect counts(tab) == before and colors_along(tab, "#picture", 330.0) == picture
   expect wetness(tab) == ["Medium: 2 throws left"]
-  expect tab.attribute("Kraft card", "aria-pressed") == "true"
+  expect is_chosen(tab, "Kraft card")
   tab.click("Undo")
   expect counts(tab) == (0, 0) and wetness(tab) == ["Medium: 3 throws left"]
 }
@@ -85,12 +85,12 @@ test "the card still works when storage is full" {
   tab.set_storage_full(true)
   tab.click("Mint card")
   drag(tab, (100.0, 200.0), (900.0, 200.0))
-  expect looks_wet(tab, 500.0, 200.0) and tab.attribute("Mint card", "aria-pressed") == "true"
+  expect looks_wet(tab, 500.0, 200.0) and is_chosen(tab, "Mint card")
 
   // Moves that couldn't be saved are kept, and are saved with the first one that can be.
   draw(tab, "Quick", (100.0, 400.0), (900.0, 400.0))
   tab.set_storage_full(false)
   draw(tab, "Medium", (100.0, 600.0), (900.0, 600.0))
   tab.reload()
-  expect wetness(tab) == all_fresh and tab.attribute("Mint card", "aria-pressed") == "true"
+  expect wetness(tab) == all_fresh and is_chosen(tab, "Mint card")
 }

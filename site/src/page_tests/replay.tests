@@ -1,6 +1,9 @@
 // Showing a card being made again.
 import test_tabs { becomes_true, wait }
-import ../page_helpers { colors_along, counts, open_tipped_card, throw_at, tip, wetness }
+import ../page_helpers {
+  all_fresh, colors_along, counts, hint, is_chosen, looks_coated, open_page, open_tipped_card,
+  saved_moves, throw_at, tip, wetness,
+}
 
 with test_tabs
 
@@ -31,4 +34,24 @@ test "a click on the card only stops a replay, and undo acts on the real card" {
   tab.click("Replay")
   tip(tab)
   expect counts(tab) == before and tab.is_visible("Replay")
+}
+
+test "a coat during a replay ends it, and goes on the real card" {
+  tab = open_page()
+  tab.click("Replay")
+  wait(1s)
+  tab.press("o")
+  expect tab.is_visible("Replay") and saved_moves(tab).size == 35 and counts(tab) == (4983, 0)
+  expect wetness(tab) == ["Slow: 6 throws left"] and looks_coated(tab, 20.0, 20.0)
+  expect hint(tab) == "Click the card to throw, or drag to sweep the dots along."
+  tab.click("Undo")
+  expect wetness(tab) == all_fresh
+}
+
+test "a replay goes on through a change of color, and through a move that's refused" {
+  tab = open_tipped_card()
+  tab.click("Replay")
+  tab.click("Mint card")
+  tab.press("l")
+  expect tab.is_visible("Stop") and counts(tab) == (0, 0) and is_chosen(tab, "Mint card")
 }

@@ -1,10 +1,10 @@
 // The Save dialog, and the file that it downloads.
-import test_tabs { TestColor }
+import test_tabs { TestColor, css }
 import ../geometry { card_width }
 import ../likeness { Spot, has_hue, stuck_dots_of }
 import ../page_helpers {
-  click_at, color_on, colors_along, draw, open_blank_card, open_page, press_download, saved_card,
-  throw_at,
+  card, click_at, color_on, colors_along, draw, open_blank_card, open_page, press_download,
+  saved_card, throw_at,
 }
 import ../png_reading { Picture }
 
@@ -75,4 +75,10 @@ test "the downloaded file has the stuck dots in their places and colors, and not
   // The likeness is sure of enough places for that to mean something.
   expect spots.count(spot => spot is :inked(_)) > 15_000
     and spots.count(spot => spot == :bare) > 500_000
+}
+
+test "the shortcut for Save opens nothing while no dot is stuck" {
+  tab = open_blank_card()
+  tab.press_in(card(), "ctrl+s")
+  expect tab.count(css("dialog")) == 0
 }

@@ -1,9 +1,9 @@
 // Laying and lifting stencils, by mouse, keyboard and touch.
 import test_tabs { BrowserTab, css, wait }
 import ../page_helpers {
-  card, coat_with, counts, drag, drag_through, hint, lay_circle, looks_coated, looks_covered,
-  middle_circle, new_card, open_blank_card, open_touch_screen, saved_card, saved_moves, start_drag,
-  stencils_down, store_moves, swipe, tab_to, throw_at, tip, wetness,
+  card, coat_with, counts, drag, drag_through, hint, is_chosen, lay_circle, looks_coated,
+  looks_covered, middle_circle, new_card, open_blank_card, open_touch_screen, saved_card,
+  saved_moves, start_drag, stencils_down, store_moves, swipe, tab_to, throw_at, tip, wetness,
 }
 
 with test_tabs
@@ -154,4 +154,20 @@ test "a tab that missed another's stencils doesn't lay a thirteenth, or lift one
   store_moves(tab, [], is_heard: false)
   tab.click("Lift stencil")
   expect saved_moves(tab).is_empty() and stencils_down(tab) == 0
+}
+
+test "the stencils have their own shape and words, apart from the glue's" {
+  tab = open_blank_card()
+  tab.click("Words")
+  tab.type("Words to write", "Hi")
+  tab.click("Words stencil")
+  expect tab.value("Words to cut") == "Hello"
+  tab.type("Words to cut", "Mum")
+  tab.click("Star stencil")
+  expect is_chosen(tab, "Words") and tab.value("Words to write") == "Hi"
+
+  tab.click("Ring")
+  expect is_chosen(tab, "Star stencil") and not is_chosen(tab, "Circle stencil")
+  tab.click("Words stencil")
+  expect tab.value("Words to cut") == "Mum" and saved_moves(tab).is_empty()
 }

@@ -4,9 +4,9 @@ import ../geometry { Disc }
 import ../helpers { at }
 import ../marks { Dot }
 import ../page_helpers {
-  Circle, card, colors_on, counts, drag, hint, lay_circle, left_circle, looks_covered, looks_wet,
-  new_card, open_touch_screen, open_true_size_card, saved_card, saved_moves, slide, start_drag,
-  stencils_down, store_moves, swipe, tab_to, throw_at, wetness,
+  Circle, card, colors_on, counts, drag, hint, is_chosen, lay_circle, left_circle, looks_covered,
+  looks_wet, new_card, open_touch_screen, open_true_size_card, saved_card, saved_moves, slide,
+  start_drag, stencils_down, store_moves, swipe, tab_to, throw_at, wetness,
 }
 
 with test_tabs
@@ -31,9 +31,7 @@ test "the latest stencil can be slid, even with twelve down, and that can be und
   expect tab.is_disabled("Slide") and tab.attribute("Slide", "aria-pressed") == "false"
   lay_circle(tab, "Shield", left_circle)
   slide(tab, 750, 0)
-  expect ["Shield", "Window", "Slide"].filter(
-    label => tab.attribute(label, "aria-pressed") == "true"
-  ) == ["Slide"]
+  expect ["Shield", "Window", "Slide"].filter(label => is_chosen(tab, label)) == ["Slide"]
   columns = [150, 770, 900, 1010]
   expect covered_of(tab, columns) == [900, 1010] and stencils_down(tab) == 1
   tab.click("Undo")

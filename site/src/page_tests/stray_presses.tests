@@ -316,12 +316,12 @@ test "a double click on what opens a dialog does just what a click does" {
 test "a tap that's over half a second or 40 pixels from the one that opened a dialog counts" {
   set_time_limit(120s)
   tab = open_phone()
-  for (pause, down, is_chosen) in [(480ms, 39.0, false), (520ms, 39.0, true), (0ms, 42.0, true)] {
+  for (pause, down, is_closed) in [(480ms, 39.0, false), (520ms, 39.0, true), (0ms, 42.0, true)] {
     go_to_opener(tab, "New card")
     touch(tab, on_new_card)
     wait(pause)
     touch(tab, on_new_card + Vector { y: down })
-    expect (pause, down, tab.count(css("dialog")) == 0) == (pause, down, is_chosen)
+    expect (pause, down, tab.count(css("dialog")) == 0) == (pause, down, is_closed)
   }
 }
 
@@ -342,4 +342,24 @@ test "a finger that's put down on a dialog presses nothing, if it's lifted once 
       expect state_of(tab) == before
     }
   }
+}
+
+test "neither a click nor a key is the second half of a double tap" {
+  tab = open_touch_screen(820, 1100)
+  tab.tap("New card")
+  wait(1s)
+  hearts = middle_of(tab, "Hearts")
+  touch(tab, hearts)
+  wait(200ms)
+  tab.point_at(css("html"), hearts.x, hearts.y)
+  tab.pointer_down()
+  tab.pointer_up()
+  expect saved_moves(tab).size == 4
+
+  wait(1s)
+  tab.tap("Help")
+  wait(100ms)
+  expect tab.count(css("dialog")) == 1
+  tab.press("escape")
+  expect tab.count(css("dialog")) == 0
 }

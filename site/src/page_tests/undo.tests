@@ -1,6 +1,8 @@
 // Undo and Redo.
 import test_tabs
-import ../page_helpers { colors_along, counts, draw, looks_wet, open_blank_card, throw_at, tip }
+import ../page_helpers {
+  colors_along, counts, draw, is_chosen, looks_wet, open_blank_card, throw_at, tip, wetness,
+}
 
 with test_tabs
 
@@ -34,4 +36,14 @@ test "a throw that's undone and tried again falls differently" {
   tab.click("Undo")
   throw_at(tab, 500.0, 375.0)
   expect colors_along(tab, "#loose", 400.0) != first_try
+}
+
+test "the card's color isn't undone, and choosing one leaves Redo as it was" {
+  tab = open_blank_card()
+  draw(tab, "Slow", (200.0, 300.0), (800.0, 300.0))
+  for label in ["Undo", "Mint card", "Redo"] { tab.click(label) }
+  expect looks_wet(tab, 500.0, 300.0) and is_chosen(tab, "Mint card")
+  tab.click("Undo")
+  tab.reload()
+  expect is_chosen(tab, "Mint card") and wetness(tab) == ["No wet glue"]
 }
