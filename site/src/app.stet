@@ -9,6 +9,7 @@ import ./earlier
 import ./gallery
 import ./help { HelpDialog }
 import ./keepsake { SaveDialog }
+import ./modal
 import ./presses
 import ./stage { Stage }
 import ./tray { ConfettiShelf, GlueShelf, StencilShelf, StockShelf }
@@ -16,6 +17,9 @@ import ./tray { ConfettiShelf, GlueShelf, StencilShelf, StockShelf }
 // Nothing takes a card off the list but Remove.
 claim never uses gallery.remove except [earlier.ask_to_remove]
 claim never uses Storage.set_file except [gallery.add, gallery.remove]
+
+// A dialog that isn't a Modal would let stray presses through.
+claim never uses dialog.Dialog except [modal.Modal]
 
 view Page() {
   var listener = shortcuts.Listener()

@@ -1,12 +1,11 @@
 // The dialog for starting a new card.
-import widgets/dialog
 import ./commands { Choice }
 import ./earlier { EarlierCards }
 import ./gallery
 import ./geometry { card_height, card_width }
 import ./keeping { is_worth_keeping }
+import ./modal { Modal }
 import ./patterns { Pattern }
-import ./presses
 import ./preview { MovePreview }
 import ./studio
 
@@ -14,12 +13,7 @@ pub view NewCardDialog(on.choose: Choice, on.close) {
   // A tab that has been frozen isn't told what the others have stored.
   task list_again { gallery.refresh() }
 
-  <dialog.Dialog
-    class="chooser"
-    aria-label="New card"
-    on.close={on.close()}
-    on.pointerdown={presses.pointer_down(event)}
-  >
+  <Modal class="chooser" aria-label="New card" on.close={on.close()}>
     <h2>"New card"</h2>
     <div class="offers">
       <div class="patterns">
@@ -49,5 +43,5 @@ pub view NewCardDialog(on.choose: Choice, on.close) {
       </p>
       <button on.click={on.close()}>"Cancel"</button>
     </footer>
-  </dialog.Dialog>
+  </Modal>
 }

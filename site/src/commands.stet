@@ -77,7 +77,7 @@ pub action start(choice: Choice) {
   skip if running
 
   // The dialog stays for a moment yet, and a double tap mustn't press Cancel or Remove in it.
-  presses.ignore_the_rest()
+  presses.ignore_second_half()
   match choice {
     :pattern(pattern) => {
       if not await studio.start_over(pattern.moves()) { warn_of_loss() }

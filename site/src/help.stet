@@ -1,18 +1,12 @@
 // The dialog that explains the page.
-import widgets/dialog
 import widgets/shortcuts
 import ./commands
 import ./cover { most_stencils }
 import ./materials { Glue }
-import ./presses
+import ./modal { Modal }
 
 pub view HelpDialog(on.close) {
-  <dialog.Dialog
-    class="help"
-    aria-label="How it works"
-    on.close={on.close()}
-    on.pointerdown={presses.pointer_down(event)}
-  >
+  <Modal class="help" aria-label="How it works" on.close={on.close()}>
     <h2>"How it works"</h2>
     <div class="columns">
       <div>
@@ -53,5 +47,5 @@ pub view HelpDialog(on.close) {
       <shortcuts.Sheet commands={commands.all}/>
     </div>
     <footer><button class="primary" on.click={on.close()}>"Got it"</button></footer>
-  </dialog.Dialog>
+  </Modal>
 }

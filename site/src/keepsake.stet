@@ -1,9 +1,8 @@
 // The finished picture, as it will be with the glue dry and the loose dots gone, and its file.
 import browser
 import icons { Icon }
-import widgets/dialog
+import ./modal { Modal }
 import ./paint
-import ./presses
 import ./studio
 
 // This makes the file 2100 by 1500 pixels, which prints at 300 to the inch.
@@ -45,12 +44,7 @@ fn download() -> Bool {
 pub view SaveDialog(on.close) {
   var notice = "It's sized for a print of 7 by 5 inches."
 
-  <dialog.Dialog
-    class="keepsake"
-    aria-label="Your card"
-    on.close={on.close()}
-    on.pointerdown={presses.pointer_down(event)}
-  >
+  <Modal class="keepsake" aria-label="Your card" on.close={on.close()}>
     <h2>"Your card"</h2>
     <p class="muted">"This is how it looks with the glue dry and the loose dots gone."</p>
     <canvas
@@ -76,5 +70,5 @@ pub view SaveDialog(on.close) {
         <Icon name={icons.download}/>"Download"
       </button>
     </footer>
-  </dialog.Dialog>
+  </Modal>
 }

@@ -1,6 +1,6 @@
-// When a dialog comes or goes, a press can land on something that it wasn't meant for. It may be
-// the second half of a double click or tap, which Stet drops only for a button that's very near. Or
-// it may have begun before the screen showed the change. These stray presses do nothing.
+// When a dialog comes or goes, a press can land on something that it wasn't meant for. Such a stray
+// press does nothing. `Press.is_stray` is the rule, and the rest of this file gathers its facts and
+// carries it out.
 import browser
 import ./hand
 import ./vector { Vector }
@@ -8,11 +8,93 @@ import ./vector { Vector }
 const double_tap_milliseconds = 500.0
 const double_tap_pixels = 40.0
 
-// The time is the event's own, since the page may be too busy to hear of it until much later.
+// Where and when a finger or a pen was. The time is the event's own, since the page may be too busy
+// to hear of it until much later.
 data Touch { place: Vector, time: F64 }
 
-fn Touch.follows(self, tap: Touch) -> Bool {
-  @time - tap.time <= double_tap_milliseconds and (@place - tap.place).length() <= double_tap_pixels
+// A press with no `touch` is the mouse's. `changes_before` is the screen's count when the press was
+// heard, and `clicks` is the browser's, which is 2 for the second half of a double click.
+data Press { changes_before: Int, is_early: Bool = false, touch: Touch? = none, clicks: Int = 1 }
+
+// How many dialogs are open, how often that has changed, and when the screen showed the latest
+// change. That's none until it has.
+data Screen { dialogs: Int = 0, changes: Int = 0, shown_at: F64? = 0.0 }
+
+// The press that last opened or closed a dialog. `tap` is none if it wasn't a tap, and
+// `is_in_this_run` lasts until the browser starts to count clicks afresh.
+data FirstHalf { tap: Touch? = none, is_in_this_run: Bool = false }
+
+var latest_press = Press { changes_before: 0 }
+var latest_tap: Touch? = none
+var screen = Screen {}
+var first_half = FirstHalf {}
+
+// A press is stray if it began before the screen showed that a dialog had come or gone, if one has
+// come or gone since, or if it's the second half of a double tap or click that made that happen.
+// Stet drops a second half by itself only for a button that's very near the first.
+fn Press.is_stray(self, now: Screen, first: FirstHalf) -> Bool {
+  @is_early or @changes_before != now.changes or @is_second_tap(first) or @is_second_click(first)
+}
+
+fn Press.is_second_tap(self, first: FirstHalf) -> Bool {
+  (some(touch), some(tap)) = (@touch, first.tap) else return false
+  touch.time - tap.time <= double_tap_milliseconds
+    and (touch.place - tap.place).length() <= double_tap_pixels
+}
+
+fn Press.is_second_click(self, first: FirstHalf) -> Bool {
+  @touch is none and @clicks > 1 and first.is_in_this_run
+}
+
+fn is_early(time: F64) -> Bool { time < (@screen.shown_at else window.performance.now()) }
+
+// The card acts on a pointerdown, so it has to ask. A button's stray click never reaches it.
+pub fn is_stray(event: PointerEvent) -> Bool { press_of(event).is_stray(@screen, @first_half) }
+
+// Only these two keys press a dialog's buttons. Any other can be typed ahead.
+pub fn is_stray_key(event: KeyEvent) -> Bool {
+  event.key is " " | "Enter" and is_early(event.time_stamp)
+}
+
+// If the latest press turns out to be the first half of a double tap or click, the second is stray.
+pub fn ignore_second_half() {
+  @first_half = FirstHalf { tap: @latest_tap, is_in_this_run: true }
+}
+
+// Dialogs are counted in the document, so that none is missed, whoever opens or closes it.
+task watch_dialogs {
+  MutationObserver(_ => count_dialogs()).observe(document, child_list: true, subtree: true)
+  await until false
+}
+
+fn count_dialogs() {
+  dialogs = document.query_selector_all("dialog").size
+  if dialogs == @screen.dialogs { return }
+  @screen = Screen { dialogs, changes: @screen.changes + 1, shown_at: none }
+  ignore_second_half()
+  wait_for_the_screen()
+}
+
+// The first frame draws the change, and the second can't begin until that's done. A frame's own
+// time won't do, since it may be from before the page was busy.
+action wait_for_the_screen() {
+  restart if running
+
+  for _ in 0..2 { _ = await Window.next_frame() }
+  @screen.shown_at = window.performance.now()
+}
+
+// The page and each Modal call these. A listener can't do their job, since in a page test only a
+// handler's event has the page's own time.
+pub fn pointer_down(event: PointerEvent) { @latest_press = press_of(event) }
+pub fn pointer_up(event: PointerEvent) { @latest_tap = touch_of(event) }
+
+fn press_of(event: PointerEvent) -> Press {
+  Press {
+    changes_before: @screen.changes,
+    is_early: is_early(event.time_stamp),
+    touch: touch_of(event),
+  }
 }
 
 fn touch_of(event: PointerEvent) -> Touch? {
@@ -20,108 +102,34 @@ fn touch_of(event: PointerEvent) -> Touch? {
   Touch { place: Vector { x: event.client_x, y: event.client_y }, time: event.time_stamp }
 }
 
-// These are none if that press was by a mouse or a key.
-var latest_tap: Touch? = none
-var first_half: Touch? = none
-
-pub var was_last_by_pointer = false
-var is_by_mouse = false
-var is_press_ignored = false
-var is_double_click_ignored = false
-
-// If the latest press turns out to be half of a double click or tap, the other half does nothing.
-pub fn ignore_the_rest() {
-  @first_half = @latest_tap
-  @is_double_click_ignored = true
-}
-
-// Dialogs are counted in the document, so that none is missed, whoever opens or closes it.
-var open_dialogs = 0
-
-task watch_dialogs {
-  MutationObserver(_ => count_dialogs()).observe(document, child_list: true, subtree: true)
-  await until false
-}
-
-fn count_dialogs() {
-  count = document.query_selector_all("dialog").size
-  if count == @open_dialogs { return }
-  @open_dialogs = count
-  ignore_the_rest()
-  wait_for_the_screen()
-
-  // A finger that's down, or whose click has yet to be heard, was put on what was there before.
-  @is_press_ignored = true
-}
-
-// When the screen showed the latest change of dialogs. It's none until it has.
-var shown_at: F64? = 0.0
-
-// The first frame draws the change, and the second can't begin until that's done. A frame's own
-// time won't do, since it may be from before the page was busy.
-action wait_for_the_screen() {
-  restart if running
-
-  @shown_at = none
-  for _ in 0..2 { _ = await Window.next_frame() }
-  @shown_at = window.performance.now()
-}
-
-fn is_too_early(time: F64) -> Bool { time < (@shown_at else window.performance.now()) }
-
-// Whether this pointerdown was meant for something other than what it has landed on.
-pub fn is_stray(event: PointerEvent) -> Bool {
-  is_too_early(event.time_stamp)
-    or ((touch_of(event), @first_half) is (some(second), some(first)) and second.follows(first))
-}
-
-// Only these two keys press a dialog's buttons. Any other can be typed ahead.
-pub fn is_stray_key(event: KeyEvent) -> Bool {
-  event.key is " " | "Enter" and is_too_early(event.time_stamp)
-}
-
-// A Dialog keeps this event from the page, so each one has to pass it on.
-pub fn pointer_down(event: PointerEvent) {
-  @is_by_mouse = touch_of(event) is none
-  @is_press_ignored = is_stray(event)
-}
-
-pub fn pointer_up(event: PointerEvent) {
-  @was_last_by_pointer = true
-  @latest_tap = touch_of(event)
-}
-
 // These listeners hear each event before the card, any button or any dialog does.
 task guard_presses {
-  window.on_pointerdown(_ => @is_press_ignored = false, capture: true)
+  // A press that no handler hears mustn't be taken for the one before it.
+  window.on_pointerdown(
+    _ => @latest_press = Press { changes_before: @screen.changes },
+    capture: true,
+  )
   window.on_mousedown(event => hear_mouse_down(event), capture: true)
   window.on_click(event => hear_click(event), capture: true)
-  window.on_keydown(_ => hear_key(), capture: true)
+  window.on_keydown(_ => @latest_tap = none, capture: true)
   await until false
 }
 
 // The browser only counts a click after its pointerdown, which may have begun a gesture.
 fn hear_mouse_down(event: MouseEvent) {
-  if event.detail <= 1 { @is_double_click_ignored = false }
-  if @is_by_mouse and @is_double_click_ignored {
-    @is_press_ignored = true
-    hand.cancel()
-  }
-
-  if @is_press_ignored { swallow(event) }
+  @latest_press.clicks = event.detail
+  if event.detail <= 1 { @first_half.is_in_this_run = false }
+  if @latest_press.is_second_click(@first_half) { hand.cancel() }
+  swallow_if_stray(event)
 }
 
 // A click that no pointer made, such as a key's, has a count of 0.
 fn hear_click(event: MouseEvent) {
-  if @is_press_ignored and event.detail > 0 { swallow(event) }
+  if event.detail > 0 { swallow_if_stray(event) }
 }
 
-fn hear_key() {
-  @was_last_by_pointer = false
-  @latest_tap = none
-}
-
-fn swallow(event: Event) {
+fn swallow_if_stray(event: Event) {
+  if not @latest_press.is_stray(@screen, @first_half) { return }
   event.stop_propagation()
   event.prevent_default()
 }

@@ -41,10 +41,18 @@ fn point_of(event: PointerEvent) -> Point {
   (Vector { x: event.x, y: event.y } * (F64(card_width) / event.width)).rounded()
 }
 
+var was_last_by_pointer = false
+
+task tell_pointers_from_keys {
+  window.on_pointerup(_ => @was_last_by_pointer = true, capture: true)
+  window.on_keydown(_ => @was_last_by_pointer = false, capture: true)
+  await until false
+}
+
 // The browser also shows a focus that comes back from a dialog, if a key opened it and a click
 // closed it.
 fn is_focused_by_key() -> Bool {
-  not presses.was_last_by_pointer and document.query_selector("#card:focus-visible") is not none
+  not @was_last_by_pointer and document.query_selector("#card:focus-visible") is not none
 }
 
 pub view Stage() {
