@@ -25,7 +25,7 @@ pub fn drying(card: Card) -> List<Drying> {
 
 // Whether some glue is wet, but all of it is under stencils.
 pub fn is_all_covered(card: Card, wet: [Drying]) -> Bool {
-  card.can_lift()
+  card.has_stencil()
     and not wet.is_empty()
     and tacky_batches(card.marks, card.throws, card.cover.covered.value).is_empty()
 }
@@ -56,7 +56,7 @@ pub fn hint(card: Card, wet: [Drying], is_covered: Bool, kit: Kit) -> Text {
     :confetti => "Nothing will stick yet. Pick a glue, and draw first."
     :stencil if not card.can_lay() => "No more stencils fit. Lift one to lay another."
     :stencil => stencil_hint(kit)
-    :slide if card.can_lift() => "Drag anywhere on the card to slide the latest stencil."
+    :slide if card.has_stencil() => "Drag anywhere on the card to slide the latest stencil."
     :slide => "There's no stencil to slide. Lay a Shield or a Window."
     :bottle if kit.figure == :words and lettering.write(kit.words).outline.is_empty() =>
       "Type some words to write in glue."
@@ -64,7 +64,7 @@ pub fn hint(card: Card, wet: [Drying], is_covered: Bool, kit: Kit) -> Text {
     :bottle if kit.figure != :freehand =>
       "Click to place the {kit.figure.name}, or drag to size it."
     :bottle if is_wet => "Keep drawing, or pick a color to throw."
-    :bottle if card.can_lift() => "Drag to draw in glue, or Coat all that's uncovered."
+    :bottle if card.has_stencil() => "Drag to draw in glue, or Coat all that's uncovered."
     :bottle => "Drag on the card to draw in glue."
   }
 }

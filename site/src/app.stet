@@ -8,9 +8,9 @@ import ./commands
 import ./earlier
 import ./gallery
 import ./help { HelpDialog }
-import ./keepsake { SaveDialog }
 import ./modal
 import ./presses
+import ./save_dialog { SaveDialog }
 import ./stage { Stage }
 import ./tray { ConfettiShelf, GlueShelf, StencilShelf, StockShelf }
 

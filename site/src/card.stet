@@ -257,8 +257,9 @@ pub fn Card.tip(edit self) -> List<Frozen<Dot>> {
   replace(edit @loose, [])
 }
 
+pub fn Card.has_stencil(self) -> Bool { not @cover.stencils.is_empty() }
 pub fn Card.can_lay(self) -> Bool { @cover.stencils.size < most_stencils }
-pub fn Card.can_lift(self) -> Bool { not @cover.stencils.is_empty() }
+pub fn Card.can_lift(self) -> Bool { @has_stencil() }
 
 // Lays a stencil, and returns the loose dots that it brushes away.
 pub fn Card.lay(edit self, take stencil: LaidStencil) -> List<Frozen<Dot>> {

@@ -54,7 +54,7 @@ pub fn run(order: Order) {
     :coat => studio.play(:coat(hand.kit.glue))
     :confetti => hand.pick_up(:confetti)
     :stencil(cut) => hand.choose_cut(cut)
-    :slide => if studio.can_slide { hand.pick_up(:slide) }
+    :slide => if studio.has_stencil { hand.pick_up(:slide) }
     :lift => studio.play(:lift)
     :tip => studio.tip()
     :undo => studio.undo()

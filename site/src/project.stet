@@ -169,17 +169,8 @@ pub fn Project.play(edit self, move: Move) -> Motion {
   move.apply(edit @draft.card)
 }
 
-// Puts the card aside for a new one that has had these moves. Undo brings the old card back.
-pub fn Project.start_over(edit self, moves: [Move]) {
-  claim @moves() == moves
-  claim @can_undo() and @earlier(1) == old @draft and not @can_redo()
-  claim identical(@timeline(), (old @timeline()).recorded(@draft))
-  claim @keeps_the_steps_of(old self)
-
-  @switch_to(Project(moves).draft)
-}
-
-// The same, for a card that has been made already. This takes no time, however large it is.
+// Replaces the card with one that has been made already, which takes no time, however large it is.
+// Undo brings the old card back.
 pub fn Project.switch_to(edit self, take draft: Draft) {
   claim @draft == draft
   claim @can_undo() and @earlier(1) == old @draft and not @can_redo()
@@ -190,10 +181,20 @@ pub fn Project.switch_to(edit self, take draft: Draft) {
   @draft = draft
 }
 
+// The same, for the card that these moves make.
+fn Project.switch_to_card_of(edit self, moves: [Move]) {
+  claim @moves() == moves
+  claim @can_undo() and @earlier(1) == old @draft and not @can_redo()
+  claim identical(@timeline(), (old @timeline()).recorded(@draft))
+  claim @keeps_the_steps_of(old self)
+
+  @switch_to(Project(moves).draft)
+}
+
 pub fn Project.moves(self) -> List<Move> { @draft.moves.map(move => move.value) }
 
 // Becomes the card that another tab has saved. This tab may have the only copy of the card that it
-// replaces, or of one that was put aside, so each change is a step like any other.
+// replaces, or of one that it replaced earlier, so each change is a step like any other.
 pub fn Project.catch_up(edit self, moves: [Move]) {
   claim @moves() == moves
   claim if moves == old @moves() { identical(self, old self) }
@@ -223,7 +224,7 @@ pub fn Project.catch_up(edit self, moves: [Move]) {
     @redo()
   }
 
-  if shared.size < @draft.moves.size { @start_over(shared) }
+  if shared.size < @draft.moves.size { @switch_to_card_of(shared) }
   spec steps_taken = if shared.size < old @draft.moves.size { 1 } else { 0 }
   for played, move in moves[shared.size..] {
     invariant @moves() == moves[..shared.size + played]

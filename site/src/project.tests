@@ -12,7 +12,7 @@ type Step =
   | slide(across: i8, down: i8)
   | undo
   | redo
-  | start_over
+  | new_card
 
 fn circle(cut: Cut, x: u8) -> Move { :lay(Stencil { cut, shape: :strokes([[at(x, 100)]], 60) }) }
 
@@ -45,7 +45,7 @@ test "undo and redo walk through a plain list of every card so far" (steps: List
       :lay(cut, x) => _ = project.play(circle(cut, x))
       :lift => _ = project.play(:lift)
       :slide(across, down) => _ = project.play(slide(across, down))
-      :start_over => project.start_over([line(:slow, 0)])
+      :new_card => project.switch_to_card_of([line(:slow, 0)])
       :undo => project.undo()
       :redo => project.redo()
     }
@@ -98,7 +98,7 @@ test "each of 500 undos brings back its own card, across new cards, and so does 
       22 | 26 => _ = project.play(slide(i % 40, 9))
       30 => _ = project.play(:lift)
       40 => _ = project.play(:tip)
-      52 => project.start_over([line(:quick, u8.wrap(i))])
+      52 => project.switch_to_card_of([line(:quick, u8.wrap(i))])
       else => _ = project.play(line(Glue.all[i % 3], u8.wrap(i)))
     }
 
@@ -169,7 +169,7 @@ fn drafts_behind(take project: Project) -> List<Draft> {
   drafts
 }
 
-type Change = draw(Glue) | undo | redo | start_over(List<Glue>)
+type Change = draw(Glue) | undo | redo | new_card(List<Glue>)
 
 // In each turn one of two tabs catches up, and then makes changes that the other hasn't heard of.
 test "whatever another tab does, each card that Undo could reach is still within reach" (
@@ -190,7 +190,8 @@ test "whatever another tab does, each card that Undo could reach is still within
         :draw(glue) => _ = tab.play(line(glue, 0))
         :undo => tab.undo()
         :redo => tab.redo()
-        :start_over(glues) => tab.start_over(glues[..min(glues.size, 3)].map(glue => line(glue, 0)))
+        :new_card(glues) =>
+          tab.switch_to_card_of(glues[..min(glues.size, 3)].map(glue => line(glue, 0)))
       }
     }
 

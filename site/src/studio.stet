@@ -12,7 +12,7 @@ import ./patterns
 import ./project { Move, Project }
 import ./scene { Scene }
 
-// A card is kept as its moves, which are far smaller than its dots. It's made again by playing
+// A card is saved as its moves, which are far smaller than its dots. It's made again by playing
 // them, so nothing that's read from storage can put a dot where the rules wouldn't.
 data Saved { moves: List<Move>, stock: Stock }
 Saved is Json
@@ -82,7 +82,7 @@ pub fn play(move: Move) {
   if is_refused(move) { return }
   if replay.running { show_project() }
   motion = @project.play(move)
-  keep(@stock)
+  save(@stock)
   @scene.follow(move, motion, @project.draft.card)
 }
 
@@ -105,7 +105,7 @@ fn is_refused(move: Move) -> Bool {
 }
 
 pub live can_save = @project.draft.card.stuck_count() > 0
-pub live can_slide = @project.draft.card.can_lift()
+pub live has_stencil = @project.draft.card.has_stencil()
 pub live can_tip = not @project.draft.card.loose.is_empty()
 
 pub fn tip() {
@@ -119,7 +119,7 @@ pub fn start_over(moves: [Move], color: Stock? = none) -> Bool {
   draft = Project(moves).draft
   is_kept = await put_aside()
   @project.switch_to(draft)
-  keep(color else @stock)
+  save(color else @stock)
   show_project()
   is_kept
 }
@@ -144,23 +144,23 @@ fn put_aside() -> Bool {
 pub fn undo() {
   hear_other_tabs()
   @project.undo()
-  keep(@stock)
+  save(@stock)
   show_project()
 }
 
 pub fn redo() {
   hear_other_tabs()
   @project.redo()
-  keep(@stock)
+  save(@stock)
   show_project()
 }
 
 pub fn choose_stock(chosen: Stock) {
   hear_other_tabs()
-  keep(chosen)
+  save(chosen)
 }
 
-// This tab may not have been told yet of another's latest moves, and `keep` would save over them.
+// This tab may not have been told yet of another's latest moves, and `save` would save over them.
 fn hear_other_tabs() { @saved.read_again() }
 
 // A busy tab can't even read what the others have saved meanwhile, until it has paused. This
@@ -169,7 +169,7 @@ fn let_news_in() { _ = await Storage.get_file("card") }
 
 // This saves over whatever another tab has done since it was last heard. So call it before any slow
 // work, such as showing the card.
-fn keep(chosen: Stock) { @saved.set(Saved { moves: @project.moves(), stock: chosen }) }
+fn save(chosen: Stock) { @saved.set(Saved { moves: @project.moves(), stock: chosen }) }
 
 fn follow_other_tab() {
   @project.catch_up(@saved.value.moves)

@@ -233,7 +233,7 @@ view SlideButton() {
     class="plain"
     data-tip="Pushes the latest stencil along"
     aria-pressed={hand.kit.tool == :slide}
-    disabled={not studio.can_slide}
+    disabled={not studio.has_stencil}
     on.click={commands.run(:slide)}
   >
     <Icon name={icons.move}/>"Slide"

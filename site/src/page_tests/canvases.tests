@@ -55,7 +55,7 @@ fn expect_canvases(tab: BrowserTab, before: Card, now: Card) {
   expect_canvas(tab, "#picture", stuck_dots_of(before), stuck_dots_of(now))
   expect_canvas(tab, "#glue", wet_glue_of(before), wet_glue_of(now))
   expect_canvas(tab, "#loose", loose_dots_of(before), loose_dots_of(now))
-  if before.can_lift() or now.can_lift() {
+  if before.has_stencil() or now.has_stencil() {
     expect_canvas(tab, "#stencils", stencils_of(before), stencils_of(now))
   }
 }

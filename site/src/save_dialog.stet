@@ -1,4 +1,5 @@
-// The finished picture, as it will be with the glue dry and the loose dots gone, and its file.
+// The Save dialog. It shows the finished picture, with the glue dry and the loose dots gone, and
+// downloads its file.
 import browser
 import icons { Icon }
 import ./modal { Modal }
@@ -44,7 +45,7 @@ fn download() -> Bool {
 pub view SaveDialog(on.close) {
   var notice = "It's sized for a print of 7 by 5 inches."
 
-  <Modal class="keepsake" aria-label="Your card" on.close={on.close()}>
+  <Modal class="save" aria-label="Your card" on.close={on.close()}>
     <h2>"Your card"</h2>
     <p class="muted">"This is how it looks with the glue dry and the loose dots gone."</p>
     <canvas

@@ -1,4 +1,4 @@
-.keepsake {
+.save {
   width: min(94vw, 920px, 140dvh - 280px);
   min-width: min(94vw, 340px);
   max-width: none;
