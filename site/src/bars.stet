@@ -3,6 +3,7 @@ import icons { Icon }
 import ./advice
 import ./commands { Order }
 import ./hand
+import ./playback
 import ./studio
 
 pub view TopBar() {
@@ -10,15 +11,15 @@ pub view TopBar() {
     <Tool label="Undo" icon={icons.undo_2} order={:undo} disabled={not studio.project.can_undo()}/>
     <Tool label="Redo" icon={icons.redo_2} order={:redo} disabled={not studio.project.can_redo()}/>
     <p class="hint" role="status">
-      if studio.is_replaying {
+      if playback.is_replaying {
         "This is how your card was made."
       } else {
-        {advice.hint(studio.scene.card, studio.scene.wet, studio.scene.is_covered, hand.kit)}
+        {advice.hint(playback.scene.card, playback.scene.wet, playback.scene.is_covered, hand.kit)}
       }
     </p>
     <Tool
-      label={if studio.is_replaying { "Stop" } else { "Replay" }}
-      icon={if studio.is_replaying { icons.square } else { icons.play }}
+      label={if playback.is_replaying { "Stop" } else { "Replay" }}
+      icon={if playback.is_replaying { icons.square } else { icons.play }}
       order={:replay}
       disabled={not studio.can_replay}
     />
@@ -58,8 +59,8 @@ pub view BottomBar() {
 
 view Wetness() {
   <ul class="wetness" aria-label="Wet glue" aria-live="polite">
-    if studio.scene.wet.is_empty() { <li class="dry">"No wet glue"</li> }
-    for drying in studio.scene.wet {
+    if playback.scene.wet.is_empty() { <li class="dry">"No wet glue"</li> }
+    for drying in playback.scene.wet {
       <li style.background-color="hsl({drying.glue.hue} 90% 80%)">
         <strong>"{drying.glue.label}: "</strong>{drying.text()}
       </li>
@@ -68,7 +69,7 @@ view Wetness() {
 }
 
 view Counts() {
-  (stuck, loose) = studio.scene.counts()
+  (stuck, loose) = playback.scene.counts()
 
   <p class="counts">
     <span>"{stuck.with_commas()} stuck ·"</span>" "<span>"{loose.with_commas()} loose"</span>

@@ -6,6 +6,7 @@ import ./hand
 import ./materials { Glue }
 import ./patterns { Pattern }
 import ./presses
+import ./putting_aside { replace_card }
 import ./stencil { Cut }
 import ./studio
 
@@ -80,7 +81,7 @@ pub action start(choice: Choice) {
   presses.ignore_second_half()
   match choice {
     :pattern(pattern) => {
-      if not await studio.start_over(pattern.moves()) { warn_of_loss() }
+      await replace_card(pattern.moves())
 
       // A blank card needs glue first, and a pattern is ready for confetti.
       hand.pick_up(if pattern == :blank { :bottle } else { :confetti })
@@ -88,18 +89,9 @@ pub action start(choice: Choice) {
     :earlier(id) => {
       kept =
         await gallery.read(id) else return toasts.show("That card can't be read.", kind: :error)
-      if not await studio.start_over(kept.moves, color: kept.stock) { warn_of_loss() }
+      await replace_card(kept.moves, color: kept.stock)
     }
   }
 
   @open_dialog = none
-}
-
-fn warn_of_loss() {
-  toasts.show(
-    "Your last card couldn't be kept, as this browser's storage is full or blocked. "
-      + "Undo brings it back, until you close or reload this page.",
-    kind: :error,
-    duration: 0s,
-  )
 }

@@ -4,6 +4,7 @@ import ./figure { Figure }
 import ./geometry { Point, card_height, card_width }
 import ./kit { Kit, Tool }
 import ./materials { Amount, Glue, Nozzle, Paper }
+import ./playback
 import ./stencil { Cut }
 import ./studio
 import ./vector { distance }
@@ -96,7 +97,7 @@ pub fn set_stencil_words(words: Str) {
 // what was aimed at isn't the card as it really is.
 pub fn press(pointer: Int, point: Point) {
   @is_aiming_by_key = pointer == keyboard
-  if studio.is_replaying { return studio.toggle_replay() }
+  if playback.is_replaying { return studio.toggle_replay() }
   if @gesture is some(gesture) and gesture.pointer != pointer { return }
   @position = point
   @gesture = Gesture { pointer, path: [point] }

@@ -3,6 +3,7 @@ import browser
 import ./easel { Easel }
 import ./geometry { Point, card_height, card_width }
 import ./hand
+import ./playback
 import ./presses
 import ./preview { MovePreview }
 import ./studio
@@ -29,13 +30,13 @@ fn keep_painted(sheets: HTMLElement) {
   var easel = Easel()
   loop {
     while @wiped.pop() is some(id) { easel.forget(id) }
-    if @scale is some(scale) { easel.show(studio.scene, studio.stock, scale) }
+    if @scale is some(scale) { easel.show(playback.scene, studio.stock, scale) }
     shown = @showing
     await until @showing != shown or not @wiped.is_empty()
   }
 }
 
-live showing = (studio.scene.changes, studio.stock, @scale)
+live showing = (playback.scene.changes, studio.stock, @scale)
 
 fn point_of(event: PointerEvent) -> Point {
   (Vector { x: event.x, y: event.y } * (F64(card_width) / event.width)).rounded()
@@ -59,7 +60,7 @@ pub view Stage() {
   <div class="stage" on.mount={follow_size(element)}>
     <div
       class="sheets"
-      class.tipped={studio.scene.air.is_tipping()}
+      class.tipped={playback.scene.air.is_tipping()}
       on.mount={await keep_painted(element)}
     >
       <canvas id="stock"></canvas>
@@ -90,7 +91,7 @@ pub view Stage() {
       on.focus={hand.gain_focus(is_focused_by_key())}
       on.blur={hand.lose_focus()}
     >
-      if not studio.is_replaying and hand.preview is some(move) {
+      if not playback.is_replaying and hand.preview is some(move) {
         <g opacity={if hand.is_pressing { 0.9 } else { 0.6 }}>
           <MovePreview move={move} latest={studio.project.draft.card.cover.stencils.last()}/>
         </g>

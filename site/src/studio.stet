@@ -1,177 +1,97 @@
-// The card that's being made, and everything that the page can do to it.
-import json { Json }
-import storage
-import widgets/toasts
-import ./card { Card }
-import ./cover { most_stencils }
-import ./gallery
-import ./keeping { Kept, is_worth_keeping }
+// The card that's being made, and each change that the page can make to it.
+import ./autosave { Saved, autosave }
 import ./materials { Stock }
-import ./miniature
-import ./patterns
-import ./project { Move, Project }
-import ./scene { Scene }
+import ./playback
+import ./project { Draft, Motion, Move, Project }
+import ./refusals { is_refused }
 
-// A card is saved as its moves, which are far smaller than its dots. It's made again by playing
-// them, so nothing that's read from storage can put a dot where the rules wouldn't.
-data Saved { moves: List<Move>, stock: Stock }
-Saved is Json
+live storage = autosave(on.outside_change: follow_other_tab())
 
-live saved = storage.slot(
-  "card",
-  Saved { moves: patterns.welcome(), stock: :cream },
-  on.outside_change: follow_other_tab(),
-)
-
-pub var project = Project(@saved.value.moves)
-pub var scene = Scene(@project.draft.card)
-pub live stock = @saved.value.stock
+pub var project = Project(@storage.saved.moves)
+pub live stock = @storage.saved.stock
 
 // What's saved and what's shown are the project's card. Every page test checks these after each
 // event.
-tested claim @saved.value.moves == @project.moves()
-tested claim replay.running or @scene.card == @project.draft.card
+tested claim @storage.saved.moves == @project.moves()
+tested claim playback.is_replaying or playback.scene.card == @project.draft.card
 
-live is_moving = not @scene.air.is_still()
+task show_at_first { show_card() }
 
-// For someone who has asked for less motion, a move is over in one frame.
-task animate {
-  run while @is_moving
-
-  speed = if Window.matches_media("(prefers-reduced-motion: reduce)") { 1000.0 } else { 1.0 }
-  var last_frame = await Window.next_frame()
-  loop {
-    now = await Window.next_frame()
-    @scene.advance(speed * (now - last_frame) / 1000.0)
-    last_frame = now
-  }
-}
-
-// Shows the card being made again. It's played on a spare card, so the project isn't touched.
-action replay() {
-  skip if running
-
-  var card = Card()
-  @scene.cut_to(card)
-  for move in @project.moves() {
-    await sleep(450ms)
-    if move is not :throw(_) { await until @scene.air.flights.is_empty() }
-    motion = move.apply(edit card)
-    @scene.follow(move, motion, card)
-    if move is :tip { await until not @is_moving }
-  }
-
-  await until not @is_moving
-}
-
-pub live is_replaying = replay.running
-pub live can_replay = not @project.draft.moves.is_empty()
-
-pub fn toggle_replay() {
-  if replay.running { show_project() } else if @can_replay { replay() }
-}
-
-// Ends any replay or animation, and shows the card as it really is.
-fn show_project() {
-  replay.stop()
-  @scene.cut_to(@project.draft.card)
-}
-
-pub fn play(move: Move) {
-  hear_other_tabs()
-  if is_refused(move) { return }
-  if replay.running { show_project() }
-  motion = @project.play(move)
-  save(@stock)
-  @scene.follow(move, motion, @project.draft.card)
-}
-
-// A stencil needs a shape, and room. This is asked only once the other tabs have been heard, since
-// one of them may have just laid the last that fits, or slid or lifted the latest.
-fn is_refused(move: Move) -> Bool {
-  match move {
-    :lay(stencil) if stencil.shape.places().misses_the_card() => true
-    :lay(_) if not @project.draft.card.can_lay() => {
-      toasts.show(
-        "Only {most_stencils} stencils can be down at once. Lift one first.",
-        kind: :warning,
-      )
-      true
-    }
-    :lift => not @project.draft.card.can_lift()
-    :slide(drag) => not @project.draft.card.can_slide(drag)
-    else => false
-  }
-}
+fn show_card() { playback.show_card(@project.draft.card) }
 
 pub live can_save = @project.draft.card.stuck_count() > 0
-pub live has_stencil = @project.draft.card.has_stencil()
 pub live can_tip = not @project.draft.card.loose.is_empty()
+pub live can_replay = not @project.draft.moves.is_empty()
+pub live has_stencil = @project.draft.card.has_stencil()
+
+// What came of a change, which decides how it's shown. `swapped` puts a whole card in the place of
+// the last one.
+type Outcome = refused | played(Move, Motion) | swapped | recolored
+
+// Every change goes through here, since this order is what protects a card. The other tabs are
+// heard first, so that their moves aren't saved over. Showing is last, since it can be slow, and
+// what they did meanwhile would be lost.
+fn change_card(make_change: fn() -> Outcome, color: Stock? = none) {
+  @storage.hear_other_tabs()
+  outcome = make_change()
+  if outcome is :refused { return }
+  @storage.save(Saved { moves: @project.moves(), stock: color else @stock })
+  match outcome {
+    :played(move, motion) => playback.show_move(move, motion, @project.draft.card)
+    :swapped => show_card()
+    :refused | :recolored => {}
+  }
+}
+
+// A move is judged only once the other tabs have been heard, since one of them may have just laid
+// the last stencil that fits, or slid or lifted the latest.
+pub fn play(move: Move) {
+  change_card(() => {
+    if is_refused(move, @project.draft.card) { return :refused }
+    :played(move, @project.play(move))
+  })
+}
 
 pub fn tip() {
   if @can_tip { play(:tip) }
 }
 
-// Replaces the card with the one that these moves make, but not until the old one has been stored,
-// so that closing the page can't lose it. Returns false if it couldn't be.
-pub fn start_over(moves: [Move], color: Stock? = none) -> Bool {
-  // This can take seconds, in which another tab may change the old card. So it comes first.
-  draft = Project(moves).draft
-  is_kept = await put_aside()
-  @project.switch_to(draft)
-  save(color else @stock)
-  show_project()
-  is_kept
-}
-
-// If another tab changes the card while it's being stored, it's stored again as it then is.
-fn put_aside() -> Bool {
-  hear_other_tabs()
-  loop {
-    present = @saved.value
-    var is_kept = true
-    if is_worth_keeping(present.moves) {
-      picture = miniature.of(@project.draft.card, present.stock)
-      is_kept = await gallery.add(Kept { moves: present.moves, stock: present.stock, picture })
-    }
-
-    await let_news_in()
-    hear_other_tabs()
-    if @saved.value == present { return is_kept }
-  }
-}
-
 pub fn undo() {
-  hear_other_tabs()
-  @project.undo()
-  save(@stock)
-  show_project()
+  change_card(() => {
+    @project.undo()
+    :swapped
+  })
 }
 
 pub fn redo() {
-  hear_other_tabs()
-  @project.redo()
-  save(@stock)
-  show_project()
+  change_card(() => {
+    @project.redo()
+    :swapped
+  })
 }
 
-pub fn choose_stock(chosen: Stock) {
-  hear_other_tabs()
-  save(chosen)
+// The card that this replaces has to have been put aside already.
+pub fn switch_to(draft: Draft, color: Stock?) {
+  change_card(color: color, () => {
+    @project.switch_to(draft)
+    :swapped
+  })
 }
 
-// This tab may not have been told yet of another's latest moves, and `save` would save over them.
-fn hear_other_tabs() { @saved.read_again() }
+pub fn choose_stock(chosen: Stock) { change_card(() => :recolored, color: chosen) }
 
-// A busy tab can't even read what the others have saved meanwhile, until it has paused. This
-// question is only asked for the wait, since a timer's would be drawn out in a hidden tab.
-fn let_news_in() { _ = await Storage.get_file("card") }
-
-// This saves over whatever another tab has done since it was last heard. So call it before any slow
-// work, such as showing the card.
-fn save(chosen: Stock) { @saved.set(Saved { moves: @project.moves(), stock: chosen }) }
-
+// Another tab has saved its change already, so this one only catches up and shows it.
 fn follow_other_tab() {
-  @project.catch_up(@saved.value.moves)
-  show_project()
+  @project.catch_up(@storage.saved.moves)
+  show_card()
+}
+
+// The card as it's saved by now, by whichever tab.
+pub fn latest_saved() -> Saved {
+  @storage.hear_other_tabs()
+  @storage.saved
+}
+
+pub fn toggle_replay() {
+  if playback.is_replaying { show_card() } else if @can_replay { playback.replay(@project.moves()) }
 }
