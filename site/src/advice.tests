@@ -54,11 +54,14 @@ fn is_within(center: Point, radius: Int, x: Int, y: Int) -> Bool {
 fn glue_on_top(card: Card, x: Int, y: Int) -> (Glue, Int)? {
   for mark in reverse card.marks {
     match mark.value {
-      :line(line) => if is_in(line.within.value, x, y)
-          and line.beads.any(bead => is_within(bead, line.radius, x, y)) {
-        return (line.glue, line.drawn_at)
+      :glue(laid) => {
+        is_spread_here = match laid.spread {
+          :line(line) => line.beads.any(bead => is_within(bead, line.radius, x, y))
+          :coat => true
+        }
+
+        if is_spread_here and is_in(laid.within.value, x, y) { return (laid.glue, laid.drawn_at) }
       }
-      :coat(coat) => if is_in(coat.within.value, x, y) { return (coat.glue, coat.drawn_at) }
       :dot(dot, _) => if is_within(dot.disc.center, dot.disc.radius, x, y) { return none }
     }
   }

@@ -3,7 +3,7 @@
 import ./cover { Cover, is_covered, most_stencils, touches_a_stencil }
 import ./geometry { Disc, Drag, Point, Radius, card_height, card_width }
 import ./marks {
-  Coat, Dot, Line, Mark, covers, drying_is_one_way, tackiness_comes_from_either_layer,
+  Dot, LaidGlue, Line, Mark, Spread, covers, drying_is_one_way, tackiness_comes_from_either_layer,
   touches_wet_glue,
 }
 import ./materials { Glue, Paper }
@@ -105,8 +105,7 @@ pub type Card {
 
 spec fn made_at(mark: Mark) -> Size {
   match mark {
-    :line(line) => line.drawn_at
-    :coat(coat) => coat.drawn_at
+    :glue(laid) => laid.drawn_at
     :dot(_, stuck_at) => stuck_at
   }
 }
@@ -133,35 +132,35 @@ pub fn Card.new() -> Card {
 
 pub fn Card.stuck_count(self) -> Int { @marks.count(mark => mark.value is :dot(_, _)) }
 
+// The plain statement of new glue. It's fresh, and reaches only the places that no stencil covers.
+pub spec fn Card.laid_now(self, glue: Glue, spread: Spread) -> Frozen<Mark> {
+  Frozen.of(Mark.glue(LaidGlue { glue, drawn_at: @throws, within: @cover.uncovered, spread }))
+}
+
 // Draws a line of fresh glue along each row of beads. The nozzle brushes loose dots out of its way,
 // so that they can't spoil the line, and those are returned. What falls on a stencil is left out.
 pub fn Card.draw(edit self, glue: Glue, radius: Radius, rows: [List<Point>]) -> List<Frozen<Dot>> {
-  spec fresh = rows.map(beads => Frozen.of(Mark.line(Line {
-    glue,
-    radius,
-    beads,
-    drawn_at: old @throws,
-    within: old @cover.uncovered,
-  })))
+  spec fresh = rows.map(beads => (old self).laid_now(glue, :line(Line { radius, beads })))
 
   claim @throws == old @throws and @marks == old @marks + fresh
   claim @loose == (old @loose).filter(dot => not touches_wet_glue(fresh, @throws, dot.disc))
   claim result == (old @loose).filter(dot => touches_wet_glue(fresh, @throws, dot.disc))
 
-  (drawn_at, within) = (@throws, @cover.uncovered)
-  @add_glue(rows.map(beads => Frozen.of(Mark.line(Line { glue, radius, beads, drawn_at, within }))))
+  @add_glue(rows.map(beads => @fresh_glue(glue, :line(Line { radius, beads }))))
 }
 
 // Spreads fresh glue over every uncovered place, and returns the loose dots that it brushes away.
 pub fn Card.coat(edit self, glue: Glue) -> List<Frozen<Dot>> {
-  spec fresh = [
-    Frozen.of(Mark.coat(Coat { glue, drawn_at: old @throws, within: old @cover.uncovered })),
-  ]
+  spec fresh = [(old self).laid_now(glue, :coat)]
   claim @throws == old @throws and @marks == old @marks + fresh
   claim @loose == (old @loose).filter(dot => not touches_wet_glue(fresh, @throws, dot.disc))
   claim result == (old @loose).filter(dot => touches_wet_glue(fresh, @throws, dot.disc))
 
-  @add_glue([Frozen.of(Mark.coat(Coat { glue, drawn_at: @throws, within: @cover.uncovered }))])
+  @add_glue([@fresh_glue(glue, :coat)])
+}
+
+fn Card.fresh_glue(self, glue: Glue, take spread: Spread) -> Frozen<Mark> {
+  Frozen.of(Mark.glue(LaidGlue { glue, drawn_at: @throws, within: @cover.uncovered, spread }))
 }
 
 fn Card.add_glue(edit self, fresh: [Frozen<Mark>]) -> List<Frozen<Dot>> {

@@ -39,19 +39,19 @@ pub fn wet_glue_of(card: Card) -> Likeness {
   var likeness = Likeness {}
   for mark in card.marks {
     match mark.value {
-      :line(line) => {
-        is_wet = card.throws < line.drawn_at + line.glue.wet_throws
-        spot: Spot = if is_wet { :inked(line.glue.hue) } else { :bare }
-        var lined = copy likeness
-        lined.add(line.beads, line.radius - blur, line.radius + blur, spot)
-        likeness.take_within(line.within.value, lined)
-      }
-      :coat(coat) => {
-        is_wet = card.throws < coat.drawn_at + coat.glue.wet_throws
-        likeness.take_within(
-          coat.within.value,
-          all_of(if is_wet { :filmed(coat.glue.hue) } else { :bare }),
-        )
+      :glue(laid) => {
+        is_wet = card.throws < laid.drawn_at + laid.glue.wet_throws
+        glued = match laid.spread {
+          :line(line) => {
+            spot: Spot = if is_wet { :inked(laid.glue.hue) } else { :bare }
+            var lined = copy likeness
+            lined.add(line.beads, line.radius - blur, line.radius + blur, spot)
+            lined
+          }
+          :coat => all_of(if is_wet { :filmed(laid.glue.hue) } else { :bare })
+        }
+
+        likeness.take_within(laid.within.value, glued)
       }
       :dot(dot, _) =>
         likeness.add([dot.disc.center], dot.disc.radius - blur, dot.disc.radius + blur, :bare)

@@ -4,18 +4,15 @@ import ./geometry { Coordinate, Disc, Drag, Point, Radius, card_height, card_wid
 import ./materials { Glue, Paper }
 import ./region { Region }
 
-// A line of glue is a row of round beads that overlap. `drawn_at` is how many throws came before
-// it. It's only `within` the places that no stencil covered then.
-pub data Line {
-  glue: Glue,
-  radius: Radius,
-  beads: List<Point>,
-  drawn_at: Size,
-  within: Frozen<Region>,
-}
+// A line of glue is a row of round beads that overlap.
+pub data Line { radius: Radius, beads: List<Point> }
 
-// A coat of glue is all over the places that no stencil covered.
-pub data Coat { glue: Glue, drawn_at: Size, within: Frozen<Region> }
+// Glue is spread along a line, or as a coat that goes everywhere.
+pub type Spread = line(Line) | coat
+
+// Glue as it lies on the card. `drawn_at` is how many throws came before it. However it was spread,
+// it's only `within` the places that no stencil covered then.
+pub data LaidGlue { glue: Glue, drawn_at: Size, within: Frozen<Region>, spread: Spread }
 
 pub data Dot { disc: Disc, paper: Paper }
 
@@ -41,7 +38,7 @@ pub fn Dot.carried(self, drag: Drag) -> Dot? {
 
 // A card's marks are listed from the bottom up, and each hides what it's on top of. A dot's
 // `stuck_at` is how many throws came before its own.
-pub type Mark = line(Line) | coat(Coat) | dot(dot: Dot, stuck_at: Size)
+pub type Mark = glue(LaidGlue) | dot(dot: Dot, stuck_at: Size)
 
 // How many more handfuls the mark can catch, on a card that has had `throws` of them.
 pub fn Mark.throws_left(self, throws: Size) -> Int {
@@ -51,8 +48,7 @@ pub fn Mark.throws_left(self, throws: Size) -> Int {
   }
 
   match self {
-    :line(line) => max(line.drawn_at + line.glue.wet_throws - throws, 0)
-    :coat(coat) => max(coat.drawn_at + coat.glue.wet_throws - throws, 0)
+    :glue(laid) => max(laid.drawn_at + laid.glue.wet_throws - throws, 0)
     :dot(_, _) => 0
   }
 }
@@ -67,18 +63,23 @@ pub spec fn beads_cover(beads: [Point], radius: Radius, x: Coordinate, y: Coordi
   any center in beads { Disc { center, radius }.covers(x, y) }
 }
 
+spec fn reaches(spread: Spread, x: Coordinate, y: Coordinate) -> Bool {
+  match spread {
+    :line(line) => beads_cover(line.beads, line.radius, x, y)
+    :coat => true
+  }
+}
+
 pub spec fn covers(mark: Mark, x: Coordinate, y: Coordinate) -> Bool {
   match mark {
-    :line(line) => line.within.has(x, y) and beads_cover(line.beads, line.radius, x, y)
-    :coat(coat) => coat.within.has(x, y)
+    :glue(laid) => laid.within.has(x, y) and reaches(laid.spread, x, y)
     :dot(dot, _) => dot.disc.covers(x, y)
   }
 }
 
 pub spec fn is_wet(mark: Mark, throws: Size) -> Bool {
   match mark {
-    :line(line) => throws - line.drawn_at < line.glue.wet_throws
-    :coat(coat) => throws - coat.drawn_at < coat.glue.wet_throws
+    :glue(laid) => throws - laid.drawn_at < laid.glue.wet_throws
     :dot(_, _) => false
   }
 }
@@ -129,16 +130,12 @@ pub proof fn tackiness_comes_from_either_layer(
   }
 }
 
-pub proof fn glues_are_wet_for_1_3_and_6_throws(line: Line, throws: Size) {
-  spec lasts = match line.glue {
+pub proof fn glues_are_wet_for_1_3_and_6_throws(laid: LaidGlue, throws: Size) {
+  spec lasts = match laid.glue {
     :quick => 1
     :medium => 3
     :slow => 6
   }
 
-  claim is_wet(:line(line), throws) == (throws < line.drawn_at + lasts)
-  claim is_wet(
-    :coat(Coat { glue: line.glue, drawn_at: line.drawn_at, within: line.within }),
-    throws,
-  ) == (throws < line.drawn_at + lasts)
+  claim is_wet(:glue(laid), throws) == (throws < laid.drawn_at + lasts)
 }

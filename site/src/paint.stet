@@ -5,8 +5,8 @@ import random
 import ./cover { Cover }
 import ./flight { Pose }
 import ./geometry { Point, card_height, card_width }
-import ./marks { Dot, Line, Mark }
-import ./materials { Glue, Paper, Stock }
+import ./marks { Dot, LaidGlue, Line, Mark }
+import ./materials { Stock }
 import ./piping { smoothed }
 import ./region { Region }
 import ./tracing
@@ -73,19 +73,14 @@ fn each_mark(pen: Pen, marks: [Frozen<Mark>], paint_mark: fn(Mark)) {
 }
 
 fn reach_of(mark: Mark) -> Frozen<Region>? {
-  match mark {
-    :line(line) => line.within
-    :coat(coat) => coat.within
-    :dot(_, _) => none
-  }
+  if mark is :glue(laid) { laid.within } else { none }
 }
 
 // Marks as they will look for good, once all the glue has dried clear. A coat is too thin to stain,
 // so no number of them dulls the dots or the card.
 pub fn lasting(pen: Pen, marks: [Frozen<Mark>]) {
   each_mark(pen, marks, mark => match mark {
-    :line(line) => stroke_beads(pen, line.beads, F64(2 * line.radius), "rgb(190 170 130 / 0.11)")
-    :coat(_) => {}
+    :glue(laid) => if laid.spread is :line(_) { fill_glue(pen, laid, "rgb(190 170 130 / 0.11)") }
     :dot(dot, _) => {
       (center, radius) = (Vector.of(dot.disc.center), F64(dot.disc.radius))
       fill_oval(pen, center + Vector { x: 0.3, y: 0.6 }, radius + 0.2, "rgb(30 15 10 / 0.3)")
@@ -157,19 +152,21 @@ pub fn wetness(pen: Pen, marks: [Frozen<Mark>], throws: Size) {
   each_mark(pen, marks, mark => {
     pen.global_composite_operation = :destination_out
     match mark {
-      :line(line) => stroke_beads(pen, line.beads, F64(2 * line.radius), "black")
-      :coat(_) => fill_card(pen, "black")
+      :glue(laid) => fill_glue(pen, laid, "black")
       :dot(dot, _) => fill_oval(pen, Vector.of(dot.disc.center), F64(dot.disc.radius), "black")
     }
 
     pen.global_composite_operation = :source_over
     throws_left = mark.throws_left(throws)
-    match mark {
-      :line(line) if throws_left > 0 => wet_line(pen, line, pallor_of(line.glue, throws_left))
-      :coat(coat) if throws_left > 0 => wet_coat(pen, coat.glue, pallor_of(coat.glue, throws_left))
-      else => {}
-    }
+    if mark is :glue(laid) and throws_left > 0 { wet_glue(pen, laid, throws_left) }
   })
+}
+
+fn fill_glue(pen: Pen, laid: LaidGlue, color: Str) {
+  match laid.spread {
+    :line(line) => stroke_beads(pen, line.beads, F64(2 * line.radius), color)
+    :coat => fill_card(pen, color)
+  }
 }
 
 fn only_within(pen: Pen, region: Region, paint_it: fn()) {
@@ -185,17 +182,18 @@ fn fill_card(pen: Pen, color: Str) {
   pen.fill_rect(-1, -1, card_width + 3, card_height + 3)
 }
 
-// Glue grows paler as it dries.
-fn pallor_of(glue: Glue, throws_left: Int) -> Int { 12 - 12 * throws_left / glue.wet_throws }
-
-// An even film, through which the picture still shows.
-fn wet_coat(pen: Pen, glue: Glue, pallor: Int) {
-  fill_card(pen, "hsl({glue.hue} 95% {66 + pallor}% / 0.8)")
+// Glue grows paler as it dries. A coat is an even film, through which the picture still shows.
+fn wet_glue(pen: Pen, laid: LaidGlue, throws_left: Int) {
+  (hue, pallor) = (laid.glue.hue, 12 - 12 * throws_left / laid.glue.wet_throws)
+  match laid.spread {
+    :line(line) => wet_line(pen, line, hue, pallor)
+    :coat => fill_card(pen, "hsl({hue} 95% {66 + pallor}% / 0.8)")
+  }
 }
 
 // A glossy bead.
-fn wet_line(pen: Pen, line: Line, pallor: Int) {
-  (hue, width) = (line.glue.hue, F64(2 * line.radius))
+fn wet_line(pen: Pen, line: Line, hue: Int, pallor: Int) {
+  width = F64(2 * line.radius)
   stroke_beads(pen, line.beads, width, "hsl({hue} 78% {54 + pallor}%)")
   stroke_beads(pen, line.beads, width * 0.9 - 1.5, "hsl({hue} 95% {70 + pallor}%)")
 

@@ -5,7 +5,7 @@ import ./card { Card, Landing, Toss }
 import ./cover { most_stencils }
 import ./geometry { Drag }
 import ./handful { Handful }
-import ./marks { Coat, Dot, Line, Mark, touches_wet_glue }
+import ./marks { Dot, Line, Mark, touches_wet_glue }
 import ./materials { Glue }
 import ./piping { Piping }
 import ./stencil { LaidStencil, Stencil }
@@ -22,20 +22,12 @@ pub spec fn Move.turns(self, before: Card, after: Card, motion: Motion) -> Bool 
   stencils = before.cover.stencils
   match self {
     :glue(piping) => {
-      lines = piping.rows().map(beads => Frozen.of(Mark.line(Line {
-        glue: piping.glue,
-        radius: piping.nozzle.radius,
-        beads,
-        drawn_at: before.throws,
-        within: before.cover.uncovered,
-      })))
-
+      radius = piping.nozzle.radius
+      lines =
+        piping.rows().map(beads => before.laid_now(piping.glue, :line(Line { radius, beads })))
       is_glued(lines, before, after, motion)
     }
-    :coat(glue) => {
-      coat = Coat { glue, drawn_at: before.throws, within: before.cover.uncovered }
-      is_glued([Frozen.of(Mark.coat(coat))], before, after, motion)
-    }
+    :coat(glue) => is_glued([before.laid_now(glue, :coat)], before, after, motion)
     :throw(handful) => {
       aftermath = before.aftermath(handful.tosses())
       after.marks == aftermath.marks

@@ -49,8 +49,10 @@ fn Surface.paint_mark(edit self, mark: Mark, is_wet: Bool) {
   }
 
   match mark {
-    :line(line) => @paint_line(line, is_wet)
-    :coat(coat) => @paint_region(coat.within.value, is_wet)
+    :glue(laid) => match laid.spread {
+      :line(line) => @paint_line(laid.within.value, line, is_wet)
+      :coat => @paint_region(laid.within.value, is_wet)
+    }
     :dot(dot, _) => @paint(dot.disc, is_wet)
   }
 }
@@ -82,11 +84,11 @@ fn Surface.paint_region(edit self, region: Region, is_wet: Bool) {
   }
 }
 
-fn Surface.paint_line(edit self, line: Line, is_wet: Bool) {
+fn Surface.paint_line(edit self, region: Region, line: Line, is_wet: Bool) {
   claim every y in 0..card_height {
     every x in 0..card_width {
       @at(x, y)
-        == if line.within.has(x, y) and beads_cover(line.beads, line.radius, x, y) {
+        == if region.has(x, y) and beads_cover(line.beads, line.radius, x, y) {
           is_wet
         } else {
           old @at(x, y)
@@ -95,7 +97,7 @@ fn Surface.paint_line(edit self, line: Line, is_wet: Bool) {
   }
 
   for center in line.beads {
-    @paint_within(line.within, Disc { center, radius: line.radius }, is_wet)
+    @paint_within(region, Disc { center, radius: line.radius }, is_wet)
   }
 }
 
@@ -203,11 +205,13 @@ pub fn Surface.catches(self, disc: Disc) -> Bool {
 // Whether any of the places that are mapped is under this mark.
 fn Surface.meets(self, mark: Mark) -> Bool {
   match mark {
-    :line(line) => line.beads.any(center => @catches_within(line.within.value, Disc {
-      center,
-      radius: line.radius,
-    }))
-    :coat(coat) => @meets_region(coat.within.value)
+    :glue(laid) => match laid.spread {
+      :line(line) => line.beads.any(center => @catches_within(laid.within.value, Disc {
+        center,
+        radius: line.radius,
+      }))
+      :coat => @meets_region(laid.within.value)
+    }
     :dot(dot, _) => @catches(dot.disc)
   }
 }
@@ -242,14 +246,9 @@ fn Surface.meets_region(self, region: Region) -> Bool {
 pub data Batch { glue: Glue, throws_left: Int }
 
 fn wet_batch_of(mark: Mark, throws: Size) -> Batch? {
-  glue = match mark {
-    :line(line) => line.glue
-    :coat(coat) => coat.glue
-    :dot(_, _) => return none
-  }
-
+  :glue(laid) = mark else return none
   throws_left = mark.throws_left(throws)
-  if throws_left > 0 { Batch { glue, throws_left } } else { none }
+  if throws_left > 0 { Batch { glue: laid.glue, throws_left } } else { none }
 }
 
 // Each batch that's wet, and has some place that's under no later mark and isn't `left_out`.

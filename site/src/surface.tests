@@ -1,10 +1,12 @@
 import ./geometry { Point }
 import ./helpers { at, disc_at, dot_at }
+import ./marks { LaidGlue, Spread }
 import ./materials { Glue }
 
 fn blob(glue: Glue, center: Point, drawn_at: Size = 0) -> Frozen<Mark> {
   within = Frozen.of(Region.whole_card())
-  Frozen.of(Mark.line(Line { glue, radius: 10, beads: [center], drawn_at, within }))
+  spread = Spread.line(Line { radius: 10, beads: [center] })
+  Frozen.of(Mark.glue(LaidGlue { glue, drawn_at, within, spread }))
 }
 
 test "a dot is caught by its very edge, and not a unit further out" {
