@@ -1,47 +1,21 @@
-// What the page says about a card: how its glue is drying, and what to try next.
+// The hint above the card, which says what to try next.
 import ./card { Card, most_loose }
 import ./kit { Kit }
 import ./lettering
-import ./materials { Glue }
-import ./region { Region }
-import ./surface { tacky_batches }
+import ./wet_glue { WetGlue }
 
-// Lines of one glue may have been drawn at different times, so they have a range of throws left.
-pub data Drying { key glue: Glue, fewest: Int, most: Int }
-
-pub fn Drying.text(self) -> Text {
-  throws = @most.with_noun("throw", "throws")
-  if @fewest == @most { "{throws} left" } else { "{@fewest}–{throws} left" }
-}
-
-// Each glue that a dot could stick to if there were no stencils, from the quickest to the slowest.
-pub fn drying(card: Card) -> List<Drying> {
-  batches = tacky_batches(card.marks, card.throws, Region.union([]))
-  Glue.all.filter_map(glue => {
-    left = batches.filter(batch => batch.glue == glue).map(batch => batch.throws_left)
-    Drying { glue, fewest: try left.min(), most: try left.max() }
-  })
-}
-
-// Whether some glue is wet, but all of it is under stencils.
-pub fn is_all_covered(card: Card, wet: [Drying]) -> Bool {
-  card.has_stencil()
-    and not wet.is_empty()
-    and tacky_batches(card.marks, card.throws, card.cover.covered.value).is_empty()
-}
-
-pub fn hint(card: Card, wet: [Drying], is_covered: Bool, kit: Kit) -> Text {
-  is_wet = not wet.is_empty()
+pub fn hint(card: Card, wet_glue: WetGlue, kit: Kit) -> Text {
+  is_wet = not wet_glue.drying.is_empty()
   is_heaped = card.loose.size == most_loose
-  if is_covered and is_heaped {
+  if wet_glue.is_all_under_stencils and is_heaped {
     return "All the wet glue is covered, and the card is heaped. Lift a stencil."
   }
 
-  if is_covered and kit.tool == :slide {
+  if wet_glue.is_all_under_stencils and kit.tool == :slide {
     return "All the wet glue is covered. Drag to slide the latest stencil."
   }
 
-  if is_covered {
+  if wet_glue.is_all_under_stencils {
     return "All the wet glue is covered. Lift a stencil to use it."
   }
 

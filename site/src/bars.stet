@@ -14,7 +14,7 @@ pub view TopBar() {
       if playback.is_replaying {
         "This is how your card was made."
       } else {
-        {advice.hint(playback.scene.card, playback.scene.wet, playback.scene.is_covered, hand.kit)}
+        {advice.hint(playback.scene.card, playback.scene.wet_glue, hand.kit)}
       }
     </p>
     <Tool
@@ -58,9 +58,11 @@ pub view BottomBar() {
 }
 
 view Wetness() {
+  glues = playback.scene.wet_glue.drying
+
   <ul class="wetness" aria-label="Wet glue" aria-live="polite">
-    if playback.scene.wet.is_empty() { <li class="dry">"No wet glue"</li> }
-    for drying in playback.scene.wet {
+    if glues.is_empty() { <li class="dry">"No wet glue"</li> }
+    for drying in glues {
       <li style.background-color="hsl({drying.glue.hue} 90% 80%)">
         <strong>"{drying.glue.label}: "</strong>{drying.text()}
       </li>

@@ -233,7 +233,7 @@ fn Card.land(edit self, toss: Toss, edit surface: Surface) -> Landing {
   for step in 0..toss.skid.size {
     here = toss.dot_at(step)
     if surface.catches(here.disc) and not @cover.touches(here.disc) {
-      surface.paint(here.disc, false)
+      surface.hide(here.disc)
       @marks.push(Frozen.of(Mark.dot(here, @throws)))
       return Landing { fate: :stuck, step }
     }

@@ -1,8 +1,8 @@
 // What the table shows, which is a card and the dots that are moving over it.
-import ./advice { Drying, drying, is_all_covered }
 import ./air { Air, Settled }
 import ./card { Card }
 import ./project { Motion, Move }
+import ./wet_glue { WetGlue }
 
 // A painter can add to what it has painted for as long as three counts stay the same. `edition`
 // goes up when the card is swapped for another, `sheddings` when loose dots are taken off it or
@@ -10,8 +10,7 @@ import ./project { Motion, Move }
 // to paint.
 pub type Scene {
   pub readonly card: Card,
-  pub readonly wet: List<Drying>,
-  pub readonly is_covered: Bool,
+  pub readonly wet_glue: WetGlue,
   pub readonly air: Air = Air(),
   pub readonly edition: Int = 0,
   pub readonly sheddings: Int = 0,
@@ -19,20 +18,16 @@ pub type Scene {
   pub readonly changes: Int = 0,
 }
   // Finding the wet glue is too slow to do on every frame, so it's kept.
-  claim @wet == drying(@card) and @is_covered == is_all_covered(@card, @wet)
+  claim @wet_glue == WetGlue.of(@card)
   claim every pub method { @changes > old @changes }
 
-pub fn Scene.new(take card: Card) -> Scene {
-  wet = drying(card)
-  Scene { is_covered: is_all_covered(card, wet), wet, card }
-}
+pub fn Scene.new(take card: Card) -> Scene { Scene { wet_glue: WetGlue.of(card), card } }
 
 // Shows another card, with nothing moving.
 pub fn Scene.cut_to(edit self, take card: Card) {
   claim @card == card and @air.is_still() and @edition > old @edition
 
-  @wet = drying(card)
-  @is_covered = is_all_covered(card, @wet)
+  @wet_glue = WetGlue.of(card)
   @card = card
   @air = Air()
   @edition += 1
@@ -51,8 +46,7 @@ pub fn Scene.follow(edit self, move: Move, motion: Motion, take card: Card) {
   }
 
   @air.show(move, motion, card)
-  @wet = drying(card)
-  @is_covered = is_all_covered(card, @wet)
+  @wet_glue = WetGlue.of(card)
   @card = card
   if move is :slide(_) or (motion is :shed(dots) and not dots.is_empty()) { @sheddings += 1 }
   if move is :lay(_) | :lift | :slide(_) { @coverings += 1 }

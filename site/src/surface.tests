@@ -1,7 +1,8 @@
 import ./geometry { Point }
 import ./helpers { at, disc_at, dot_at }
-import ./marks { LaidGlue, Spread }
+import ./marks { LaidGlue, Line, Spread }
 import ./materials { Glue }
+import ./region { Region }
 
 fn blob(glue: Glue, center: Point, drawn_at: Size = 0) -> Frozen<Mark> {
   within = Frozen.of(Region.whole_card())

@@ -86,10 +86,11 @@ test "the glue that's called wet is just what a dot could stick to, but for sten
     }
   }
 
-  expect drying(card) == Glue.all.filter_map(glue => {
+  WetGlue { drying, is_all_under_stencils } = WetGlue.of(card)
+  expect drying == Glue.all.filter_map(glue => {
     left = found.filter(((kind, throws)) => kind == glue and throws > 0).map(pair => pair.1)
     Drying { glue, fewest: try left.min(), most: try left.max() }
   })
 
-  expect is_all_covered(card, drying(card)) == (not drying(card).is_empty() and not is_any_open)
+  expect is_all_under_stencils == (not drying.is_empty() and not is_any_open)
 }
