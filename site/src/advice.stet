@@ -1,7 +1,6 @@
 // The hint above the card, which says what to try next.
 import ./card { Card, most_loose }
 import ./kit { Kit }
-import ./lettering
 import ./wet_glue { WetGlue }
 
 pub fn hint(card: Card, wet_glue: WetGlue, kit: Kit) -> Text {
@@ -24,6 +23,7 @@ pub fn hint(card: Card, wet_glue: WetGlue, kit: Kit) -> Text {
     return "No glue is wet. Tip the card to see what stuck."
   }
 
+  figure = kit.glue_motif.figure
   match kit.tool {
     :confetti if is_wet => "Click the card to throw, or drag to sweep the dots along."
     :confetti if card.stuck_count() > 0 => "It's all dry. Save it, or draw more glue on top."
@@ -32,11 +32,9 @@ pub fn hint(card: Card, wet_glue: WetGlue, kit: Kit) -> Text {
     :stencil => stencil_hint(kit)
     :slide if card.has_stencil() => "Drag anywhere on the card to slide the latest stencil."
     :slide => "There's no stencil to slide. Lay a Shield or a Window."
-    :bottle if kit.figure == :words and lettering.write(kit.words).outline.is_empty() =>
-      "Type some words to write in glue."
-    :bottle if kit.figure == :words => "Click to write, or drag to set the size and slant."
-    :bottle if kit.figure != :freehand =>
-      "Click to place the {kit.figure.name}, or drag to size it."
+    :bottle if kit.glue_motif.has_no_letters() => "Type some words to write in glue."
+    :bottle if figure == :words => "Click to write, or drag to set the size and slant."
+    :bottle if figure != :freehand => "Click to place the {figure.name}, or drag to size it."
     :bottle if is_wet => "Keep drawing, or pick a color to throw."
     :bottle if card.has_stencil() => "Drag to draw in glue, or Coat all that's uncovered."
     :bottle => "Drag on the card to draw in glue."
@@ -44,13 +42,11 @@ pub fn hint(card: Card, wet_glue: WetGlue, kit: Kit) -> Text {
 }
 
 fn stencil_hint(kit: Kit) -> Text {
-  cut = kit.cut.label
-  match kit.stencil_figure {
+  (cut, motif) = (kit.cut.label, kit.stencil_motif)
+  match motif.figure {
     :freehand => "Drag a loop to lay a {cut}. A straight line will close it."
-    :words if lettering.write(kit.stencil_words).outline.is_empty() =>
-      "Type some words to cut as a stencil."
+    :words if motif.has_no_letters() => "Type some words to cut as a stencil."
     :words => "Click to lay a {cut} of words, or drag to size it."
-    else =>
-      "Click to lay a {kit.stencil_figure.stencil_name.lower_ascii()} {cut}, or drag to size it."
+    else => "Click to lay a {motif.figure.stencil_name.lower_ascii()} {cut}, or drag to size it."
   }
 }

@@ -2,7 +2,7 @@
 // gesture ends, so one that's interrupted leaves no trace.
 import ./figure { Figure }
 import ./geometry { Point, card_height, card_width }
-import ./kit { Kit, Tool }
+import ./kit { Kit, Shelf, Tool }
 import ./materials { Amount, Glue, Nozzle, Paper }
 import ./playback
 import ./stencil { Cut }
@@ -53,14 +53,14 @@ pub fn choose_nozzle(nozzle: Nozzle) {
   @kit.nozzle = nozzle
 }
 
-pub fn choose_figure(figure: Figure) {
-  pick_up(:bottle)
-  @kit.figure = figure
+pub fn choose_figure(shelf: Shelf, figure: Figure) {
+  pick_up(shelf.tool)
+  @kit.motif(shelf).figure = figure
 }
 
-pub fn set_words(words: Str) {
-  choose_figure(:words)
-  @kit.words = words
+pub fn set_words(shelf: Shelf, words: Str) {
+  choose_figure(shelf, :words)
+  @kit.motif(shelf).words = words
 }
 
 pub fn choose_paper(paper: Paper) {
@@ -81,16 +81,6 @@ pub fn set_mixing(is_mixing: Bool) {
 pub fn choose_cut(cut: Cut) {
   pick_up(:stencil)
   @kit.cut = cut
-}
-
-pub fn choose_stencil_figure(figure: Figure) {
-  pick_up(:stencil)
-  @kit.stencil_figure = figure
-}
-
-pub fn set_stencil_words(words: Str) {
-  choose_stencil_figure(:words)
-  @kit.stencil_words = words
 }
 
 // A second finger is ignored while the first is down. During a replay, a press only ends it, since

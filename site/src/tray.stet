@@ -4,6 +4,7 @@ import ./commands
 import ./cover { most_stencils }
 import ./figure { Figure }
 import ./hand
+import ./kit { Shelf }
 import ./lettering
 import ./materials { Amount, Glue, Nozzle, Paper, Stock }
 import ./stencil { Cut }
@@ -32,15 +33,7 @@ pub view GlueShelf() {
         </button>
       }
     </div>
-    <Figures/>
-    if hand.kit.figure == :words {
-      <WordsField
-        label="Words to write"
-        words={hand.kit.words}
-        excuse="The glue can't write"
-        on.type={hand.set_words(value)}
-      />
-    }
+    <MotifPicker shelf={:glue}/>
   </section>
 }
 
@@ -55,20 +48,40 @@ view CoatButton(glue: Glue) {
   </button>
 }
 
-view Figures() {
-  <div class="choices" role="group" aria-label="What to draw">
-    for figure in Figure.all {
-      <button
-        class="plain"
-        aria-label={figure.label}
-        data-tip={figure.label}
-        aria-pressed={hand.kit.figure == figure}
-        on.click={hand.choose_figure(figure)}
-      >
-        <FigureIcon figure={figure}/>
-      </button>
-    }
+// How a shelf speaks of its motif. `excuse` comes before any characters that the alphabet lacks.
+data Wording { group: Text, field: Text, excuse: Text }
+
+fn wording_of(shelf: Shelf) -> Wording {
+  match shelf {
+    :glue =>
+      Wording { group: "What to draw", field: "Words to write", excuse: "The glue can't write" }
+    :stencils =>
+      Wording { group: "Shape of stencil", field: "Words to cut", excuse: "A stencil can't have" }
+  }
+}
+
+view MotifPicker(shelf: Shelf) {
+  <div class="choices" role="group" aria-label={wording_of(shelf).group}>
+    for figure in Figure.all { <FigureButton shelf={shelf} figure={figure}/> }
   </div>
+  if hand.kit.motif(shelf).figure == :words { <WordsField shelf={shelf}/> }
+}
+
+view FigureButton(shelf: Shelf, figure: Figure) {
+  (name, label) = match shelf {
+    :glue => (figure.label, "{figure.label}")
+    :stencils => (figure.stencil_name, "{figure.stencil_name} stencil")
+  }
+
+  <button
+    class="plain"
+    aria-label={label}
+    data-tip={name}
+    aria-pressed={hand.kit.motif(shelf).figure == figure}
+    on.click={hand.choose_figure(shelf, figure)}
+  >
+    <FigureIcon figure={figure}/>
+  </button>
 }
 
 view FigureIcon(figure: Figure) {
@@ -81,20 +94,20 @@ view FigureIcon(figure: Figure) {
   }
 }
 
-// `excuse` comes before any characters that the alphabet lacks.
-view WordsField(label: Str, words: Str, excuse: Str, on.type: Text) {
-  live missing = lettering.missing(words).map(letter => "{letter}")
+view WordsField(shelf: Shelf) {
+  live words = hand.kit.motif(shelf).words
+  live missing = lettering.missing(@words).map(letter => "{letter}")
 
   <input
-    aria-label={label}
+    aria-label={wording_of(shelf).field}
     placeholder="Happy birthday"
     maxlength="24"
     autofocus
-    value={words}
-    on.input={on.type(value)}
+    value={@words}
+    on.input={hand.set_words(shelf, value)}
   />
   if not @missing.is_empty() {
-    <small role="status">"{excuse} {@missing.join(" ")}"</small>
+    <small role="status">"{wording_of(shelf).excuse} {@missing.join(" ")}"</small>
   }
 }
 
@@ -185,27 +198,7 @@ pub view StencilShelf() {
       for cut in Cut.all { <CutButton cut={cut}/> }
       <SlideButton/>
     </div>
-    <div class="choices" role="group" aria-label="Shape of stencil">
-      for figure in Figure.all {
-        <button
-          class="plain"
-          aria-label="{figure.stencil_name} stencil"
-          data-tip={figure.stencil_name}
-          aria-pressed={hand.kit.stencil_figure == figure}
-          on.click={hand.choose_stencil_figure(figure)}
-        >
-          <FigureIcon figure={figure}/>
-        </button>
-      }
-    </div>
-    if hand.kit.stencil_figure == :words {
-      <WordsField
-        label="Words to cut"
-        words={hand.kit.stencil_words}
-        excuse="A stencil can't have"
-        on.type={hand.set_stencil_words(value)}
-      />
-    }
+    <MotifPicker shelf={:stencils}/>
   </section>
 }
 
