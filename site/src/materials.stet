@@ -1,4 +1,5 @@
 // What's on the craft table.
+import colors { Color }
 import json { Json }
 import ./geometry { Radius }
 
@@ -26,6 +27,17 @@ pub table Paper | label: Str  | hue: Int | saturation: Int | lightness: Int {
   ink           | "Ink"       | 235      | 24              | 17
   snow          | "Snow"      | 40       | 30              | 96
 }
+
+// The paper's color in CSS's notation, made so many percent lighter.
+pub fn Paper.shade(self, lighter: Int) -> Text {
+  "hsl({@hue} {@saturation}% {@lightness + lighter}%)"
+}
+
+// A style can't be given just any text, so the views use these, which are worked out by the build.
+const paper_colors: List<Color> =
+  Paper.all.map(paper => colors.parse(paper.shade(0)) else panic("a shade is a color"))
+
+pub fn Paper.color(self) -> Color { paper_colors[Int(self)] }
 
 // `radius` is half the width of the line that a nozzle draws.
 pub table Nozzle | label: Str | radius: Radius {

@@ -120,9 +120,8 @@ pub fn moving(pen: Pen, dot: Dot, pose: Pose) {
 
 // No two scraps of a paper are quite the same shade, and foil varies the most.
 fn shade_of(dot: Dot) -> Text {
-  paper = dot.paper
-  contrast = if paper == :gold { 4 } else { 2 }
-  "hsl({paper.hue} {paper.saturation}% {paper.lightness + (quirk(dot) % 7 - 3) * contrast}%)"
+  contrast = if dot.paper == :gold { 4 } else { 2 }
+  dot.paper.shade((quirk(dot) % 7 - 3) * contrast)
 }
 
 // A number that looks random, but is always the same for a dot that's at the same place.

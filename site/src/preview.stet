@@ -60,14 +60,12 @@ view SlidePreview(drag: Drag, latest: LaidStencil?) {
 
 // Where most of a handful will come down.
 view Aim(handful: Handful) {
-  paper = handful.papers[0]
-
   <g class="aim">
     <path class="area" d={capsule(handful.from, handful.to, handful.amount.spread)}/>
     <path
       class="sweep"
       d={outline([handful.from, handful.to])}
-      stroke="hsl({paper.hue} {paper.saturation}% {paper.lightness}%)"
+      stroke="{handful.papers[0].color()}"
     />
   </g>
 }

@@ -53,10 +53,16 @@ data Wording { group: Text, field: Text, excuse: Text }
 
 fn wording_of(shelf: Shelf) -> Wording {
   match shelf {
-    :glue =>
-      Wording { group: "What to draw", field: "Words to write", excuse: "The glue can't write" }
-    :stencils =>
-      Wording { group: "Shape of stencil", field: "Words to cut", excuse: "A stencil can't have" }
+    :glue => Wording {
+      group: "What to draw",
+      field: "Words to write",
+      excuse: "The glue can't write",
+    }
+    :stencils => Wording {
+      group: "Shape of stencil",
+      field: "Words to cut",
+      excuse: "A stencil can't have",
+    }
   }
 }
 
@@ -164,7 +170,7 @@ pub view ConfettiShelf() {
           aria-label={paper.label}
           data-tip={paper.label}
           aria-pressed={hand.kit.papers.has(paper)}
-          style.background-color="hsl({paper.hue} {paper.saturation}% {paper.lightness}%)"
+          style.background-color="{paper.color()}"
           on.click={hand.choose_paper(paper)}
         ></button>
       }
