@@ -213,7 +213,15 @@ fn Mask.touches_within(self, region: Region, disc: Disc) -> Bool {
   (left, right) = disc.columns()
   (top, bottom) = disc.rows()
   for row in top..bottom {
-    for span in region.rows[row] {
+    invariant every y in 0..min(row, card_height) {
+      every x in 0..card_width { not (region.has(x, y) and disc.covers(x, y) and @has(x, y)) }
+    }
+
+    for done, span in region.rows[row] {
+      invariant every x in 0..card_width {
+        not (spans_have(region.rows[row][..done], x) and disc.covers(x, row) and @has(x, row))
+      }
+
       for column in max(left, span.from)..min(right, span.to) {
         if @cells[row * card_width + column] and disc.covers(column, row) { return true }
       }
@@ -229,7 +237,13 @@ fn Mask.touches_region(self, region: Region) -> Bool {
   }
 
   for row, spans in region.rows {
-    for span in spans {
+    invariant every y in 0..row {
+      every x in 0..card_width { not (region.has(x, y) and @has(x, y)) }
+    }
+
+    for done, span in spans {
+      invariant every x in 0..card_width { not (spans_have(spans[..done], x) and @has(x, row)) }
+
       for column in max(span.from, 0)..min(span.to, card_width) {
         if @cells[row * card_width + column] { return true }
       }
