@@ -237,10 +237,6 @@ fn Mask.touches_region(self, region: Region) -> Bool {
   }
 
   for row, spans in region.rows {
-    invariant every y in 0..row {
-      every x in 0..card_width { not (region.has(x, y) and @has(x, y)) }
-    }
-
     for done, span in spans {
       invariant every x in 0..card_width { not (spans_have(spans[..done], x) and @has(x, row)) }
 

@@ -219,6 +219,7 @@ pub fn Project.catch_up(edit self, moves: [Move]) {
   if shared.size < @draft.moves.size { @switch_to_card_of(shared) }
   spec steps_taken = if shared.size < old @draft.moves.size { 1 } else { 0 }
   for played, move in moves[shared.size..] {
+    // Each move that's played brings this card one nearer to the other tab's.
     invariant @moves() == moves[..shared.size + played]
     invariant if played > 0 {
       not @can_redo() and @can_undo() and @earlier(1).moves == @draft.moves[..@draft.moves.size - 1]
