@@ -4,6 +4,7 @@ import ./card { Card }
 import ./project { Motion, Move }
 import ./scene { Scene }
 
+// The studio puts its card here as the page starts, before anything is seen.
 pub var scene = Scene(Card())
 
 // Ends any replay or animation, and shows this card.

@@ -18,6 +18,9 @@ pub fn Drying.text(self) -> Text {
 pub data WetGlue { drying: List<Drying>, is_all_under_stencils: Bool }
 
 pub fn WetGlue.of(card: Card) -> WetGlue {
+  // The scene begins with a bare card, and making a mask for that would hold up the page's opening.
+  if card.marks.is_empty() { return WetGlue { drying: [], is_all_under_stencils: false } }
+
   // Glue goes on drying under a stencil, so the bar looks for it all over the card.
   batches = wet_batches(card, Mask.whole_card())
   drying = Glue.all.filter_map(glue => {
